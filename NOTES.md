@@ -1,0 +1,22 @@
+# Notes
+
+## Open questions about the spec
+- **May a section stay just to save a change of notation?** A short, redundant section can let the
+  rest be read with fewer changes. The spec says that no chosen section could be removed, so it
+  goes, even if the rest then has to be reordered and costs more.
+- **What does a change of notation cost?** The spec gives no price. It's a number of pages, the same
+  for any two notations, and it's charged at every change, including a change back.
+- **What if only some goals can be reached?** The list covers those, the others are named, and the
+  exit code is 1.
+
+## Rules that must always hold
+1. I'm never sent to a section before I know, or have been taught, everything that it assumes.
+   Sections that explain each other in a circle teach me nothing.
+2. The list gets me to every goal that my books can reach.
+3. I read nothing that I could skip: without any one section, no order of the others reaches all
+   those goals.
+4. Every idea that my books can't reach is named, and no idea that they can.
+5. When I'm told that no list costs less, that's true. Shared background is counted once, and every
+   change of notation is charged.
+6. No week has more pages than I asked for, and the weeks hold every page of the list, in order.
+7. Each section says which later step, or which goal, needs it.
