@@ -1,0 +1,3 @@
+# reading-path
+
+Picks and orders sections from several textbooks to reach the ideas that you need.

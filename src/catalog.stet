@@ -1,0 +1,29 @@
+// What the student has written down: her books, what she knows and what she wants to reach.
+
+// Each of these is a position in one of a Catalog's lists.
+pub type IdeaId = Size
+pub type SectionId = Size
+pub type NotationId = Size
+
+// No printed section comes near this, and it keeps every total far from overflow.
+pub const max_pages = 100_000
+
+pub type Pages = Int where 1 <= it <= max_pages
+
+pub data Section {
+  book: Text,
+  title: Text,
+  notation: NotationId,
+  pages: Pages,
+  assumes: List<IdeaId>,
+  teaches: List<IdeaId>,
+}
+
+// Names are spelled as they first were in the file. No list of ideas has the same one twice.
+pub data Catalog {
+  ideas: List<Text>,
+  notations: List<Text>,
+  sections: List<Section>,
+  known: List<IdeaId>,
+  goals: List<IdeaId>,
+}

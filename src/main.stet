@@ -1,0 +1,38 @@
+// The command: reads a catalog of textbook sections, and prints what's in it.
+import cli
+import io
+import system
+import ./parse
+
+// Plans what to read, and in what order, to reach the ideas that you need.
+data Options {
+  file: cli.FileOrDash,  // your books, goals and what you know, or - for standard input
+}
+
+Options is cli.Cli { file as "FILE" }
+
+const bad_input_code: u8 = 2
+const lost_output_code: u8 = 3
+
+fn report_error(exit_code: u8, message: Str) -> u8 {
+  io.report(exit_code, "reading-path: {system.unquoted_line(message)}")
+}
+
+fn main() -> u8 {
+  options = cli.read<Options>("reading-path") catch e { return cli.report(e) }
+  input = io.reader_or_stdin(options.file.path()).read_all() catch e {
+    return report_error(bad_input_code, "{e}")
+  }
+
+  catalog = parse.read_catalog(input) catch mistake {
+    place = if mistake.line is some(line) { "line {line}: " } else { "" }
+    return report_error(bad_input_code, place + mistake.problem.message)
+  }
+
+  text = "{catalog.sections.size.with_noun("section")}\n"
+  io.with_stdout(add => add(text)) catch e {
+    return report_error(lost_output_code, "the output is incomplete: {e}")
+  }
+
+  0
+}

@@ -1,0 +1,174 @@
+// Reads a catalog from lines of the form "keyword: value". README.md describes the format.
+import printf
+import unicode
+import ./catalog { Catalog, IdeaId, NotationId, Pages, Section }
+
+pub data Mistake { line: Int?, problem: Problem }
+
+pub table Problem    | message: Str {
+  not_utf8           | "the line isn't UTF-8"
+  no_keyword         | "expected goals:, known:, book:, notation:, section:, pages:, assumes: or teaches:"
+  no_name            | "expected a name after the colon"
+  unmatched_bracket  | "a bracket has no partner, so it isn't clear which commas separate ideas"
+  bad_pages          | "expected a whole number of pages, from 1 to 100,000"
+  outside_book       | "this line needs a book: line above it"
+  outside_section    | "this line needs a section: line above it"
+  misplaced_notation | "a book has at most one notation: line, above its first section"
+  repeated_book      | "this book is already listed"
+  repeated_section   | "the book already has a section with this name"
+  repeated_pages     | "the section already has a pages: line"
+  no_pages           | "this section has no pages: line"
+  teaches_nothing    | "this section teaches nothing, so it needs a teaches: line"
+  no_goals           | "there are no goals, so add a line such as \"goals: spectral theorem\""
+}
+
+type Keyword = goals | known | book | notation | section | pages | assumes | teaches
+
+// Numbers names in the order that they appear, whatever their case.
+type Names { spellings: List<Text> = [], numbers: Map<Text, Size> = Map() }
+
+fn Names.number(edit self, name: Str) -> Size {
+  number = @numbers.get_or_insert(unicode.name_key(name), @spellings.size)
+  if number == @spellings.size { @spellings.push(name) }
+  number
+}
+
+type OpenBook { title: Text, notation: NotationId? = none, section_keys: Set<Text> = Set() }
+
+type OpenSection {
+  line: Int,
+  book: Text,
+  title: Text,
+  notation: NotationId,
+  pages: Pages? = none,
+  assumes: Set<IdeaId> = Set(),
+  teaches: Set<IdeaId> = Set(),
+}
+
+type Parser {
+  line: Int = 0,
+  ideas: Names = Names {},
+  notations: Names = Names {},
+  book_keys: Set<Text> = Set(),
+  sections: List<Section> = [],
+  known: Set<IdeaId> = Set(),
+  goals: Set<IdeaId> = Set(),
+  book: OpenBook? = none,
+  section: OpenSection? = none,
+}
+
+pub fn read_catalog(input: [u8]) -> Catalog {
+  var parser = Parser {}
+  for line in (input.strip_prefix("\u{feff}") else input).split('\n') {
+    parser.line += 1
+    parser.read_line(line) catch Problem(problem) { fail Mistake { line: parser.line, problem } }
+  }
+
+  parser.close_section()
+  if parser.goals.is_empty() { fail Mistake { line: none, problem: :no_goals } }
+  Catalog {
+    ideas: parser.ideas.spellings,
+    notations: parser.notations.spellings,
+    sections: parser.sections,
+    known: parser.known.keys(),
+    goals: parser.goals.keys(),
+  }
+}
+
+fn Parser.read_line(edit self, bytes: [u8]) {
+  line = tidy(bytes.utf8() else fail Problem.not_utf8)
+  if line.is_empty() or line.starts_with("#") { return }
+  (word, some(rest)) = line.cut(':') else fail Problem.no_keyword
+  keyword = Keyword.from_name(word.trim().lower_ascii()) else fail Problem.no_keyword
+  value = rest.trim()
+  match keyword {
+    :goals => @goals.extend(read_ideas(value, edit @ideas))
+    :known => @known.extend(read_ideas(value, edit @ideas))
+    :book => @open_book(value)
+    :notation => @set_notation(value)
+    :section => @open_section(value)
+    :pages => {
+      edit section = @section else fail Problem.outside_section
+      if section.pages is not none { fail Problem.repeated_pages }
+      number = value.parse_digits(10) else fail Problem.bad_pages
+      section.pages = Pages.of(number) else fail Problem.bad_pages
+    }
+    :assumes => {
+      edit section = @section else fail Problem.outside_section
+      section.assumes.extend(read_ideas(value, edit @ideas))
+    }
+    :teaches => {
+      edit section = @section else fail Problem.outside_section
+      section.teaches.extend(read_ideas(value, edit @ideas))
+    }
+  }
+}
+
+fn Parser.open_book(edit self, title: Str) {
+  @close_section()
+  if title.is_empty() { fail Problem.no_name }
+  if not @book_keys.add(unicode.name_key(title)) { fail Problem.repeated_book }
+  @book = OpenBook { title }
+}
+
+fn Parser.set_notation(edit self, name: Str) {
+  edit book = @book else fail Problem.outside_book
+  if name.is_empty() { fail Problem.no_name }
+  if book.notation is not none { fail Problem.misplaced_notation }
+  book.notation = @notations.number(name)
+}
+
+fn Parser.open_section(edit self, title: Str) {
+  @close_section()
+  edit book = @book else fail Problem.outside_book
+  if title.is_empty() { fail Problem.no_name }
+  if not book.section_keys.add(unicode.name_key(title)) { fail Problem.repeated_section }
+
+  // A book that names no notation has its own.
+  notation = book.notation else @notations.number(book.title)
+  book.notation = notation
+  @section = OpenSection { line: @line, book: book.title, title, notation }
+}
+
+fn Parser.close_section(edit self) {
+  section = @section.take() else return
+  pages = section.pages else fail Mistake { line: section.line, problem: :no_pages }
+  if section.teaches.is_empty() {
+    fail Mistake { line: section.line, problem: :teaches_nothing }
+  }
+
+  @sections.push(Section {
+    book: section.book,
+    title: section.title,
+    notation: section.notation,
+    pages,
+    assumes: section.assumes.keys(),
+    teaches: section.teaches.keys(),
+  })
+}
+
+// Leaves single spaces between words, and nothing that a terminal would act on.
+fn tidy(line: Str) -> Text { printf.replace_control_chars(unicode.words(line).join(" ")) }
+
+fn read_ideas(value: Str, edit ideas: Names) -> List<IdeaId> {
+  split_at_commas(value).map(name => ideas.number(name))
+}
+
+// A comma in brackets is part of a name, as in "(p,q)-forms". Any closing bracket matches any
+// opening one, for the sake of "[0,1)".
+fn split_at_commas(value: Str) -> List<Str> {
+  var names = List<Str>(), start = 0, depth = 0
+  for at, byte in value.bytes {
+    if byte is '(' | '[' | '{' { depth += 1 }
+    if byte is ')' | ']' | '}' { depth -= 1 }
+    if depth < 0 { fail Problem.unmatched_bracket }
+    if byte == ',' and depth == 0 {
+      names.push(value[start..at].trim())
+      start = at + 1
+    }
+  }
+
+  if depth > 0 { fail Problem.unmatched_bracket }
+  names.push(value[start..].trim())
+  names.filter(name => not name.is_empty())
+}

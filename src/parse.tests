@@ -1,0 +1,89 @@
+const sample = """
+  # For the seminar.
+  goals: Spectral Theorem
+  known: sets
+
+  book: Axler
+    section: 5A: Eigenvalues
+      pages: 12
+      assumes: sets
+      teaches: eigenvalues
+  book: Lecture notes
+    notation: axler
+    section: Week 3
+      Teaches: spectral   theorem,
+      assumes: eigenvalues, SETS
+      assumes: sets
+      pages: 4
+  """
+
+test "reads every keyword, and matches names whatever their case and spacing" {
+  expect read_catalog(sample) == Catalog {
+    ideas: ["Spectral Theorem", "sets", "eigenvalues"],
+    notations: ["Axler"],
+    sections: [
+      Section {
+        book: "Axler",
+        title: "5A: Eigenvalues",
+        notation: 0,
+        pages: 12,
+        assumes: [1],
+        teaches: [2],
+      },
+      Section {
+        book: "Lecture notes",
+        title: "Week 3",
+        notation: 0,
+        pages: 4,
+        assumes: [2, 1],
+        teaches: [0],
+      },
+    ],
+    known: [1],
+    goals: [0],
+  }
+}
+
+test "reads a file that was saved on Windows" {
+  expect read_catalog("\u{feff}" + sample.replace("\n", "\r\n")) == read_catalog(sample)
+}
+
+expect read_catalog("goals: (p,q)-forms, [0, 1), x").ideas == ["(p,q)-forms", "[0, 1)", "x"]
+expect read_catalog("goals: \u{e9}tale, E\u{301}TALE").ideas == ["\u{e9}tale"]
+expect read_catalog("goals: a\u{1b}b").ideas == ["a\u{fffd}b"]
+
+fn mistake_in(input: [u8]) -> (Int?, Problem)? {
+  _ = read_catalog(input) catch mistake { return (mistake.line, mistake.problem) }
+  none
+}
+
+test "each mistake is reported with its line" {
+  section = "book: B\nsection: 1\n"
+  whole = section + "pages: 1\nteaches: a\n"
+  expect mistake_in(concat(["goals: a\n", [u8(0xff)]])) == (2, :not_utf8)
+  expect mistake_in(each("goals a", "teach: a")) == (1, :no_keyword)
+  expect mistake_in("book: B\n" + each("book:", "notation:", "section:")) == (2, :no_name)
+  expect mistake_in(each("goals: f(x, y", "goals: a), (b")) == (1, :unmatched_bracket)
+  expect mistake_in(each("section: 1", "notation: N")) == (1, :outside_book)
+  expect mistake_in(whole + "book: C\nassumes: a") == (6, :outside_section)
+  expect mistake_in(whole + "notation: N") == (5, :misplaced_notation)
+  expect mistake_in("book: B\nnotation: M\nnotation: N") == (3, :misplaced_notation)
+  expect mistake_in(whole + "book: b") == (5, :repeated_book)
+  expect mistake_in(whole + "section: 1") == (5, :repeated_section)
+  expect mistake_in(whole + "pages: 2") == (5, :repeated_pages)
+  expect mistake_in(section + "teaches: a\nbook: C") == (2, :no_pages)
+  expect mistake_in(section + "pages: 100000") == (2, :teaches_nothing)
+  expect mistake_in(each("", whole)) == (none, :no_goals)
+}
+
+test "a length is a whole number of pages in range" {
+  pages = each("", "0", "-3", "2.5", "10-20", "100001", "99999999999999999999999")
+  expect mistake_in("book: B\nsection: 1\npages: {pages}") == (3, :bad_pages)
+}
+
+test "damaged input is read or refused, without a panic" (position: u16, new_byte: u8?) {
+  var input = copy sample.bytes
+  index = Int(position) % input.size
+  if new_byte is some(byte) { input[index] = byte } else { input.truncate(index) }
+  _ = mistake_in(input)
+}

@@ -1,0 +1,12 @@
+#!/bin/sh
+# Runs the built program, $PROGRAM, in an empty folder.
+set -eu
+
+printf 'goals: a\nbook: B\nsection: 1\npages: 5\nteaches: a\n' > books.txt
+"$PROGRAM" books.txt > out
+grep -q '1 section' out
+
+code=0
+"$PROGRAM" missing.txt 2> err || code=$?
+[ "$code" = 2 ]
+grep -q 'no such file or folder' err
