@@ -1,8 +1,10 @@
-// The command: reads a catalog of textbook sections, and prints what's in it.
+// The command: reads a catalog of textbook sections, and names the ideas that are out of reach.
 import cli
 import io
 import system
+import ./gaps
 import ./parse
+import ./report
 
 // Plans what to read, and in what order, to reach the ideas that you need.
 data Options {
@@ -11,6 +13,7 @@ data Options {
 
 Options is cli.Cli { file as "FILE" }
 
+const missed_goal_code: u8 = 1
 const bad_input_code: u8 = 2
 const lost_output_code: u8 = 3
 
@@ -29,10 +32,11 @@ fn main() -> u8 {
     return report_error(bad_input_code, place + mistake.problem.message)
   }
 
-  text = "{catalog.sections.size.with_noun("section")}\n"
+  found = gaps.find_gaps(catalog)
+  text = if found.is_empty() { "" } else { report.describe_gaps(catalog, found) }
   io.with_stdout(add => add(text)) catch e {
     return report_error(lost_output_code, "the output is incomplete: {e}")
   }
 
-  0
+  if found.any(gap => catalog.goals.has(gap.idea)) { missed_goal_code } else { 0 }
 }

@@ -13,7 +13,7 @@ fn refusal(message: Str) -> CommandResult {
 
 test "reads a file or standard input" with scenarios {
   with_tool(() => {
-    expect run_command("books.txt") == CommandResult { stdout: "1 section\n" }
+    expect run_command("books.txt") == CommandResult {}
     expect run_command("-", input: one_section) == run_command("books.txt")
   })
 }
@@ -25,5 +25,14 @@ test "bad input prints one line and exits with 2" with scenarios {
       == refusal("line 3: this line needs a section: line above it")
     expect run_command("-", input: "")
       == refusal("there are no goals, so add a line such as \"goals: spectral theorem\"")
+  })
+}
+
+test "a goal that's out of reach is named, and the exit code is 1" with scenarios {
+  with_tool(() => {
+    expect run_command("-", input: one_section + "goals: z") == CommandResult {
+      exit_code: 1,
+      stdout: "Out of reach\n  z (a goal): no section teaches it\n",
+    }
   })
 }

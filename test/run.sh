@@ -4,7 +4,7 @@ set -eu
 
 printf 'goals: a\nbook: B\nsection: 1\npages: 5\nteaches: a\n' > books.txt
 "$PROGRAM" books.txt > out
-grep -q '1 section' out
+[ ! -s out ]
 
 code=0
 "$PROGRAM" missing.txt 2> err || code=$?

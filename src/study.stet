@@ -1,0 +1,128 @@
+// What it means to read sections in order, and how far a set of sections can take the student.
+import bitset { BitSet }
+import ./catalog { Catalog, IdeaId, SectionId }
+
+// She knew the idea at the start, or one of these sections teaches it.
+pub spec fn is_learned(catalog: Catalog, read: [SectionId], idea: Int) -> Bool {
+  (any known in catalog.known { known == idea }) or any id in read {
+    id < catalog.sections.size and any taught in catalog.sections[id].teaches { taught == idea }
+  }
+}
+
+// Each section comes after all that it assumes. Only earlier sections count, so no circle does.
+pub spec fn is_readable(catalog: Catalog, order: [SectionId]) -> Bool {
+  every at, id in order {
+    id < catalog.sections.size
+      and every idea in catalog.sections[id].assumes { is_learned(catalog, order[..at], idea) }
+  }
+}
+
+// No offered section could add anything to `learned`.
+spec fn is_exhausted(catalog: Catalog, offered: [SectionId], learned: BitSet) -> Bool {
+  (every idea in catalog.known { learned.has(idea) }) and every id in offered {
+    id < catalog.sections.size
+      and if (every idea in catalog.sections[id].assumes { learned.has(idea) }) {
+        every idea in catalog.sections[id].teaches { learned.has(idea) }
+      }
+  }
+}
+
+// Whatever is read, in any order, stays within ideas that the offered sections can't add to.
+proof fn nothing_escapes(
+  catalog: Catalog,
+  offered: [SectionId],
+  learned: BitSet,
+  order: [SectionId],
+) {
+  require is_exhausted(catalog, offered, learned), is_readable(catalog, order)
+  require every id in order { offered.has(id) }
+  claim every idea: IdeaId {
+    if is_learned(catalog, order, idea) { learned.has(idea) }
+  }
+
+  decreases order.size
+
+  if order.size > 0 {
+    nothing_escapes(catalog, offered, learned, order[..order.size - 1])
+  }
+}
+
+pub data Study { order: List<SectionId>, learned: BitSet }
+
+pub fn has_all(learned: BitSet, ideas: [IdeaId]) -> Bool { ideas.all(idea => learned.has(idea)) }
+
+pub fn add_all(edit learned: BitSet, ideas: [IdeaId]) {
+  claim every idea: IdeaId {
+    learned.has(idea) == ((old learned).has(idea) or ideas.has(idea))
+  }
+
+  for at, idea in ideas {
+    invariant every other: IdeaId {
+      learned.has(other) == ((old learned).has(other) or ideas[..at].has(other))
+    }
+
+    learned.add(idea)
+  }
+}
+
+// Reads every offered section that can be read, keeping to their order where that's possible.
+pub fn study(catalog: Catalog, offered: [SectionId]) -> Study {
+  claim is_readable(catalog, result.order)
+  claim every idea: IdeaId {
+    result.learned.has(idea) == is_learned(catalog, result.order, idea)
+  }
+
+  // No other way of reading the offered sections learns anything more.
+  claim every other: List<SectionId> {
+    if is_readable(catalog, other) and (every id in other { offered.has(id) }) {
+      every idea: IdeaId {
+        if is_learned(catalog, other, idea) { result.learned.has(idea) }
+      }
+    }
+  }
+
+  var order = List<SectionId>(), learned = BitSet.new(), is_read = List.filled(offered.size, false)
+  add_all(edit learned, catalog.known)
+  loop {
+    invariant is_read.size == offered.size and has_all(learned, catalog.known)
+    invariant every at, id in offered {
+      if is_read[at] {
+        id < catalog.sections.size and has_all(learned, catalog.sections[id].teaches)
+      }
+    }
+
+    read_before = order.size
+    for at, id in offered {
+      invariant is_read.size == offered.size and has_all(learned, catalog.known)
+      invariant every i, other in offered {
+        if is_read[i] {
+          other < catalog.sections.size and has_all(learned, catalog.sections[other].teaches)
+        }
+      }
+
+      invariant order.size >= read_before
+      invariant if order.size == read_before { is_exhausted(catalog, offered[..at], learned) }
+
+      section = catalog.sections[id]
+      if not is_read[at] and has_all(learned, section.assumes) {
+        is_read[at] = true
+        order.push(id)
+        add_all(edit learned, section.teaches)
+      }
+    }
+
+    if order.size == read_before {
+      prove every other: List<SectionId> {
+        if is_readable(catalog, other) and (every id in other { offered.has(id) }) {
+          every idea: IdeaId {
+            if is_learned(catalog, other, idea) { learned.has(idea) }
+          }
+        }
+      } by {
+        nothing_escapes(catalog, offered, learned, other)
+      }
+
+      return Study { order, learned }
+    }
+  }
+}
