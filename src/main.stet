@@ -1,9 +1,10 @@
-// The command: reads a catalog of textbook sections, and names the ideas that are out of reach.
+// The command: reads a catalog of textbook sections, and prints a reading list.
 import cli
 import io
 import system
 import ./gaps
 import ./parse
+import ./plan
 import ./report
 
 // Plans what to read, and in what order, to reach the ideas that you need.
@@ -33,7 +34,7 @@ fn main() -> u8 {
   }
 
   found = gaps.find_gaps(catalog)
-  text = if found.is_empty() { "" } else { report.describe_gaps(catalog, found) }
+  text = report.describe(catalog, plan.make_plan(catalog), found)
   io.with_stdout(add => add(text)) catch e {
     return report_error(lost_output_code, "the output is incomplete: {e}")
   }

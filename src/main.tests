@@ -1,5 +1,6 @@
 // These tests run the real main on a simulated machine.
 import server/scenarios { CommandResult, run_command }
+import ./samples { catalog_text }
 
 const one_section = "goals: a\nbook: B\nsection: 1\npages: 5\nteaches: a\n"
 
@@ -13,7 +14,7 @@ fn refusal(message: Str) -> CommandResult {
 
 test "reads a file or standard input" with scenarios {
   with_tool(() => {
-    expect run_command("books.txt") == CommandResult {}
+    expect run_command("books.txt").stdout.contains("1. B: 1 (5 pages)")
     expect run_command("-", input: one_section) == run_command("books.txt")
   })
 }
@@ -28,11 +29,34 @@ test "bad input prints one line and exits with 2" with scenarios {
   })
 }
 
-test "a goal that's out of reach is named, and the exit code is 1" with scenarios {
+test "a goal that's out of reach is named, the others are planned, and the exit code is 1"
+    with scenarios {
+  input =
+    catalog_text("goals: z, c, a, k\nknown: k", ["A 3 a,b>c", "A 1 a,k>b", "A 2 >a", "A 9 >k"])
+  expected = """
+    Goals to reach: c, a
+    Goals already known: k
+    Goals out of reach: z
+
+      1. A: 2 (2 pages)
+           a: a goal, and needed by steps 2, 3
+      2. A: 1 (1 page)
+           b: needed by step 3
+      3. A: 0 (3 pages)
+           c: a goal
+
+    Out of reach
+      z (a goal): no section teaches it
+
+    """
   with_tool(() => {
-    expect run_command("-", input: one_section + "goals: z") == CommandResult {
-      exit_code: 1,
-      stdout: "Out of reach\n  z (a goal): no section teaches it\n",
-    }
+    expect run_command("-", input: input) == CommandResult { exit_code: 1, stdout: expected }
+  })
+}
+
+test "there's nothing to read if she knows her goals" with scenarios {
+  with_tool(() => {
+    expect run_command("-", input: one_section + "known: a")
+      == CommandResult { stdout: "Goals already known: a\n" }
   })
 }

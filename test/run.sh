@@ -4,7 +4,7 @@ set -eu
 
 printf 'goals: a\nbook: B\nsection: 1\npages: 5\nteaches: a\n' > books.txt
 "$PROGRAM" books.txt > out
-[ ! -s out ]
+grep -q 'a: a goal' out
 
 code=0
 "$PROGRAM" missing.txt 2> err || code=$?

@@ -1,0 +1,74 @@
+// The rules that a reading list has to keep, however it was found.
+import ./catalog { Catalog, IdeaId, SectionId }
+import ./gaps { is_reachable, reachable_ideas }
+import ./study { add_all, has_all, is_learned, is_readable, study }
+
+pub spec fn reaches_goals(catalog: Catalog, order: [SectionId]) -> Bool {
+  every goal in catalog.goals {
+    if is_reachable(catalog, goal) { is_learned(catalog, order, goal) }
+  }
+}
+
+// No way of reading some or all of these sections reaches the goals.
+pub spec fn falls_short(catalog: Catalog, sections: [SectionId]) -> Bool {
+  every other: List<SectionId> {
+    if is_readable(catalog, other) and (every id in other { sections.has(id) }) {
+      not reaches_goals(catalog, other)
+    }
+  }
+}
+
+pub spec fn is_route(catalog: Catalog, order: [SectionId]) -> Bool {
+  is_readable(catalog, order)
+    and reaches_goals(catalog, order)
+    and every at in 0..order.size { falls_short(catalog, order.without(at)) }
+}
+
+// The goals that she doesn't know yet, and can reach.
+pub fn open_goals(catalog: Catalog) -> List<IdeaId> {
+  claim every goal in result { catalog.goals.has(goal) and is_reachable(catalog, goal) }
+  claim every goal in catalog.goals {
+    if is_reachable(catalog, goal) { result.has(goal) or catalog.known.has(goal) }
+  }
+
+  reachable = reachable_ideas(catalog)
+  catalog.goals.filter(goal => reachable.has(goal) and not catalog.known.has(goal))
+}
+
+// Drops sections until each one that's left is needed for the goals, trying the last ones first.
+pub fn trim(catalog: Catalog, goals: [IdeaId], take sections: List<SectionId>) -> List<SectionId> {
+  for at in reverse 0..sections.size {
+    if can_skip(catalog, goals, sections, at) { _ = sections.remove(at) }
+  }
+
+  sections
+}
+
+fn can_skip(catalog: Catalog, goals: [IdeaId], sections: [SectionId], at: Size) -> Bool {
+  require at < sections.size
+  claim if not result
+      and (every goal in goals { catalog.goals.has(goal) and is_reachable(catalog, goal) }) {
+    falls_short(catalog, sections.without(at))
+  }
+
+  var others = copy sections
+  _ = others.remove(at)
+  has_all(study(catalog, others).learned, goals)
+}
+
+pub fn passes_check(catalog: Catalog, order: [SectionId]) -> Bool {
+  claim if result { is_route(catalog, order) }
+
+  goals = open_goals(catalog)
+  reading = study(catalog, order)
+
+  // A study keeps the order that it's given if every section is ready in its turn.
+  if reading.order != order or not has_all(reading.learned, goals) { return false }
+  for at in 0..order.size {
+    invariant every done in 0..at { falls_short(catalog, order.without(done)) }
+
+    if can_skip(catalog, goals, order, at) { return false }
+  }
+
+  true
+}

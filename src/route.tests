@@ -1,0 +1,22 @@
+import ./samples { catalog_of }
+
+test "the check accepts a route, and refuses each way of breaking the rules" {
+  catalog = catalog_of("goals: g, nowhere", ["A 1 >a", "A 1 a>g", "A 1 >spare", "B 1 g>a"])
+  expect passes_check(catalog, [0, 1])
+  expect not passes_check(catalog, [1, 0])  // out of order
+  expect not passes_check(catalog, [3, 1])  // circular
+  expect not passes_check(catalog, [0]) and not passes_check(catalog, [])  // stops short
+  expect not passes_check(catalog, [0, 2, 1])  // has a section that nothing needs
+  expect not passes_check(catalog, [0, 0, 1])  // has one twice
+}
+
+test "a section is spare even if the others have to be reordered without it" {
+  catalog = catalog_of("goals: g, h", ["A 1 >a", "A 1 a>g", "B 1 >a,h"])
+  expect not passes_check(catalog, [0, 1, 2])
+  expect trim(catalog, catalog.goals, [0, 1, 2]) == [1, 2]
+}
+
+test "trimming keeps the way into a circle" {
+  catalog = catalog_of("goals: a, b", ["A 1 b>a", "A 1 a>b", "B 9 >a"])
+  expect trim(catalog, catalog.goals, [0, 1, 2]) == [1, 2]
+}
