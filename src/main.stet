@@ -2,6 +2,7 @@
 import cli
 import io
 import system
+import ./catalog { Pages }
 import ./gaps
 import ./parse
 import ./plan
@@ -9,10 +10,11 @@ import ./report
 
 // Plans what to read, and in what order, to reach the ideas that you need.
 data Options {
-  file: cli.FileOrDash,  // your books, goals and what you know, or - for standard input
+  file: cli.FileOrDash,        // your books, goals and what you know, or - for standard input
+  pages_per_week: Pages = 40,  // the most that you can read in a week
 }
 
-Options is cli.Cli { file as "FILE" }
+Options is cli.Cli { file as "FILE", pages_per_week as "-w --pages-per-week" }
 
 const missed_goal_code: u8 = 1
 const bad_input_code: u8 = 2
@@ -34,7 +36,7 @@ fn main() -> u8 {
   }
 
   found = gaps.find_gaps(catalog)
-  text = report.describe(catalog, plan.make_plan(catalog), found)
+  text = report.describe(catalog, plan.make_plan(catalog), found, options.pages_per_week)
   io.with_stdout(add => add(text)) catch e {
     return report_error(lost_output_code, "the output is incomplete: {e}")
   }

@@ -38,6 +38,7 @@ test "a goal that's out of reach is named, the others are planned, and the exit 
     Goals already known: k
     Goals out of reach: z
 
+    Week 1 (6 pages)
       1. A: 2 (2 pages)
            a: a goal, and needed by steps 2, 3
       2. A: 1 (1 page)
@@ -58,5 +59,26 @@ test "there's nothing to read if she knows her goals" with scenarios {
   with_tool(() => {
     expect run_command("-", input: one_section + "known: a")
       == CommandResult { stdout: "Goals already known: a\n" }
+  })
+}
+
+test "a section that's longer than a week is spread over several" with scenarios {
+  input = catalog_text("goals: b", ["A 4 >a", "A 17 a>b"])
+  with_tool(() => {
+    expect run_command("- --pages-per-week 10", input: input).stdout.ends_with("""
+      Week 1 (10 pages)
+        1. A: 0 (4 pages)
+             a: needed by step 2
+        2. A: 1 (first 6 of 17 pages)
+             b: a goal
+
+      Week 2 (10 pages)
+        2. A: 1 (next 10 of 17 pages)
+
+      Week 3 (1 page)
+        2. A: 1 (last 1 of 17 pages)
+
+      """)
+    expect run_command("books.txt --pages-per-week 0").exit_code == 2
   })
 }

@@ -1,12 +1,18 @@
 // Words the results for the student.
-import ./catalog { Catalog, IdeaId, Section }
+import ./catalog { Catalog, IdeaId, Pages, Section }
 import ./gaps { Gap }
 import ./plan { Plan }
 import ./purposes { Purpose, find_purposes }
+import ./weeks { Portion, divide_into_weeks }
 
-pub fn describe(catalog: Catalog, plan: Plan, gaps: [Gap]) -> Text {
+pub fn describe(catalog: Catalog, plan: Plan, gaps: [Gap], weekly_pages: Pages) -> Text {
   var paragraphs: List<Text> = [describe_goals(catalog, gaps)]
-  if not plan.order.is_empty() { paragraphs.push(describe_steps(catalog, plan)) }
+  portions = divide_into_weeks(plan.order.map(id => catalog.sections[id].pages), weekly_pages)
+  purposes = find_purposes(catalog, plan.order)
+  for week in portions.chunks_by(portion => portion.week) {
+    paragraphs.push(describe_week(catalog, plan, purposes, week))
+  }
+
   if not gaps.is_empty() { paragraphs.push(describe_gaps(catalog, gaps)) }
   paragraphs.join("\n")
 }
@@ -26,16 +32,34 @@ fn describe_goals(catalog: Catalog, gaps: [Gap]) -> Text {
   text
 }
 
-fn describe_steps(catalog: Catalog, plan: Plan) -> Text {
-  purposes = find_purposes(catalog, plan.order)
-  var text = ""
-  for at, id in plan.order {
-    section = catalog.sections[id]
-    text.add("  {at + 1}. {cite(section)} ({section.pages.with_noun("page")})\n")
-    for purpose in purposes[at] { text.add("       {describe_purpose(catalog, purpose)}\n") }
+fn describe_week(catalog: Catalog, plan: Plan, purposes: [List<Purpose>], week: [Portion]) -> Text {
+  number_width = "{plan.order.size}".size
+  indent = " ".repeat(number_width + 6)
+  var text = "Week {week[0].week + 1} ({week.sum(portion => portion.pages).with_noun("page")})\n"
+  for portion in week {
+    section = catalog.sections[plan.order[portion.step]]
+    number = "{portion.step + 1}".pad_start(number_width)
+    text.add("  {number}. {cite(section)} ({describe_portion(portion, section.pages)})\n")
+    if portion.pages_before > 0 { continue }
+    for purpose in purposes[portion.step] {
+      text.add("{indent}{describe_purpose(catalog, purpose)}\n")
+    }
   }
 
   text
+}
+
+fn describe_portion(portion: Portion, length: Pages) -> Text {
+  if portion.pages == length { return length.with_noun("page") }
+  which = if portion.pages_before == 0 {
+    "first"
+  } else if portion.pages_before + portion.pages == length {
+    "last"
+  } else {
+    "next"
+  }
+
+  "{which} {portion.pages.with_commas()} of {length.with_noun("page")}"
 }
 
 fn describe_purpose(catalog: Catalog, purpose: Purpose) -> Text {

@@ -1,0 +1,72 @@
+// Divides the reading list into weeks.
+import ./catalog { Pages }
+
+// What's read of one step in one week. Steps and weeks count from 0.
+pub data Portion { step: Size, week: Size, pages_before: Size, pages: Size }
+
+spec fn pages_in_week(portions: [Portion], week: Int) -> Int {
+  portions.sum(portion => if portion.week == week { portion.pages } else { 0 })
+}
+
+spec fn pages_of_step(portions: [Portion], step: Int) -> Int {
+  portions.sum(portion => if portion.step == step { portion.pages } else { 0 })
+}
+
+spec fn is_in_order(portions: [Portion]) -> Bool {
+  every at in 1..portions.size {
+    portions[at - 1].step <= portions[at].step and portions[at - 1].week <= portions[at].week
+  }
+}
+
+// A section that could fit in a week is kept whole. A longer one starts in whatever room is left.
+pub fn divide_into_weeks(lengths: [Pages], weekly_pages: Pages) -> List<Portion> {
+  claim every week: Size { pages_in_week(result, week) <= weekly_pages }
+  claim every step, length in lengths { pages_of_step(result, step) == length }
+  claim is_in_order(result)
+
+  var portions = List<Portion>(), week: Size = 0, filled: Size = 0
+  for step, length in lengths {
+    invariant filled <= weekly_pages and pages_in_week(portions, week) == filled
+    invariant every other: Size {
+      pages_in_week(portions, other) <= if other <= week { weekly_pages } else { 0 }
+    }
+
+    invariant every other: Size {
+      pages_of_step(portions, other) == if other < step { lengths[other] } else { 0 }
+    }
+
+    invariant is_in_order(portions)
+      and every portion in portions { portion.step <= step and portion.week <= week }
+
+    var done: Size = 0
+    while done < length {
+      invariant done <= length
+        and filled <= weekly_pages
+        and pages_in_week(portions, week) == filled
+      invariant every other: Size {
+        pages_in_week(portions, other) <= if other <= week { weekly_pages } else { 0 }
+      }
+
+      invariant every other: Size {
+        pages_of_step(portions, other)
+          == if other < step { lengths[other] } else if other == step { done } else { 0 }
+      }
+
+      invariant is_in_order(portions)
+        and every portion in portions { portion.step <= step and portion.week <= week }
+
+      room = weekly_pages - filled
+      if room == 0 or room < length <= weekly_pages {
+        week += 1
+        filled = 0
+      }
+
+      pages = min(length - done, weekly_pages - filled)
+      portions.push(Portion { step, week, pages_before: done, pages })
+      done += pages
+      filled += pages
+    }
+  }
+
+  portions
+}
