@@ -82,3 +82,21 @@ test "a section that's longer than a week is spread over several" with scenarios
     expect run_command("books.txt --pages-per-week 0").exit_code == 2
   })
 }
+
+test "each change of notation is marked, and books that share one need no change" with scenarios {
+  input = catalog_text("goals: c", ["A 1 >a", "B 1 a>b", "C 1 b>c"])
+    .replace("book: B\n", "book: B\nnotation: A\n")
+  with_tool(() => {
+    expect run_command("-", input: input).stdout.ends_with("""
+      Week 1 (3 pages)
+        1. A: 0 (1 page)
+             a: needed by step 2
+        2. B: 1 (1 page)
+             b: needed by step 3
+        -- Notation changes from A to C
+        3. C: 2 (1 page)
+             c: a goal
+
+      """)
+  })
+}

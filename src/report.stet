@@ -38,6 +38,12 @@ fn describe_week(catalog: Catalog, plan: Plan, purposes: [List<Purpose>], week: 
   var text = "Week {week[0].week + 1} ({week.sum(portion => portion.pages).with_noun("page")})\n"
   for portion in week {
     section = catalog.sections[plan.order[portion.step]]
+    if portion.pages_before == 0 and plan.change_at(catalog, portion.step) is some(before) {
+      text.add(
+        "  -- Notation changes from {catalog.notations[before]} to {catalog.notations[section.notation]}\n"
+      )
+    }
+
     number = "{portion.step + 1}".pad_start(number_width)
     text.add("  {number}. {cite(section)} ({describe_portion(portion, section.pages)})\n")
     if portion.pages_before > 0 { continue }
