@@ -1,7 +1,7 @@
 // Limits a search by its work and not by the clock, so that a file always gives the same list.
 
 // A unit of work is about one look at one section.
-pub type Budget { left: Int }
+pub type Budget { pub readonly left: Int }
 
 pub fn Budget.new(work: Int) -> Budget { Budget { left: work } }
 

@@ -10,6 +10,9 @@ pub const max_pages = 100_000
 
 pub type Pages = Int where 1 <= it <= max_pages
 
+// What one change of notation costs her, in pages.
+pub type SwitchCost = Int where 0 <= it <= max_pages
+
 pub data Section {
   book: Text,
   title: Text,

@@ -2,7 +2,7 @@
 import cli
 import io
 import system
-import ./catalog { Pages }
+import ./catalog { Pages, SwitchCost }
 import ./gaps
 import ./parse
 import ./plan
@@ -10,11 +10,19 @@ import ./report
 
 // Plans what to read, and in what order, to reach the ideas that you need.
 data Options {
-  file: cli.FileOrDash,        // your books, goals and what you know, or - for standard input
-  pages_per_week: Pages = 40,  // the most that you can read in a week
+  file: cli.FileOrDash,          // your books, goals and what you know, or - for standard input
+  pages_per_week: Pages = 40,    // the most that you can read in a week
+  switch_cost: SwitchCost = 10,  // what one change of notation costs you, in pages
+  effort: Effort = 10,           // how long to search for a cheaper list
 }
 
-Options is cli.Cli { file as "FILE", pages_per_week as "-w --pages-per-week" }
+Options is cli.Cli {
+  file as "FILE", pages_per_week as "-w --pages-per-week", switch_cost as "-s --switch-cost"
+}
+
+type Effort = Int where 1 <= it <= 100_000
+
+const work_per_effort = 10_000
 
 const missed_goal_code: u8 = 1
 const bad_input_code: u8 = 2
@@ -36,7 +44,8 @@ fn main() -> u8 {
   }
 
   found = gaps.find_gaps(catalog)
-  text = report.describe(catalog, plan.make_plan(catalog), found, options.pages_per_week)
+  chosen = plan.make_plan(catalog, options.switch_cost, options.effort * work_per_effort)
+  text = report.describe(catalog, chosen, found, options.pages_per_week)
   io.with_stdout(add => add(text)) catch e {
     return report_error(lost_output_code, "the output is incomplete: {e}")
   }

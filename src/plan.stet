@@ -1,21 +1,21 @@
 // Chooses and orders the sections to read.
-import bitset { BitSet }
-import ./arrange { arrange }
+import ./anneal { anneal, first_route }
 import ./budget { Budget }
-import ./catalog { Catalog, NotationId, SectionId }
-import ./route { is_route, open_goals, passes_check, trim }
+import ./catalog { Catalog, NotationId, SectionId, SwitchCost }
+import ./route { is_route, passes_check }
+import ./task { Task }
 
-pub data Plan { order: List<SectionId> }
+pub data Plan { order: List<SectionId>, switch_cost: SwitchCost, cost: Int }
 
-pub fn make_plan(catalog: Catalog) -> Plan {
+// `work` is the budget for each section that could be of use.
+pub fn make_plan(catalog: Catalog, switch_cost: SwitchCost, work: Int) -> Plan {
   claim is_route(catalog, result.order)
 
-  everything = List.filled_by(catalog.sections.size, id => Size(id))
-  sections = trim(catalog, open_goals(catalog), everything)
-  var budget = Budget(100_000_000)
-  order = arrange(catalog, sections, BitSet.of(catalog.known), 200, edit budget).order
-  if not passes_check(catalog, order) { panic("the search only proposes routes") }
-  Plan { order }
+  task = Task(catalog, switch_cost)
+  var budget = Budget(work * task.useful.size), best = first_route(task, edit budget)
+  if not best.order.is_empty() { best = anneal(task, best, work * task.useful.size) }
+  if not passes_check(catalog, best.order) { panic("the search only proposes routes") }
+  Plan { order: best.order, switch_cost, cost: best.cost }
 }
 
 // The notation that she leaves at this step, if it's in another one than the step before.

@@ -9,7 +9,12 @@ pub fn describe(catalog: Catalog, plan: Plan, gaps: [Gap], weekly_pages: Pages) 
   var paragraphs: List<Text> = [describe_goals(catalog, gaps)]
   portions = divide_into_weeks(plan.order.map(id => catalog.sections[id].pages), weekly_pages)
   purposes = find_purposes(catalog, plan.order)
-  for week in portions.chunks_by(portion => portion.week) {
+  weeks = portions.chunks_by(portion => portion.week)
+  if not weeks.is_empty() {
+    paragraphs[0].add(describe_totals(catalog, plan, weeks.size))
+  }
+
+  for week in weeks {
     paragraphs.push(describe_week(catalog, plan, purposes, week))
   }
 
@@ -30,6 +35,23 @@ fn describe_goals(catalog: Catalog, gaps: [Gap]) -> Text {
   }
 
   text
+}
+
+fn describe_totals(catalog: Catalog, plan: Plan, week_count: Int) -> Text {
+  pages = plan.order.sum(id => Int(catalog.sections[id].pages)).with_noun("page")
+  var changes = 0
+  for step in 0..plan.order.size {
+    if plan.change_at(catalog, step) is not none { changes += 1 }
+  }
+
+  charge = if changes == 0 {
+    "no change of notation"
+  } else {
+    "{changes.with_noun("change")} of notation at {plan.switch_cost.with_commas()}"
+  }
+
+  "Reading: {plan.order.size.with_noun("section")} in {week_count.with_noun("week")}\n"
+    + "Cost: {plan.cost.with_commas()} ({pages}, and {charge})\n"
 }
 
 fn describe_week(catalog: Catalog, plan: Plan, purposes: [List<Purpose>], week: [Portion]) -> Text {

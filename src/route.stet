@@ -35,16 +35,7 @@ pub fn open_goals(catalog: Catalog) -> List<IdeaId> {
   catalog.goals.filter(goal => reachable.has(goal) and not catalog.known.has(goal))
 }
 
-// Drops sections until each one that's left is needed for the goals, trying the last ones first.
-pub fn trim(catalog: Catalog, goals: [IdeaId], take sections: List<SectionId>) -> List<SectionId> {
-  for at in reverse 0..sections.size {
-    if can_skip(catalog, goals, sections, at) { _ = sections.remove(at) }
-  }
-
-  sections
-}
-
-fn can_skip(catalog: Catalog, goals: [IdeaId], sections: [SectionId], at: Size) -> Bool {
+pub fn can_skip(catalog: Catalog, goals: [IdeaId], sections: [SectionId], at: Size) -> Bool {
   require at < sections.size
   claim if not result
       and (every goal in goals { catalog.goals.has(goal) and is_reachable(catalog, goal) }) {

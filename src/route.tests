@@ -13,10 +13,4 @@ test "the check accepts a route, and refuses each way of breaking the rules" {
 test "a section is spare even if the others have to be reordered without it" {
   catalog = catalog_of("goals: g, h", ["A 1 >a", "A 1 a>g", "B 1 >a,h"])
   expect not passes_check(catalog, [0, 1, 2])
-  expect trim(catalog, catalog.goals, [0, 1, 2]) == [1, 2]
-}
-
-test "trimming keeps the way into a circle" {
-  catalog = catalog_of("goals: a, b", ["A 1 b>a", "A 1 a>b", "B 9 >a"])
-  expect trim(catalog, catalog.goals, [0, 1, 2]) == [1, 2]
 }

@@ -1,0 +1,98 @@
+// Finds a cheap route quickly, by simulated annealing. Each move gives the sections made-up prices
+// that favor most of the current route, and then picks the cheapest way to each idea.
+import bitset { BitSet }
+import random
+import ./budget { Budget }
+import ./catalog { IdeaId, SectionId }
+import ./task { Route, Task }
+
+// How many orders are followed at once. Most routes are thrown away, so a rough order will do.
+const width = 3
+
+// The longest run of steps that one move tries to replace.
+const max_run = 8
+
+pub fn first_route(task: Task, edit budget: Budget) -> Route {
+  route_at(task, task.catalog.sections.map(section => F64(section.pages)), edit budget)
+}
+
+// Returns the cheapest route that it meets, which may be `start`.
+pub fn anneal(task: Task, take start: Route, work: Int) -> Route {
+  require not start.order.is_empty()
+
+  var budget = Budget(work), rng = random.new(1), current = start, best = start
+  average_step = F64(start.cost) / F64(start.order.size)
+  while not budget.is_spent() {
+    candidate = route_at(task, shaken_prices(task, current, edit rng), edit budget)
+    if candidate.cost < best.cost { best = candidate }
+
+    temperature = 0.5 * average_step * F64(budget.left) / F64(work)
+    if F64(candidate.cost - current.cost) <= -temperature * rng.float().ln() { current = candidate }
+  }
+
+  best
+}
+
+// Makes the route's sections nearly free, apart from one run of them, and favors one notation.
+fn shaken_prices(task: Task, route: Route, edit rng: random.Rng) -> List<F64> {
+  sections = task.catalog.sections
+  favorite = sections[task.useful[rng.below(task.useful.size)]].notation
+  penalty = F64(task.switch_cost) * rng.float()
+  var prices = List.filled(sections.size, 0.0)
+  for id in task.useful {
+    prices[id] = F64(sections[id].pages) * (0.5 + rng.float())
+    if sections[id].notation != favorite { prices[id] += penalty }
+  }
+
+  run_start = rng.below(route.order.size)
+  run_end = run_start + 1 + rng.below(max_run)
+  for at, id in route.order {
+    prices[id] *= if run_start <= at < run_end { 1.0 + 3.0 * rng.float() } else { 0.01 }
+  }
+
+  prices
+}
+
+fn route_at(task: Task, prices: [F64], edit budget: Budget) -> Route {
+  budget.spend(20 * task.useful.size + prices.size)
+  task.route_from(cheapest_sections(task, prices), width, edit budget)
+}
+
+type Offer { price: F64, section: SectionId }
+
+fn is_cheaper(a: Offer, b: Offer) -> Bool { a.price < b.price }
+
+// Returns sections that reach the goals, in an order that can be read. A section is priced with
+// all its background, so what two sections share counts twice. That's only a guide to the choice.
+fn cheapest_sections(task: Task, prices: [F64]) -> List<SectionId> {
+  var totals = copy prices, missing = task.needs.map(needs => needs.size), offers = Heap<Offer>()
+  for id in task.useful {
+    if missing[id] == 0 {
+      offers.push(Offer { price: totals[id], section: id }, is_cheaper)
+    }
+  }
+
+  var learned = copy task.known, lessons = List<(IdeaId, SectionId)>()
+  while offers.pop(is_cheaper) is some(offer) {
+    for idea in task.catalog.sections[offer.section].teaches {
+      if not learned.add(idea) { continue }
+      lessons.push((idea, offer.section))
+      for user in task.users[idea] {
+        totals[user] += offer.price
+        missing[user] -= 1
+        if missing[user] == 0 {
+          offers.push(Offer { price: totals[user], section: user }, is_cheaper)
+        }
+      }
+    }
+  }
+
+  var wanted = BitSet.of(task.goals), chosen = List<SectionId>()
+  for (idea, id) in reverse lessons {
+    if not wanted.has(idea) or chosen.last() == id { continue }
+    chosen.push(id)
+    for need in task.needs[id] { wanted.add(need) }
+  }
+
+  chosen.reversed()
+}

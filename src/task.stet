@@ -1,0 +1,96 @@
+// The catalog as the searches see it: only what could help, indexed by idea.
+import bitset { BitSet }
+import ./arrange { arrange }
+import ./budget { Budget }
+import ./catalog { Catalog, IdeaId, SectionId, SwitchCost }
+import ./gaps { reachable_ideas }
+import ./route { can_skip, open_goals }
+import ./study { add_all, has_all }
+
+pub data Task {
+  catalog: read Catalog,
+  switch_cost: SwitchCost,
+  known: BitSet,
+  goals: List<IdeaId>,
+  useful: List<SectionId>,          // those that can be read, and could lead to a goal
+  needs: List<List<IdeaId>>,        // for each section, what it assumes that she doesn't know
+  teachers: List<List<SectionId>>,  // for each idea, the useful sections that teach it
+  users: List<List<SectionId>>,     // for each idea, the useful sections that need it
+}
+
+pub fn Task.new(catalog: Catalog, switch_cost: SwitchCost) -> Task {
+  known = BitSet.of(catalog.known)
+  goals = open_goals(catalog)
+  needs = catalog.sections.map(section => section.assumes.filter(idea => not known.has(idea)))
+
+  reachable = reachable_ideas(catalog)
+  var readable_teachers = List.filled(catalog.ideas.size, List<SectionId>())
+  for id, section in catalog.sections {
+    if not has_all(reachable, section.assumes) { continue }
+    for idea in section.teaches {
+      if not section.assumes.has(idea) { readable_teachers[idea].push(id) }
+    }
+  }
+
+  // Works back from the goals.
+  var teachers = List.filled(catalog.ideas.size, List<SectionId>()), users = copy teachers
+  var useful = BitSet.new(), wanted = BitSet.of(goals), pending = copy goals
+  while pending.pop() is some(idea) {
+    teachers[idea] = readable_teachers[idea]
+    for id in teachers[idea] {
+      if not useful.add(id) { continue }
+      for need in needs[id] {
+        users[need].push(id)
+        if wanted.add(need) { pending.push(need) }
+      }
+    }
+  }
+
+  Task { catalog, switch_cost, known, goals, useful: useful.list(), needs, teachers, users }
+}
+
+// A reading list that keeps the rules. It costs its pages, plus `switch_cost` for each change.
+pub data Route { order: List<SectionId>, cost: Int }
+
+pub fn Task.pages(self, sections: [SectionId]) -> Int {
+  sections.sum(id => Int(@catalog.sections[id].pages))
+}
+
+// Makes a route from some sections that are enough to reach the goals.
+pub fn Task.route_from(
+  self,
+  take sections: List<SectionId>,
+  width: Size,
+  edit budget: Budget,
+) -> Route {
+  needed = @trim(sections, edit budget)
+  arrangement = arrange(@catalog, needed, @known, width, edit budget)
+  cost = @pages(needed) + @switch_cost * max(arrangement.stints - 1, 0)
+  Route { order: arrangement.order, cost }
+}
+
+// Drops sections until each one that's left is needed for the goals, trying the last ones first.
+pub fn Task.trim(self, take sections: List<SectionId>, edit budget: Budget) -> List<SectionId> {
+  var teacher_counts = List.filled(@catalog.ideas.size, 0)
+  for id in sections {
+    for idea in @catalog.sections[id].teaches { teacher_counts[idea] += 1 }
+  }
+
+  // The only teacher of a required idea has to stay, which spares most sections the slow test.
+  var required = BitSet.of(@goals)
+  for at in reverse 0..sections.size {
+    section = @catalog.sections[sections[at]]
+    if not section.teaches.any(idea => required.has(idea) and teacher_counts[idea] == 1) {
+      budget.spend(3 * sections.size)
+      if can_skip(@catalog, @goals, sections, at) {
+        for idea in section.teaches { teacher_counts[idea] -= 1 }
+        _ = sections.remove(at)
+        continue
+      }
+    }
+
+    add_all(edit required, @needs[sections[at]])
+  }
+
+  sections
+}
