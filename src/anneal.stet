@@ -33,7 +33,7 @@ pub fn anneal(task: Task, take start: Route, work: Int) -> Route {
   best
 }
 
-// Makes the route's sections nearly free, apart from one run of them, and favors one notation.
+// Discounts the route's sections, apart from one run of them, and favors one notation.
 fn shaken_prices(task: Task, route: Route, edit rng: random.Rng) -> List<F64> {
   sections = task.catalog.sections
   favorite = sections[task.useful[rng.below(task.useful.size)]].notation
@@ -44,49 +44,62 @@ fn shaken_prices(task: Task, route: Route, edit rng: random.Rng) -> List<F64> {
     if sections[id].notation != favorite { prices[id] += penalty }
   }
 
+  // A deep discount makes a small move, and a slight one lets the whole route change.
+  discount = (-7.0 * rng.float()).exp()
   run_start = rng.below(route.order.size)
   run_end = run_start + 1 + rng.below(max_run)
   for at, id in route.order {
-    prices[id] *= if run_start <= at < run_end { 1.0 + 3.0 * rng.float() } else { 0.01 }
+    prices[id] *= if run_start <= at < run_end { 1.0 + 3.0 * rng.float() } else { discount }
   }
 
   prices
 }
 
 fn route_at(task: Task, prices: [F64], edit budget: Budget) -> Route {
-  budget.spend(20 * task.useful.size + prices.size)
-  task.route_from(cheapest_sections(task, prices), width, edit budget)
+  sections = cheapest_sections(task, prices)
+  budget.spend(task.useful.size * (20 + sections.size / 4) + prices.size + task.catalog.ideas.size)
+  task.route_from(sections, width, edit budget)
 }
 
 type Offer { price: F64, section: SectionId }
 
 fn is_cheaper(a: Offer, b: Offer) -> Bool { a.price < b.price }
 
-// Returns sections that reach the goals, in an order that can be read. A section is priced with
-// all its background, so what two sections share counts twice. That's only a guide to the choice.
-fn cheapest_sections(task: Task, prices: [F64]) -> List<SectionId> {
-  var totals = copy prices, missing = task.needs.map(needs => needs.size), offers = Heap<Offer>()
+// Learns every idea, cheapest first, and returns each with the section that taught it. A section is
+// priced together with the set of those that lead up to it, so shared background counts once.
+fn cheapest_lessons(task: Task, prices: [F64]) -> List<(IdeaId, SectionId)> {
+  var missing = task.needs.map(needs => needs.size), offers = Heap<Offer>()
   for id in task.useful {
     if missing[id] == 0 {
-      offers.push(Offer { price: totals[id], section: id }, is_cheaper)
+      offers.push(Offer { price: prices[id], section: id }, is_cheaper)
     }
   }
 
+  var backgrounds = List.filled(prices.size, BitSet.new())
   var learned = copy task.known, lessons = List<(IdeaId, SectionId)>()
   while offers.pop(is_cheaper) is some(offer) {
+    var path = replace(edit backgrounds[offer.section], BitSet.new())
+    path.add(offer.section)
     for idea in task.catalog.sections[offer.section].teaches {
       if not learned.add(idea) { continue }
       lessons.push((idea, offer.section))
       for user in task.users[idea] {
-        totals[user] += offer.price
+        backgrounds[user].add_all(path)
         missing[user] -= 1
-        if missing[user] == 0 {
-          offers.push(Offer { price: totals[user], section: user }, is_cheaper)
-        }
+        if missing[user] > 0 { continue }
+        var price = prices[user]
+        for id in backgrounds[user].iter() { price += prices[id] }
+        offers.push(Offer { price, section: user }, is_cheaper)
       }
     }
   }
 
+  lessons
+}
+
+// Returns sections that reach the goals, in an order that can be read.
+fn cheapest_sections(task: Task, prices: [F64]) -> List<SectionId> {
+  lessons = cheapest_lessons(task, prices)
   var wanted = BitSet.of(task.goals), chosen = List<SectionId>()
   for (idea, id) in reverse lessons {
     if not wanted.has(idea) or chosen.last() == id { continue }
