@@ -12,10 +12,11 @@ pub data Task {
   switch_cost: SwitchCost,
   known: BitSet,
   goals: List<IdeaId>,
-  useful: List<SectionId>,          // those that can be read, and could lead to a goal
-  needs: List<List<IdeaId>>,        // for each section, what it assumes that she doesn't know
+  useful: List<SectionId>,  // those that can be read, and could lead to a goal
+  needs: List<List<IdeaId>>,  // for each section, what it assumes that she doesn't know
   teachers: List<List<SectionId>>,  // for each idea, the useful sections that teach it
-  users: List<List<SectionId>>,     // for each idea, the useful sections that need it
+  users: List<List<SectionId>>,  // for each idea, the useful sections that need it
+  depths: List<Int>,  // for each idea, how many sections deep it lies, by the shallowest way
 }
 
 pub fn Task.new(catalog: Catalog, switch_cost: SwitchCost) -> Task {
@@ -46,7 +47,34 @@ pub fn Task.new(catalog: Catalog, switch_cost: SwitchCost) -> Task {
     }
   }
 
-  Task { catalog, switch_cost, known, goals, useful: useful.list(), needs, teachers, users }
+  depths = find_depths(catalog, useful.list(), needs, users)
+  Task { catalog, switch_cost, known, goals, useful: useful.list(), needs, teachers, users, depths }
+}
+
+// Every idea that a useful section teaches has a depth of at least 1.
+fn find_depths(
+  catalog: Catalog,
+  useful: [SectionId],
+  needs: [List<IdeaId>],
+  users: [List<SectionId>],
+) -> List<Int> {
+  var depths = List.filled(catalog.ideas.size, 0), missing = needs.map(ideas => ideas.size)
+  var ready = useful.filter(id => missing[id] == 0), depth = 0
+  while not ready.is_empty() {
+    depth += 1
+    for id in replace(edit ready, []) {
+      for idea in catalog.sections[id].teaches {
+        if depths[idea] > 0 { continue }
+        depths[idea] = depth
+        for user in users[idea] {
+          missing[user] -= 1
+          if missing[user] == 0 { ready.push(user) }
+        }
+      }
+    }
+  }
+
+  depths
 }
 
 // A reading list that keeps the rules. It costs its pages, plus `switch_cost` for each change.
