@@ -24,8 +24,8 @@ pub fn find_bound(task: Task, decisions: [Decision], width: Size, edit budget: B
 
   // The chosen sections force some changes, even if all that the undecided ones teach is given.
   var given = copy task.known
-  for id in task.useful {
-    if decisions[id] == :undecided { add_all(edit given, task.catalog.sections[id].teaches) }
+  for idea, teachers in task.teachers {
+    if teachers.any(id => decisions[id] == :undecided) { given.add(idea) }
   }
 
   changes = max(arrange(task.catalog, chosen, given, width, edit budget).fewest_stints - 1, 0)

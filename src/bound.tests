@@ -34,3 +34,8 @@ test "a change is charged once the chosen sections force it" {
   expect bound_of("goals: g", rows, "?++")?.cost == 13
   expect bound_of("goals: g", rows, "+++")?.cost == 23
 }
+
+test "an undecided section doesn't excuse a change by teaching what it assumes" {
+  rows: List<Str> = ["A 1 >a", "A 1 b>g", "A 1 x>g", "A 1 b>b,x", "B 1 a>b"]
+  expect bound_of("goals: g", rows, "++-?+")?.cost == 23
+}

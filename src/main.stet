@@ -13,16 +13,17 @@ data Options {
   file: cli.FileOrDash,          // your books, goals and what you know, or - for standard input
   pages_per_week: Pages = 40,    // the most that you can read in a week
   switch_cost: SwitchCost = 10,  // what one change of notation costs you, in pages
-  effort: Effort = 10,           // how long to search for a cheaper list
+  effort: Effort = 1,            // search N times as long for a cheaper list
 }
 
 Options is cli.Cli {
   file as "FILE", pages_per_week as "-w --pages-per-week", switch_cost as "-s --switch-cost"
 }
 
-type Effort = Int where 1 <= it <= 100_000
+type Effort = Int where 1 <= it <= 100
 
-const work_per_effort = 10_000
+// This takes a few seconds.
+const work_per_effort = 300_000_000
 
 const missed_goal_code: u8 = 1
 const bad_input_code: u8 = 2

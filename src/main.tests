@@ -39,6 +39,7 @@ test "a goal that's out of reach is named, the others are planned, and the exit 
     Goals out of reach: z
     Reading: 3 sections in 1 week
     Cost: 6 (6 pages, and no change of notation)
+    No list costs less.
 
     Week 1 (6 pages)
       1. A: 2 (2 pages)

@@ -1,7 +1,11 @@
+import ./gaps { find_gaps }
+import ./model { cost_of, small_shelf, solve }
+import ./purposes { find_purposes }
+import ./report { describe }
 import ./samples { catalog_of }
 
 fn planned(header: Str, rows: [Str], switch_cost: SwitchCost) -> (List<SectionId>, Int) {
-  plan = make_plan(catalog_of(header, rows), switch_cost, 100_000)
+  plan = make_plan(catalog_of(header, rows), switch_cost, 1_000_000)
   (plan.order, plan.cost)
 }
 
@@ -21,4 +25,51 @@ test "a spare section isn't kept to save a change of notation" {
   // Starting with section 0 would cost 14.
   rows: List<Str> = ["A 1 >p", "A 1 p>z", "B 1 >p,q", "B 1 z,q>g"]
   expect planned("goals: g", rows, 10) == ([2, 1, 3], 23)
+}
+
+type Charge = Int where 0 <= it <= 20
+type Work = Int where 0 <= it <= 10_000
+
+test "agrees with the model, however little work it's given" (
+  seed: u32,
+  switch_cost: Charge,
+  work: Work,
+) {
+  catalog = small_shelf(seed)
+  answers = solve(catalog)
+  least = answers.least_cost(catalog, switch_cost)
+  expect find_gaps(catalog).map(gap => gap.idea) == answers.unreachable
+
+  hurried = make_plan(catalog, switch_cost, work)
+  thorough = make_plan(catalog, switch_cost, 1_000_000)
+  expect hurried.floor <= least and thorough.floor == least and thorough.cost == least
+  for plan in [hurried, thorough] {
+    expect answers.routes.has(plan.order)
+    expect plan.cost == cost_of(catalog, plan.order, switch_cost)
+  }
+}
+
+test "every step names a goal, or a later step that assumes what it teaches" (seed: u32) {
+  catalog = small_shelf(seed)
+  order = make_plan(catalog, 5, 10_000).order
+  for at, purposes in find_purposes(catalog, order) {
+    expect not purposes.is_empty()
+    for purpose in purposes {
+      expect catalog.sections[order[at]].teaches.has(purpose.idea)
+      expect purpose.is_goal == catalog.goals.has(purpose.idea)
+      expect purpose.is_goal or not purpose.needed_by.is_empty()
+      for step, id in order {
+        assumes = catalog.sections[id].assumes.has(purpose.idea)
+        expect purpose.needed_by.has(step) == (step > at and assumes)
+      }
+    }
+  }
+}
+
+test "the report says when the search stopped before it was sure" {
+  catalog = catalog_of("goals: g", ["A 10 >a", "A 5 a>g", "B 4 >a"])
+  expect describe(catalog, make_plan(catalog, 5, 1_000_000), [], 40)
+    .contains("Cost: 14 (9 pages, and 1 change of notation at 5)\nNo list costs less.\n")
+  expect describe(catalog, make_plan(catalog, 5, 20), [], 40)
+    .contains("\nThis is the cheapest list found. None costs less than 9, and")
 }

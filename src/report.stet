@@ -50,8 +50,14 @@ fn describe_totals(catalog: Catalog, plan: Plan, week_count: Int) -> Text {
     "{changes.with_noun("change")} of notation at {plan.switch_cost.with_commas()}"
   }
 
+  verdict = if plan.floor == plan.cost {
+    "No list costs less."
+  } else {
+    "This is the cheapest list found. None costs less than {plan.floor.with_commas()}, and a higher --effort searches further."
+  }
+
   "Reading: {plan.order.size.with_noun("section")} in {week_count.with_noun("week")}\n"
-    + "Cost: {plan.cost.with_commas()} ({pages}, and {charge})\n"
+    + "Cost: {plan.cost.with_commas()} ({pages}, and {charge})\n{verdict}\n"
 }
 
 fn describe_week(catalog: Catalog, plan: Plan, purposes: [List<Purpose>], week: [Portion]) -> Text {

@@ -14,7 +14,7 @@ pub data Task {
   goals: List<IdeaId>,
   useful: List<SectionId>,  // those that can be read, and could lead to a goal
   needs: List<List<IdeaId>>,  // for each section, what it assumes that she doesn't know
-  teachers: List<List<SectionId>>,  // for each idea, the useful sections that teach it
+  teachers: List<List<SectionId>>,  // for each idea, the useful sections that could introduce it
   users: List<List<SectionId>>,  // for each idea, the useful sections that need it
   depths: List<Int>,  // for each idea, how many sections deep it lies, by the shallowest way
 }

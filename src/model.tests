@@ -1,0 +1,92 @@
+// A slow, plain version of the spec, and small shelves of books to try it on. It calls nothing of
+// the program's.
+import random
+import ./catalog { Catalog, Pages, Section }
+
+// Returns up to 10 sections in 3 notations. Most of them build on lower-numbered ideas, so that
+// routes are long, and the rest may assume anything, so that there are circles and dead ends.
+pub fn small_shelf(seed: u32) -> Catalog {
+  var rng = random.new(seed)
+  ideas = List.filled_by(rng.between(4, 7), idea => Size(idea))
+  var sections = List<Section>()
+  for id in 0..rng.between(6, 10) {
+    topic = ideas[id % ideas.size]
+    background = if rng.chance(0.2) { ideas[..] } else { ideas[..topic] }
+    var teaches: List<Size> = [topic]
+    if rng.chance(0.3) { teaches.push_unique(ideas[rng.below(ideas.size)]) }
+    notation = rng.below(3)
+    sections.push(Section {
+      book: "book {notation}",
+      title: "{id}",
+      notation,
+      pages: Pages(rng.between(1, 9)),
+      assumes: rng.sample(background, min(rng.below(4), background.size)),
+      teaches,
+    })
+  }
+
+  Catalog {
+    ideas: ideas.map(idea => "idea {idea}"),
+    notations: ["A", "B", "C"],
+    sections,
+    known: rng.sample(ideas, rng.below(2)),
+    goals: rng.sample(ideas, rng.between(1, 4)),
+  }
+}
+
+fn knows(catalog: Catalog, read: [Size], idea: Size) -> Bool {
+  catalog.known.has(idea) or read.any(id => catalog.sections[id].teaches.has(idea))
+}
+
+pub fn cost_of(catalog: Catalog, order: [Size], switch_cost: Int) -> Int {
+  var cost = 0
+  for at, id in order {
+    cost += catalog.sections[id].pages
+    if at > 0 and catalog.sections[order[at - 1]].notation != catalog.sections[id].notation {
+      cost += switch_cost
+    }
+  }
+
+  cost
+}
+
+// Every order that can be read, and in which each section teaches something new. A section that
+// teaches nothing new could be removed.
+fn all_orders(catalog: Catalog) -> List<List<Size>> {
+  var orders: List<List<Size>> = [[]], next = 0
+  while next < orders.size {
+    order = copy orders[next]
+    next += 1
+    for id, section in catalog.sections {
+      if section.assumes.all(idea => knows(catalog, order, idea))
+          and not section.teaches.all(idea => knows(catalog, order, idea)) {
+        orders.push(order + [Size(id)])
+      }
+    }
+  }
+
+  orders
+}
+
+pub data Answers { unreachable: List<Size>, routes: List<List<Size>> }
+
+pub fn solve(catalog: Catalog) -> Answers {
+  orders = all_orders(catalog)
+  unreachable = List
+    .filled_by(catalog.ideas.size, idea => Size(idea))
+    .filter(idea => not orders.any(order => knows(catalog, order, idea)))
+  enough = orders.filter(order => {
+    catalog.goals.all(goal => unreachable.has(goal) or knows(catalog, order, goal))
+  })
+
+  sets = Set.of(enough.map(order => order.sorted())).keys()
+  routes = enough.filter(order => {
+    not sets.any(set => set.size < order.size and set.all(id => order.has(id)))
+  })
+
+  Answers { unreachable, routes }
+}
+
+pub fn Answers.least_cost(self, catalog: Catalog, switch_cost: Int) -> Int {
+  @routes.map(order => cost_of(catalog, order, switch_cost)).min() else panic("there is a route")
+}

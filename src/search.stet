@@ -1,0 +1,85 @@
+// Looks for the cheapest route by branch and bound, deciding on sections from the goals backward.
+import ./bound { Bound, Decision, chosen_sections, find_bound, wanted_ideas }
+import ./budget { Budget }
+import ./catalog { IdeaId }
+import ./task { Route, Task }
+
+// No route costs less than `floor`.
+pub data Outcome { best: Route, floor: Int }
+
+pub fn Outcome.is_settled(self) -> Bool { @floor == @best.cost }
+
+// No route that keeps to these decisions costs less than `floor`.
+type Branch { floor: Int, decisions: List<Decision> }
+
+fn is_lower(a: Branch, b: Branch) -> Bool { a.floor < b.floor }
+
+// Tries to beat `start`, until the work runs out. `width` is for `arrange`.
+pub fn search(task: Task, take start: Route, width: Size, work: Int) -> Outcome {
+  var root = Branch { floor: 0, decisions: List.filled(task.needs.size, Decision.dropped) }
+  for id in task.useful { root.decisions[id] = :undecided }
+
+  // `floor` covers the branches that are left unfinished.
+  var budget = Budget(work), best = start, floor = best.cost, branches = Heap<Branch>()
+  branches.push(root, is_lower)
+  while branches.pop(is_lower) is some(branch) and branch.floor < best.cost {
+    if budget.is_spent() {
+      floor = min(floor, branch.floor)
+      break
+    }
+
+    bound = find_bound(task, branch.decisions, width, edit budget) else continue
+    if bound.cost >= best.cost { continue }
+    open = open_ideas(task, branch.decisions)
+    if not open.is_empty() {
+      for child in split(task, branch, bound, open, best.cost) { branches.push(child, is_lower) }
+      continue
+    }
+
+    chosen = chosen_sections(task, branch.decisions)
+    route = task.route_from(chosen, width, edit budget)
+
+    // If none was spare, they're a route. It meets its bound unless `arrange` was narrowed.
+    if route.order.size == chosen.size { floor = min(floor, max(branch.floor, bound.cost)) }
+    if route.cost < best.cost { best = route }
+  }
+
+  Outcome { floor: min(floor, best.cost), best }
+}
+
+// The wanted ideas that have an undecided teacher. One that a chosen section teaches may still be
+// open, since that section could be in a circle.
+fn open_ideas(task: Task, decisions: [Decision]) -> List<IdeaId> {
+  wanted_ideas(task, decisions)
+    .list()
+    .filter(idea => { task.teachers[idea].any(id => decisions[id] == :undecided) })
+}
+
+// Splits a branch by which undecided teacher of one idea is the first to be chosen, if any is. It
+// leaves out routes that can't cost less than `to_beat`.
+fn split(task: Task, branch: Branch, bound: Bound, open: [IdeaId], to_beat: Int) -> List<Branch> {
+  var decisions = copy branch.decisions
+  for id in task.useful {
+    if decisions[id] == :undecided and bound.cost + bound.surcharges[id] >= to_beat {
+      decisions[id] = :dropped
+    }
+  }
+
+  // Takes an idea that nothing teaches yet, with the fewest choices, and nearest the goals.
+  idea = open.min_by(idea => {
+    teachers = task.teachers[idea]
+    is_taught = teachers.any(id => decisions[id] == :chosen)
+    (is_taught, teachers.count(id => decisions[id] == :undecided), -task.depths[idea])
+  }) else panic("only a branch with an open idea is split")
+
+  var children = List<Branch>()
+  for id in task.teachers[idea] {
+    if decisions[id] != :undecided { continue }
+    decisions[id] = :chosen
+    children.push(Branch { floor: max(branch.floor, bound.cost + bound.surcharges[id]), decisions })
+    decisions[id] = :dropped
+  }
+
+  children.push(Branch { floor: max(branch.floor, bound.cost), decisions })
+  children
+}
