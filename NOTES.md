@@ -8,6 +8,8 @@
   for any two notations, and it's charged at every change, including a change back.
 - **What if only some goals can be reached?** The list covers those, the others are named, and the
   exit code is 1.
+- **Does the list have to be the cheapest?** The spec only demands that no section is spare. The
+  search looks for the cheapest within a fixed amount of work, and the output says if it isn't sure.
 
 ## Rules that must always hold
 1. I'm never sent to a section before I know, or have been taught, everything that it assumes.
@@ -20,3 +22,18 @@
    change of notation is charged.
 6. No week has more pages than I asked for, and the weeks hold every page of the list, in order.
 7. Each section says which later step, or which goal, needs it.
+
+## Other rules
+- The same file and options always give the same list. Among lists of equal cost, no particular one
+  is promised.
+- The first notation is free, and a change of notation takes up none of a week's pages.
+- A section that fits in a week is never split. A longer one starts in whatever room is left, and
+  its purposes are printed where it starts.
+- An idea is credited to the first step that teaches it. Ideas that nothing on the list needs aren't
+  printed.
+- Every idea that's out of reach is named, goals first, even if no goal depends on it. Only a goal
+  changes the exit code.
+- A section that assumes an idea doesn't count as teaching it.
+- A name is printed as it was first spelled, with control characters replaced.
+- A file with no goals, a book that's listed twice, or two sections of one book with the same name
+  is refused. Only the first mistake is reported.

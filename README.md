@@ -1,3 +1,107 @@
 # reading-path
 
-Picks and orders sections from several textbooks to reach the ideas that you need.
+Picks and orders sections from several textbooks to reach the ideas that you need. It skips what you
+know, counts shared background once, and charges for each change of notation. It prints a weekly
+reading list that says which later step needs each section, and names the ideas that your books
+can't reach.
+
+Build it with `stet build -o reading-path`, and try it:
+
+    ./reading-path examples/spectral.txt
+
+```text
+Goals to reach: spectral theorem, Fredholm alternative
+Reading: 6 sections in 3 weeks
+Cost: 93 (83 pages, and 1 change of notation at 10)
+No list costs less.
+
+Week 1 (34 pages)
+  1. Abbot, Linear Analysis: 2 Normed spaces (18 pages)
+       bounded operators: needed by steps 2, 4
+  2. Abbot, Linear Analysis: 7 Compact operators (16 pages)
+       compact operators: needed by steps 5, 6
+
+Week 2 (38 pages)
+  -- Notation changes from Abbot, Linear Analysis to Brandt, Operators on Hilbert Space
+  3. Brandt, Operators on Hilbert Space: I.1 Inner products (15 pages)
+       Hilbert spaces: needed by step 4
+       orthonormal bases: needed by step 5
+  4. Brandt, Operators on Hilbert Space: II.2 Adjoints (9 pages)
+       adjoints: needed by steps 5, 6
+  5. Brandt, Operators on Hilbert Space: II.5 Diagonalization (14 pages)
+       spectral theorem: a goal
+
+Week 3 (11 pages)
+  6. Brandt, Integral Equations: 3 The alternative (11 pages)
+       Fredholm alternative: a goal
+
+Out of reach
+  K-theory: no section teaches it
+```
+
+## Your file
+
+```text
+# A line that begins with # is a comment. Indentation is up to you.
+goals: spectral theorem
+known: vector spaces, determinants
+
+book: Linear Algebra
+  section: 5 Eigenvalues
+    pages: 20
+    assumes: vector spaces, determinants
+    teaches: eigenvalues, eigenvectors
+
+book: Seminar notes
+  notation: Linear Algebra
+  section: Week 3
+    pages: 6
+    assumes: eigenvectors
+    teaches: spectral theorem
+```
+
+- Commas separate ideas, except inside brackets, as in `(p,q)-forms`. Case and extra spaces don't
+  matter. `goals:`, `known:`, `assumes:` and `teaches:` may be repeated.
+- Each section needs `pages:` (1 to 100,000) and `teaches:`.
+- Each book has its own notation, named after it. To share one, put `notation:` above the book's
+  first section, with another book's title or a name that you give to both.
+- As you make progress, add to `known:` and run it again.
+
+## Options
+
+| Option | Default | Meaning |
+|-|-|-|
+| `-w`, `--pages-per-week N` | 40 | The most that you can read in a week |
+| `-s`, `--switch-cost N` | 10 | What one change of notation costs you, in pages |
+| `--effort N` | 1 | Search N times as long, up to 100 |
+
+Give `-` as the file to read standard input. The exit code is 0 if every goal is reached, 1 if one
+is out of reach, 2 for a mistake in the file or the options, and 3 if the output couldn't be written.
+
+A list costs its pages plus its changes of notation. Finding the cheapest is a hard problem, so the
+search stops after about four seconds for each unit of effort. With about 70 sections that overlap
+heavily, that's enough to say "No list costs less". With more, you may get the cheapest list that it
+found, and a cost that no list can beat. `--effort 100` can take over a gigabyte of memory.
+
+## What you can rely on
+
+These are about the catalog as it was read, and the results before they're put into words.
+
+**Proved**
+- An idea is called out of reach exactly when no order of reading reaches it. Sections that explain
+  each other in a circle don't count.
+- No week has more pages than you asked for, and the weeks hold each section's full length, in the
+  list's order.
+
+**Checked on every run,** by a check that's proved to accept only lists that keep these rules. If
+the search ever proposed another, the program would stop without printing it.
+- Every section comes after all that it assumes is known or taught.
+- The list reaches every goal that can be reached.
+- Without any one of its sections, no order of the others reaches all those goals.
+
+**Only tested**
+- That the search's list passes that check, its cost, "No list costs less" and the cost that no list
+  can beat. They're compared with a model that tries every order, on small catalogs.
+- Which later steps need a section, the reason given for an idea that's out of reach, and that only
+  long sections are split.
+- Reading the file, and wording the output.

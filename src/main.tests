@@ -103,3 +103,14 @@ test "each change of notation is marked, and books that share one need no change
       """)
   })
 }
+
+const example: [u8] = embed "../examples/spectral.txt"
+const example_output: [u8] = embed "../examples/spectral.out"
+
+test "the README's example" with scenarios {
+  with_tool(() => {
+    result = run_command("-", input: example)
+    expect result.exit_code == 0 and result.stdout.bytes == example_output
+    expect run_command("- --switch-cost 0", input: example).stdout.contains("Cost: 79 (79 pages")
+  })
+}

@@ -71,5 +71,5 @@ test "the report says when the search stopped before it was sure" {
   expect describe(catalog, make_plan(catalog, 5, 1_000_000), [], 40)
     .contains("Cost: 14 (9 pages, and 1 change of notation at 5)\nNo list costs less.\n")
   expect describe(catalog, make_plan(catalog, 5, 20), [], 40)
-    .contains("\nThis is the cheapest list found. None costs less than 9, and")
+    .contains("\nThis is the cheapest list found. None costs less than 9. ")
 }

@@ -53,7 +53,7 @@ fn describe_totals(catalog: Catalog, plan: Plan, week_count: Int) -> Text {
   verdict = if plan.floor == plan.cost {
     "No list costs less."
   } else {
-    "This is the cheapest list found. None costs less than {plan.floor.with_commas()}, and a higher --effort searches further."
+    "This is the cheapest list found. None costs less than {plan.floor.with_commas()}. --effort sets how long to search."
   }
 
   "Reading: {plan.order.size.with_noun("section")} in {week_count.with_noun("week")}\n"

@@ -10,3 +10,8 @@ code=0
 "$PROGRAM" missing.txt 2> err || code=$?
 [ "$code" = 2 ]
 grep -q 'no such file or folder' err
+
+code=0
+"$PROGRAM" books.txt > /dev/full 2> err || code=$?
+[ "$code" = 3 ]
+grep -q 'the output is incomplete' err
