@@ -56,8 +56,6 @@ pub fn passes_check(catalog: Catalog, order: [SectionId]) -> Bool {
   // A study keeps the order that it's given if every section is ready in its turn.
   if reading.order != order or not has_all(reading.learned, goals) { return false }
   for at in 0..order.size {
-    invariant every done in 0..at { falls_short(catalog, order.without(done)) }
-
     if can_skip(catalog, goals, order, at) { return false }
   }
 

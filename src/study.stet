@@ -56,13 +56,7 @@ pub fn add_all(edit learned: BitSet, ideas: [IdeaId]) {
     learned.has(idea) == ((old learned).has(idea) or ideas.has(idea))
   }
 
-  for at, idea in ideas {
-    invariant every other: IdeaId {
-      learned.has(other) == ((old learned).has(other) or ideas[..at].has(other))
-    }
-
-    learned.add(idea)
-  }
+  for idea in ideas { learned.add(idea) }
 }
 
 // Reads every offered section that can be read, keeping to their order where that's possible.

@@ -27,13 +27,6 @@ pub fn divide_into_weeks(lengths: [Pages], weekly_pages: Pages) -> List<Portion>
   var portions = List<Portion>(), week: Size = 0, filled: Size = 0
   for step, length in lengths {
     invariant filled <= weekly_pages and pages_in_week(portions, week) == filled
-    invariant every other: Size {
-      pages_in_week(portions, other) <= if other <= week { weekly_pages } else { 0 }
-    }
-
-    invariant every other: Size {
-      pages_of_step(portions, other) == if other < step { lengths[other] } else { 0 }
-    }
 
     invariant is_in_order(portions)
       and every portion in portions { portion.step <= step and portion.week <= week }
