@@ -79,9 +79,10 @@ Give `-` as the file to read standard input. The exit code is 0 if every goal is
 is out of reach, 2 for a mistake in the file or the options, and 3 if the output couldn't be written.
 
 A list costs its pages plus its changes of notation. Finding the cheapest is a hard problem, so the
-search stops after about four seconds for each unit of effort. With about 70 sections that overlap
-heavily, that's enough to say "No list costs less". With more, you may get the cheapest list that it
-found, and a cost that no list can beat. `--effort 100` can take over a gigabyte of memory.
+search stops after about four seconds for each unit of effort. On generated books that overlap
+heavily, that was enough to say "No list costs less" for 70 sections, but not for 130. When it isn't
+sure, it prints the cheapest list that it found, and a cost that no list can beat. `--effort 100`
+can take over a gigabyte of memory.
 
 ## What you can rely on
 
