@@ -27,6 +27,8 @@
 - The same file and options always give the same list. Among lists of equal cost, no particular one
   is promised.
 - The first notation is free, and a change of notation takes up none of a week's pages.
+- A book that names another shares that book's notation, even if that one names a third. A notation
+  with several names is printed by the one that was first used for it.
 - A section that fits in a week is never split. A longer one starts in whatever room is left, and
   its purposes are printed where it starts.
 - An idea is credited to the first step that teaches it. Ideas that nothing on the list needs aren't

@@ -1,4 +1,5 @@
 // Reads a catalog from lines of the form "keyword: value". README.md describes the format.
+import graph
 import printf
 import unicode
 import ./catalog { Catalog, IdeaId, NotationId, Pages, Section }
@@ -50,6 +51,7 @@ type Parser {
   ideas: Names = Names {},
   notations: Names = Names {},
   book_keys: Set<Text> = Set(),
+  stated_notations: Map<Text, NotationId> = Map(),  // by book key, from each notation: line
   sections: List<Section> = [],
   known: Set<IdeaId> = Set(),
   goals: Set<IdeaId> = Set(),
@@ -66,6 +68,7 @@ pub fn read_catalog(input: [u8]) -> Catalog {
 
   parser.close_section()
   if parser.goals.is_empty() { fail Mistake { line: none, problem: :no_goals } }
+  parser.merge_notations()
   Catalog {
     ideas: parser.ideas.spellings,
     notations: parser.notations.spellings,
@@ -115,7 +118,20 @@ fn Parser.set_notation(edit self, name: Str) {
   edit book = @book else fail Problem.outside_book
   if name.is_empty() { fail Problem.no_name }
   if book.notation is not none { fail Problem.misplaced_notation }
-  book.notation = @notations.number(name)
+  notation = @notations.number(name)
+  book.notation = notation
+  @stated_notations[unicode.name_key(book.title)] = notation
+}
+
+// A book's title stands for the notation that it's written in, even if that has another name. This
+// waits for the end of the file, since a title can be used above its book.
+fn Parser.merge_notations(edit self) {
+  var shared = graph.UnionFind.new()
+  for book_key, stated in @stated_notations {
+    if @notations.numbers.get(book_key) is some(by_title) { _ = shared.union(by_title, stated) }
+  }
+
+  for edit section in @sections { section.notation = shared.find(section.notation) }
 }
 
 fn Parser.open_section(edit self, title: Str) {

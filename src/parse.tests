@@ -52,6 +52,27 @@ expect read_catalog("goals: (p,q)-forms, [0, 1), x").ideas == ["(p,q)-forms", "[
 expect read_catalog("goals: \u{e9}tale, E\u{301}TALE").ideas == ["\u{e9}tale"]
 expect read_catalog("goals: a\u{1b}b").ideas == ["a\u{fffd}b"]
 
+// Each book has one section, and the notation that's beside its title, if any.
+fn notation_names(books: [(Str, Str)]) -> List<Text> {
+  var text = "goals: a\n"
+  for (title, notation) in books {
+    text.add("book: {title}\n")
+    if not notation.is_empty() { text.add("notation: {notation}\n") }
+    text.add("section: 1\npages: 1\nteaches: a\n")
+  }
+
+  catalog = read_catalog(text)
+  catalog.sections.map(section => catalog.notations[section.notation])
+}
+
+test "a book shares the notation of the one that it names, wherever that got it" {
+  expect notation_names([("A", ""), ("B", "A"), ("C", "b"), ("D", "")]) == ["A", "A", "A", "D"]
+  expect notation_names([("C", "B"), ("B", "A"), ("A", "")]) == ["B", "B", "B"]
+  expect notation_names([("A", "B"), ("B", "A")]) == ["B", "B"]
+  expect notation_names([("A", "Dirac"), ("B", "A"), ("C", "Dirac")]) == ["Dirac", "Dirac", "Dirac"]
+  expect notation_names([("A", "A"), ("B", "Dirac"), ("C", "")]) == ["A", "Dirac", "C"]
+}
+
 fn mistake_in(input: [u8]) -> (Int?, Problem)? {
   _ = read_catalog(input) catch mistake { return (mistake.line, mistake.problem) }
   none
