@@ -1,19 +1,36 @@
 // Chooses and orders the sections to read.
 import ./anneal { anneal, first_route }
 import ./budget { Budget }
-import ./catalog { Catalog, NotationId, SectionId, SwitchCost }
+import ./catalog { Catalog, SectionId, SwitchCost }
+import ./cost { changes_in, pages_in, tally }
 import ./route { is_route, passes_check }
-import ./search { search }
+import ./search { Outcome, search }
 import ./task { Task }
 
 // No list that keeps the rules costs less than `floor`.
-pub data Plan { order: List<SectionId>, switch_cost: SwitchCost, cost: Int, floor: Int }
+pub data Plan {
+  order: List<SectionId>,
+  pages: Int,
+  changes: Int,
+  switch_cost: SwitchCost,
+  cost: Int,
+  floor: Int,
+}
+
+// The list keeps the rules, and the figures are its own.
+pub spec fn is_sound(catalog: Catalog, plan: Plan) -> Bool {
+  is_route(catalog, plan.order)
+    and plan.pages == pages_in(catalog, plan.order)
+    and plan.changes == changes_in(catalog, plan.order)
+    and plan.cost == plan.pages + plan.switch_cost * plan.changes
+    and plan.floor <= plan.cost
+}
 
 // How many orders of the same sections the exact search follows at once.
 const width = 200
 
 pub fn make_plan(catalog: Catalog, switch_cost: SwitchCost, work: Int) -> Plan {
-  claim is_route(catalog, result.order)
+  claim is_sound(catalog, result) and result.switch_cost == switch_cost
 
   task = Task(catalog, switch_cost)
   var budget = Budget(work)
@@ -27,14 +44,25 @@ pub fn make_plan(catalog: Catalog, switch_cost: SwitchCost, work: Int) -> Plan {
       search(task, if reordered.cost < rough.cost { reordered } else { rough }, width, work / 2)
   }
 
-  order = outcome.best.order
-  if not passes_check(catalog, order) { panic("the search only proposes routes") }
-  Plan { order, switch_cost, cost: outcome.best.cost, floor: outcome.floor }
+  checked_plan(catalog, switch_cost, outcome)
+    else panic("the search only proposes routes, at their true cost")
 }
 
-// The notation that she leaves at this step, if it's in another one than the step before.
-pub fn Plan.change_at(self, catalog: Catalog, step: Size) -> NotationId? {
-  if step == 0 { return none }
-  before = catalog.sections[@order[step - 1]].notation
-  if before == catalog.sections[@order[step]].notation { none } else { before }
+// A wrong cost is refused and not corrected, since the search has judged other routes by it.
+fn checked_plan(catalog: Catalog, switch_cost: SwitchCost, outcome: Outcome) -> Plan? {
+  claim if result is some(plan) { is_sound(catalog, plan) and plan.switch_cost == switch_cost }
+
+  order = outcome.best.order
+  if not passes_check(catalog, order) { return none }
+  counted = tally(catalog, order)
+  cost = counted.pages + switch_cost * counted.changes
+  if outcome.best.cost != cost or outcome.floor > cost { return none }
+  Plan {
+    order,
+    pages: counted.pages,
+    changes: counted.changes,
+    switch_cost,
+    cost,
+    floor: outcome.floor,
+  }
 }

@@ -3,6 +3,7 @@ import ./model { cost_of, small_shelf, solve }
 import ./purposes { find_purposes }
 import ./report { describe }
 import ./samples { catalog_of }
+import ./task { Route }
 
 fn planned(header: Str, rows: [Str], switch_cost: SwitchCost) -> (List<SectionId>, Int) {
   plan = make_plan(catalog_of(header, rows), switch_cost, 1_000_000)
@@ -25,6 +26,19 @@ test "a spare section isn't kept to save a change of notation" {
   // Starting with section 0 would cost 14.
   rows: List<Str> = ["A 1 >p", "A 1 p>z", "B 1 >p,q", "B 1 z,q>g"]
   expect planned("goals: g", rows, 10) == ([2, 1, 3], 23)
+}
+
+fn is_accepted(order: [SectionId], cost: Int, floor: Int) -> Bool {
+  catalog = catalog_of("goals: g", ["A 1 >a", "A 2 b>g", "B 4 a>b"])
+  checked_plan(catalog, 10, Outcome { best: Route { order, cost }, floor }) is not none
+}
+
+test "the check refuses a cost that isn't the list's, and a floor above it" {
+  // There are 7 pages, and a change back costs as much as the change away.
+  expect is_accepted([0, 2, 1], 27, floor: each(7, 27))
+  expect not is_accepted([0, 2, 1], 27, floor: 28)
+  expect not is_accepted([0, 2, 1], each(7, 17, 37), floor: 7)
+  expect not is_accepted([0, 1, 2], 17, floor: 7)  // the right cost, of a list that can't be read
 }
 
 type Charge = Int where 0 <= it <= 20

@@ -1,5 +1,6 @@
 // Words the results for the student.
 import ./catalog { Catalog, IdeaId, Pages, Section }
+import ./cost { change_at }
 import ./gaps { Gap }
 import ./plan { Plan }
 import ./purposes { Purpose, find_purposes }
@@ -10,9 +11,7 @@ pub fn describe(catalog: Catalog, plan: Plan, gaps: [Gap], weekly_pages: Pages) 
   portions = divide_into_weeks(plan.order.map(id => catalog.sections[id].pages), weekly_pages)
   purposes = find_purposes(catalog, plan.order)
   weeks = portions.chunks_by(portion => portion.week)
-  if not weeks.is_empty() {
-    paragraphs[0].add(describe_totals(catalog, plan, weeks.size))
-  }
+  if not weeks.is_empty() { paragraphs[0].add(describe_totals(plan, weeks.size)) }
 
   for week in weeks {
     paragraphs.push(describe_week(catalog, plan, purposes, week))
@@ -37,17 +36,11 @@ fn describe_goals(catalog: Catalog, gaps: [Gap]) -> Text {
   text
 }
 
-fn describe_totals(catalog: Catalog, plan: Plan, week_count: Int) -> Text {
-  pages = plan.order.sum(id => Int(catalog.sections[id].pages)).with_noun("page")
-  var changes = 0
-  for step in 0..plan.order.size {
-    if plan.change_at(catalog, step) is not none { changes += 1 }
-  }
-
-  charge = if changes == 0 {
+fn describe_totals(plan: Plan, week_count: Int) -> Text {
+  charge = if plan.changes == 0 {
     "no change of notation"
   } else {
-    "{changes.with_noun("change")} of notation at {plan.switch_cost.with_commas()}"
+    "{plan.changes.with_noun("change")} of notation at {plan.switch_cost.with_commas()}"
   }
 
   verdict = if plan.floor == plan.cost {
@@ -57,7 +50,7 @@ fn describe_totals(catalog: Catalog, plan: Plan, week_count: Int) -> Text {
   }
 
   "Reading: {plan.order.size.with_noun("section")} in {week_count.with_noun("week")}\n"
-    + "Cost: {plan.cost.with_commas()} ({pages}, and {charge})\n{verdict}\n"
+    + "Cost: {plan.cost.with_commas()} ({plan.pages.with_noun("page")}, and {charge})\n{verdict}\n"
 }
 
 fn describe_week(catalog: Catalog, plan: Plan, purposes: [List<Purpose>], week: [Portion]) -> Text {
@@ -66,7 +59,7 @@ fn describe_week(catalog: Catalog, plan: Plan, purposes: [List<Purpose>], week: 
   var text = "Week {week[0].week + 1} ({week.sum(portion => portion.pages).with_noun("page")})\n"
   for portion in week {
     section = catalog.sections[plan.order[portion.step]]
-    if portion.pages_before == 0 and plan.change_at(catalog, portion.step) is some(before) {
+    if portion.pages_before == 0 and change_at(catalog, plan.order, portion.step) is some(before) {
       text.add(
         "  -- Notation changes from {catalog.notations[before]} to {catalog.notations[section.notation]}\n"
       )
