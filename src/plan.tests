@@ -4,6 +4,7 @@ import ./purposes { find_purposes }
 import ./report { describe }
 import ./samples { catalog_of }
 import ./task { Route }
+import ./wide_model { joined, least_cost, least_cost_of_joined, wide_shelf }
 
 fn planned(header: Str, rows: [Str], switch_cost: SwitchCost) -> (List<SectionId>, Int) {
   plan = make_plan(catalog_of(header, rows), switch_cost, 1_000_000)
@@ -60,6 +61,37 @@ test "agrees with the model, however little work it's given" (
   for plan in [hurried, thorough] {
     expect answers.routes.has(plan.order)
     expect plan.cost == cost_of(catalog, plan.order, switch_cost)
+  }
+}
+
+test "the wide model agrees with the one that tries every order" (seed: u32, switch_cost: Charge) {
+  catalog = small_shelf(seed)
+  expect least_cost(catalog, switch_cost) == solve(catalog).least_cost(catalog, switch_cost)
+}
+
+test "the wide model doesn't keep a spare section either" {
+  catalog = catalog_of("goals: g", ["A 1 >p", "A 1 p>z", "B 1 >p,q", "B 1 z,q>g"])
+  expect least_cost(catalog, 10) == 23
+}
+
+test "on a wide shelf, the least cost is between the floor and the cost" (
+  seed: u32,
+  switch_cost: Charge,
+  work: Work,
+) {
+  catalog = wide_shelf(seed)
+  plan = make_plan(catalog, switch_cost, 10 * work)
+  expect plan.floor <= least_cost(catalog, switch_cost) <= plan.cost
+  expect plan.cost == cost_of(catalog, plan.order, switch_cost)
+}
+
+test "the same is true of some 60 to 300 sections, in dozens of notations" {
+  set_time_limit(120s)
+  for count in 2..=10 {
+    shelves = List.filled_by(count, at => wide_shelf(u32(100 * count + at)))
+    switch_cost = SwitchCost(3 * (count % 4))
+    plan = make_plan(joined(shelves), switch_cost, 2_000_000)
+    expect plan.floor <= least_cost_of_joined(shelves, switch_cost) <= plan.cost
   }
 }
 

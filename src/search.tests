@@ -1,5 +1,6 @@
-import ./catalog { SwitchCost }
+import ./catalog { Catalog, SwitchCost }
 import ./model { cost_of, small_shelf, solve }
+import ./wide_model { joined, least_cost, least_cost_of_joined, wide_shelf }
 
 type Charge = Int where 0 <= it <= 20
 type Work = Int where 0 <= it <= 3_000
@@ -34,5 +35,34 @@ test "a search that's cut short or narrowed never overstates its floor" (
 test "finds the cheapest route on each of 1,000 shelves" {
   for seed in 0..1_000 {
     expect check_search(u32(seed), seed % 12, 100, 1_000_000).is_settled()
+  }
+}
+
+// The start is said to cost more than it does, so the search has to find the cheapest route itself,
+// and a floor that's too high isn't cut down to the start's cost.
+fn search_unaided(catalog: Catalog, switch_cost: SwitchCost, width: Size, work: Int) -> Outcome {
+  search(Task(catalog, switch_cost), Route { order: [], cost: 1_000_000 }, width, work)
+}
+
+test "finds the cheapest route on each of 300 wide shelves, and never overstates its floor" {
+  set_time_limit(120s)
+  for seed in 0..300 {
+    catalog = wide_shelf(u32(seed))
+    switch_cost = SwitchCost(if seed % 10 == 0 { 1_000 } else { seed % 16 })
+    least = least_cost(catalog, switch_cost)
+    outcome = search_unaided(catalog, switch_cost, 200, 100_000_000)
+    expect outcome.is_settled() and outcome.floor == least
+    expect cost_of(catalog, outcome.best.order, switch_cost) == least
+    expect search_unaided(catalog, switch_cost, 1, 100_000_000).floor <= least
+    expect search_unaided(catalog, switch_cost, 200, 100 * seed).floor <= least
+  }
+}
+
+test "finds the cheapest route through two wide shelves at once" {
+  set_time_limit(120s)
+  for seed in 0..10 {
+    shelves = [wide_shelf(u32(1_000 + seed)), wide_shelf(u32(2_000 + seed))]
+    outcome = search_unaided(joined(shelves), seed, 200, 100_000_000)
+    expect outcome.is_settled() and outcome.floor == least_cost_of_joined(shelves, seed)
   }
 }

@@ -1,0 +1,161 @@
+// The least cost of a route, for shelves that are too large to try every order on. It shares
+// nothing with the program's search: it reads forward, and remembers each set of ideas.
+import random
+import ./catalog { Catalog, Pages, Section }
+
+// Returns 20 to 40 sections in 4 to 8 notations, with a few circles. Short sections are common, so
+// that a spare one could often save a change.
+pub fn wide_shelf(seed: u32) -> Catalog {
+  var rng = random.new(seed)
+  ideas = List.filled_by(rng.between(8, 12), idea => Size(idea))
+  notations = List.filled_by(rng.between(4, 8), notation => "notation {notation}")
+  var sections = List<Section>()
+  for id in 0..rng.between(20, 40) {
+    topic = ideas[id % ideas.size]
+    background = if rng.chance(0.1) { ideas[..] } else { ideas[max(topic - 4, 0)..topic] }
+    var teaches: List<Size> = [topic]
+    if rng.chance(0.3) {
+      teaches.push_unique(ideas[rng.below(min(topic + 2, ideas.size))])
+    }
+
+    notation = rng.below(notations.size)
+    sections.push(Section {
+      book: "book {notation}",
+      title: "{id}",
+      notation,
+      pages: Pages(rng.between(1, if rng.chance(0.3) { 3 } else { 20 })),
+      assumes: rng.sample(background, min(rng.between(1, 3), background.size)),
+      teaches,
+    })
+  }
+
+  Catalog {
+    ideas: ideas.map(idea => "idea {idea}"),
+    notations,
+    sections,
+    known: rng.sample(ideas, rng.below(2)),
+    goals: rng.sample(ideas.last_items(5), rng.between(2, 4)),
+  }
+}
+
+// Puts shelves side by side, with no idea or notation in common.
+pub fn joined(shelves: [Catalog]) -> Catalog {
+  var whole = Catalog { ideas: [], notations: [], sections: [], known: [], goals: [] }
+  for shelf in shelves {
+    first = whole.ideas.size
+    for section in shelf.sections {
+      whole.sections.push(Section {
+        ..section,
+        notation: whole.notations.size + section.notation,
+        assumes: shifted(section.assumes, first),
+        teaches: shifted(section.teaches, first),
+      })
+    }
+
+    whole.known.append(shifted(shelf.known, first))
+    whole.goals.append(shifted(shelf.goals, first))
+    whole.ideas.extend(shelf.ideas)
+    whole.notations.extend(shelf.notations)
+  }
+
+  whole
+}
+
+fn shifted(ideas: [Size], distance: Size) -> List<Size> { ideas.map(idea => Size(idea + distance)) }
+
+// A set of ideas has a bit for each.
+fn bits(ideas: [Size]) -> Int { ideas.sum(idea => 1 << idea) }
+
+type Lesson { notation: Int, pages: Int, assumes: Int, teaches: Int }
+
+// What she has learned, and the notation that she last read.
+type Place { learned: Int, notation: Int? }
+
+fn Place.can_use(self, lesson: Lesson) -> Bool {
+  (lesson.assumes & ~@learned) == 0 and (lesson.teaches & ~@learned) != 0
+}
+
+fn Place.after(self, lesson: Lesson) -> Place {
+  Place { learned: @learned | lesson.teaches, notation: lesson.notation }
+}
+
+fn furthest(start: Place, lessons: [Lesson]) -> Int {
+  var place = start
+  while lessons.first_where(lesson => place.can_use(lesson)) is some(next) {
+    place = place.after(next)
+  }
+
+  place.learned
+}
+
+type Puzzle { lessons: List<Lesson>, switch_cost: Int, start: Place, goals: Int }
+
+fn Puzzle.price(self, place: Place, lesson: Lesson) -> Int {
+  is_change = place.notation is some(last) and last != lesson.notation
+  lesson.pages + if is_change { @switch_cost } else { 0 }
+}
+
+// The least that it costs to reach the goals from here, if spare sections are allowed.
+fn Puzzle.cost_to_go(self, place: Place, edit memo: Map<Place, Int>) -> Int {
+  if (@goals & ~place.learned) == 0 { return 0 }
+  if memo.get(place) is some(cost) { return cost }
+  var least = Int.max_value()
+  for lesson in @lessons {
+    if place.can_use(lesson) {
+      least = min(least, @price(place, lesson) + @cost_to_go(place.after(lesson), edit memo))
+    }
+  }
+
+  memo[place] = least
+  least
+}
+
+fn Puzzle.has_spare(self, read: [Lesson]) -> Bool {
+  for at in 0..read.size {
+    if (@goals & ~furthest(@start, read[..at] + read[at + 1..])) == 0 { return true }
+  }
+
+  false
+}
+
+// Whether some route begins with `read`, and costs at most `allowance` more.
+fn Puzzle.can_finish(
+  self,
+  read: [Lesson],
+  place: Place,
+  allowance: Int,
+  edit memo: Map<Place, Int>,
+) -> Bool {
+  if @cost_to_go(place, edit memo) > allowance { return false }
+  if (@goals & ~place.learned) == 0 { return not @has_spare(read) }
+  for lesson in @lessons {
+    if not place.can_use(lesson) { continue }
+    left = allowance - @price(place, lesson)
+    if @can_finish(read + [lesson], place.after(lesson), left, edit memo) { return true }
+  }
+
+  false
+}
+
+pub fn least_cost(catalog: Catalog, switch_cost: Int) -> Int {
+  lessons = catalog.sections.map(section => Lesson {
+    notation: section.notation,
+    pages: section.pages,
+    assumes: bits(section.assumes),
+    teaches: bits(section.teaches),
+  })
+
+  start = Place { learned: bits(catalog.known), notation: none }
+  goals = bits(catalog.goals) & furthest(start, lessons)
+  puzzle = Puzzle { lessons, switch_cost, start, goals }
+  var memo = Map<Place, Int>(), allowance = 0
+  while not puzzle.can_finish([], start, allowance, edit memo) { allowance += 1 }
+  allowance
+}
+
+// Each shelf's sections on a route are a route of that shelf, and it takes a change to go between
+// shelves. So nothing beats reading the cheapest route of each in turn.
+pub fn least_cost_of_joined(shelves: [Catalog], switch_cost: Int) -> Int {
+  costs = shelves.map(shelf => least_cost(shelf, switch_cost)).filter(cost => cost > 0)
+  costs.sum() + switch_cost * max(costs.size - 1, 0)
+}
