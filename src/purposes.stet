@@ -1,26 +1,159 @@
 // Works out why each section is on the list.
 import ./catalog { Catalog, IdeaId, SectionId }
+import ./route { falls_short, is_route, reaches_goals }
+import ./study { is_learned, is_readable }
 
 // An idea that a step is the first to teach, and the positions of the later steps that assume it.
 pub data Purpose { idea: IdeaId, is_goal: Bool, needed_by: List<Size> }
 
+spec fn assumes(catalog: Catalog, order: [SectionId], step: Int, idea: Int) -> Bool {
+  0 <= step < order.size
+    and order[step] < catalog.sections.size
+    and any assumed in catalog.sections[order[step]].assumes { assumed == idea }
+}
+
+// She first meets the idea at this step, and it's a goal or a step assumes it.
+spec fn is_purpose(catalog: Catalog, order: [SectionId], step: Int, idea: Int) -> Bool {
+  0 <= step < order.size
+    and order[step] < catalog.sections.size
+    and (any taught in catalog.sections[order[step]].teaches { taught == idea })
+    and not is_learned(catalog, order[..step], idea)
+    and ((any goal in catalog.goals { goal == idea })
+      or any user in 0..order.size { assumes(catalog, order, user, idea) })
+}
+
+// These are the steps that assume the idea, and no others.
+spec fn are_users(catalog: Catalog, order: [SectionId], idea: Int, steps: [Size]) -> Bool {
+  (every user in steps { assumes(catalog, order, user, idea) }) and every user in 0..order.size {
+    if assumes(catalog, order, user, idea) { steps.has(user) }
+  }
+}
+
+// These are all of the step's purposes, and each is true.
+pub spec fn are_purposes(
+  catalog: Catalog,
+  order: [SectionId],
+  step: Int,
+  found: [Purpose],
+) -> Bool {
+  (every purpose in found {
+    is_purpose(catalog, order, step, purpose.idea)
+      and purpose.is_goal == catalog.goals.has(purpose.idea)
+      and are_users(catalog, order, purpose.idea, purpose.needed_by)
+  })
+    and every idea: IdeaId {
+      if is_purpose(catalog, order, step, idea) {
+        any purpose in found { purpose.idea == idea }
+      }
+    }
+}
+
+// The step has a purpose, and each one names a goal or steps that come later.
+pub spec fn is_explained(step: Int, found: [Purpose]) -> Bool {
+  found.size > 0 and every purpose in found {
+    (purpose.is_goal or purpose.needed_by.size > 0)
+      and every user in purpose.needed_by { user > step }
+  }
+}
+
+// Without a step that has no purpose, the rest would still reach the goals in the same order.
+proof fn has_a_purpose(catalog: Catalog, order: [SectionId], step: Size) {
+  require is_route(catalog, order), step < order.size
+  claim any idea in catalog.sections[order[step]].teaches { is_purpose(catalog, order, step, idea) }
+
+  rest = order.without(step)
+  if every idea in catalog.sections[order[step]].teaches {
+    not is_purpose(catalog, order, step, idea)
+  } {
+    prove is_readable(catalog, rest)
+    prove reaches_goals(catalog, rest)
+    prove falls_short(catalog, rest)
+  }
+}
+
+proof fn route_is_explained(catalog: Catalog, order: [SectionId], step: Size, found: [Purpose]) {
+  require is_route(catalog, order), step < order.size, are_purposes(catalog, order, step, found)
+  claim is_explained(step, found)
+
+  has_a_purpose(catalog, order, step)
+}
+
 // Returns the purposes of each step. Ideas that a step only teaches in passing are left out.
 pub fn find_purposes(catalog: Catalog, order: [SectionId]) -> List<List<Purpose>> {
-  var assumed_by = List.filled(catalog.ideas.size, List<Size>())
-  for at, id in order {
-    for idea in catalog.sections[id].assumes { assumed_by[idea].push(at) }
-  }
-
-  goals = Set.of(catalog.goals)
-  var learned = Set.of(catalog.known), purposes = List.filled(order.size, List<Purpose>())
-  for at, id in order {
-    for idea in catalog.sections[id].teaches {
-      is_new = learned.add(idea)
-      if is_new and (goals.has(idea) or not assumed_by[idea].is_empty()) {
-        purposes[at].push(Purpose { idea, is_goal: goals.has(idea), needed_by: assumed_by[idea] })
-      }
+  claim result.size == order.size
+  claim every step, found in result { are_purposes(catalog, order, step, found) }
+  claim if is_route(catalog, order) {
+    every step, found in result { is_explained(step, found) }
+  } by {
+    prove every step, found in result { is_explained(step, found) } by {
+      route_is_explained(catalog, order, step, found)
     }
   }
 
+  assumed_by = users_by_idea(catalog, order)
+  goals = Set.of(catalog.goals)
+  var learned = Set.of(catalog.known), purposes = List<List<Purpose>>()
+  for at, id in order {
+    invariant purposes.size == at
+    invariant every step, found in purposes { are_purposes(catalog, order, step, found) }
+    invariant every idea: IdeaId { learned.has(idea) == is_learned(catalog, order[..at], idea) }
+
+    teaches = catalog.sections[id].teaches
+    var found = List<Purpose>()
+    for done, idea in teaches {
+      invariant every other: IdeaId {
+        learned.has(other)
+          == (is_learned(catalog, order[..at], other) or teaches[..done].has(other))
+      }
+
+      invariant every purpose in found {
+        is_purpose(catalog, order, at, purpose.idea)
+          and purpose.is_goal == catalog.goals.has(purpose.idea)
+          and are_users(catalog, order, purpose.idea, purpose.needed_by)
+      }
+
+      invariant every other in teaches[..done] {
+        if is_purpose(catalog, order, at, other) {
+          any purpose in found { purpose.idea == other }
+        }
+      }
+
+      is_new = learned.add(idea)
+      if is_new and (goals.has(idea) or not assumed_by[idea].is_empty()) {
+        found.push(Purpose { idea, is_goal: goals.has(idea), needed_by: assumed_by[idea] })
+      }
+    }
+
+    purposes.push(found)
+  }
+
   purposes
+}
+
+fn users_by_idea(catalog: Catalog, order: [SectionId]) -> List<List<Size>> {
+  claim every idea, steps in result { are_users(catalog, order, idea, steps) }
+
+  var users = List.filled(catalog.ideas.size, List<Size>())
+  for at, id in order {
+    invariant every idea, steps in users {
+      (every user in steps { assumes(catalog, order, user, idea) }) and every user in 0..at {
+        if assumes(catalog, order, user, idea) { steps.has(user) }
+      }
+    }
+
+    ideas = catalog.sections[id].assumes
+    for done, assumed in ideas {
+      invariant every idea, steps in users {
+        (every user in steps { assumes(catalog, order, user, idea) })
+          and (every user in 0..at {
+            if assumes(catalog, order, user, idea) { steps.has(user) }
+          })
+          and if ideas[..done].has(idea) { steps.has(at) }
+      }
+
+      users[assumed].push(at)
+    }
+  }
+
+  users
 }
