@@ -24,11 +24,34 @@ pub fn reachable_ideas(catalog: Catalog) -> BitSet {
   study(catalog, everything).learned
 }
 
+// These are all the sections that teach the idea, each with all that keeps her from reading it.
+spec fn are_obstacles(catalog: Catalog, idea: Int, obstacles: [Obstacle]) -> Bool {
+  (every obstacle in obstacles { is_obstacle(catalog, idea, obstacle) })
+    and every id in 0..catalog.sections.size {
+      if teaches(catalog, id, idea) {
+        any obstacle in obstacles { obstacle.section == id }
+      }
+    }
+}
+
+spec fn teaches(catalog: Catalog, id: Int, idea: Int) -> Bool {
+  0 <= id < catalog.sections.size and any taught in catalog.sections[id].teaches { taught == idea }
+}
+
+spec fn is_obstacle(catalog: Catalog, idea: Int, obstacle: Obstacle) -> Bool {
+  teaches(catalog, obstacle.section, idea)
+    and obstacle.missing == catalog.sections[obstacle.section].assumes.filter(
+      assumed => not is_reachable(catalog, assumed)
+    )
+}
+
 pub fn find_gaps(catalog: Catalog) -> List<Gap> {
   claim every gap in result { not is_reachable(catalog, gap.idea) }
   claim every idea in 0..catalog.ideas.size {
     is_reachable(catalog, idea) or any gap in result { gap.idea == idea }
   }
+
+  claim every gap in result { are_obstacles(catalog, gap.idea, gap.obstacles) }
 
   reachable = reachable_ideas(catalog)
   obstacles = obstacles_by_idea(catalog, reachable)
@@ -52,10 +75,36 @@ pub fn find_gaps(catalog: Catalog) -> List<Gap> {
 }
 
 fn obstacles_by_idea(catalog: Catalog, reachable: BitSet) -> List<List<Obstacle>> {
+  proved require every idea: IdeaId { reachable.has(idea) == is_reachable(catalog, idea) }
+  claim every idea, found in result {
+    if not reachable.has(idea) { are_obstacles(catalog, idea, found) }
+  }
+
   var obstacles = List.filled(catalog.ideas.size, List<Obstacle>())
   for id, section in catalog.sections {
+    invariant every idea, found in obstacles {
+      (every obstacle in found { is_obstacle(catalog, idea, obstacle) }) and every other in 0..id {
+        if teaches(catalog, other, idea) and not reachable.has(idea) {
+          any obstacle in found { obstacle.section == other }
+        }
+      }
+    }
+
     missing = section.assumes.filter(idea => not reachable.has(idea))
-    for idea in section.teaches {
+    prove missing == section.assumes.filter(assumed => not is_reachable(catalog, assumed))
+    for done, idea in section.teaches {
+      invariant every taught, found in obstacles {
+        (every obstacle in found { is_obstacle(catalog, taught, obstacle) })
+          and (every other in 0..id {
+            if teaches(catalog, other, taught) and not reachable.has(taught) {
+              any obstacle in found { obstacle.section == other }
+            }
+          })
+          and if section.teaches[..done].has(taught) and not reachable.has(taught) {
+            any obstacle in found { obstacle.section == id }
+          }
+      }
+
       if not reachable.has(idea) { obstacles[idea].push(Obstacle { section: id, missing }) }
     }
   }

@@ -18,11 +18,28 @@ spec fn is_in_order(portions: [Portion]) -> Bool {
   }
 }
 
+// Each portion takes up its section where the last one left off, and only a long section is split.
+spec fn are_parts(portions: [Portion], lengths: [Pages], weekly_pages: Int) -> Bool {
+  every at, portion in portions {
+    portion.step < lengths.size
+      and portion.pages > 0
+      and portion.pages_before == pages_of_step(portions[..at], portion.step)
+      and (portion.pages == lengths[portion.step] or lengths[portion.step] > weekly_pages)
+  }
+}
+
+spec fn skips_no_week(portions: [Portion]) -> Bool {
+  every at, portion in portions {
+    portion.week <= if at == 0 { 0 } else { portions[at - 1].week + 1 }
+  }
+}
+
 // A section that could fit in a week is kept whole. A longer one starts in whatever room is left.
 pub fn divide_into_weeks(lengths: [Pages], weekly_pages: Pages) -> List<Portion> {
   claim every week: Size { pages_in_week(result, week) <= weekly_pages }
   claim every step, length in lengths { pages_of_step(result, step) == length }
-  claim is_in_order(result)
+  claim is_in_order(result) and skips_no_week(result)
+  claim are_parts(result, lengths, weekly_pages)
 
   var portions = List<Portion>(), week: Size = 0, filled: Size = 0
   for step, length in lengths {
@@ -30,6 +47,13 @@ pub fn divide_into_weeks(lengths: [Pages], weekly_pages: Pages) -> List<Portion>
 
     invariant is_in_order(portions)
       and every portion in portions { portion.step <= step and portion.week <= week }
+
+    invariant are_parts(portions, lengths, weekly_pages) and skips_no_week(portions)
+    invariant if portions.last() is some(last) {
+      last.week == week
+    } else {
+      week == 0 and filled == 0
+    }
 
     var done: Size = 0
     while done < length {
@@ -47,6 +71,15 @@ pub fn divide_into_weeks(lengths: [Pages], weekly_pages: Pages) -> List<Portion>
 
       invariant is_in_order(portions)
         and every portion in portions { portion.step <= step and portion.week <= week }
+
+      invariant are_parts(portions, lengths, weekly_pages) and skips_no_week(portions)
+      invariant if portions.last() is some(last) {
+        last.week == week
+      } else {
+        week == 0 and filled == 0
+      }
+
+      invariant done == 0 or done == length or length > weekly_pages
 
       room = weekly_pages - filled
       if room == 0 or room < length <= weekly_pages {
