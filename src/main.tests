@@ -1,6 +1,11 @@
 // These tests run the real main on a simulated machine.
+import random
 import server/scenarios { CommandResult, run_command }
+import ./catalog { Catalog, Section }
+import ./model { cost_of, small_shelf }
+import ./printout { Printout, file_for, printed_order, with_own_books }
 import ./samples { catalog_text }
+import ./wide_model { least_cost, unreachable_ideas, wide_shelf }
 
 const one_section = "goals: a\nbook: B\nsection: 1\npages: 5\nteaches: a\n"
 
@@ -112,5 +117,82 @@ test "the README's example" with scenarios {
     result = run_command("-", input: example)
     expect result.exit_code == 0 and result.stdout.bytes == example_output
     expect run_command("- --switch-cost 0", input: example).stdout.contains("Cost: 79 (79 pages")
+  })
+}
+
+// Returns what was printed.
+fn check_printout(take catalog: Catalog, weekly_pages: Int, switch_cost: Int) -> Text {
+  shelf = with_own_books(catalog)
+  result = run_command("- -w {weekly_pages} -s {switch_cost}", input: file_for(shelf))
+  order = printed_order(shelf, result.stdout)
+  unreachable = unreachable_ideas(shelf)
+  expected = Printout { shelf, order, unreachable, weekly_pages, switch_cost }
+  exit_code: u8 = if shelf.goals.any(goal => unreachable.has(goal)) { 1 } else { 0 }
+  expect result == CommandResult { exit_code, stdout: expected.text() }
+  expect cost_of(shelf, order, switch_cost) == least_cost(shelf, switch_cost)
+  result.stdout
+}
+
+type FewPages = Int where 1 <= it <= 25
+type Charge = Int where 0 <= it <= 20
+
+test "the whole output is the model's" (seed: u32, weekly_pages: FewPages, switch_cost: Charge)
+    with scenarios {
+  with_tool(() => {
+    _ = check_printout(small_shelf(seed), weekly_pages, switch_cost)
+  })
+}
+
+test "the same is true of 200 shelves, which have every kind of line between them" with scenarios {
+  set_time_limit(120s)
+  with_tool(() => {
+    var printed = "", rng = random.new(1)
+    for seed in 0..100 {
+      printed.add(check_printout(small_shelf(u32(seed)), 1 + seed % 12, seed % 7))
+
+      // With sections missing, there are long circles and ideas that nothing teaches.
+      var shelf = wide_shelf(u32(seed))
+      if seed % 2 == 0 {
+        shelf.sections = rng.sample(shelf.sections, shelf.sections.size / 2)
+      }
+
+      printed.add(check_printout(shelf, 1 + seed % 25, seed % 11))
+    }
+
+    phrases: List<Str> = [
+      "Goals already known",
+      "Goals out of reach",
+      "no change of",
+      "1 change of",
+      "3 changes of",
+      "(first ",
+      "(next ",
+      "(last ",
+      "a goal, and needed by steps",
+      "(a goal): no section",
+      "goes in a circle",
+      "rests on ideas",
+    ]
+    for phrase in phrases { expect printed.contains(phrase) }
+  })
+}
+
+test "the same is true of a list with two-digit steps, and thousands of pages" with scenarios {
+  var shelf = Catalog { ideas: [], notations: ["A", "B"], sections: [], known: [], goals: [11, 5] }
+  for id in 0..12 {
+    shelf.ideas.push("idea {id}")
+    shelf.sections.push(Section {
+      book: "",
+      title: "{id}",
+      notation: id / 4 % 2,
+      pages: Pages(1 + 400 * id),
+      assumes: List.filled_by(id, idea => Size(idea)),
+      teaches: [id],
+    })
+  }
+
+  with_tool(() => {
+    expect check_printout(shelf, 1_500, 1_000)
+      .contains("  12. Volume 11: 11 (next 1,500 of 4,401 pages)")
   })
 }

@@ -34,7 +34,7 @@ pub fn small_shelf(seed: u32) -> Catalog {
   }
 }
 
-fn knows(catalog: Catalog, read: [Size], idea: Size) -> Bool {
+pub fn knows(catalog: Catalog, read: [Size], idea: Size) -> Bool {
   catalog.known.has(idea) or read.any(id => catalog.sections[id].teaches.has(idea))
 }
 

@@ -137,14 +137,24 @@ fn Puzzle.can_finish(
   false
 }
 
-pub fn least_cost(catalog: Catalog, switch_cost: Int) -> Int {
-  lessons = catalog.sections.map(section => Lesson {
+fn lessons_of(catalog: Catalog) -> List<Lesson> {
+  catalog.sections.map(section => Lesson {
     notation: section.notation,
     pages: section.pages,
     assumes: bits(section.assumes),
     teaches: bits(section.teaches),
   })
+}
 
+pub fn unreachable_ideas(catalog: Catalog) -> List<Size> {
+  reached = furthest(Place { learned: bits(catalog.known), notation: none }, lessons_of(catalog))
+  List
+    .filled_by(catalog.ideas.size, idea => Size(idea))
+    .filter(idea => (reached & (1 << idea)) == 0)
+}
+
+pub fn least_cost(catalog: Catalog, switch_cost: Int) -> Int {
+  lessons = lessons_of(catalog)
   start = Place { learned: bits(catalog.known), notation: none }
   goals = bits(catalog.goals) & furthest(start, lessons)
   puzzle = Puzzle { lessons, switch_cost, start, goals }

@@ -1,0 +1,203 @@
+// What the command should print for a shelf, worked out from the README and the notes. It calls
+// nothing of the program's, and takes only the order of the sections from what was printed.
+import ./catalog { Catalog, Section }
+import ./model { cost_of, knows }
+
+// Gives each section a book of its own, so that a file can have them in the same order.
+pub fn with_own_books(take shelf: Catalog) -> Catalog {
+  for id, edit section in shelf.sections { section.book = "Volume {id}" }
+  shelf
+}
+
+pub fn file_for(shelf: Catalog) -> Text {
+  var text = "goals: {names(shelf, shelf.goals)}\nknown: {names(shelf, shelf.known)}\n"
+  for section in shelf.sections {
+    text.add("book: {section.book}\nnotation: {shelf.notations[section.notation]}\n")
+    text.add("section: {section.title}\npages: {section.pages}\n")
+    text.add("assumes: {names(shelf, section.assumes)}\nteaches: {names(shelf, section.teaches)}\n")
+  }
+
+  text
+}
+
+// The ideas, in the order that the file first has them.
+fn ideas_in_file(shelf: Catalog) -> List<Size> {
+  in_sections = shelf.sections.flat_map(section => section.assumes + section.teaches)
+  Set.of(shelf.goals + shelf.known + in_sections).keys()
+}
+
+fn names(shelf: Catalog, ideas: [Size]) -> Text { ideas.map(idea => shelf.ideas[idea]).join(", ") }
+
+fn cited(section: Section) -> Text { "{section.book}: {section.title}" }
+
+pub fn printed_order(shelf: Catalog, printed: Str) -> List<Size> {
+  var order = List<Size>()
+  for line in printed.lines() {
+    if shelf.sections.find_where(section => line.contains(". {cited(section)} (")) is some(id) {
+      order.push_unique(id)
+    }
+  }
+
+  order
+}
+
+pub data Printout {
+  shelf: Catalog,
+  order: List<Size>,
+  unreachable: List<Size>,
+  weekly_pages: Int,
+  switch_cost: Int,
+}
+
+pub fn Printout.text(self) -> Text {
+  weeks = @weeks()
+  var text = @goal_lines()
+  if not weeks.is_empty() { text.add(@totals(weeks.size)) }
+  for at, week in weeks {
+    text.add("\nWeek {at + 1} ({week.pages.with_noun("page")})\n{week.lines}")
+  }
+
+  gaps = ideas_in_file(@shelf).filter(idea => @unreachable.has(idea))
+  if not gaps.is_empty() { text.add("\nOut of reach\n") }
+  for is_goal in [true, false] {
+    for idea in gaps {
+      if @shelf.goals.has(idea) == is_goal { text.add(@gap_lines(idea)) }
+    }
+  }
+
+  text
+}
+
+fn Printout.goal_lines(self) -> Text {
+  var text = ""
+  for (label, goals) in [
+    ("to reach", @shelf.goals.filter(goal => not (@shelf.known + @unreachable).has(goal))),
+    ("already known", @shelf.goals.filter(goal => @shelf.known.has(goal))),
+    ("out of reach", @shelf.goals.filter(goal => @unreachable.has(goal))),
+  ] {
+    if not goals.is_empty() { text.add("Goals {label}: {names(@shelf, goals)}\n") }
+  }
+
+  text
+}
+
+fn Printout.totals(self, week_count: Int) -> Text {
+  pages = cost_of(@shelf, @order, 0)
+  charge = match cost_of(@shelf, @order, 1) - pages {
+    0 => "no change of notation"
+    changes => "{changes.with_noun("change")} of notation at {@switch_cost.with_commas()}"
+  }
+
+  cost = cost_of(@shelf, @order, @switch_cost)
+  "Reading: {@order.size.with_noun("section")} in {week_count.with_noun("week")}\n"
+    + "Cost: {cost.with_commas()} ({pages.with_noun("page")}, and {charge})\nNo list costs less.\n"
+}
+
+type Week { pages: Int = 0, lines: Text = "" }
+
+// Reads one page at a time.
+fn Printout.weeks(self) -> List<Week> {
+  var weeks = List<Week>()
+  for step, id in @order {
+    length = @shelf.sections[id].pages
+    room_needed = if length <= @weekly_pages { length } else { 1 }
+    if weeks.is_empty() or weeks[weeks.size - 1].pages + room_needed > @weekly_pages {
+      weeks.push(Week {})
+    }
+
+    var first_page = 1
+    for page in 1..=length {
+      if weeks[weeks.size - 1].pages == @weekly_pages { weeks.push(Week {}) }
+      edit week = weeks[weeks.size - 1]
+      week.pages += 1
+      if page == length or week.pages == @weekly_pages {
+        week.lines.add(@step_lines(step, first_page, page))
+        first_page = page + 1
+      }
+    }
+  }
+
+  weeks
+}
+
+fn Printout.step_lines(self, step: Int, first_page: Int, last_page: Int) -> Text {
+  section = @shelf.sections[@order[step]]
+  count = (last_page - first_page + 1).with_commas()
+  part = match (first_page == 1, last_page == section.pages) {
+    (true, true) => ""
+    (true, false) => "first {count} of "
+    (false, false) => "next {count} of "
+    (false, true) => "last {count} of "
+  }
+
+  margin = "  {@order.size}. ".size
+  line = "{step + 1}. ".pad_start(margin)
+    + "{cited(section)} ({part}{section.pages.with_noun("page")})\n"
+  if first_page > 1 { return line }
+
+  before = @shelf.sections[@order[max(step - 1, 0)]].notation
+  var text = ""
+  if before != section.notation {
+    text.add(
+      "  -- Notation changes from {@shelf.notations[before]} to {@shelf.notations[section.notation]}\n"
+    )
+  }
+
+  text.add(line)
+  for idea in section.teaches {
+    if knows(@shelf, @order[..step], idea) { continue }
+    reason = @reason_to_learn(idea, step) else continue
+    text.add("{" ".repeat(margin + 2)}{@shelf.ideas[idea]}: {reason}\n")
+  }
+
+  text
+}
+
+fn Printout.reason_to_learn(self, idea: Size, step: Int) -> Text? {
+  var numbers = List<Text>()
+  for later in step + 1..@order.size {
+    if @shelf.sections[@order[later]].assumes.has(idea) { numbers.push("{later + 1}") }
+  }
+
+  is_goal = @shelf.goals.has(idea)
+  need = match numbers {
+    [] => return if is_goal { "a goal" } else { none }
+    [number] => "needed by step {number}"
+    else => "needed by steps {numbers.join(", ")}"
+  }
+
+  if is_goal { "a goal, and {need}" } else { need }
+}
+
+fn Printout.gap_lines(self, idea: Size) -> Text {
+  teachers = @shelf.sections.filter(section => section.teaches.has(idea))
+  reason = if teachers.is_empty() {
+    "no section teaches it"
+  } else if @rests_on_itself(idea) {
+    "its explanation goes in a circle"
+  } else {
+    "it rests on ideas that are out of reach"
+  }
+
+  var text =
+    "  {@shelf.ideas[idea]}{if @shelf.goals.has(idea) { " (a goal)" } else { "" }}: {reason}\n"
+  for section in teachers {
+    missing = section.assumes.filter(assumed => @unreachable.has(assumed))
+    text.add("    {cited(section)} assumes {names(@shelf, missing)}\n")
+  }
+
+  text
+}
+
+fn Printout.rests_on_itself(self, idea: Size) -> Bool {
+  var beneath = Set<Size>()
+  for _ in @shelf.ideas {
+    for section in @shelf.sections {
+      if section.teaches.any(taught => taught == idea or beneath.has(taught)) {
+        beneath.extend(section.assumes.filter(assumed => @unreachable.has(assumed)))
+      }
+    }
+  }
+
+  beneath.has(idea)
+}
