@@ -45,13 +45,18 @@ spec fn is_obstacle(catalog: Catalog, idea: Int, obstacle: Obstacle) -> Bool {
     )
 }
 
-pub fn find_gaps(catalog: Catalog) -> List<Gap> {
-  claim every gap in result { not is_reachable(catalog, gap.idea) }
-  claim every idea in 0..catalog.ideas.size {
-    is_reachable(catalog, idea) or any gap in result { gap.idea == idea }
-  }
+// These name every idea that's out of reach and no other, each with what stands in its way.
+pub spec fn are_gaps(catalog: Catalog, gaps: [Gap]) -> Bool {
+  (every gap in gaps {
+    not is_reachable(catalog, gap.idea) and are_obstacles(catalog, gap.idea, gap.obstacles)
+  })
+    and every idea in 0..catalog.ideas.size {
+      is_reachable(catalog, idea) or any gap in gaps { gap.idea == idea }
+    }
+}
 
-  claim every gap in result { are_obstacles(catalog, gap.idea, gap.obstacles) }
+pub fn find_gaps(catalog: Catalog) -> List<Gap> {
+  claim are_gaps(catalog, result)
 
   reachable = reachable_ideas(catalog)
   obstacles = obstacles_by_idea(catalog, reachable)

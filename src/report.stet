@@ -1,42 +1,62 @@
 // Words the results for the student.
-import ./catalog { Catalog, IdeaId, Pages, Section }
+import ./catalog { Catalog, IdeaId, Pages, SectionId }
 import ./cost { change_at }
-import ./gaps { Gap }
-import ./plan { Plan }
+import ./gaps { Gap, are_gaps, is_reachable, reachable_ideas }
+import ./plan { Plan, is_sound }
 import ./purposes { Purpose, find_purposes }
 import ./weeks { Portion, divide_into_weeks }
+import ./wording
 
 pub fn describe(catalog: Catalog, plan: Plan, gaps: [Gap], weekly_pages: Pages) -> Text {
-  var paragraphs: List<Text> = [describe_goals(catalog, gaps)]
-  portions = divide_into_weeks(plan.order.map(id => catalog.sections[id].pages), weekly_pages)
+  proved require is_sound(catalog, plan), are_gaps(catalog, gaps)
+  claim result == wording.report_text(
+    catalog,
+    plan,
+    find_purposes(catalog, plan.order),
+    schedule(catalog, plan.order, weekly_pages),
+    gaps,
+  )
+
+  portions = schedule(catalog, plan.order, weekly_pages)
   purposes = find_purposes(catalog, plan.order)
   weeks = portions.chunks_by(portion => portion.week)
-  if not weeks.is_empty() { paragraphs[0].add(describe_totals(plan, weeks.size)) }
-
-  for week in weeks {
-    paragraphs.push(describe_week(catalog, plan, purposes, week))
-  }
-
-  if not gaps.is_empty() { paragraphs.push(describe_gaps(catalog, gaps)) }
-  paragraphs.join("\n")
+  totals = if weeks.is_empty() { "" } else { describe_totals(catalog, plan, weeks.size) }
+  ending = if gaps.is_empty() { "" } else { "\n" + describe_gaps(catalog, gaps) }
+  describe_goals(catalog) + totals + describe_weeks(catalog, plan.order, purposes, weeks) + ending
 }
 
-fn describe_goals(catalog: Catalog, gaps: [Gap]) -> Text {
+fn schedule(catalog: Catalog, order: [SectionId], weekly_pages: Pages) -> List<Portion> {
+  divide_into_weeks(order.map(id => catalog.sections[id].pages), weekly_pages)
+}
+
+fn describe_goals(catalog: Catalog) -> Text {
+  claim result == wording.goal_lines(catalog)
+
   known = Set.of(catalog.known)
-  missed = Set.of(gaps.map(gap => gap.idea))
-  var text = ""
-  for (label, goals) in [
-    ("Goals to reach", catalog.goals.filter(goal => not known.has(goal) and not missed.has(goal))),
-    ("Goals already known", catalog.goals.filter(goal => known.has(goal))),
-    ("Goals out of reach", catalog.goals.filter(goal => missed.has(goal))),
-  ] {
-    if not goals.is_empty() { text.add("{label}: {idea_names(catalog, goals)}\n") }
-  }
-
-  text
+  reachable = reachable_ideas(catalog)
+  goals = catalog.goals
+  to_reach = goals.filter(goal => reachable.has(goal) and not known.has(goal))
+  already_known = goals.filter(goal => known.has(goal))
+  missed = goals.filter(goal => not reachable.has(goal))
+  prove to_reach
+    == goals.filter(goal => is_reachable(catalog, goal) and not catalog.known.has(goal))
+  prove already_known == goals.filter(goal => catalog.known.has(goal))
+  prove missed == goals.filter(goal => not is_reachable(catalog, goal))
+  list_goals(catalog, "Goals to reach", to_reach)
+    + list_goals(catalog, "Goals already known", already_known)
+    + list_goals(catalog, "Goals out of reach", missed)
 }
 
-fn describe_totals(plan: Plan, week_count: Int) -> Text {
+fn list_goals(catalog: Catalog, label: Str, goals: [IdeaId]) -> Text {
+  claim result == wording.goal_line(catalog, label, goals)
+
+  if goals.is_empty() { "" } else { "{label}: {idea_names(catalog, goals)}\n" }
+}
+
+fn describe_totals(catalog: Catalog, plan: Plan, week_count: Int) -> Text {
+  proved require is_sound(catalog, plan)
+  claim result == wording.total_lines(catalog, plan, week_count)
+
   charge = if plan.changes == 0 {
     "no change of notation"
   } else {
@@ -53,30 +73,67 @@ fn describe_totals(plan: Plan, week_count: Int) -> Text {
     + "Cost: {plan.cost.with_commas()} ({plan.pages.with_noun("page")}, and {charge})\n{verdict}\n"
 }
 
-fn describe_week(catalog: Catalog, plan: Plan, purposes: [List<Purpose>], week: [Portion]) -> Text {
-  number_width = "{plan.order.size}".size
-  indent = " ".repeat(number_width + 6)
-  var text = "Week {week[0].week + 1} ({week.sum(portion => portion.pages).with_noun("page")})\n"
-  for portion in week {
-    section = catalog.sections[plan.order[portion.step]]
-    if portion.pages_before == 0 and change_at(catalog, plan.order, portion.step) is some(before) {
-      text.add(
-        "  -- Notation changes from {catalog.notations[before]} to {catalog.notations[section.notation]}\n"
-      )
-    }
+fn describe_weeks(
+  catalog: Catalog,
+  order: [SectionId],
+  purposes: [List<Purpose>],
+  weeks: [[Portion]],
+) -> Text {
+  claim result == weeks.flat_map(week => "\n" + wording.week_lines(catalog, order, purposes, week))
 
-    number = "{portion.step + 1}".pad_start(number_width)
-    text.add("  {number}. {cite(section)} ({describe_portion(portion, section.pages)})\n")
-    if portion.pages_before > 0 { continue }
-    for purpose in purposes[portion.step] {
-      text.add("{indent}{describe_purpose(catalog, purpose)}\n")
-    }
+  var text = ""
+  for week in weeks {
+    text.add("\n" + describe_week(catalog, order, purposes, week))
+  }
+
+  text
+}
+
+fn describe_week(
+  catalog: Catalog,
+  order: [SectionId],
+  purposes: [List<Purpose>],
+  week: [Portion],
+) -> Text {
+  claim result == wording.week_lines(catalog, order, purposes, week)
+
+  var text = "Week {week[0].week + 1} ({week.sum(portion => portion.pages).with_noun("page")})\n"
+  for portion in week { text.add(describe_step(catalog, order, purposes, portion)) }
+  text
+}
+
+fn describe_step(
+  catalog: Catalog,
+  order: [SectionId],
+  purposes: [List<Purpose>],
+  portion: Portion,
+) -> Text {
+  claim result == wording.step_lines(catalog, order, purposes, portion)
+
+  id = order[portion.step]
+  section = catalog.sections[id]
+  var text = ""
+  if portion.pages_before == 0 and change_at(catalog, order, portion.step) is some(before) {
+    text.add(
+      "  -- Notation changes from {catalog.notations[before]} to {catalog.notations[section.notation]}\n"
+    )
+  }
+
+  number_width = "{order.size}".size
+  number = "{portion.step + 1}".pad_start(number_width)
+  text.add("  {number}. {cite(catalog, id)} ({describe_portion(portion, section.pages)})\n")
+  if portion.pages_before > 0 { return text }
+  indent = " ".repeat(number_width + 6)
+  for purpose in purposes[portion.step] {
+    text.add("{indent}{describe_purpose(catalog, purpose)}\n")
   }
 
   text
 }
 
 fn describe_portion(portion: Portion, length: Pages) -> Text {
+  claim result == wording.part(portion, length)
+
   if portion.pages == length { return length.with_noun("page") }
   which = if portion.pages_before == 0 {
     "first"
@@ -90,6 +147,8 @@ fn describe_portion(portion: Portion, length: Pages) -> Text {
 }
 
 fn describe_purpose(catalog: Catalog, purpose: Purpose) -> Text {
+  claim result == wording.purpose_text(catalog, purpose)
+
   var reasons = List<Text>()
   if purpose.is_goal { reasons.push("a goal") }
   if not purpose.needed_by.is_empty() {
@@ -102,15 +161,32 @@ fn describe_purpose(catalog: Catalog, purpose: Purpose) -> Text {
 
 // Goals come first, since those are the gaps that she has to close.
 pub fn describe_gaps(catalog: Catalog, gaps: [Gap]) -> Text {
+  claim result == wording.gap_lines(catalog, gaps)
+
   goals = Set.of(catalog.goals)
-  var text = "Out of reach\n"
-  for gap in gaps.sorted_by(gap => not goals.has(gap.idea)) {
-    label = if goals.has(gap.idea) { " (a goal)" } else { "" }
-    text.add("  {catalog.ideas[gap.idea]}{label}: {reason_for(gap)}\n")
-    for obstacle in gap.obstacles {
-      section = catalog.sections[obstacle.section]
-      text.add("    {cite(section)} assumes {idea_names(catalog, obstacle.missing)}\n")
-    }
+  missed_goals = gaps.filter(gap => goals.has(gap.idea))
+  others = gaps.filter(gap => not goals.has(gap.idea))
+  prove missed_goals == gaps.filter(gap => catalog.goals.has(gap.idea))
+  prove others == gaps.filter(gap => not catalog.goals.has(gap.idea))
+  "Out of reach\n" + list_gaps(catalog, missed_goals, " (a goal)") + list_gaps(catalog, others, "")
+}
+
+fn list_gaps(catalog: Catalog, gaps: [Gap], label: Str) -> Text {
+  claim result == gaps.flat_map(gap => wording.gap_text(catalog, gap, label))
+
+  var text = ""
+  for gap in gaps { text.add(describe_gap(catalog, gap, label)) }
+  text
+}
+
+fn describe_gap(catalog: Catalog, gap: Gap, label: Str) -> Text {
+  claim result == wording.gap_text(catalog, gap, label)
+
+  var text = "  {catalog.ideas[gap.idea]}{label}: {reason_for(gap)}\n"
+  for obstacle in gap.obstacles {
+    text.add(
+      "    {cite(catalog, obstacle.section)} assumes {idea_names(catalog, obstacle.missing)}\n"
+    )
   }
 
   text
@@ -125,8 +201,14 @@ fn reason_for(gap: Gap) -> Str {
   }
 }
 
-fn cite(section: Section) -> Text { "{section.book}: {section.title}" }
+fn cite(catalog: Catalog, id: SectionId) -> Text {
+  claim result == wording.citation(catalog, id)
+
+  "{catalog.sections[id].book}: {catalog.sections[id].title}"
+}
 
 fn idea_names(catalog: Catalog, ideas: [IdeaId]) -> Text {
+  claim result == wording.names(catalog, ideas)
+
   ideas.map(idea => catalog.ideas[idea]).join(", ")
 }
