@@ -34,6 +34,28 @@ fn report_error(exit_code: u8, message: Str) -> u8 {
 }
 
 fn main() -> u8 {
+  // The search and the report get the catalog that was read, and the options that she gave.
+  claim before plan.make_plan(catalog, switch_cost, work) {
+    parse.read_catalog returned catalog and any cli.read<Options>(_, _, _, _, _) returned options {
+      switch_cost == options.switch_cost and work == options.effort * work_per_effort
+    }
+  }
+
+  claim before report.describe(catalog, chosen, _, weekly_pages) {
+    plan.make_plan(catalog, _, _) returned chosen
+      and any cli.read<Options>(_, _, _, _, _) returned options {
+        weekly_pages == options.pages_per_week
+      }
+  }
+
+  // Unless it exits with an error, it has printed that report and nothing else.
+  claim if result <= missed_goal_code {
+    any report.describe(catalog, _, _, _) returned text {
+      io.printed() == text.bytes
+        and (result == 0) == every goal in catalog.goals { gaps.is_reachable(catalog, goal) }
+    }
+  }
+
   options = cli.read<Options>("reading-path") catch e { return cli.report(e) }
   input = io.reader_or_stdin(options.file.path()).read_all() catch e {
     return report_error(bad_input_code, "{e}")
@@ -51,5 +73,6 @@ fn main() -> u8 {
     return report_error(lost_output_code, "the output is incomplete: {e}")
   }
 
-  if found.any(gap => catalog.goals.has(gap.idea)) { missed_goal_code } else { 0 }
+  reachable = gaps.reachable_ideas(catalog)
+  if catalog.goals.all(goal => reachable.has(goal)) { 0 } else { missed_goal_code }
 }

@@ -4,7 +4,7 @@ import ./cost { change_at }
 import ./gaps { Gap, are_gaps, is_reachable, reachable_ideas }
 import ./plan { Plan, is_sound }
 import ./purposes { Purpose, find_purposes }
-import ./weeks { Portion, divide_into_weeks }
+import ./weeks { Portion, schedule }
 import ./wording
 
 pub fn describe(catalog: Catalog, plan: Plan, gaps: [Gap], weekly_pages: Pages) -> Text {
@@ -23,10 +23,6 @@ pub fn describe(catalog: Catalog, plan: Plan, gaps: [Gap], weekly_pages: Pages) 
   totals = if weeks.is_empty() { "" } else { describe_totals(catalog, plan, weeks.size) }
   ending = if gaps.is_empty() { "" } else { "\n" + describe_gaps(catalog, gaps) }
   describe_goals(catalog) + totals + describe_weeks(catalog, plan.order, purposes, weeks) + ending
-}
-
-fn schedule(catalog: Catalog, order: [SectionId], weekly_pages: Pages) -> List<Portion> {
-  divide_into_weeks(order.map(id => catalog.sections[id].pages), weekly_pages)
 }
 
 fn describe_goals(catalog: Catalog) -> Text {

@@ -1,5 +1,5 @@
 // Divides the reading list into weeks.
-import ./catalog { Pages }
+import ./catalog { Catalog, Pages, SectionId }
 
 // What's read of one step in one week. Steps and weeks count from 0.
 pub data Portion { step: Size, week: Size, pages_before: Size, pages: Size }
@@ -34,8 +34,44 @@ spec fn skips_no_week(portions: [Portion]) -> Bool {
   }
 }
 
+// The report prints each run of portions under one heading.
+proof fn runs_fit(portions: [Portion], weekly_pages: Int) {
+  require every week: Size { pages_in_week(portions, week) <= weekly_pages }
+  claim every run in portions.chunks_by(portion => portion.week) {
+    run.sum(portion => portion.pages) <= weekly_pages
+  }
+
+  decreases portions.size
+
+  if portions.chunks_by(portion => portion.week).first() is some(run) {
+    rest = portions[run.size..]
+    prove run == portions[..run.size]
+    prove every portion in run { portion.week == portions[0].week }
+    prove run.sum(portion => portion.pages) == pages_in_week(run, portions[0].week)
+    prove every week: Size {
+      pages_in_week(portions, week) == pages_in_week(run, week) + pages_in_week(rest, week)
+    }
+
+    runs_fit(rest, weekly_pages)
+  }
+}
+
+pub fn schedule(catalog: Catalog, order: [SectionId], weekly_pages: Pages) -> List<Portion> {
+  claim every week in result.chunks_by(portion => portion.week) {
+    week.sum(portion => portion.pages) <= weekly_pages
+  } by {
+    runs_fit(result, weekly_pages)
+  }
+
+  claim every step, id in order { pages_of_step(result, step) == catalog.sections[id].pages }
+  claim is_in_order(result) and skips_no_week(result)
+  claim are_parts(result, order.map(id => catalog.sections[id].pages), weekly_pages)
+
+  divide_into_weeks(order.map(id => catalog.sections[id].pages), weekly_pages)
+}
+
 // A section that could fit in a week is kept whole. A longer one starts in whatever room is left.
-pub fn divide_into_weeks(lengths: [Pages], weekly_pages: Pages) -> List<Portion> {
+fn divide_into_weeks(lengths: [Pages], weekly_pages: Pages) -> List<Portion> {
   claim every week: Size { pages_in_week(result, week) <= weekly_pages }
   claim every step, length in lengths { pages_of_step(result, step) == length }
   claim is_in_order(result) and skips_no_week(result)
