@@ -55,7 +55,7 @@ pub spec fn are_gaps(catalog: Catalog, gaps: [Gap]) -> Bool {
     }
 }
 
-pub fn find_gaps(catalog: Catalog) -> List<Gap> {
+pub fn find_gaps(catalog: Catalog) -> List<Gap> uses nothing {
   claim are_gaps(catalog, result)
 
   reachable = reachable_ideas(catalog)

@@ -34,6 +34,17 @@ test "bad input prints one line and exits with 2" with scenarios {
   })
 }
 
+test "the effort is from 1 to 100, and makes no difference to a list that's settled"
+    with scenarios {
+  with_tool(() => {
+    expect run_command("books.txt --effort {each(1, 100)}") == run_command("books.txt")
+    for effort in [0, 101] {
+      refused = run_command("books.txt --effort {effort}")
+      expect refused.exit_code == 2 and refused.stdout == "" and refused.stderr.contains("--effort")
+    }
+  })
+}
+
 test "a goal that's out of reach is named, the others are planned, and the exit code is 1"
     with scenarios {
   input =

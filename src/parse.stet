@@ -59,7 +59,7 @@ type Parser {
   section: OpenSection? = none,
 }
 
-pub fn read_catalog(input: [u8]) -> Catalog {
+pub fn read_catalog(input: [u8]) -> Catalog uses nothing {
   var parser = Parser {}
   for line in (input.strip_prefix("\u{feff}") else input).split('\n') {
     parser.line += 1

@@ -29,7 +29,8 @@ pub spec fn is_sound(catalog: Catalog, plan: Plan) -> Bool {
 // How many orders of the same sections the exact search follows at once.
 const width = 200
 
-pub fn make_plan(catalog: Catalog, switch_cost: SwitchCost, work: Int) -> Plan {
+// With no port, it can't read the clock or draw a fresh seed, so it always gives the same plan.
+pub fn make_plan(catalog: Catalog, switch_cost: SwitchCost, work: Int) -> Plan uses nothing {
   claim is_sound(catalog, result) and result.switch_cost == switch_cost
 
   task = Task(catalog, switch_cost)

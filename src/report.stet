@@ -7,7 +7,8 @@ import ./purposes { Purpose, find_purposes }
 import ./weeks { Portion, schedule }
 import ./wording
 
-pub fn describe(catalog: Catalog, plan: Plan, gaps: [Gap], weekly_pages: Pages) -> Text {
+pub fn describe(catalog: Catalog, plan: Plan, gaps: [Gap], weekly_pages: Pages) -> Text
+    uses nothing {
   proved require is_sound(catalog, plan), are_gaps(catalog, gaps)
   claim result == wording.report_text(
     catalog,

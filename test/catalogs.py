@@ -1,0 +1,46 @@
+"""Generates large and awkward catalogs for the scripts in this folder."""
+import random
+from collections import namedtuple
+
+Section = namedtuple("Section", "book pages assumes teaches")
+
+
+def five_books(idea_count):
+    """The first book covers each idea by itself. The others cover some, a few at a time."""
+    rng = random.Random(idea_count)
+    sections = []
+    for book in range(5):
+        ideas = [idea for idea in range(idea_count) if book == 0 or rng.random() < 0.6]
+        while ideas:
+            count = 1 if book == 0 else rng.randint(1, 3)
+            teaches, ideas = ideas[:count], ideas[count:]
+            earlier = range(max(teaches[0] - 15, 0), teaches[0])
+            assumes = rng.sample(earlier, min(len(earlier), 3))
+            sections.append(Section(book, rng.randint(4, 12) * count, assumes, teaches))
+    return sections, range(idea_count - 3, idea_count)
+
+
+def backward_chain(length):
+    """Each section assumes the one that's listed after it."""
+    return [Section(0, 50, [i + 1] if i + 1 < length else [], [i]) for i in range(length)], [0]
+
+
+def tangled_books(count):
+    """Each idea has one source, and the number of ways to order the books is huge."""
+    rng = random.Random(count)
+    sections = [Section(rng.randrange(count), 3, [i - count] if i >= count else [], [i])
+                for i in range(count * 10)]
+    return sorted(sections, key=lambda section: section.book), range(count * 9, count * 10)
+
+
+def catalog_text(sections, goals):
+    def names(ideas):
+        return ", ".join(f"idea {idea}" for idea in ideas)
+
+    lines = [f"goals: {names(goals)}"]
+    for at, section in enumerate(sections):
+        if at == 0 or sections[at - 1].book != section.book:
+            lines.append(f"book: Book {section.book}")
+        lines += [f"section: {at}", f"pages: {section.pages}",
+                  f"assumes: {names(section.assumes)}", f"teaches: {names(section.teaches)}"]
+    return "\n".join(lines)
