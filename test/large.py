@@ -4,8 +4,34 @@ import os
 import re
 import subprocess
 import time
+from collections import Counter, defaultdict
 
 from catalogs import backward_chain, catalog_text, five_books, tangled_books
+
+
+def check_steps(output, order, goals):
+    """Each step's parts add up to its section, and it says just who needs what it introduces."""
+    pages_read, reasons = Counter(), defaultdict(dict)
+    for line in output.splitlines():
+        if heading := re.fullmatch(r" +(\d+)\. Book \d+: \d+ \((?:\w+ )??(\d+) (?:of|page).*", line):
+            step = int(heading[1])
+            pages_read[step] += int(heading[2])
+        elif reason := re.fullmatch(r" +idea (\d+): (.*)", line):
+            users = [int(user) for user in re.findall(r"\d+", reason[2])]
+            reasons[step][int(reason[1])] = ("a goal" in reason[2], users)
+
+    steps = list(enumerate(order, 1))
+    assert list(pages_read.items()) == [(step, section.pages) for step, section in steps]
+
+    learned = set()
+    for step, section in steps:
+        expected = {}
+        for idea in set(section.teaches) - learned:
+            users = [later for later, user in steps[step:] if idea in user.assumes]
+            if users or idea in goals:
+                expected[idea] = (idea in goals, users)
+        assert expected and reasons[step] == expected, f"step {step} says {reasons[step]}"
+        learned.update(section.teaches)
 
 
 def check(name, sections, goals):
@@ -21,6 +47,7 @@ def check(name, sections, goals):
         assert learned.issuperset(section.assumes), f"{section} comes too early"
         learned.update(section.teaches)
     assert learned.issuperset(goals)
+    check_steps(output, order, goals)
 
     pages = sum(section.pages for section in order)
     changes = sum(a.book != b.book for a, b in zip(order, order[1:]))
@@ -28,6 +55,8 @@ def check(name, sections, goals):
     assert sum(weeks) == pages and max(weeks) <= 40
     assert output.count("-- Notation changes") == changes
     assert f"Cost: {pages + 10 * changes:,} " in output
+    if floor := re.search(r"None costs less than ([\d,]+)\.", output):
+        assert int(floor[1].replace(",", "")) < pages + 10 * changes
 
 
 check("five textbooks", *five_books(200))
