@@ -73,6 +73,5 @@ fn main() -> u8 {
     return report_error(lost_output_code, "the output is incomplete: {e}")
   }
 
-  reachable = gaps.reachable_ideas(catalog)
-  if catalog.goals.all(goal => reachable.has(goal)) { 0 } else { missed_goal_code }
+  if found.any(gap => catalog.goals.has(gap.idea)) { missed_goal_code } else { 0 }
 }

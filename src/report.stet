@@ -1,7 +1,7 @@
 // Words the results for the student.
 import ./catalog { Catalog, IdeaId, Pages, SectionId }
 import ./cost { change_at }
-import ./gaps { Gap, are_gaps, is_reachable, reachable_ideas }
+import ./gaps { Gap, are_gaps, is_reachable }
 import ./plan { Plan, is_sound }
 import ./purposes { Purpose, find_purposes }
 import ./weeks { Portion, schedule }
@@ -9,6 +9,7 @@ import ./wording
 
 pub fn describe(catalog: Catalog, plan: Plan, gaps: [Gap], weekly_pages: Pages) -> Text
     uses nothing {
+  require every goal in catalog.goals { goal < catalog.ideas.size }
   proved require is_sound(catalog, plan), are_gaps(catalog, gaps)
   claim result == wording.report_text(
     catalog,
@@ -23,18 +24,24 @@ pub fn describe(catalog: Catalog, plan: Plan, gaps: [Gap], weekly_pages: Pages) 
   weeks = portions.chunks_by(portion => portion.week)
   totals = if weeks.is_empty() { "" } else { describe_totals(catalog, plan, weeks.size) }
   ending = if gaps.is_empty() { "" } else { "\n" + describe_gaps(catalog, gaps) }
-  describe_goals(catalog) + totals + describe_weeks(catalog, plan.order, purposes, weeks) + ending
+  describe_goals(catalog, gaps)
+    + totals
+    + describe_weeks(catalog, plan.order, purposes, weeks)
+    + ending
 }
 
-fn describe_goals(catalog: Catalog) -> Text {
+fn describe_goals(catalog: Catalog, gaps: [Gap]) -> Text {
+  require every goal in catalog.goals { goal < catalog.ideas.size }
+  proved require are_gaps(catalog, gaps)
   claim result == wording.goal_lines(catalog)
 
   known = Set.of(catalog.known)
-  reachable = reachable_ideas(catalog)
+  out_of_reach = Set.of(gaps.map(gap => gap.idea))
+  prove every goal in catalog.goals { out_of_reach.has(goal) == not is_reachable(catalog, goal) }
   goals = catalog.goals
-  to_reach = goals.filter(goal => reachable.has(goal) and not known.has(goal))
+  to_reach = goals.filter(goal => not out_of_reach.has(goal) and not known.has(goal))
   already_known = goals.filter(goal => known.has(goal))
-  missed = goals.filter(goal => not reachable.has(goal))
+  missed = goals.filter(goal => out_of_reach.has(goal))
   prove to_reach
     == goals.filter(goal => is_reachable(catalog, goal) and not catalog.known.has(goal))
   prove already_known == goals.filter(goal => catalog.known.has(goal))
