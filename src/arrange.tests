@@ -1,4 +1,8 @@
+import random
+import ./catalog { Section }
+import ./model { cost_of }
 import ./samples { catalog_of }
+import ./wide_model { least_cost }
 
 fn arrange_all(rows: [Str], width: Size = 100, work: Int = 1_000_000) -> Arrangement {
   var budget = Budget(work)
@@ -26,4 +30,43 @@ test "a narrow search may miss the best order, and doesn't claim to have found i
   narrow = Arrangement { order: [0, 1, 3, 2, 4], stints: 4, fewest_stints: 2 }
   expect arrange_all(rows, width: 1) == narrow
   expect arrange_all(rows, work: 0) == narrow
+}
+
+// Three chains of sections wander among the notations. Each section is the only teacher of a goal,
+// so only the order is left to choose.
+fn tangled_shelf(seed: u32) -> Catalog {
+  var rng = random.new(seed)
+  ideas = List.filled_by(24, idea => Size(idea))
+  sections = ideas.map(idea => Section {
+    book: "",
+    title: "",
+    notation: rng.below(4),
+    pages: 1,
+    assumes: if idea < 3 { [] } else { [Size(idea - 3)] },
+    teaches: [idea],
+  })
+
+  Catalog {
+    ideas: ideas.map(idea => "{idea}"),
+    notations: ["A", "B", "C", "D"],
+    sections,
+    known: [],
+    goals: ideas,
+  }
+}
+
+test "however often the search is narrowed, no order has fewer stints than it says" {
+  set_time_limit(120s)
+  for seed in 0..300 {
+    catalog = tangled_shelf(u32(seed))
+    everything = List.filled_by(catalog.sections.size, id => Size(id))
+    fewest = least_cost(catalog, 1) - everything.size + 1
+    for width in [Size(1), 2, 3, 1_000] {
+      var budget = Budget(1_000_000)
+      found = arrange(catalog, everything, BitSet.new(), width, edit budget)
+      expect found.stints == cost_of(catalog, found.order, 1) - everything.size + 1
+      expect found.fewest_stints <= fewest <= found.stints
+      if width == 1_000 { expect found.fewest_stints == found.stints }
+    }
+  }
 }
