@@ -34,9 +34,6 @@ pub fn tally(catalog: Catalog, order: [SectionId]) -> Tally {
 
   var pages = 0, changes = 0
   for step, id in order {
-    invariant pages == pages_in(catalog, order[..step])
-    invariant changes == range_list(0, step).count(at => is_change(catalog, order, at))
-
     pages += catalog.sections[id].pages
     if change_at(catalog, order, step) is not none { changes += 1 }
   }

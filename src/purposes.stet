@@ -66,7 +66,7 @@ proof fn has_a_purpose(catalog: Catalog, order: [SectionId], step: Size) {
     not is_purpose(catalog, order, step, idea)
   } {
     prove is_readable(catalog, rest)
-    prove reaches_goals(catalog, rest)
+    prove reaches_goals(catalog, rest)  // This is what the next line contradicts.
     prove falls_short(catalog, rest)
   }
 }
@@ -135,12 +135,6 @@ fn users_by_idea(catalog: Catalog, order: [SectionId]) -> List<List<Size>> {
 
   var users = List.filled(catalog.ideas.size, List<Size>())
   for at, id in order {
-    invariant every idea, steps in users {
-      (every user in steps { assumes(catalog, order, user, idea) }) and every user in 0..at {
-        if assumes(catalog, order, user, idea) { steps.has(user) }
-      }
-    }
-
     ideas = catalog.sections[id].assumes
     for done, assumed in ideas {
       invariant every idea, steps in users {

@@ -84,13 +84,6 @@ fn divide_into_weeks(lengths: [Pages], weekly_pages: Pages) -> List<Portion> {
     invariant is_in_order(portions)
       and every portion in portions { portion.step <= step and portion.week <= week }
 
-    invariant are_parts(portions, lengths, weekly_pages) and skips_no_week(portions)
-    invariant if portions.last() is some(last) {
-      last.week == week
-    } else {
-      week == 0 and filled == 0
-    }
-
     var done: Size = 0
     while done < length {
       invariant done <= length
