@@ -86,23 +86,43 @@ can take over a gigabyte of memory.
 
 ## What you can rely on
 
-These are about the catalog as it was read, and the results before they're put into words.
+The proofs start from the catalog as it was read, and end at the text that's printed. They cover the
+runs that exit with 0 or 1.
 
-**Proved**
-- An idea is called out of reach exactly when no order of reading reaches it. Sections that explain
-  each other in a circle don't count.
-- No week has more pages than you asked for, and the weeks hold each section's full length, in the
-  list's order.
-
-**Checked on every run,** by a check that's proved to accept only lists that keep these rules. If
+**Checked on every run,** by a check that's proved to accept only plans that keep these rules. If
 the search ever proposed another, the program would stop without printing it.
 - Every section comes after all that it assumes is known or taught.
 - The list reaches every goal that can be reached.
 - Without any one of its sections, no order of the others reaches all those goals.
+- The cost is the list's own pages, plus your price for each of its changes of notation. The cost
+  that no list is said to beat is never above it.
+
+**Proved**
+- An idea is called out of reach exactly when no order of reading reaches it. Sections that explain
+  each other in a circle don't count. It's shown with every section that teaches it, and with just
+  those of the section's assumptions that are out of reach too.
+- The exit code is 1 exactly when a goal is out of reach.
+- Every section on a list that passes the check names a goal or a later step that needs it. It lists
+  just the ideas that you first meet there and that are goals or are assumed, each with exactly the
+  steps that assume it.
+- No week has more pages than you asked for, and the weeks hold each section's full length, in the
+  list's order. Only a section that's longer than a week is split, and each part takes up where the
+  last one stopped.
+- The output is those results and nothing else, in the words that src/wording.stet lays down. That
+  covers the goal lines, the totals, the step and week numbers, the changes of notation, the parts
+  of a split section and the "needed by" lines.
+
+The search can't read the clock or draw a fresh random seed, which the compiler enforces.
 
 **Only tested**
-- That the search's list passes that check, its cost, "No list costs less" and the cost that no list
-  can beat. They're compared with a model that tries every order, on small catalogs.
-- Which later steps need a section, the reason given for an idea that's out of reach, and that only
-  long sections are split.
-- Reading the file, and wording the output.
+- That "No list costs less" is true, and that no list beats the cost that's printed in its place.
+  They're compared with a model that tries every order of up to 10 sections, and with a second that
+  finds the least cost for up to 40 sections in 8 notations. Unrelated catalogs side by side take
+  that to some 300 sections, where the search is cut short and only its bound is judged.
+- That the search's plan passes the check, so that you get a list at all.
+- Whether an idea that's out of reach is said to be in a circle, that each week is filled as far as
+  it can be, and that ideas and steps are listed once each and in order. The whole output is
+  compared with a model's, on generated files.
+- That `--effort` takes the search further, and that a search that's cut short gives the same list
+  each time.
+- Reading the file and the options, including which names mean the same idea or notation.
