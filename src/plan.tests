@@ -1,3 +1,4 @@
+import tasks
 import ./gaps { find_gaps }
 import ./model { cost_of, small_shelf, solve }
 import ./purposes { find_purposes }
@@ -118,4 +119,18 @@ test "the report says when the search stopped before it was sure" {
     .contains("Cost: 14 (9 pages, and 1 change of notation at 5)\nNo list costs less.\n")
   expect describe(catalog, make_plan(catalog, 5, 20), [], 40)
     .contains("\nThis is the cheapest list found. None costs less than 9. ")
+}
+
+// The test fails if the planning takes more memory than this.
+fn plan_within(bytes: Int, catalog: Catalog, switch_cost: SwitchCost, work: Int) -> Plan {
+  tasks.isolated(
+    limits: tasks.Limits { memory: bytes },
+    () => make_plan(catalog, switch_cost, work),
+  )
+}
+
+test "hundreds of treatments of the same three ideas don't fill the memory" {
+  rows = List.filled_by(600, id => "B{id} 5 >g{id % 3}")
+  catalog = catalog_of("goals: g0, g1, g2", rows.map(row => row[..]))
+  expect plan_within(8 << 20, catalog, 10, 10_000_000).cost == 35
 }
