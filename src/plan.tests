@@ -3,7 +3,7 @@ import ./gaps { find_gaps }
 import ./model { cost_of, small_shelf, solve }
 import ./purposes { find_purposes }
 import ./report { describe }
-import ./samples { catalog_of }
+import ./samples { catalog_of, shelf_of_any_shape }
 import ./task { Route }
 import ./wide_model { joined, least_cost, least_cost_of_joined, wide_shelf }
 
@@ -133,4 +133,10 @@ test "hundreds of treatments of the same three ideas don't fill the memory" {
   rows = List.filled_by(600, id => "B{id} 5 >g{id % 3}")
   catalog = catalog_of("goals: g0, g1, g2", rows.map(row => row[..]))
   expect plan_within(8 << 20, catalog, 10, 10_000_000).cost == 35
+}
+
+test "memory keeps in step with the work, whatever the shape of the shelf" (seed: u32) {
+  set_time_limit(120s)
+  work = 4_000_000
+  _ = plan_within((1 << 20) + work / 4, shelf_of_any_shape(seed), 10, work)
 }

@@ -1,5 +1,6 @@
 // Catalogs for the tests of several modules.
-import ./catalog { Catalog }
+import random
+import ./catalog { Catalog, Pages, Section }
 import ./parse
 
 // Each row is "BOOK PAGES assumed,ideas>taught,ideas", and its position is its section's title.
@@ -18,4 +19,38 @@ pub fn catalog_text(header: Str, rows: [Str]) -> Text {
 
 pub fn catalog_of(header: Str, rows: [Str]) -> Catalog {
   parse.read_catalog(catalog_text(header, rows))
+}
+
+// Returns 100 to 500 sections. The seed also chooses the proportions, so an idea may have a couple
+// of treatments or hundreds, and the books may be few or as many as the sections.
+pub fn shelf_of_any_shape(seed: u32) -> Catalog {
+  var rng = random.new(seed)
+  section_count = rng.between(100, 500)
+  ideas = List.filled_by(3 << rng.below(6), idea => Size(idea))
+  notations = List.filled_by(2 << rng.below(9), notation => "notation {notation}")
+  most_assumed = rng.below(4)
+  most_pages = 1 << rng.below(6)
+  var sections = List<Section>()
+  for id in 0..section_count {
+    topic = ideas[id % ideas.size]
+    var teaches: List<Size> = [topic]
+    if rng.chance(0.3) { teaches.push_unique(ideas[rng.below(topic + 1)]) }
+    notation = rng.below(notations.size)
+    sections.push(Section {
+      book: "book {notation}",
+      title: "{id}",
+      notation,
+      pages: Pages(rng.between(1, most_pages)),
+      assumes: rng.sample(ideas[..topic], min(most_assumed, topic)),
+      teaches,
+    })
+  }
+
+  Catalog {
+    ideas: ideas.map(idea => "idea {idea}"),
+    notations,
+    sections,
+    known: [],
+    goals: rng.sample(ideas, rng.between(3, ideas.size)),
+  }
 }
