@@ -55,7 +55,8 @@ fn open_ideas(task: Task, decisions: [Decision]) -> List<IdeaId> {
     .filter(idea => { task.teachers[idea].any(id => decisions[id] == :undecided) })
 }
 
-// Splits a branch by which undecided teacher of one idea is the first to be chosen, if any is. It
+// Splits a branch by whether one section is chosen. Each half has its own copy of the decisions, so
+// a branch for every teacher of an idea would take far more memory than its bound took work. It
 // leaves out routes that can't cost less than `to_beat`.
 fn split(task: Task, branch: Branch, bound: Bound, open: [IdeaId], to_beat: Int) -> List<Branch> {
   var decisions = copy branch.decisions
@@ -73,8 +74,8 @@ fn split(task: Task, branch: Branch, bound: Bound, open: [IdeaId], to_beat: Int)
   }) else panic("only a branch with an open idea is split")
 
   var children = List<Branch>()
-  for id in task.teachers[idea] {
-    if decisions[id] != :undecided { continue }
+  undecided = task.teachers[idea].filter(id => decisions[id] == :undecided)
+  if undecided.min_by(id => bound.surcharges[id]) is some(id) {
     decisions[id] = :chosen
     children.push(Branch { floor: max(branch.floor, bound.cost + bound.surcharges[id]), decisions })
     decisions[id] = :dropped
