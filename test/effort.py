@@ -31,6 +31,13 @@ def check_more_effort_goes_further():
     assert floor(short) <= cost(long) <= cost(short)
 
 
+def check_more_effort_is_no_worse():
+    """Neither search is settled."""
+    text = catalog_text(*five_books(210))
+    short, long = run("-", text=text), run("-", "--effort", "2", text=text)
+    assert floor(short) <= floor(long) < cost(long) <= cost(short), (cost(short), cost(long))
+
+
 def check_same_list():
     """One run is by itself, and the others compete for the processor."""
     text = catalog_text(*five_books(200))
@@ -46,4 +53,5 @@ def check_same_list():
 
 
 check_more_effort_goes_further()
+check_more_effort_is_no_worse()
 check_same_list()
