@@ -140,3 +140,18 @@ test "memory keeps in step with the work, whatever the shape of the shelf" (seed
   work = 4_000_000
   _ = plan_within((1 << 20) + work / 4, shelf_of_any_shape(seed), 10, work)
 }
+
+type SomeEffort = Int where 1 <= it <= 3
+
+test "more effort never gives a dearer list, or a lower floor" (
+  seed: u32,
+  switch_cost: Charge,
+  work: Work,
+  effort: SomeEffort,
+) {
+  set_time_limit(120s)
+  catalog = shelf_of_any_shape(seed)
+  less = make_plan(catalog, switch_cost, effort * 30 * work)
+  more = make_plan(catalog, switch_cost, (effort + 1) * 30 * work)
+  expect more.cost <= less.cost and more.floor >= less.floor
+}
