@@ -17,10 +17,10 @@ pub fn first_route(task: Task, edit budget: Budget) -> Route {
 }
 
 // Returns the cheapest route that it meets, which may be `start`.
-pub fn anneal(task: Task, take start: Route, work: Int) -> Route {
+pub fn anneal(task: Task, take start: Route, work: Int, edit rng: random.Rng) -> Route {
   require not start.order.is_empty()
 
-  var budget = Budget(work), rng = random.new(1), current = start, best = start
+  var budget = Budget(work), current = start, best = start
   average_step = F64(start.cost) / F64(start.order.size)
   while not budget.is_spent() {
     candidate = route_at(task, shaken_prices(task, current, edit rng), edit budget)

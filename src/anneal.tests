@@ -13,5 +13,6 @@ test "annealing finds a saving that takes several swaps at once" {
   task = Task(catalog, 0)
   var budget = Budget(1_000)
   start = first_route(task, edit budget)
-  expect start.cost == 30 and anneal(task, start, 100_000).cost == 24
+  var rng = random.new(1)
+  expect start.cost == 30 and anneal(task, start, 100_000, edit rng).cost == 24
 }

@@ -23,7 +23,7 @@ Options is cli.Cli {
 type Effort = Int where 1 <= it <= 100
 
 // This takes a few seconds.
-const work_per_effort = 300_000_000
+const work_per_round = 300_000_000
 
 const missed_goal_code: u8 = 1
 const bad_input_code: u8 = 2
@@ -35,9 +35,9 @@ fn report_error(exit_code: u8, message: Str) -> u8 {
 
 fn main() -> u8 {
   // The search and the report get the catalog that was read, and the options that she gave.
-  claim before plan.make_plan(catalog, switch_cost, work) {
+  claim before plan.make_plan(catalog, switch_cost, work, rounds) {
     parse.read_catalog returned catalog and any cli.read<Options>(_, _, _, _, _) returned options {
-      switch_cost == options.switch_cost and work == options.effort * work_per_effort
+      switch_cost == options.switch_cost and work == work_per_round and rounds == options.effort
     }
   }
 
@@ -67,7 +67,7 @@ fn main() -> u8 {
   }
 
   found = gaps.find_gaps(catalog)
-  chosen = plan.make_plan(catalog, options.switch_cost, options.effort * work_per_effort)
+  chosen = plan.make_plan(catalog, options.switch_cost, work_per_round, options.effort)
   text = report.describe(catalog, chosen, found, options.pages_per_week)
   io.with_stdout(add => add(text)) catch e {
     return report_error(lost_output_code, "the output is incomplete: {e}")

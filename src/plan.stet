@@ -1,10 +1,11 @@
 // Chooses and orders the sections to read.
+import random
 import ./anneal { anneal, first_route }
 import ./budget { Budget }
 import ./catalog { Catalog, SectionId, SwitchCost }
 import ./cost { changes_in, pages_in, tally }
 import ./route { is_route, passes_check }
-import ./search { Outcome, search }
+import ./search { Outcome, Search }
 import ./task { Task }
 
 // No list that keeps the rules costs less than `floor`.
@@ -29,23 +30,29 @@ pub spec fn is_sound(catalog: Catalog, plan: Plan) -> Bool {
 // How many orders of the same sections the exact search follows at once.
 const width = 200
 
-// With no port, it can't read the clock or draw a fresh seed, so it always gives the same plan.
-pub fn make_plan(catalog: Catalog, switch_cost: SwitchCost, work: Int) -> Plan uses nothing {
+// Each round takes about `work`, and goes on from the last, so more of them can't give a worse
+// plan. With no port, it can't read the clock or draw a fresh seed, so it always gives the same
+// plan.
+pub fn make_plan(catalog: Catalog, switch_cost: SwitchCost, work: Int, rounds: Size = 1) -> Plan
+    uses nothing {
   claim is_sound(catalog, result) and result.switch_cost == switch_cost
 
   task = Task(catalog, switch_cost)
-  var budget = Budget(work)
+  var first_budget = Budget(work), rng = random.new(1)
+  var search = Search(task, first_route(task, edit first_budget), width)
 
   // A short search settles most small catalogs. A long one goes further from a better start.
-  var outcome = search(task, first_route(task, edit budget), width, work / 20)
-  if not outcome.is_settled() {
-    rough = anneal(task, outcome.best, work / 2)
-    reordered = task.route_from(rough.order, width, edit budget)
-    outcome =
-      search(task, if reordered.cost < rough.cost { reordered } else { rough }, width, work / 2)
+  search.advance(work / 20)
+  for _ in 0..rounds {
+    if search.outcome().is_settled() { break }
+    var budget = Budget(work)
+    rough = anneal(task, search.best, work / 2, edit rng)
+    search.offer(rough)
+    search.offer(task.route_from(rough.order, width, edit budget))
+    search.advance(work / 2)
   }
 
-  checked_plan(catalog, switch_cost, outcome)
+  checked_plan(catalog, switch_cost, search.outcome())
     else panic("the search only proposes routes, at their true cost")
 }
 

@@ -45,6 +45,7 @@ test "the check refuses a cost that isn't the list's, and a floor above it" {
 
 type Charge = Int where 0 <= it <= 20
 type Work = Int where 0 <= it <= 10_000
+type SomeEffort = Int where 1 <= it <= 3
 
 test "agrees with the model, however little work it's given" (
   seed: u32,
@@ -79,9 +80,10 @@ test "on a wide shelf, the least cost is between the floor and the cost" (
   seed: u32,
   switch_cost: Charge,
   work: Work,
+  effort: SomeEffort,
 ) {
   catalog = wide_shelf(seed)
-  plan = make_plan(catalog, switch_cost, 10 * work)
+  plan = make_plan(catalog, switch_cost, 10 * work, effort)
   expect plan.floor <= least_cost(catalog, switch_cost) <= plan.cost
   expect plan.cost == cost_of(catalog, plan.order, switch_cost)
 }
@@ -141,8 +143,6 @@ test "memory keeps in step with the work, whatever the shape of the shelf" (seed
   _ = plan_within((1 << 20) + work / 4, shelf_of_any_shape(seed), 10, work)
 }
 
-type SomeEffort = Int where 1 <= it <= 3
-
 test "more effort never gives a dearer list, or a lower floor" (
   seed: u32,
   switch_cost: Charge,
@@ -151,7 +151,7 @@ test "more effort never gives a dearer list, or a lower floor" (
 ) {
   set_time_limit(120s)
   catalog = shelf_of_any_shape(seed)
-  less = make_plan(catalog, switch_cost, effort * 30 * work)
-  more = make_plan(catalog, switch_cost, (effort + 1) * 30 * work)
+  less = make_plan(catalog, switch_cost, 30 * work, effort)
+  more = make_plan(catalog, switch_cost, 30 * work, effort + 1)
   expect more.cost <= less.cost and more.floor >= less.floor
 }

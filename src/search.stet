@@ -14,37 +14,54 @@ type Branch { floor: Int, decisions: List<Decision> }
 
 fn is_lower(a: Branch, b: Branch) -> Bool { a.floor < b.floor }
 
-// Tries to beat `start`, until the work runs out. `width` is for `arrange`.
-pub fn search(task: Task, take start: Route, width: Size, work: Int) -> Outcome {
+// A search that can be stopped and taken up again. Its cost only falls, and its floor only rises.
+pub type Search {
+  task: read Task,
+  width: Size,  // for `arrange`
+  pub readonly best: Route,
+  branches: Heap<Branch>,
+  // no route in a branch that's been closed costs less than this, or than `best`
+  closed_floor: Int,
+}
+
+pub fn Search.new(task: Task, take start: Route, width: Size) -> Search {
   var root = Branch { floor: 0, decisions: List.filled(task.needs.size, Decision.dropped) }
   for id in task.useful { root.decisions[id] = :undecided }
+  Search { task, width, closed_floor: start.cost, best: start, branches: Heap.of([root], is_lower) }
+}
 
-  // `floor` covers the branches that are left unfinished.
-  var budget = Budget(work), best = start, floor = best.cost, branches = Heap<Branch>()
-  branches.push(root, is_lower)
-  while branches.pop(is_lower) is some(branch) and branch.floor < best.cost {
-    if budget.is_spent() {
-      floor = min(floor, branch.floor)
-      break
-    }
+pub fn Search.outcome(self) -> Outcome {
+  floor = min(@closed_floor, @best.cost)
+  Outcome { best: @best, floor: min(floor, @branches.peek()?.floor else floor) }
+}
 
-    bound = find_bound(task, branch.decisions, width, edit budget) else continue
-    if bound.cost >= best.cost { continue }
-    open = open_ideas(task, branch.decisions)
+pub fn Search.offer(edit self, take route: Route) {
+  if route.cost < @best.cost { @best = route }
+}
+
+// Tries to beat the best route, until the work runs out.
+pub fn Search.advance(edit self, work: Int) {
+  var budget = Budget(work)
+  while not budget.is_spent() and @branches.pop(is_lower) is some(branch) {
+    if branch.floor >= @best.cost { return }
+    bound = find_bound(@task, branch.decisions, @width, edit budget) else continue
+    if bound.cost >= @best.cost { continue }
+    open = open_ideas(@task, branch.decisions)
     if not open.is_empty() {
-      for child in split(task, branch, bound, open, best.cost) { branches.push(child, is_lower) }
+      for child in split(@task, branch, bound, open, @best.cost) { @branches.push(child, is_lower) }
       continue
     }
 
-    chosen = chosen_sections(task, branch.decisions)
-    route = task.route_from(chosen, width, edit budget)
+    chosen = chosen_sections(@task, branch.decisions)
+    route = @task.route_from(chosen, @width, edit budget)
 
     // If none was spare, they're a route. It meets its bound unless `arrange` was narrowed.
-    if route.order.size == chosen.size { floor = min(floor, max(branch.floor, bound.cost)) }
-    if route.cost < best.cost { best = route }
-  }
+    if route.order.size == chosen.size {
+      @closed_floor = min(@closed_floor, max(branch.floor, bound.cost))
+    }
 
-  Outcome { floor: min(floor, best.cost), best }
+    @offer(route)
+  }
 }
 
 // The wanted ideas that have an undecided teacher. One that a chosen section teaches may still be

@@ -5,6 +5,12 @@ import ./wide_model { joined, least_cost, least_cost_of_joined, wide_shelf }
 type Charge = Int where 0 <= it <= 20
 type Work = Int where 0 <= it <= 3_000
 
+fn search(task: Task, take start: Route, width: Size, work: Int) -> Outcome {
+  var under_way = Search(task, start, width)
+  under_way.advance(work)
+  under_way.outcome()
+}
+
 // The search starts from the dearest route, so that it gets no help from annealing.
 fn check_search(seed: u32, switch_cost: SwitchCost, width: Size, work: Int) -> Outcome {
   catalog = small_shelf(seed)
@@ -64,5 +70,20 @@ test "finds the cheapest route through two wide shelves at once" {
     shelves = [wide_shelf(u32(1_000 + seed)), wide_shelf(u32(2_000 + seed))]
     outcome = search_unaided(joined(shelves), seed, 200, 100_000_000)
     expect outcome.is_settled() and outcome.floor == least_cost_of_joined(shelves, seed)
+  }
+}
+
+test "a search that's often stopped and taken up again never overstates its floor" (
+  seed: u32,
+  switch_cost: Charge,
+  work: Work,
+) {
+  catalog = wide_shelf(seed)
+  least = least_cost(catalog, switch_cost)
+  task = Task(catalog, switch_cost)
+  var under_way = Search(task, Route { order: [], cost: 1_000_000 }, 200)
+  for _ in 0..50 {
+    under_way.advance(work)
+    expect under_way.outcome().floor <= least <= under_way.best.cost
   }
 }

@@ -25,8 +25,8 @@ def floor(output):
 
 def check_more_effort_goes_further():
     """If the search gets good enough to settle this at once, choose a larger catalog."""
-    text = catalog_text(*five_books(43))
-    short, long = run("-", text=text), run("-", "--effort", "3", text=text)
+    text = catalog_text(*five_books(55))
+    short, long = run("-", text=text), run("-", "--effort", "5", text=text)
     assert SETTLED not in short and SETTLED in long
     assert floor(short) <= cost(long) <= cost(short)
 
