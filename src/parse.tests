@@ -108,3 +108,9 @@ test "damaged input is read or refused, without a panic" (position: u16, new_byt
   if new_byte is some(byte) { input[index] = byte } else { input.truncate(index) }
   _ = mistake_in(input)
 }
+
+// Copied from an old TeX PDF, the letters pi and lambda become these control characters.
+test "names that differ in a control character are different ideas" {
+  catalog = read_catalog("goals: \u{19}-systems\nknown: \u{15}-systems")
+  expect catalog.goals == [0] and catalog.known == [1]
+}
