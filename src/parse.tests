@@ -114,3 +114,33 @@ test "names that differ in a control character are different ideas" {
   catalog = read_catalog("goals: \u{19}-systems\nknown: \u{15}-systems")
   expect catalog.goals == [0] and catalog.known == [1]
 }
+
+test "only case and spacing make two names the same, and every name is safe to print" {
+  set_time_limit(120s)
+
+  // These go past the last control character and direction mark. The rest have a meaning here.
+  names = List
+    .filled_by(0x2100, code => u32(code))
+    .filter_map(code => Char.of(code))
+    .filter(char => not char.is_space() and char is not ',' | '(' | ')' | '[' | ']' | '{' | '}')
+    .map(char => "x{char}y")
+  var keys = Set<Text>(), text = "goals: {names.join(", ")}\n"
+  distinct_names = names.filter(name => keys.add(unicode.name_key(name)))
+  for name in distinct_names {
+    text.add("book: {name}\nsection: {name}\npages: 1\nteaches: {name}\n")
+  }
+
+  text.add("book: Collected\n")
+  for name in distinct_names { text.add("section: {name}\npages: 1\nteaches: {name}\n") }
+
+  expect read_catalog("goals: {names.join(", ")}").ideas.size == distinct_names.size
+  catalog = read_catalog(text)
+  for at in 0..distinct_names.size {
+    expect catalog.sections[at].notation == at and catalog.sections[at].teaches == [Size(at)]
+  }
+
+  titles = catalog.sections.map(section => section.book + section.title)
+  for printed in catalog.ideas + catalog.notations + titles {
+    expect not printed.char_list().any(char => char.is_unsafe_to_print())
+  }
+}
