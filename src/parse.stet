@@ -1,6 +1,6 @@
 // Reads a catalog from lines of the form "keyword: value". README.md describes the format.
 import graph
-import printf
+import printf { replace_control_chars }
 import unicode
 import ./catalog { Catalog, IdeaId, NotationId, Pages, Section }
 
@@ -25,12 +25,13 @@ pub table Problem    | message: Str {
 
 type Keyword = goals | known | book | notation | section | pages | assumes | teaches
 
-// Numbers names in the order that they appear, whatever their case.
+// Numbers names in the order that they appear, whatever their case. A spelling is safe to print, so
+// two names may have the same one.
 type Names { spellings: List<Text> = [], numbers: Map<Text, Size> = Map() }
 
 fn Names.number(edit self, name: Str) -> Size {
   number = @numbers.get_or_insert(unicode.name_key(name), @spellings.size)
-  if number == @spellings.size { @spellings.push(name) }
+  if number == @spellings.size { @spellings.push(replace_control_chars(name)) }
   number
 }
 
@@ -79,7 +80,7 @@ pub fn read_catalog(input: [u8]) -> Catalog uses nothing {
 }
 
 fn Parser.read_line(edit self, bytes: [u8]) {
-  line = tidy(bytes.utf8() else fail Problem.not_utf8)
+  line = unicode.words(bytes.utf8() else fail Problem.not_utf8).join(" ")
   if line.is_empty() or line.starts_with("#") { return }
   (word, some(rest)) = line.cut(':') else fail Problem.no_keyword
   keyword = Keyword.from_name(word.trim().lower_ascii()) else fail Problem.no_keyword
@@ -154,17 +155,14 @@ fn Parser.close_section(edit self) {
   }
 
   @sections.push(Section {
-    book: section.book,
-    title: section.title,
+    book: replace_control_chars(section.book),
+    title: replace_control_chars(section.title),
     notation: section.notation,
     pages,
     assumes: section.assumes.keys(),
     teaches: section.teaches.keys(),
   })
 }
-
-// Leaves single spaces between words, and nothing that a terminal would act on.
-fn tidy(line: Str) -> Text { printf.replace_control_chars(unicode.words(line).join(" ")) }
 
 fn read_ideas(value: Str, edit ideas: Names) -> List<IdeaId> {
   split_at_commas(value).map(name => ideas.number(name))
