@@ -107,7 +107,8 @@ the search ever proposed another, the program would stop without printing it.
   steps that assume it.
 - No week has more pages than you asked for, and the weeks hold each section's full length, in the
   list's order. Only a section that's longer than a week is split, and each part takes up where the
-  last one stopped.
+  last one stopped. A week only ends when it's full, or when the next section would have to be split
+  and could be read whole in the next.
 - The output is those results and nothing else, in the words that src/wording.stet lays down. That
   covers the goal lines, the totals, the step and week numbers, the changes of notation, the parts
   of a split section and the "needed by" lines.
@@ -120,9 +121,8 @@ The search can't read the clock or draw a fresh random seed, which the compiler 
   finds the least cost for up to 40 sections in 8 notations. Unrelated catalogs side by side take
   that to some 300 sections, where the search is cut short and only its bound is judged.
 - That the search's plan passes the check, so that you get a list at all.
-- Whether an idea that's out of reach is said to be in a circle, that each week is filled as far as
-  it can be, and that ideas and steps are listed once each and in order. The whole output is
-  compared with a model's, on generated files.
+- Whether an idea that's out of reach is said to be in a circle, and that ideas and steps are listed
+  once each and in order. The whole output is compared with a model's, on generated files.
 - That `--effort` takes the search further, and that a search that's cut short gives the same list
   each time.
 - Reading the file and the options, including which names mean the same idea or notation.

@@ -34,6 +34,15 @@ spec fn skips_no_week(portions: [Portion]) -> Bool {
   }
 }
 
+// A week only ends when it's full, or when the next section fits in a week but not in what's left.
+spec fn fills_weeks(portions: [Portion], lengths: [Pages], weekly_pages: Int) -> Bool {
+  every at in 1..portions.size {
+    room = weekly_pages - pages_in_week(portions[..at], portions[at - 1].week)
+    length = lengths.get(portions[at].step) else 0
+    portions[at].week == portions[at - 1].week or room == 0 or room < length <= weekly_pages
+  }
+}
+
 // The report prints each run of portions under one heading.
 proof fn runs_fit(portions: [Portion], weekly_pages: Int) {
   require every week: Size { pages_in_week(portions, week) <= weekly_pages }
@@ -66,6 +75,7 @@ pub fn schedule(catalog: Catalog, order: [SectionId], weekly_pages: Pages) -> Li
   claim every step, id in order { pages_of_step(result, step) == catalog.sections[id].pages }
   claim is_in_order(result) and skips_no_week(result)
   claim are_parts(result, order.map(id => catalog.sections[id].pages), weekly_pages)
+  claim fills_weeks(result, order.map(id => catalog.sections[id].pages), weekly_pages)
 
   divide_into_weeks(order.map(id => catalog.sections[id].pages), weekly_pages)
 }
@@ -76,6 +86,7 @@ fn divide_into_weeks(lengths: [Pages], weekly_pages: Pages) -> List<Portion> {
   claim every step, length in lengths { pages_of_step(result, step) == length }
   claim is_in_order(result) and skips_no_week(result)
   claim are_parts(result, lengths, weekly_pages)
+  claim fills_weeks(result, lengths, weekly_pages)
 
   var portions = List<Portion>(), week: Size = 0, filled: Size = 0
   for step, length in lengths {
@@ -102,6 +113,7 @@ fn divide_into_weeks(lengths: [Pages], weekly_pages: Pages) -> List<Portion> {
         and every portion in portions { portion.step <= step and portion.week <= week }
 
       invariant are_parts(portions, lengths, weekly_pages) and skips_no_week(portions)
+      invariant fills_weeks(portions, lengths, weekly_pages)
       invariant if portions.last() is some(last) {
         last.week == week
       } else {
