@@ -87,7 +87,7 @@ can take over a gigabyte of memory.
 ## What you can rely on
 
 The proofs start from the catalog as it was read, and end at the text that's printed. They cover the
-runs that exit with 0 or 1.
+runs that print a report and exit with 0 or 1.
 
 **Checked on every run,** by a check that's proved to accept only plans that keep these rules. If
 the search ever proposed another, the program would stop without printing it.
@@ -101,7 +101,8 @@ the search ever proposed another, the program would stop without printing it.
 - An idea is called out of reach exactly when no order of reading reaches it. Sections that explain
   each other in a circle don't count. It's shown with every section that teaches it, and with just
   those of the section's assumptions that are out of reach too.
-- The exit code is 1 exactly when a goal is out of reach.
+- The exit code is 1 exactly when a goal is out of reach. A run only exits with an error of its own
+  if the options or the file couldn't be read, or the output couldn't be written.
 - Every section on a list that passes the check names a goal or a later step that needs it. It lists
   just the ideas that you first meet there and that are goals or are assumed, each with exactly the
   steps that assume it.

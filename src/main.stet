@@ -34,6 +34,9 @@ fn report_error(exit_code: u8, message: Str) -> u8 {
 }
 
 fn main() -> u8 {
+  // The catalog is read from all of the input.
+  claim before parse.read_catalog(bytes) { io.Reader.read_all returned bytes }
+
   // The search and the report get the catalog that was read, and the options that she gave.
   claim before plan.make_plan(catalog, switch_cost, work, rounds) {
     parse.read_catalog returned catalog and any cli.read<Options>(_, _, _, _, _) returned options {
@@ -55,6 +58,15 @@ fn main() -> u8 {
         and (result == 0) == every goal in catalog.goals { gaps.is_reachable(catalog, goal) }
     }
   }
+
+  // It only exits with an error if the options, the file or the output was at fault.
+  claim result <= missed_goal_code
+    or cli.read<Options> failed _
+    or (result == bad_input_code
+      and (io.reader_or_stdin failed _
+        or io.Reader.read_all failed _
+        or parse.read_catalog failed _))
+    or (result == lost_output_code and io.with_stdout failed _)
 
   options = cli.read<Options>("reading-path") catch e { return cli.report(e) }
   input = io.reader_or_stdin(options.file.path()).read_all() catch e {
