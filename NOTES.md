@@ -10,6 +10,18 @@
   exit code is 1.
 - **Does the list have to be the cheapest?** The spec only demands that no section is spare. The
   search looks for the cheapest within a fixed amount of work, and the output says if it isn't sure.
+  On five books of 1,100 sections in all, with `-s 100`, it gives 5,210 where the first book alone
+  costs 3,881. If shelves get that large, it could also try each notation by itself.
+- **Should case tell two ideas apart?** It doesn't, so that `Hilbert Spaces` meets `hilbert spaces`.
+  But then `l^2` is `L^2`, `γ` is `Γ` and `Maße` is `Masse`, and knowing one can send me to a
+  section that assumes the other. It could match exactly, or warn when two spellings are taken as
+  one.
+- **Which brackets keep a comma in a name?** Round, square and curly ones. `⟨x,y⟩` and `<a,b>` are
+  each split in two, since counting those would refuse `|ψ⟩` and `p < 2`. The French `[0,1[, ]0,1]`
+  is read as one name. Quoting would settle all of these, but the file has none.
+- **What ends a line, and what starts a comment?** A line ends at a line feed. A lone carriage
+  return is a space, so a file with only those is one line. A `#` after the start of a line is part
+  of a name, as in `#P-hardness`, and so is a remark that follows it.
 
 ## Rules that must always hold
 1. I'm never sent to a section before I know, or have been taught, everything that it assumes.
@@ -36,6 +48,8 @@
 - Every idea that's out of reach is named, goals first, even if no goal depends on it. Only a goal
   changes the exit code.
 - A section that assumes an idea doesn't count as teaching it.
-- A name is printed as it was first spelled, with control characters replaced.
+- A name is printed as it was first spelled, with control characters replaced. Names that differ in
+  a control character, or in an invisible one such as a soft hyphen, are different, though they may
+  look the same when printed.
 - A file with no goals, a book that's listed twice, or two sections of one book with the same name
   is refused. Only the first mistake is reported.

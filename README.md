@@ -60,8 +60,10 @@ book: Seminar notes
     teaches: spectral theorem
 ```
 
-- Commas separate ideas, except inside brackets, as in `(p,q)-forms`. Case and extra spaces don't
-  matter. `goals:`, `known:`, `assumes:` and `teaches:` may be repeated.
+- Commas separate ideas, except inside round, square or curly brackets, as in `(p,q)-forms`.
+  `goals:`, `known:`, `assumes:` and `teaches:` may be repeated.
+- Case and extra spaces don't matter, so `l^2` and `L^2` are one idea. To keep them apart, write
+  something like `little l^2`.
 - Each section needs `pages:` (1 to 100,000) and `teaches:`.
 - Each book has its own notation, named after it. To share one, put `notation:` above the book's
   first section, with another book's title or a name that you give to both.
@@ -76,18 +78,24 @@ book: Seminar notes
 | `--effort N` | 1 | Search N times as long, up to 100 |
 
 Give `-` as the file to read standard input. The exit code is 0 if every goal is reached, 1 if one
-is out of reach, 2 for a mistake in the file or the options, and 3 if the output couldn't be written.
+is out of reach, 2 for a mistake in the file or the options, and 3 if the list couldn't be written.
+A closed pipe ends it quietly, with 141.
 
-A list costs its pages plus its changes of notation. Finding the cheapest is a hard problem, so the
-search stops after about four seconds for each unit of effort. On generated books that overlap
-heavily, that was enough to say "No list costs less" for 70 sections, but not for 130. When it isn't
-sure, it prints the cheapest list that it found, and a cost that no list can beat. `--effort 100`
-can take over a gigabyte of memory.
+A list costs its pages plus its changes of notation, and only lists with no section to spare are
+compared. Finding the cheapest is a hard problem, so the search stops after a fixed amount of work
+for each unit of effort. That usually takes a few seconds, but half a minute if each section assumes
+hundreds of ideas. On generated books that overlap heavily, it was enough to say "No list costs
+less" for 70 sections, but not for 130.
+
+When it isn't sure, it prints the cheapest list that it found, and a cost that no list can beat.
+With a thousand sections and a high `--switch-cost`, that list can cost more than keeping to one
+book would. More effort never gives a dearer list, but it takes more memory: about 150 MB at
+`--effort 30`, on 180 sections.
 
 ## What you can rely on
 
-The proofs start from the catalog as it was read, and end at the text that's printed. They cover the
-runs that print a report and exit with 0 or 1.
+The proofs start from the catalog as it was read, and end at the text that's printed. What they say
+of the report covers the runs that exit with 0 or 1.
 
 **Checked on every run,** by a check that's proved to accept only plans that keep these rules. If
 the search ever proposed another, the program would stop without printing it.
@@ -124,6 +132,7 @@ The search can't read the clock or draw a fresh random seed, which the compiler 
 - That the search's plan passes the check, so that you get a list at all.
 - Whether an idea that's out of reach is said to be in a circle, and that ideas and steps are listed
   once each and in order. The whole output is compared with a model's, on generated files.
-- That `--effort` takes the search further, and that a search that's cut short gives the same list
-  each time.
+- That `--effort` takes the search further, and never gives a dearer list or a lower bound than less
+  of it did. That a search that's cut short gives the same list each time.
+- That a short search keeps within a memory limit, even when many sections teach one idea.
 - Reading the file and the options, including which names mean the same idea or notation.
