@@ -1,27 +1,7 @@
 # Notes
 
 ## Open questions about the spec
-- **May a section stay just to save a change of notation?** A short, redundant section can let the
-  rest be read with fewer changes. The spec says that no chosen section could be removed, so it
-  goes, even if the rest then has to be reordered and costs more.
-- **What does a change of notation cost?** The spec gives no price. It's a number of pages, the same
-  for any two notations, and it's charged at every change, including a change back.
-- **What if only some goals can be reached?** The list covers those, the others are named, and the
-  exit code is 1.
-- **Does the list have to be the cheapest?** The spec only demands that no section is spare. The
-  search looks for the cheapest within a fixed amount of work, and the output says if it isn't sure.
-  On five books of 1,100 sections in all, with `-s 100`, it gives 5,210 where the first book alone
-  costs 3,881. If shelves get that large, it could also try each notation by itself.
-- **Should case tell two ideas apart?** It doesn't, so that `Hilbert Spaces` meets `hilbert spaces`.
-  But then `l^2` is `L^2`, `γ` is `Γ` and `Maße` is `Masse`, and knowing one can send me to a
-  section that assumes the other. It could match exactly, or warn when two spellings are taken as
-  one.
-- **Which brackets keep a comma in a name?** Round, square and curly ones. `⟨x,y⟩` and `<a,b>` are
-  each split in two, since counting those would refuse `|ψ⟩` and `p < 2`. The French `[0,1[, ]0,1]`
-  is read as one name. Quoting would settle all of these, but the file has none.
-- **What ends a line, and what starts a comment?** A line ends at a line feed. A lone carriage
-  return is a space, so a file with only those is one line. A `#` after the start of a line is part
-  of a name, as in `#P-hardness`, and so is a remark that follows it.
+None.
 
 ## Rules that must always hold
 1. I'm never sent to a section before I know, or have been taught, everything that it assumes.
@@ -36,6 +16,10 @@
 7. Each section says which later step, or which goal, needs it.
 
 ## Other rules
+- A spare section always goes, even if the rest then has to be reordered and costs more.
+- Every change of notation has the same price, including a change back.
+- If only some goals can be reached, the list covers those, and the exit code is 1.
+- The cheapest list isn't promised, but what's said of a list's cost is true.
 - The same file and options always give the same list. Among lists of equal cost, no particular one
   is promised.
 - The first notation is free, and a change of notation takes up none of a week's pages.
@@ -51,5 +35,8 @@
 - A name is printed as it was first spelled, with control characters replaced. Names that differ in
   a control character, or in an invisible one such as a soft hyphen, are different, though they may
   look the same when printed.
+- Any closing bracket matches any opening one, so `[0,1)` is a name, and so is all of
+  `[0,1[, ]0,1]`.
+- A line ends at a line feed. A lone carriage return is a space.
 - A file with no goals, a book that's listed twice, or two sections of one book with the same name
   is refused. Only the first mistake is reported.

@@ -61,7 +61,9 @@ book: Seminar notes
 ```
 
 - Commas separate ideas, except inside round, square or curly brackets, as in `(p,q)-forms`.
-  `goals:`, `known:`, `assumes:` and `teaches:` may be repeated.
+  Angle brackets don't keep a comma, so `⟨x,y⟩` and `<a,b>` are each two ideas.
+- `goals:`, `known:`, `assumes:` and `teaches:` may be repeated.
+- A remark can't follow a name on its line. A `#` there is part of the name, as in `#P-hardness`.
 - Case and extra spaces don't matter, so `l^2` and `L^2` are one idea. To keep them apart, write
   something like `little l^2`.
 - Each section needs `pages:` (1 to 100,000) and `teaches:`.

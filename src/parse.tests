@@ -49,6 +49,7 @@ test "reads a file that was saved on Windows" {
 }
 
 expect read_catalog("goals: (p,q)-forms, [0, 1), x").ideas == ["(p,q)-forms", "[0, 1)", "x"]
+expect read_catalog("goals: <a,b>, #P # hard\rknown: c").ideas == ["<a", "b>", "#P # hard known: c"]
 expect read_catalog("goals: \u{e9}tale, E\u{301}TALE").ideas == ["\u{e9}tale"]
 expect read_catalog("goals: a\u{1b}b").ideas == ["a\u{fffd}b"]
 
