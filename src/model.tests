@@ -90,3 +90,35 @@ pub fn solve(catalog: Catalog) -> Answers {
 pub fn Answers.least_cost(self, catalog: Catalog, switch_cost: Int) -> Int {
   @routes.map(order => cost_of(catalog, order, switch_cost)).min() else panic("there is a route")
 }
+
+// The pages of the notation's sections that the goals rest on, or none if it misses a goal that the
+// whole shelf reaches.
+pub fn pages_rested_on(catalog: Catalog, notation: Size) -> Int? {
+  own = catalog.sections.filter(section => section.notation == notation)
+  reachable = ideas_from(catalog, catalog.sections)
+  goals = catalog.goals.filter(goal => reachable.has(goal))
+  if not ideas_from(catalog, own).has_all(Set.of(goals)) { return none }
+
+  var rested_on = List<Section>()
+  loop {
+    wanted = Set.of(goals + rested_on.flat_map(section => section.assumes))
+    more = own.filter(section => {
+      section.teaches.any(idea => wanted.has(idea) and not catalog.known.has(idea))
+    })
+
+    if more.size == rested_on.size { return rested_on.sum(section => Int(section.pages)) }
+    rested_on = more
+  }
+}
+
+fn ideas_from(catalog: Catalog, sections: [Section]) -> Set<Size> {
+  var ideas = Set.of(catalog.known)
+  loop {
+    count = ideas.size
+    for section in sections {
+      if section.assumes.all(idea => ideas.has(idea)) { ideas.extend(section.teaches) }
+    }
+
+    if ideas.size == count { return ideas }
+  }
+}

@@ -4,6 +4,7 @@ import ./anneal { anneal, first_route }
 import ./budget { Budget }
 import ./catalog { Catalog, SectionId, SwitchCost }
 import ./cost { changes_in, pages_in, tally }
+import ./one_notation { rivals_each_notation }
 import ./route { is_route, passes_check }
 import ./search { Outcome, Search }
 import ./task { Task }
@@ -36,6 +37,7 @@ const width = 200
 pub fn make_plan(catalog: Catalog, switch_cost: SwitchCost, work: Int, rounds: Size = 1) -> Plan
     uses nothing {
   claim is_sound(catalog, result) and result.switch_cost == switch_cost
+  claim rivals_each_notation(catalog, result.cost)
 
   task = Task(catalog, switch_cost)
   var first_budget = Budget(work), rng = random.new(1)

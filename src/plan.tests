@@ -1,6 +1,7 @@
+import random
 import tasks
 import ./gaps { find_gaps }
-import ./model { cost_of, small_shelf, solve }
+import ./model { cost_of, pages_rested_on, small_shelf, solve }
 import ./purposes { find_purposes }
 import ./report { describe }
 import ./samples { catalog_of, shelf_of_any_shape }
@@ -154,4 +155,38 @@ test "more effort never gives a dearer list, or a lower floor" (
   less = make_plan(catalog, switch_cost, 30 * work, effort)
   more = make_plan(catalog, switch_cost, 30 * work, effort + 1)
   expect more.cost <= less.cost and more.floor >= less.floor
+}
+
+// Returns how many notations were enough by themselves.
+fn check_against_each_notation(catalog: Catalog, plan: Plan) -> Int {
+  limits = List
+    .filled_by(catalog.notations.size, notation => Size(notation))
+    .filter_map(notation => pages_rested_on(catalog, notation))
+  for pages in limits { expect plan.cost <= pages }
+  limits.size
+}
+
+test "a list never costs more than what the goals rest on in one notation" (
+  seed: u32,
+  switch_cost: SwitchCost,
+  work: Work,
+  effort: SomeEffort,
+) {
+  set_time_limit(120s)
+  for catalog in [small_shelf(seed), wide_shelf(seed), shelf_of_any_shape(seed)] {
+    _ = check_against_each_notation(catalog, make_plan(catalog, switch_cost, work, effort))
+  }
+}
+
+test "the same is true with no work to spend, on 600 shuffled shelves of two or three notations" {
+  set_time_limit(120s)
+  var rng = random.new(1), compared = 0
+  for seed in 0..600 {
+    var catalog = wide_shelf(u32(seed))
+    rng.shuffle(edit catalog.sections)
+    for edit section in catalog.sections { section.notation %= 2 + seed % 2 }
+    compared += check_against_each_notation(catalog, make_plan(catalog, seed % 50, 0))
+  }
+
+  expect compared >= 100
 }
