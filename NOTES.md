@@ -14,12 +14,14 @@ None.
    change of notation is charged.
 6. No week has more pages than I asked for, and the weeks hold every page of the list, in order.
 7. Each section says which later step, or which goal, needs it.
+8. If one notation's books get me to all my reachable goals, my list never costs more than reading
+   what those goals rest on there. This holds at any size, price and effort.
 
 ## Other rules
 - A spare section always goes, even if the rest then has to be reordered and costs more.
 - Every change of notation has the same price, including a change back.
 - If only some goals can be reached, the list covers those, and the exit code is 1.
-- The cheapest list isn't promised, but what's said of a list's cost is true.
+- The cheapest list isn't promised, beyond rule 8, but what's said of a list's cost is true.
 - The same file and options always give the same list. Among lists of equal cost, no particular one
   is promised.
 - The first notation is free, and a change of notation takes up none of a week's pages.

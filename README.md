@@ -90,9 +90,13 @@ hundreds of ideas. On generated books that overlap heavily, it was enough to say
 less" for 70 sections, but not for 130.
 
 When it isn't sure, it prints the cheapest list that it found, and a cost that no list can beat.
-With a thousand sections and a high `--switch-cost`, that list can cost more than keeping to one
-book would. More effort never gives a dearer list, but it takes more memory: about 150 MB at
-`--effort 30`, on 180 sections.
+More effort never gives a dearer list, but it takes more memory: about 150 MB at `--effort 30`, on
+180 sections.
+
+If the sections of one notation reach every reachable goal by themselves, the list never costs more
+than the pages that the goals rest on there, at any size, price or effort. Those are its sections
+that teach a reachable goal that you don't know, and so on back through whatever they assume that
+you don't know.
 
 ## What you can rely on
 
@@ -106,6 +110,7 @@ the search ever proposed another, the program would stop without printing it.
 - Without any one of its sections, no order of the others reaches all those goals.
 - The cost is the list's own pages, plus your price for each of its changes of notation. The cost
   that no list is said to beat is never above it.
+- The cost is no more than the pages that the goals rest on in any notation that's enough by itself.
 
 **Proved**
 - An idea is called out of reach exactly when no order of reading reaches it. Sections that explain

@@ -1,16 +1,21 @@
 // What it takes to reach the goals without ever changing notation.
+import bitset { BitSet }
 import ./catalog { Catalog, IdeaId, NotationId, SectionId }
-import ./cost { pages_in }
+import ./cost { pages_in, tally }
 import ./gaps { is_reachable }
-import ./route { reaches_goals }
-import ./study { is_readable }
+import ./route { open_goals, reaches_goals }
+import ./study { add_all, has_all, is_readable, study }
+
+spec fn is_all_in(catalog: Catalog, notation: NotationId, sections: [SectionId]) -> Bool {
+  every id in sections { catalog.sections.get(id)?.notation == notation }
+}
 
 // The notation's sections reach every reachable goal by themselves.
 spec fn is_enough(catalog: Catalog, notation: NotationId) -> Bool {
   any order: List<SectionId> {
     is_readable(catalog, order)
       and reaches_goals(catalog, order)
-      and every id in order { catalog.sections.get(id)?.notation == notation }
+      and is_all_in(catalog, notation, order)
   }
 }
 
@@ -33,11 +38,127 @@ spec fn holds_up_goals(catalog: Catalog, notation: NotationId, sections: [Sectio
   }
 }
 
-// In no notation that's enough do the goals rest on fewer pages than `cost`.
-pub spec fn rivals_each_notation(catalog: Catalog, cost: Int) -> Bool {
-  every notation: NotationId, sections: List<SectionId> {
+// If the notation is enough, the goals rest on at least `cost` pages of it.
+pub spec fn rivals(catalog: Catalog, notation: NotationId, cost: Int) -> Bool {
+  every sections: List<SectionId> {
     if is_enough(catalog, notation) and holds_up_goals(catalog, notation, sections) {
       cost <= pages_in(catalog, sections)
     }
+  }
+}
+
+// Sections of one notation that reach the goals, though some may be spare.
+pub data Rival { sections: List<SectionId>, pages: Int }
+
+// Returns none if no notation is enough. The rule holds at any size, so this has no budget.
+pub fn shortest_rival(catalog: Catalog) -> Rival? {
+  claim every notation: NotationId {
+    if result is some(rival) {
+      rivals(catalog, notation, rival.pages)
+    } else {
+      not is_enough(catalog, notation)
+    }
+  }
+
+  goals = open_goals(catalog)
+  if goals.is_empty() { return Rival { sections: [], pages: 0 } }
+  known = BitSet.of(catalog.known)
+  groups = sections_by_notation(catalog)
+  prove every notation: NotationId {
+    if is_enough(catalog, notation) { groups.has(notation) }
+  } by {
+    prove is_reachable(catalog, goals[0])
+  }
+
+  var shortest: Rival? = none
+  for notation, own in groups {
+    invariant every done: NotationId {
+      if groups.has(done) and not _rest.has(done) {
+        if shortest is some(rival) {
+          rivals(catalog, done, rival.pages)
+        } else {
+          not is_enough(catalog, done)
+        }
+      }
+    }
+
+    reading = study(catalog, own)
+    prove if is_enough(catalog, notation) { has_all(reading.learned, goals) }
+    if not has_all(reading.learned, goals) { continue }
+    needed = leading_to(catalog, goals, known, reading.order)
+    pages = tally(catalog, needed).pages
+    prove every sections: List<SectionId> {
+      if holds_up_goals(catalog, notation, sections) { pages <= pages_in(catalog, sections) }
+    } by {
+      part_has_fewer_pages(catalog, needed, sections)
+    }
+
+    if not (shortest is some(rival) and rival.pages <= pages) {
+      shortest = Rival { sections: needed, pages }
+    }
+  }
+
+  shortest
+}
+
+fn sections_by_notation(catalog: Catalog) -> Map<NotationId, List<SectionId>> {
+  claim every notation, own in result { is_all_in(catalog, notation, own) }
+  claim every id, section in catalog.sections {
+    result.get(section.notation) is some(own) and own.has(id)
+  }
+
+  var groups = Map<NotationId, List<SectionId>>()
+  for id, section in catalog.sections { groups.get_or_insert(section.notation, []).push(id) }
+  groups
+}
+
+// Works back from the goals, and keeps the first section to teach each idea that she needs.
+fn leading_to(
+  catalog: Catalog,
+  goals: [IdeaId],
+  known: BitSet,
+  order: [SectionId],
+) -> List<SectionId> {
+  proved require every idea: IdeaId { known.has(idea) == catalog.known.has(idea) }
+  proved require every goal in goals { is_wanted(catalog, [], goal) }
+  claim result.all_distinct(id => id)
+  claim every notation: NotationId, sections: List<SectionId> {
+    if is_all_in(catalog, notation, order) and holds_up_goals(catalog, notation, sections) {
+      every id in result { sections.has(id) }
+    }
+  }
+
+  var first_teachers = Map<IdeaId, SectionId>()
+  for id in reverse order {
+    for idea in catalog.sections[id].teaches { first_teachers[idea] = id }
+  }
+
+  var wanted = BitSet.of(goals), kept = Set<SectionId>()
+  for id in reverse order {
+    invariant every notation: NotationId, sections: List<SectionId> {
+      if is_all_in(catalog, notation, order) and holds_up_goals(catalog, notation, sections) {
+        (every other in kept { sections.has(other) }) and every idea: IdeaId {
+          if wanted.has(idea) { is_wanted(catalog, sections, idea) }
+        }
+      }
+    }
+
+    section = catalog.sections[id]
+    if section.teaches.any(idea => wanted.has(idea) and first_teachers.get(idea) == id) {
+      kept.add(id)
+      add_all(edit wanted, section.assumes.filter(idea => not known.has(idea)))
+    }
+  }
+
+  kept.keys().reversed()
+}
+
+proof fn part_has_fewer_pages(catalog: Catalog, part: [SectionId], whole: [SectionId]) {
+  require part.all_distinct(id => id), every id in part { whole.has(id) }
+  claim pages_in(catalog, part) <= pages_in(catalog, whole)
+  decreases part.size
+
+  if part.last() is some(last) and whole.find(last) is some(at) {
+    part_has_fewer_pages(catalog, part[..part.size - 1], whole.without(at))
   }
 }

@@ -2,9 +2,9 @@
 import random
 import ./anneal { anneal, first_route }
 import ./budget { Budget }
-import ./catalog { Catalog, SectionId, SwitchCost }
+import ./catalog { Catalog, NotationId, SectionId, SwitchCost }
 import ./cost { changes_in, pages_in, tally }
-import ./one_notation { rivals_each_notation }
+import ./one_notation { rivals, shortest_rival }
 import ./route { is_route, passes_check }
 import ./search { Outcome, Search }
 import ./task { Task }
@@ -37,7 +37,7 @@ const width = 200
 pub fn make_plan(catalog: Catalog, switch_cost: SwitchCost, work: Int, rounds: Size = 1) -> Plan
     uses nothing {
   claim is_sound(catalog, result) and result.switch_cost == switch_cost
-  claim rivals_each_notation(catalog, result.cost)
+  claim every notation: NotationId { rivals(catalog, notation, result.cost) }
 
   task = Task(catalog, switch_cost)
   var first_budget = Budget(work), rng = random.new(1)
@@ -54,8 +54,22 @@ pub fn make_plan(catalog: Catalog, switch_cost: SwitchCost, work: Int, rounds: S
     search.advance(work / 2)
   }
 
-  checked_plan(catalog, switch_cost, search.outcome())
+  // This comes last, since annealing often does worse from a route that has few changes.
+  rival = shortest_rival(catalog)
+  if not search.outcome().is_settled() {
+    var budget = Budget(work / 10)
+    if rival is some(shortest) {
+      search.offer(task.route_from(shortest.sections, width, edit budget))
+    }
+  }
+
+  plan = checked_plan(catalog, switch_cost, search.outcome())
     else panic("the search only proposes routes, at their true cost")
+  if rival is some(shortest) and plan.cost > shortest.pages {
+    panic("the search keeps the cheapest route that it's offered")
+  }
+
+  plan
 }
 
 // A wrong cost is refused and not corrected, since the search has judged other routes by it.

@@ -26,7 +26,10 @@ pub spec fn is_route(catalog: Catalog, order: [SectionId]) -> Bool {
 
 // The goals that she doesn't know yet, and can reach.
 pub fn open_goals(catalog: Catalog) -> List<IdeaId> {
-  claim every goal in result { catalog.goals.has(goal) and is_reachable(catalog, goal) }
+  claim every goal in result {
+    catalog.goals.has(goal) and is_reachable(catalog, goal) and not catalog.known.has(goal)
+  }
+
   claim every goal in catalog.goals {
     if is_reachable(catalog, goal) { result.has(goal) or catalog.known.has(goal) }
   }

@@ -61,7 +61,7 @@ pub fn add_all(edit learned: BitSet, ideas: [IdeaId]) {
 
 // Reads every offered section that can be read, keeping to their order where that's possible.
 pub fn study(catalog: Catalog, offered: [SectionId]) -> Study {
-  claim is_readable(catalog, result.order)
+  claim is_readable(catalog, result.order) and every id in result.order { offered.has(id) }
   claim every idea: IdeaId {
     result.learned.has(idea) == is_learned(catalog, result.order, idea)
   }
