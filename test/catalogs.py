@@ -20,6 +20,17 @@ def five_books(idea_count):
     return sections, range(idea_count - 3, idea_count)
 
 
+def split_first_book(catalog, *cuts):
+    """At each cut, the first book's sections for that idea and up become a book of their own."""
+    sections, goals = catalog
+
+    def book_of(section):
+        volume = sum(section.teaches[0] >= cut for cut in cuts)
+        return 4 + volume if section.book == 0 and volume else section.book
+
+    return [section._replace(book=book_of(section)) for section in sections], goals
+
+
 def backward_chain(length):
     """Each section assumes the one that's listed after it."""
     return [Section(0, 50, [i + 1] if i + 1 < length else [], [i]) for i in range(length)], [0]

@@ -4,7 +4,7 @@ import os
 import re
 import subprocess
 
-from catalogs import catalog_text, five_books
+from catalogs import catalog_text, five_books, split_first_book
 
 
 def check(catalog, most, *options):
@@ -20,3 +20,6 @@ check(five_books(180), 1_329, "-s", "50", "--effort", "2")
 check(five_books(100), 761, "-s", "25")
 check(five_books(500), 3_881, "-s", "100")
 check(five_books(1000), 7_649, "-s", "100")
+
+# No one book is enough here, and the two halves of the first cost 1,379.
+check(split_first_book(five_books(180), 90), 1_379, "-s", "50")
