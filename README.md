@@ -96,7 +96,7 @@ More effort never gives a dearer list, but it takes more memory: about 150 MB at
 If the sections of one notation reach every reachable goal by themselves, the list never costs more
 than the pages that the goals rest on there, at any size, price or effort. Those are its sections
 that teach a reachable goal that you don't know, and so on back through whatever they assume that
-you don't know.
+you don't know. The search also tries keeping to two or more notations, but promises nothing there.
 
 ## What you can rely on
 
@@ -141,5 +141,7 @@ The search can't read the clock or draw a fresh random seed, which the compiler 
   once each and in order. The whole output is compared with a model's, on generated files.
 - That `--effort` takes the search further, and never gives a dearer list or a lower bound than less
   of it did. That a search that's cut short gives the same list each time.
+- That a book which is cut into two to four volumes gives a list no dearer than those volumes alone
+  would, on six generated shelves of some 300 to 600 sections.
 - That a short search keeps within a memory limit, even when many sections teach one idea.
 - Reading the file and the options, including which names mean the same idea or notation.

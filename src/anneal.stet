@@ -55,7 +55,7 @@ fn shaken_prices(task: Task, route: Route, edit rng: random.Rng) -> List<F64> {
   prices
 }
 
-fn route_at(task: Task, prices: [F64], edit budget: Budget) -> Route {
+pub fn route_at(task: Task, prices: [F64], edit budget: Budget) -> Route {
   sections = cheapest_sections(task, prices)
   budget.spend(task.useful.size * (20 + sections.size / 4) + prices.size + task.catalog.ideas.size)
   task.route_from(sections, width, edit budget)

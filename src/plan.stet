@@ -7,6 +7,7 @@ import ./cost { changes_in, pages_in, tally }
 import ./one_notation { rivals, shortest_rival }
 import ./route { is_route, passes_check }
 import ./search { Outcome, Search }
+import ./shortlist { route_in_few_notations }
 import ./task { Task }
 
 // No list that keeps the rules costs less than `floor`.
@@ -54,13 +55,15 @@ pub fn make_plan(catalog: Catalog, switch_cost: SwitchCost, work: Int, rounds: S
     search.advance(work / 2)
   }
 
-  // This comes last, since annealing often does worse from a route that has few changes.
+  // These come last, since annealing often does worse from a route that has few changes.
   rival = shortest_rival(catalog)
   if not search.outcome().is_settled() {
     var budget = Budget(work / 10)
     if rival is some(shortest) {
       search.offer(task.route_from(shortest.sections, width, edit budget))
     }
+
+    if route_in_few_notations(task, edit budget) is some(route) { search.offer(route) }
   }
 
   plan = checked_plan(catalog, switch_cost, search.outcome())
