@@ -2,6 +2,7 @@
 import random
 import server/scenarios { CommandResult, run_command }
 import ./catalog { Catalog, Section }
+import ./misspelled { Misspelled }
 import ./model { cost_of, small_shelf }
 import ./printout { Printout, file_for, printed_order, with_own_books }
 import ./samples { catalog_text }
@@ -362,5 +363,13 @@ test "a file that's refused gets only its error" with scenarios {
   input = "goals: rings\nknown: grups, Rings\nbook: Algebra\nsection: 1 Groups\nteaches: groups\n"
   with_tool(() => {
     expect run_command("-", input: input) == refusal("line 4: this section has no pages: line")
+  })
+}
+
+test "the warnings are the model's, however the ideas are spelled" (seed: u32) with scenarios {
+  file = Misspelled(seed)
+  with_tool(() => {
+    result = run_command("-", input: file.text())
+    expect result.exit_code <= 1 and result.stderr == file.warnings()
   })
 }
