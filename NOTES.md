@@ -16,6 +16,7 @@ None.
 7. Each section says which later step, or which goal, needs it.
 8. If one notation's books get me to all my reachable goals, my list never costs more than reading
    what those goals rest on there. This holds at any size, price and effort.
+9. Two spellings are never taken as one idea without my being told.
 
 ## Other rules
 - A spare section always goes, even if the rest then has to be reordered and costs more.
@@ -40,5 +41,11 @@ None.
 - Any closing bracket matches any opening one, so `[0,1)` is a name, and so is all of
   `[0,1[, ]0,1]`.
 - A line ends at a line feed. A lone carriage return is a space.
+- Case doesn't tell ideas apart. Any other difference that's ignored, apart from spacing, also counts
+  as a second spelling: `Maße` and `Masse`, or an accent typed as one character or as two. So a
+  warning can show two spellings that look the same.
+- Warnings come in the order that their ideas first appear, with names made safe as in the list.
+  Names of books, sections and notations get none.
+- If the list can't be written in full, the warnings are still printed, before any error.
 - A file with no goals, a book that's listed twice, or two sections of one book with the same name
   is refused. Only the first mistake is reported.

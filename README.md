@@ -64,12 +64,22 @@ book: Seminar notes
   Angle brackets don't keep a comma, so `⟨x,y⟩` and `<a,b>` are each two ideas.
 - `goals:`, `known:`, `assumes:` and `teaches:` may be repeated.
 - A remark can't follow a name on its line. A `#` there is part of the name, as in `#P-hardness`.
-- Case and extra spaces don't matter, so `l^2` and `L^2` are one idea. To keep them apart, write
-  something like `little l^2`.
+- Case and extra spaces don't matter, so `l^2` and `L^2` are one idea, with a warning. To keep them
+  apart, write something like `little l^2`.
 - Each section needs `pages:` (1 to 100,000) and `teaches:`.
 - Each book has its own notation, named after it. To share one, put `notation:` above the book's
   first section, with another book's title or a name that you give to both.
 - As you make progress, add to `known:` and run it again.
+
+## Warnings
+
+After the list, standard error has a line for each idea that's written in more than one way, spacing
+aside. It gives each spelling once, with the line where it first appears.
+
+    reading-path: warning: taken as one idea: l^2 (line 2), L^2 (line 6)
+
+Warnings change neither the list nor the exit code, even if they can't be written. A file that's
+refused gets only its error.
 
 ## Options
 
@@ -81,7 +91,7 @@ book: Seminar notes
 
 Give `-` as the file to read standard input. The exit code is 0 if every goal is reached, 1 if one
 is out of reach, 2 for a mistake in the file or the options, and 3 if the list couldn't be written.
-A closed pipe ends it quietly, with 141.
+A closed pipe ends it with 141, and no error message.
 
 A list costs its pages plus its changes of notation, and only lists with no section to spare are
 compared. Finding the cheapest is a hard problem, so the search stops after a fixed amount of work
@@ -144,4 +154,6 @@ The search can't read the clock or draw a fresh random seed, which the compiler 
 - That a book which is cut into two to four volumes gives a list no dearer than those volumes alone
   would, on six generated shelves of some 300 to 600 sections.
 - That a short search keeps within a memory limit, even when many sections teach one idea.
+- The warnings: which spellings the file has and on what lines, and how they're ordered, worded and
+  printed. They're compared with a model's, on generated files.
 - Reading the file and the options, including which names mean the same idea or notation.

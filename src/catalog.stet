@@ -22,6 +22,9 @@ pub data Section {
   teaches: List<IdeaId>,
 }
 
+// One way that a name is written, made safe to print, and the line where it first appears.
+pub data Spelling { text: Text, line: Int }
+
 // Names are spelled as they first were in the file. No list of ideas has the same one twice.
 pub data Catalog {
   ideas: List<Text>,
@@ -29,4 +32,5 @@ pub data Catalog {
   sections: List<Section>,
   known: List<IdeaId>,
   goals: List<IdeaId>,
+  spellings: List<List<Spelling>> = [],  // for each idea of a file, in the file's order
 }

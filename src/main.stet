@@ -2,11 +2,12 @@
 import cli
 import io
 import system
-import ./catalog { Pages, SwitchCost }
+import ./catalog { Catalog, Pages, SwitchCost }
 import ./gaps
 import ./parse
 import ./plan
 import ./report
+import ./warnings { find_warnings }
 
 // Plans what to read, and in what order, to reach the ideas that you need.
 data Options {
@@ -28,9 +29,15 @@ const work_per_round = 300_000_000
 const missed_goal_code: u8 = 1
 const bad_input_code: u8 = 2
 const lost_output_code: u8 = 3
+const closed_pipe_code: u8 = 141
 
 fn report_error(exit_code: u8, message: Str) -> u8 {
   io.report(exit_code, "reading-path: {system.unquoted_line(message)}")
+}
+
+// A warning that can't be written is dropped.
+fn warn(catalog: Catalog) {
+  for warning in find_warnings(catalog) { io.print_error(warning) }
 }
 
 fn main() -> u8 {
@@ -66,7 +73,11 @@ fn main() -> u8 {
       and (io.reader_or_stdin failed _
         or io.Reader.read_all failed _
         or parse.read_catalog failed _))
-    or (result == lost_output_code and io.with_stdout failed _)
+    or ((result == lost_output_code or result == closed_pipe_code) and io.write_stdout failed _)
+
+  // Every file that's read gets its warnings, and they come after the list.
+  claim after parse.read_catalog(_) returned catalog { warn(catalog) called }
+  claim before warn(_) { io.write_stdout called }
 
   options = cli.read<Options>("reading-path") catch e { return cli.report(e) }
   input = io.reader_or_stdin(options.file.path()).read_all() catch e {
@@ -81,9 +92,12 @@ fn main() -> u8 {
   found = gaps.find_gaps(catalog)
   chosen = plan.make_plan(catalog, options.switch_cost, work_per_round, options.effort)
   text = report.describe(catalog, chosen, found, options.pages_per_week)
-  io.with_stdout(add => add(text)) catch e {
+  io.write_stdout(text) catch e {
+    warn(catalog)  // She may have read part of the list.
+    if e.reason is :closed { return closed_pipe_code }
     return report_error(lost_output_code, "the output is incomplete: {e}")
   }
 
+  warn(catalog)
   if found.any(gap => catalog.goals.has(gap.idea)) { missed_goal_code } else { 0 }
 }

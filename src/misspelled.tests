@@ -56,7 +56,9 @@ pub fn Misspelled.warnings(self) -> Text {
   for _, mentions in @mentions.group_by(mention => mention.idea) {
     var seen = Set<Text>()
     firsts = mentions.filter(mention => seen.add(mention.spelling))
-    if firsts.size > 1 { text.add("reading-path: warning: taken as one idea: {listed(firsts)}\n") }
+    if firsts.size > 1 {
+      text.add("reading-path: warning: taken as one idea: {listed(firsts)}\n")
+    }
   }
 
   text

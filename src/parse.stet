@@ -2,7 +2,7 @@
 import graph
 import printf { replace_control_chars }
 import unicode
-import ./catalog { Catalog, IdeaId, NotationId, Pages, Section }
+import ./catalog { Catalog, IdeaId, NotationId, Pages, Section, Spelling }
 
 pub data Mistake { line: Int?, problem: Problem }
 
@@ -27,13 +27,23 @@ type Keyword = goals | known | book | notation | section | pages | assumes | tea
 
 // Numbers names in the order that they appear, whatever their case. A spelling is safe to print, so
 // two names may have the same one.
-type Names { spellings: List<Text> = [], numbers: Map<Text, Size> = Map() }
+type Names {
+  spellings: List<List<Spelling>> = [],
+  numbers: Map<Text, Size> = Map(),
+  seen: Set<Text> = Set(),  // every spelling, before it was made safe
+}
 
-fn Names.number(edit self, name: Str) -> Size {
+fn Names.number(edit self, name: Str, line: Int) -> Size {
   number = @numbers.get_or_insert(unicode.name_key(name), @spellings.size)
-  if number == @spellings.size { @spellings.push(replace_control_chars(name)) }
+  if number == @spellings.size { @spellings.push([]) }
+  if @seen.add(name) {
+    @spellings[number].push(Spelling { text: replace_control_chars(name), line })
+  }
+
   number
 }
+
+fn Names.as_first_spelled(self) -> List<Text> { @spellings.map(spellings => spellings[0].text) }
 
 type OpenBook { title: Text, notation: NotationId? = none, section_keys: Set<Text> = Set() }
 
@@ -71,11 +81,12 @@ pub fn read_catalog(input: [u8]) -> Catalog uses nothing {
   if parser.goals.is_empty() { fail Mistake { line: none, problem: :no_goals } }
   parser.merge_notations()
   Catalog {
-    ideas: parser.ideas.spellings,
-    notations: parser.notations.spellings,
+    ideas: parser.ideas.as_first_spelled(),
+    notations: parser.notations.as_first_spelled(),
     sections: parser.sections,
     known: parser.known.keys(),
     goals: parser.goals.keys(),
+    spellings: parser.ideas.spellings,
   }
 }
 
@@ -86,8 +97,8 @@ fn Parser.read_line(edit self, bytes: [u8]) {
   keyword = Keyword.from_name(word.trim().lower_ascii()) else fail Problem.no_keyword
   value = rest.trim()
   match keyword {
-    :goals => @goals.extend(read_ideas(value, edit @ideas))
-    :known => @known.extend(read_ideas(value, edit @ideas))
+    :goals => @goals.extend(read_ideas(value, @line, edit @ideas))
+    :known => @known.extend(read_ideas(value, @line, edit @ideas))
     :book => @open_book(value)
     :notation => @set_notation(value)
     :section => @open_section(value)
@@ -99,11 +110,11 @@ fn Parser.read_line(edit self, bytes: [u8]) {
     }
     :assumes => {
       edit section = @section else fail Problem.outside_section
-      section.assumes.extend(read_ideas(value, edit @ideas))
+      section.assumes.extend(read_ideas(value, @line, edit @ideas))
     }
     :teaches => {
       edit section = @section else fail Problem.outside_section
-      section.teaches.extend(read_ideas(value, edit @ideas))
+      section.teaches.extend(read_ideas(value, @line, edit @ideas))
     }
   }
 }
@@ -119,7 +130,7 @@ fn Parser.set_notation(edit self, name: Str) {
   edit book = @book else fail Problem.outside_book
   if name.is_empty() { fail Problem.no_name }
   if book.notation is not none { fail Problem.misplaced_notation }
-  notation = @notations.number(name)
+  notation = @notations.number(name, @line)
   book.notation = notation
   @stated_notations[unicode.name_key(book.title)] = notation
 }
@@ -142,7 +153,7 @@ fn Parser.open_section(edit self, title: Str) {
   if not book.section_keys.add(unicode.name_key(title)) { fail Problem.repeated_section }
 
   // A book that names no notation has its own.
-  notation = book.notation else @notations.number(book.title)
+  notation = book.notation else @notations.number(book.title, @line)
   book.notation = notation
   @section = OpenSection { line: @line, book: book.title, title, notation }
 }
@@ -164,8 +175,8 @@ fn Parser.close_section(edit self) {
   })
 }
 
-fn read_ideas(value: Str, edit ideas: Names) -> List<IdeaId> {
-  split_at_commas(value).map(name => ideas.number(name))
+fn read_ideas(value: Str, line: Int, edit ideas: Names) -> List<IdeaId> {
+  split_at_commas(value).map(name => ideas.number(name, line))
 }
 
 // A comma in brackets is part of a name, as in "(p,q)-forms". Any closing bracket matches any

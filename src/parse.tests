@@ -41,6 +41,14 @@ test "reads every keyword, and matches names whatever their case and spacing" {
     ],
     known: [1],
     goals: [0],
+    spellings: [
+      [
+        Spelling { text: "Spectral Theorem", line: 2 },
+        Spelling { text: "spectral theorem", line: 13 },
+      ],
+      [Spelling { text: "sets", line: 3 }, Spelling { text: "SETS", line: 14 }],
+      [Spelling { text: "eigenvalues", line: 9 }],
+    ],
   }
 }
 

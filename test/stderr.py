@@ -1,0 +1,35 @@
+#!/usr/bin/env python3
+"""Checks the built program's warnings on real streams, some of which can't be written."""
+import os
+import subprocess
+from subprocess import PIPE, STDOUT
+
+TEXT = "goals: a\nknown: A\n"
+LIST = "Goals already known: a\n"
+WARNING = "reading-path: warning: taken as one idea: a (line 1), A (line 2)\n"
+
+
+def run(text=TEXT, stdout=PIPE, stderr=PIPE, **options):
+    result = subprocess.run([os.environ["PROGRAM"], "-"], input=text, encoding="utf-8",
+                            stdout=stdout, stderr=stderr, timeout=300, **options)
+    return result.returncode, result.stdout, result.stderr
+
+
+reader, closed_pipe = os.pipe()
+os.close(reader)
+full_disk = os.open("/dev/full", os.O_WRONLY)
+
+assert run(stderr=STDOUT) == (0, LIST + WARNING, None)
+assert run(stderr=full_disk) == run(stderr=closed_pipe) == (0, LIST, None)
+assert run(preexec_fn=lambda: os.close(2)) == (0, LIST, "")
+
+assert run(stdout=closed_pipe) == (141, None, WARNING)
+assert run("goals: a\nknown: a\n", stdout=closed_pipe) == (141, None, "")
+code, _, errors = run(stdout=full_disk)
+assert code == 3 and errors.startswith(WARNING + "reading-path: the output is incomplete")
+
+# A warning is never cut short, however many spellings it has.
+spellings = [f"{bits:016b}".replace("0", "x").replace("1", "X") for bits in range(1 << 16)]
+places = ", ".join(f"{name} (line {line})" for line, name in enumerate(spellings, 1))
+_, _, errors = run("".join(f"goals: {name}\n" for name in spellings))
+assert errors == f"reading-path: warning: taken as one idea: {places}\n"
