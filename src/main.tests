@@ -275,6 +275,49 @@ test "she's told when a goal is taken for another idea, even if one is out of re
   })
 }
 
+test "she's told when what she knows matches nothing" with scenarios {
+  input = """
+    goals: Baire theorem
+    known: metric spaces # first year
+    book: Topology
+    section: 1 Distance
+    pages: 16
+    teaches: metric spaces
+    section: 2 Completeness
+    pages: 18
+    assumes: metric spaces
+    teaches: Baire theorem
+    """
+  stdout = """
+    Goals to reach: Baire theorem
+    Reading: 2 sections in 1 week
+    Cost: 34 (34 pages, and no change of notation)
+    No list costs less.
+
+    Week 1 (34 pages)
+      1. Topology: 1 Distance (16 pages)
+           metric spaces: needed by step 2
+      2. Topology: 2 Completeness (18 pages)
+           Baire theorem: a goal
+
+    """
+  stderr = warning("known, but named nowhere else: metric spaces # first year (line 2)")
+  with_tool(() => {
+    expect run_command("-", input: input) == CommandResult { stdout, stderr }
+  })
+}
+
+test "the known ideas that match nothing share the last warning, once each" with scenarios {
+  input = "goals: rings\nknown: topolgy, Rings\nknown: grups, Topolgy\n"
+  stderr = warning("taken as one idea: rings (line 1), Rings (line 2)")
+    + warning("taken as one idea: topolgy (line 2), Topolgy (line 3)")
+    + warning("known, but named nowhere else: topolgy (line 2), grups (line 3)")
+  with_tool(() => {
+    expect run_command("-", input: input)
+      == CommandResult { stdout: "Goals already known: rings\n", stderr }
+  })
+}
+
 test "spacing gets no warning" with scenarios {
   input = """
     goals: fixed  points
