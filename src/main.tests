@@ -140,7 +140,7 @@ fn check_printout(take catalog: Catalog, weekly_pages: Int, switch_cost: Int) ->
   unreachable = unreachable_ideas(shelf)
   expected = Printout { shelf, order, unreachable, weekly_pages, switch_cost }
   exit_code: u8 = if shelf.goals.any(goal => unreachable.has(goal)) { 1 } else { 0 }
-  expect result == CommandResult { exit_code, stdout: expected.text() }
+  expect result == CommandResult { exit_code, stdout: expected.text(), stderr: expected.warnings() }
   expect cost_of(shelf, order, switch_cost) == least_cost(shelf, switch_cost)
   result.stdout
 }

@@ -16,7 +16,7 @@ const ideas: List<List<Str>> = [
   ["\"a\\b\"\u{1b}[1m]", "\"A\\B\"\u{1b}[1m]"],
 ]
 
-type Mention { idea: Size, spelling: Text, line: Int }
+type Mention { idea: Size, spelling: Text, line: Int, is_known: Bool }
 
 pub type Misspelled { lines: List<Text> = [], mentions: List<Mention> = [] }
 
@@ -43,7 +43,7 @@ fn Misspelled.add_ideas(edit self, keyword: Str, count: Int, edit rng: random.Rn
     spelling = ideas[idea][rng.below(ideas[idea].size)]
     space = [" ", "  ", "\t", "\u{a0}"][rng.below(4)]
     names.push(" {spelling}".replace(" ", space))
-    @mentions.push(Mention { idea, spelling, line: @lines.size + 1 })
+    @mentions.push(Mention { idea, spelling, line: @lines.size + 1, is_known: keyword == "known" })
   }
 
   @lines.push("{keyword}:{names.join(",")}")
@@ -52,16 +52,18 @@ fn Misspelled.add_ideas(edit self, keyword: Str, count: Int, edit rng: random.Rn
 pub fn Misspelled.text(self) -> Text { @lines.join("\n") }
 
 pub fn Misspelled.warnings(self) -> Text {
-  var text = ""
+  var text = "", unmatched = List<Mention>()
   for _, mentions in @mentions.group_by(mention => mention.idea) {
     var seen = Set<Text>()
     firsts = mentions.filter(mention => seen.add(mention.spelling))
     if firsts.size > 1 {
       text.add("reading-path: warning: taken as one idea: {listed(firsts)}\n")
     }
+    if mentions.all(mention => mention.is_known) { unmatched.push(mentions[0]) }
   }
 
-  text
+  if unmatched.is_empty() { return text }
+  text + "reading-path: warning: known, but named nowhere else: {listed(unmatched)}\n"
 }
 
 fn listed(mentions: [Mention]) -> Text {
