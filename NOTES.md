@@ -16,7 +16,8 @@ None.
 7. Each section says which later step, or which goal, needs it.
 8. If one notation's books get me to all my reachable goals, my list never costs more than reading
    what those goals rest on there. This holds at any size, price and effort.
-9. Two spellings are never taken as one idea without my being told.
+9. Two spellings are never taken as one idea, and a known idea never goes unmatched, without my
+   being told.
 
 ## Other rules
 - A spare section always goes, even if the rest then has to be reordered and costs more.
@@ -46,6 +47,8 @@ None.
   warning can show two spellings that look the same.
 - Warnings come in the order that their ideas first appear, with names made safe as in the list.
   Names of books, sections and notations get none.
+- The warning for unmatched known ideas gives each once, as first spelled, with its first line, in
+  the file's order. A section that names an idea matches it, even if that section can't be read.
 - If the list can't be written in full, the warnings are still printed, before any error.
 - A file with no goals, a book that's listed twice, or two sections of one book with the same name
   is refused. Only the first mistake is reported.

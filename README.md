@@ -78,6 +78,12 @@ aside. It gives each spelling once, with the line where it first appears.
 
     reading-path: warning: taken as one idea: l^2 (line 2), L^2 (line 6)
 
+Then one line lists the known ideas that no `goals:`, `assumes:` or `teaches:` line names, if there
+are any. They make no difference to the list, so look for a misspelling, a remark after the name or
+an invisible character.
+
+    reading-path: warning: known, but named nowhere else: topolgy (line 2), grups (line 3)
+
 Warnings change neither the list nor the exit code, even if they can't be written. A file that's
 refused gets only its error.
 
@@ -135,9 +141,11 @@ the search ever proposed another, the program would stop without printing it.
   list's order. Only a section that's longer than a week is split, and each part takes up where the
   last one stopped. A week only ends when it's full, or when the next section would have to be split
   and could be read whole in the next.
-- The output is those results and nothing else, in the words that src/wording.stet lays down. That
+- Standard output is those results and nothing else, in the words that src/wording.stet lays down. That
   covers the goal lines, the totals, the step and week numbers, the changes of notation, the parts
   of a split section and the "needed by" lines.
+- Every idea that was read with several spellings gets a warning. A known idea is found to be named
+  nowhere else exactly when no goal or section has it. Printing those warnings is only tested.
 
 The search can't read the clock or draw a fresh random seed, which the compiler enforces.
 

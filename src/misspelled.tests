@@ -59,6 +59,7 @@ pub fn Misspelled.warnings(self) -> Text {
     if firsts.size > 1 {
       text.add("reading-path: warning: taken as one idea: {listed(firsts)}\n")
     }
+
     if mentions.all(mention => mention.is_known) { unmatched.push(mentions[0]) }
   }
 

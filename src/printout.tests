@@ -71,7 +71,8 @@ pub fn Printout.text(self) -> Text {
 // Each idea has one spelling, and the known ones are on the second line of the file.
 pub fn Printout.warnings(self) -> Text {
   named = @shelf.goals + @shelf.sections.flat_map(section => section.assumes + section.teaches)
-  places = @shelf.known.filter(idea => not named.has(idea)).map(idea => "{@shelf.ideas[idea]} (line 2)")
+  places =
+    @shelf.known.filter(idea => not named.has(idea)).map(idea => "{@shelf.ideas[idea]} (line 2)")
   if places.is_empty() { return "" }
   "reading-path: warning: known, but named nowhere else: {places.join(", ")}\n"
 }

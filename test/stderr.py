@@ -33,3 +33,13 @@ spellings = [f"{bits:016b}".replace("0", "x").replace("1", "X") for bits in rang
 places = ", ".join(f"{name} (line {line})" for line, name in enumerate(spellings, 1))
 _, _, errors = run("".join(f"goals: {name}\n" for name in spellings))
 assert errors == f"reading-path: warning: taken as one idea: {places}\n"
+
+# Nor is the list of unmatched ideas, and each name is shown just as it would be in the list.
+characters = [chr(code) for code in range(0x110000) if not 0xd800 <= code < 0xe000]
+names = ", ".join(f"{ord(char)}{char}x" for char in characters[:0x3000] + characters[0x3000::50]
+                  if char not in "\n,()[]{}")
+_, listed, _ = run(f"goals: {names}\nknown: {names}")
+shown = listed.removeprefix("Goals already known: ").removesuffix("\n").split(", ")
+places = ", ".join(f"{name} (line 2)" for name in shown)
+_, _, errors = run(f"goals: a\nknown: {names}")
+assert errors == f"reading-path: warning: known, but named nowhere else: {places}\n"
