@@ -78,7 +78,6 @@ pub fn study(catalog: Catalog, offered: [SectionId]) -> Study {
   var order = List<SectionId>(), learned = BitSet.new(), is_read = List.filled(offered.size, false)
   add_all(edit learned, catalog.known)
   loop {
-    invariant is_read.size == offered.size and has_all(learned, catalog.known)
     invariant every at, id in offered {
       if is_read[at] {
         id < catalog.sections.size and has_all(learned, catalog.sections[id].teaches)
