@@ -42,9 +42,9 @@ None.
 - Any closing bracket matches any opening one, so `[0,1)` is a name, and so is all of
   `[0,1[, ]0,1]`.
 - A line ends at a line feed. A lone carriage return is a space.
-- Case doesn't tell ideas apart. Any other difference that's ignored, apart from spacing, also counts
-  as a second spelling: `Maße` and `Masse`, or an accent typed as one character or as two. So a
-  warning can show two spellings that look the same.
+- Case doesn't tell ideas apart. Any other difference that's ignored, apart from spacing, also
+  counts as a second spelling: `Maße` and `Masse`, or an accent typed as one character or as two.
+  So a warning can show two spellings that look the same.
 - Warnings come in the order that their ideas first appear, with names made safe as in the list.
   Names of books, sections and notations get none.
 - The warning for unmatched known ideas gives each once, as first spelled, with its first line, in

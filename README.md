@@ -141,11 +141,12 @@ the search ever proposed another, the program would stop without printing it.
   list's order. Only a section that's longer than a week is split, and each part takes up where the
   last one stopped. A week only ends when it's full, or when the next section would have to be split
   and could be read whole in the next.
-- Standard output is those results and nothing else, in the words that src/wording.stet lays down. That
-  covers the goal lines, the totals, the step and week numbers, the changes of notation, the parts
-  of a split section and the "needed by" lines.
-- Every idea that was read with several spellings gets a warning. A known idea is found to be named
-  nowhere else exactly when no goal or section has it. Printing those warnings is only tested.
+- Standard output is those results and nothing else, in the words that src/wording.stet lays down.
+  That covers the goal lines, the totals, the step and week numbers, the changes of notation, the
+  parts of a split section and the "needed by" lines.
+- A warning is made for every idea that was read with several spellings. A known idea is found to be
+  named nowhere else exactly when no goal or section has it. What the warnings say, and that they're
+  printed, is only tested.
 
 The search can't read the clock or draw a fresh random seed, which the compiler enforces.
 

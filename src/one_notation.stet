@@ -60,6 +60,7 @@ pub fn shortest_rival(catalog: Catalog) -> Rival? {
     }
   }
 
+  // With nothing to reach, even a notation that has no sections is enough.
   goals = open_goals(catalog)
   if goals.is_empty() { return Rival { sections: [], pages: 0 } }
   known = BitSet.of(catalog.known)
