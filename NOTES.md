@@ -5,19 +5,24 @@ None.
 
 ## Rules that must always hold
 1. I'm never sent to a section before I know, or have been taught, everything that it assumes.
-   Sections that explain each other in a circle teach me nothing.
-2. The list gets me to every goal that my books can reach.
+   Looking an idea up teaches it. Sections that explain each other in a circle teach me nothing.
+2. The list gets me to every goal that my books and the allowed look-ups together can reach.
 3. I read nothing that I could skip: without any one section, no order of the others reaches all
    those goals.
-4. Every idea that my books can't reach is named, and no idea that they can.
-5. When I'm told that no list costs less, that's true. Shared background is counted once, and every
-   change of notation is charged.
+4. Every idea that my books can't reach is named as out of reach, or is on "To look up", or can be
+   reached once those are looked up. No idea that can be reached then is called out of reach.
+5. When I'm told that no list costs less, that's true of all the lists that keep these rules,
+   whatever they look up. Shared background is counted once, and every change of notation is
+   charged. A look-up's pages count, and it neither makes a change nor hides one.
 6. No week has more pages than I asked for, and the weeks hold every page of the list, in order.
-7. Each section says which later step, or which goal, needs it.
+7. Each section or look-up says which later step, or which goal, needs it.
 8. If one notation's books get me to all my reachable goals, my list never costs more than reading
-   what those goals rest on there. This holds at any size, price and effort.
+   what those goals rest on there. This holds at any size, price and effort. The list's look-ups
+   are taken as known here, and their pages are left aside.
 9. Two spellings are never taken as one idea, and a known idea never goes unmatched, without my
-   being told.
+   being told. Nor does an idea on a `look up` line.
+10. I never look up an idea that I didn't allow, or that my books and the list's other look-ups make
+    needless: without any one look-up, the others and all my books miss a goal that the list reaches.
 
 ## Other rules
 - A spare section always goes, even if the rest then has to be reordered and costs more.
@@ -35,7 +40,10 @@ None.
   printed.
 - Every idea that's out of reach is named, goals first, even if no goal depends on it. Only a goal
   changes the exit code.
-- A section that assumes an idea doesn't count as teaching it.
+- A section that assumes an idea doesn't count as teaching it. But its `teaches:` line still names
+  the idea, so `--look-up` doesn't allow it.
+- A `look up` line with no ideas allows nothing, but its number still has to be good. When two lines
+  give an idea different lengths, the error names the later one.
 - A name is printed as it was first spelled, with control characters replaced. Names that differ in
   a control character, or in an invisible one such as a soft hyphen, are different, though they may
   look the same when printed.
@@ -47,8 +55,10 @@ None.
   So a warning can show two spellings that look the same.
 - Warnings come in the order that their ideas first appear, with names made safe as in the list.
   Names of books, sections and notations get none.
-- The warning for unmatched known ideas gives each once, as first spelled, with its first line, in
-  the file's order. A section that names an idea matches it, even if that section can't be read.
+- The warnings for unmatched ideas give each once, as first spelled, with its first line, in the
+  file's order. A section that names an idea matches it, even if that section can't be read.
+- `known:` and `look up` lines don't match each other. An idea that's only on those is in both
+  warnings, each time with the first line of either kind that has it.
 - If the list can't be written in full, the warnings are still printed, before any error.
 - A file with no goals, a book that's listed twice, or two sections of one book with the same name
   is refused. Only the first mistake is reported.
