@@ -2,10 +2,10 @@
 //
 // A stint is a run of sections in one notation. Reading a section early never hurts, so each stint
 // may as well read all that it can. That leaves only the sequence of notations to choose, which a
-// breadth-first search does.
+// breadth-first search does. A look-up belongs to no stint, and is put in afterward.
 import bitset { BitSet }
 import ./budget { Budget }
-import ./catalog { Catalog, NotationId, SectionId }
+import ./catalog { Catalog, IdeaId, NotationId, SectionId }
 import ./study { add_all, has_all }
 
 // No order has fewer stints than `fewest_stints`. That's `stints`, unless the search was narrowed.
@@ -17,6 +17,42 @@ type Opening { order: List<SectionId>, read: BitSet, learned: BitSet }
 // The sections have to be readable by someone who knows `given`. The search follows at most
 // `width` openings at a time, and only one once the budget is spent.
 pub fn arrange(
+  catalog: Catalog,
+  sections: [SectionId],
+  given: BitSet,
+  width: Size,
+  edit budget: Budget,
+) -> Arrangement {
+  look_ups = sections.filter(id => catalog.sections[id].is_look_up())
+  if look_ups.is_empty() {
+    return arrange_stints(catalog, sections, given, width, edit budget)
+  }
+
+  var learned = copy given
+  for id in look_ups { add_all(edit learned, catalog.sections[id].teaches) }
+  in_books = sections.filter(id => not catalog.sections[id].is_look_up())
+  found = arrange_stints(catalog, in_books, learned, width, edit budget)
+  budget.spend(10 * sections.size)
+  Arrangement { ..found, order: place_look_ups(catalog, found.order, look_ups) }
+}
+
+// Each goes just before the first section that assumes its idea, or else at the end. Those at one
+// place come in the order of their ideas.
+fn place_look_ups(catalog: Catalog, order: [SectionId], look_ups: [SectionId]) -> List<SectionId> {
+  var waiting = Map<IdeaId, SectionId>(), steps = List<SectionId>()
+  for id in look_ups { waiting[catalog.sections[id].teaches[0]] = id }
+  for id in order {
+    for idea in catalog.sections[id].assumes.sorted() {
+      if waiting.swap_remove(idea) is some(look_up) { steps.push(look_up) }
+    }
+
+    steps.push(id)
+  }
+
+  steps + waiting.values().sorted_by(id => catalog.sections[id].teaches[0])
+}
+
+fn arrange_stints(
   catalog: Catalog,
   sections: [SectionId],
   given: BitSet,
@@ -50,7 +86,7 @@ pub fn arrange(
 
 // Each group is in the order of the file, which is the order that its author intended.
 fn group_by_notation(catalog: Catalog, sections: [SectionId]) -> List<List<SectionId>> {
-  var groups = Map<NotationId, List<SectionId>>()
+  var groups = Map<NotationId?, List<SectionId>>()
   for id in sections.sorted() {
     groups.get_or_insert(catalog.sections[id].notation, []).push(id)
   }

@@ -1,7 +1,7 @@
 import random
 import ./catalog { Section }
 import ./model { cost_of }
-import ./samples { catalog_of }
+import ./samples { catalog_allowing, catalog_of }
 import ./wide_model { least_cost }
 
 fn arrange_all(rows: [Str], width: Size = 100, work: Int = 1_000_000) -> Arrangement {
@@ -30,6 +30,15 @@ test "a narrow search may miss the best order, and doesn't claim to have found i
   narrow = Arrangement { order: [0, 1, 3, 2, 4], stints: 4, fewest_stints: 2 }
   expect arrange_all(rows, width: 1) == narrow
   expect arrange_all(rows, work: 0) == narrow
+}
+
+test "a look-up goes just before the first section that assumes it, or at the end" {
+  // Steps 3 to 7 look up last, x, end, y and z.
+  rows: List<Str> = ["A 1 >a", "A 1 y,a,x>b", "B 1 b,x,z>g"]
+  catalog = catalog_allowing(1, "goals: last, x, end, g", rows)
+  var budget = Budget(1_000)
+  expect arrange(catalog, [7, 6, 5, 4, 3, 2, 1, 0], BitSet.new(), 100, edit budget)
+    == Arrangement { order: [0, 4, 6, 1, 7, 2, 3, 5], stints: 2, fewest_stints: 2 }
 }
 
 // Three chains of sections wander among the notations. Each section is the only teacher of a goal,

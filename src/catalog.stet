@@ -13,14 +13,17 @@ pub type Pages = Int where 1 <= it <= max_pages
 // What one change of notation costs her, in pages.
 pub type SwitchCost = Int where 0 <= it <= max_pages
 
+// A part of a book, or a look-up that she allows. Either can be a step of her list.
 pub data Section {
   book: Text,
   title: Text,
-  notation: NotationId,
+  notation: NotationId?,  // none for a look-up
   pages: Pages,
   assumes: List<IdeaId>,
   teaches: List<IdeaId>,
 }
+
+pub fn Section.is_look_up(self) -> Bool { @notation is none }
 
 // One way that a name is written, made safe to print, and the line where it first appears.
 pub data Spelling { text: Text, line: Int }

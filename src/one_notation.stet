@@ -105,11 +105,14 @@ pub fn shortest_rival(catalog: Catalog) -> Rival? {
 fn sections_by_notation(catalog: Catalog) -> Map<NotationId, List<SectionId>> {
   claim every notation, own in result { is_all_in(catalog, notation, own) }
   claim every id, section in catalog.sections {
-    result.get(section.notation) is some(own) and own.has(id)
+    if section.notation is some(notation) { result.get(notation) is some(own) and own.has(id) }
   }
 
   var groups = Map<NotationId, List<SectionId>>()
-  for id, section in catalog.sections { groups.get_or_insert(section.notation, []).push(id) }
+  for id, section in catalog.sections {
+    if section.notation is some(notation) { groups.get_or_insert(notation, []).push(id) }
+  }
+
   groups
 }
 

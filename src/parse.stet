@@ -143,7 +143,9 @@ fn Parser.merge_notations(edit self) {
     if @notations.numbers.get(book_key) is some(by_title) { _ = shared.union(by_title, stated) }
   }
 
-  for edit section in @sections { section.notation = shared.find(section.notation) }
+  for edit section in @sections {
+    section.notation = section.notation.map(own => shared.find(own))
+  }
 }
 
 fn Parser.open_section(edit self, title: Str) {

@@ -71,7 +71,7 @@ fn notation_names(books: [(Str, Str)]) -> List<Text> {
   }
 
   catalog = read_catalog(text)
-  catalog.sections.map(section => catalog.notations[section.notation])
+  catalog.sections.filter_map(section => section.notation).map(id => catalog.notations[id])
 }
 
 test "a book shares the notation of the one that it names, wherever that got it" {

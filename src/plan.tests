@@ -184,7 +184,10 @@ test "the same is true with no work to spend, on 600 shuffled shelves of two or 
   for seed in 0..600 {
     var catalog = wide_shelf(u32(seed))
     rng.shuffle(edit catalog.sections)
-    for edit section in catalog.sections { section.notation %= 2 + seed % 2 }
+    for edit section in catalog.sections {
+      section.notation = section.notation.map(id => Size(id % (2 + seed % 2)))
+    }
+
     compared += check_against_each_notation(catalog, make_plan(catalog, seed % 50, 0))
   }
 

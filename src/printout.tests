@@ -12,7 +12,7 @@ pub fn with_own_books(take shelf: Catalog) -> Catalog {
 pub fn file_for(shelf: Catalog) -> Text {
   var text = "goals: {names(shelf, shelf.goals)}\nknown: {names(shelf, shelf.known)}\n"
   for section in shelf.sections {
-    text.add("book: {section.book}\nnotation: {shelf.notations[section.notation]}\n")
+    text.add("book: {section.book}\nnotation: {notation_of(shelf, section)}\n")
     text.add("section: {section.title}\npages: {section.pages}\n")
     text.add("assumes: {names(shelf, section.assumes)}\nteaches: {names(shelf, section.teaches)}\n")
   }
@@ -27,6 +27,10 @@ fn ideas_in_file(shelf: Catalog) -> List<Size> {
 }
 
 fn names(shelf: Catalog, ideas: [Size]) -> Text { ideas.map(idea => shelf.ideas[idea]).join(", ") }
+
+fn notation_of(shelf: Catalog, section: Section) -> Text {
+  shelf.notations[section.notation else panic("a book's section has a notation")]
+}
 
 fn cited(section: Section) -> Text { "{section.book}: {section.title}" }
 
@@ -144,11 +148,11 @@ fn Printout.step_lines(self, step: Int, first_page: Int, last_page: Int) -> Text
     + "{cited(section)} ({part}{section.pages.with_noun("page")})\n"
   if first_page > 1 { return line }
 
-  before = @shelf.sections[@order[max(step - 1, 0)]].notation
+  before = @shelf.sections[@order[max(step - 1, 0)]]
   var text = ""
-  if before != section.notation {
+  if before.notation != section.notation {
     text.add(
-      "  -- Notation changes from {@shelf.notations[before]} to {@shelf.notations[section.notation]}\n"
+      "  -- Notation changes from {notation_of(@shelf, before)} to {notation_of(@shelf, section)}\n"
     )
   }
 

@@ -117,10 +117,10 @@ fn describe_step(
   id = order[portion.step]
   section = catalog.sections[id]
   var text = ""
-  if portion.pages_before == 0 and change_at(catalog, order, portion.step) is some(before) {
-    text.add(
-      "  -- Notation changes from {catalog.notations[before]} to {catalog.notations[section.notation]}\n"
-    )
+  if portion.pages_before == 0
+      and change_at(catalog, order, portion.step) is some(before)
+      and section.notation is some(own) {
+    text.add("  -- Notation changes from {catalog.notations[before]} to {catalog.notations[own]}\n")
   }
 
   number_width = "{order.size}".size

@@ -1,6 +1,7 @@
 // Catalogs for the tests of several modules.
 import random
 import ./catalog { Catalog, Pages, Section }
+import ./look_ups { allow_untaught }
 import ./parse
 
 // Each row is "BOOK PAGES assumed,ideas>taught,ideas", and its position is its section's title.
@@ -19,6 +20,13 @@ pub fn catalog_text(header: Str, rows: [Str]) -> Text {
 
 pub fn catalog_of(header: Str, rows: [Str]) -> Catalog {
   parse.read_catalog(catalog_text(header, rows))
+}
+
+// The look-ups come after the rows, in the order that their ideas first appear.
+pub fn catalog_allowing(pages: Pages, header: Str, rows: [Str]) -> Catalog {
+  var catalog = catalog_of(header, rows)
+  allow_untaught(edit catalog, pages)
+  catalog
 }
 
 // Returns 100 to 500 sections. The seed also chooses the proportions, so an idea may have a couple

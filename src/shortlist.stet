@@ -14,7 +14,7 @@ fn is_cheaper(a: Shortlist, b: Shortlist) -> Bool { a.cost < b.cost }
 // Tries each notation, and then adds one at a time to the shortlist that did best, until the work
 // runs out. With a handful of notations, that tries every combination.
 pub fn route_in_few_notations(task: Task, edit budget: Budget) -> Route? {
-  notations = BitSet.of(task.useful.map(id => task.catalog.sections[id].notation)).list()
+  notations = BitSet.of(task.useful.filter_map(id => task.catalog.sections[id].notation)).list()
   var shortlists = Heap.of([Shortlist { notations: [], cost: 0 }], is_cheaper)
   var tried = Set<List<NotationId>>(), best: Route? = none
   while shortlists.pop(is_cheaper) is some(shorter) {
@@ -36,6 +36,7 @@ pub fn route_in_few_notations(task: Task, edit budget: Budget) -> Route? {
 fn prices_favoring(task: Task, favorites: BitSet) -> List<F64> {
   penalty = task.pages(task.useful)
   task.catalog.sections.map(section => {
-    F64(section.pages + if favorites.has(section.notation) { 0 } else { penalty })
+    is_other = section.notation is some(notation) and not favorites.has(notation)
+    F64(section.pages + if is_other { penalty } else { 0 })
   })
 }

@@ -46,7 +46,7 @@ pub fn joined(shelves: [Catalog]) -> Catalog {
     for section in shelf.sections {
       whole.sections.push(Section {
         ..section,
-        notation: whole.notations.size + section.notation,
+        notation: section.notation.map(id => Size(whole.notations.size + id)),
         assumes: shifted(section.assumes, first),
         teaches: shifted(section.teaches, first),
       })
@@ -66,10 +66,10 @@ fn shifted(ideas: [Size], distance: Size) -> List<Size> { ideas.map(idea => Size
 // A set of ideas has a bit for each.
 fn bits(ideas: [Size]) -> Int { ideas.sum(idea => 1 << idea) }
 
-type Lesson { notation: Int, pages: Int, assumes: Int, teaches: Int }
+type Lesson { notation: Size?, pages: Int, assumes: Int, teaches: Int }
 
 // What she has learned, and the notation that she last read.
-type Place { learned: Int, notation: Int? }
+type Place { learned: Int, notation: Size? }
 
 fn Place.can_use(self, lesson: Lesson) -> Bool {
   (lesson.assumes & ~@learned) == 0 and (lesson.teaches & ~@learned) != 0

@@ -1,8 +1,8 @@
 // What each line of the report has to say. report.stet is proved to write exactly this.
 //
 // Its facts come from the catalog and the order themselves, or from results that are proved exact.
-import ./catalog { Catalog, IdeaId, SectionId }
-import ./cost { changes_in, is_change, pages_in }
+import ./catalog { Catalog, IdeaId, NotationId, SectionId }
+import ./cost { changes_in, is_change, notation_before, pages_in }
 import ./gaps { Gap, is_reachable }
 import ./plan { Plan }
 import ./purposes { Purpose }
@@ -111,9 +111,9 @@ pub spec fn step_lines(
 
   change = if is_change(catalog, order, portion.step) {
     "  -- Notation changes from "
-      + notation(catalog, order[portion.step - 1])
+      + notation(catalog, notation_before(catalog, order, portion.step))
       + " to "
-      + notation(catalog, id)
+      + notation(catalog, section.notation)
       + "\n"
   } else {
     ""
@@ -189,9 +189,9 @@ pub spec fn citation(catalog: Catalog, id: Int) -> [u8] {
   section.book + ": " + section.title
 }
 
-spec fn notation(catalog: Catalog, id: Int) -> [u8] {
-  section = catalog.sections.get(id) else return ""
-  catalog.notations.get(section.notation) else ""
+spec fn notation(catalog: Catalog, id: NotationId?) -> [u8] {
+  at = id else return ""
+  catalog.notations.get(at) else ""
 }
 
 spec fn name(catalog: Catalog, idea: Int) -> [u8] { catalog.ideas.get(idea) else "" }
