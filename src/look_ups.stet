@@ -1,7 +1,22 @@
 // The ideas that the student may find outside her books.
 import bitset { BitSet }
-import ./catalog { Catalog, IdeaId, Pages, Section }
+import ./catalog { Catalog, IdeaId, Pages, Section, SectionId }
 import ./study { add_all }
+
+pub spec fn is_look_up(catalog: Catalog, id: Int) -> Bool {
+  0 <= id < catalog.sections.size and catalog.sections[id].notation is none
+}
+
+pub fn book_sections(catalog: Catalog) -> List<SectionId> {
+  claim every id in 0..catalog.sections.size { result.has(id) or is_look_up(catalog, id) }
+
+  var ids = List<SectionId>()
+  for id, section in catalog.sections {
+    if not section.is_look_up() { ids.push(id) }
+  }
+
+  ids
+}
 
 // A look-up assumes nothing, and teaches its one idea.
 pub fn look_up(names: [Text], idea: IdeaId, pages: Pages) -> Section {

@@ -1,6 +1,7 @@
 // The rules that a reading list has to keep, however it was found.
 import ./catalog { Catalog, IdeaId, SectionId }
 import ./gaps { is_reachable, reachable_ideas }
+import ./look_ups { book_sections, is_look_up }
 import ./study { add_all, has_all, is_learned, is_readable, study }
 
 pub spec fn reaches_goals(catalog: Catalog, order: [SectionId]) -> Bool {
@@ -18,10 +19,23 @@ pub spec fn falls_short(catalog: Catalog, sections: [SectionId]) -> Bool {
   }
 }
 
+// The list's other look-ups and all her books don't reach the goals, in any order.
+pub spec fn is_last_resort(catalog: Catalog, order: [SectionId], at: Size) -> Bool {
+  at < order.size and every other: List<SectionId> {
+    if is_readable(catalog, other)
+        and (every id in other { order.without(at).has(id) or not is_look_up(catalog, id) }) {
+      not reaches_goals(catalog, other)
+    }
+  }
+}
+
 pub spec fn is_route(catalog: Catalog, order: [SectionId]) -> Bool {
   is_readable(catalog, order)
     and reaches_goals(catalog, order)
-    and every at in 0..order.size { falls_short(catalog, order.without(at)) }
+    and (every at in 0..order.size { falls_short(catalog, order.without(at)) })
+    and every at, id in order {
+      if is_look_up(catalog, id) { is_last_resort(catalog, order, at) }
+    }
 }
 
 // The goals that she doesn't know yet, and can reach.
@@ -60,6 +74,13 @@ pub fn passes_check(catalog: Catalog, order: [SectionId]) -> Bool {
   if reading.order != order or not has_all(reading.learned, goals) { return false }
   for at in 0..order.size {
     if can_skip(catalog, goals, order, at) { return false }
+  }
+
+  with_books = order + book_sections(catalog)
+  for at, id in order {
+    if catalog.sections[id].is_look_up() and can_skip(catalog, goals, with_books, at) {
+      return false
+    }
   }
 
   true

@@ -1,4 +1,4 @@
-import ./samples { catalog_of }
+import ./samples { catalog_allowing, catalog_of }
 
 test "the check accepts a route, and refuses each way of breaking the rules" {
   catalog = catalog_of("goals: g, nowhere", ["A 1 >a", "A 1 a>g", "A 1 >spare", "B 1 g>a"])
@@ -13,4 +13,16 @@ test "the check accepts a route, and refuses each way of breaking the rules" {
 test "a section is spare even if the others have to be reordered without it" {
   catalog = catalog_of("goals: g, h", ["A 1 >a", "A 1 a>g", "B 1 >a,h"])
   expect not passes_check(catalog, [0, 1, 2])
+}
+
+test "the check refuses a look-up that her books make needless, however long they are" {
+  catalog = catalog_allowing(1, "goals: g", ["A 1 x>g", "B 900 >g"])
+  expect passes_check(catalog, [1]) and not passes_check(catalog, [2, 0])
+}
+
+test "the check refuses a look-up that the others make needless" {
+  // Steps 3 and 4 look up x and y.
+  catalog = catalog_allowing(1, "goals: g, h", ["A 1 x>g", "A 1 y>h", "A 900 x>h"])
+  expect passes_check(catalog, [3, 0, 2]) and not passes_check(catalog, [3, 0, 4, 1])
+  expect not passes_check(catalog, [])  // stops short of what a look-up would reach
 }
