@@ -4,6 +4,7 @@ import bitset { BitSet }
 import random
 import ./budget { Budget }
 import ./catalog { IdeaId, SectionId }
+import ./last_resort { drop_needless }
 import ./task { Route, Task }
 
 // How many orders are followed at once. Most routes are thrown away, so a rough order will do.
@@ -21,7 +22,11 @@ pub fn anneal(task: Task, take start: Route, work: Int, edit rng: random.Rng) ->
   require not start.order.is_empty()
 
   var budget = Budget(work), current = start, best = start
-  average_step = F64(start.cost) / F64(start.order.size)
+
+  // Look-ups are left out, since a high price for them would drown the choice of sections.
+  look_ups = task.look_ups_in(start.order)
+  average_step =
+    F64(start.cost - task.pages(look_ups)) / F64(max(start.order.size - look_ups.size, 1))
   while not budget.is_spent() {
     candidate = route_at(task, shaken_prices(task, current, edit rng), edit budget)
     if candidate.cost < best.cost { best = candidate }
@@ -41,7 +46,7 @@ fn shaken_prices(task: Task, route: Route, edit rng: random.Rng) -> List<F64> {
   var prices = List.filled(sections.size, 0.0)
   for id in task.useful {
     prices[id] = F64(sections[id].pages) * (0.5 + rng.float())
-    if sections[id].notation != favorite { prices[id] += penalty }
+    if sections[id].notation != favorite and not task.is_look_up(id) { prices[id] += penalty }
   }
 
   // A deep discount makes a small move, and a slight one lets the whole route change.
@@ -55,9 +60,17 @@ fn shaken_prices(task: Task, route: Route, edit rng: random.Rng) -> List<F64> {
   prices
 }
 
-pub fn route_at(task: Task, prices: [F64], edit budget: Budget) -> Route {
-  sections = cheapest_sections(task, prices)
-  budget.spend(task.useful.size * (20 + sections.size / 4) + prices.size + task.catalog.ideas.size)
+// The prices first choose the look-ups. Those are then free, and no others can be had.
+pub fn route_at(task: Task, take prices: List<F64>, edit budget: Budget) -> Route {
+  for id in task.unavoidable_look_ups { prices[id] = 0.0 }
+  if not task.optional_look_ups.is_empty() {
+    cheapest = BitSet.of(cheapest_sections(task, prices, edit budget))
+    wished = task.optional_look_ups.filter(id => cheapest.has(id)).sorted_by(id => prices[id])
+    for id in task.optional_look_ups { prices[id] = F64.infinity() }
+    for id in drop_needless(task, wished, edit budget) { prices[id] = 0.0 }
+  }
+
+  sections = cheapest_sections(task, prices, edit budget)
   task.route_from(sections, width, edit budget)
 }
 
@@ -98,7 +111,7 @@ fn cheapest_lessons(task: Task, prices: [F64]) -> List<(IdeaId, SectionId)> {
 }
 
 // Returns sections that reach the goals, in an order that can be read.
-fn cheapest_sections(task: Task, prices: [F64]) -> List<SectionId> {
+fn cheapest_sections(task: Task, prices: [F64], edit budget: Budget) -> List<SectionId> {
   lessons = cheapest_lessons(task, prices)
   var wanted = BitSet.of(task.goals), chosen = List<SectionId>()
   for (idea, id) in reverse lessons {
@@ -107,5 +120,6 @@ fn cheapest_sections(task: Task, prices: [F64]) -> List<SectionId> {
     for need in task.needs[id] { wanted.add(need) }
   }
 
+  budget.spend(task.useful.size * (20 + chosen.size / 4) + task.size + task.catalog.ideas.size)
   chosen.reversed()
 }

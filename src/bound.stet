@@ -17,7 +17,7 @@ pub data Bound { cost: Int, surcharges: List<Int> }
 
 // Returns none if no route keeps to the decisions. `width` is for `arrange`.
 pub fn find_bound(task: Task, decisions: [Decision], width: Size, edit budget: Budget) -> Bound? {
-  budget.spend(10 * decisions.size + task.catalog.ideas.size)
+  budget.spend(10 * task.size + task.catalog.ideas.size)
   chosen = chosen_sections(task, decisions)
   var ledger = Ledger(task, decisions)
   more_pages = try ledger.pay_for(unavoidable_ideas(task, decisions), edit budget)

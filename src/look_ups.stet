@@ -33,6 +33,29 @@ pub fn look_up(names: [Text], idea: IdeaId, pages: Pages) -> Section {
   }
 }
 
+// The ideas that a list looks up, in its order.
+pub fn looked_up(catalog: Catalog, order: [SectionId]) -> List<IdeaId> {
+  order.filter(id => catalog.sections[id].is_look_up()).flat_map(id => catalog.sections[id].teaches)
+}
+
+pub fn look_up_pages(catalog: Catalog, order: [SectionId]) -> Int {
+  order.sum(id => if catalog.sections[id].is_look_up() {
+    Int(catalog.sections[id].pages)
+  } else {
+    0
+  })
+}
+
+// The catalog as if she knew what the list looks up, and could look up nothing else. Its look-ups
+// stay, so that no section's number changes, but they teach nothing.
+pub fn after_look_ups(catalog: Catalog, order: [SectionId]) -> Catalog {
+  sections = catalog.sections.map(section => {
+    Section { ..section, teaches: if section.is_look_up() { [] } else { section.teaches } }
+  })
+
+  Catalog { ..catalog, sections, known: catalog.known + looked_up(catalog, order), spellings: [] }
+}
+
 // Allows each idea that has neither a section nor a look-up yet.
 pub fn allow_untaught(edit catalog: Catalog, pages: Pages) {
   var taught = BitSet.new()

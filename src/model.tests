@@ -111,7 +111,7 @@ pub fn pages_rested_on(catalog: Catalog, notation: Size) -> Int? {
   }
 }
 
-fn ideas_from(catalog: Catalog, sections: [Section]) -> Set<Size> {
+pub fn ideas_from(catalog: Catalog, sections: [Section]) -> Set<Size> {
   var ideas = Set.of(catalog.known)
   loop {
     count = ideas.size

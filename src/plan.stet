@@ -4,6 +4,7 @@ import ./anneal { anneal, first_route }
 import ./budget { Budget }
 import ./catalog { Catalog, NotationId, SectionId, SwitchCost }
 import ./cost { changes_in, pages_in, tally }
+import ./look_ups { after_look_ups, look_up_pages }
 import ./one_notation { rivals, shortest_rival }
 import ./route { is_route, passes_check }
 import ./search { Outcome, Search }
@@ -38,7 +39,13 @@ const width = 200
 pub fn make_plan(catalog: Catalog, switch_cost: SwitchCost, work: Int, rounds: Size = 1) -> Plan
     uses nothing {
   claim is_sound(catalog, result) and result.switch_cost == switch_cost
-  claim every notation: NotationId { rivals(catalog, notation, result.cost) }
+  claim every notation: NotationId {
+    rivals(
+      after_look_ups(catalog, result.order),
+      notation,
+      result.cost - look_up_pages(catalog, result.order),
+    )
+  }
 
   task = Task(catalog, switch_cost)
   var first_budget = Budget(work), rng = random.new(1)
@@ -56,23 +63,32 @@ pub fn make_plan(catalog: Catalog, switch_cost: SwitchCost, work: Int, rounds: S
   }
 
   // These come last, since annealing often does worse from a route that has few changes.
-  rival = shortest_rival(catalog)
   if not search.outcome().is_settled() {
     var budget = Budget(work / 10)
-    if rival is some(shortest) {
-      search.offer(task.route_from(shortest.sections, width, edit budget))
-    }
+    offer_rival(task, edit search, edit budget)
+    if route_in_few_notations(task, edit budget) is some(route) {
+      search.offer(route)
 
-    if route_in_few_notations(task, edit budget) is some(route) { search.offer(route) }
+      // That route may have other look-ups, and so another rival.
+      if not task.optional_look_ups.is_empty() { offer_rival(task, edit search, edit budget) }
+    }
   }
 
   plan = checked_plan(catalog, switch_cost, search.outcome())
     else panic("the search only proposes routes, at their true cost")
-  if rival is some(shortest) and plan.cost > shortest.pages {
+  if shortest_rival(after_look_ups(catalog, plan.order)) is some(shortest)
+      and plan.cost - look_up_pages(catalog, plan.order) > shortest.pages {
     panic("the search keeps the cheapest route that it's offered")
   }
 
   plan
+}
+
+// Offers the shortest route that has the best one's look-ups, and keeps to one notation.
+fn offer_rival(task: Task, edit search: Search, edit budget: Budget) {
+  rival = shortest_rival(after_look_ups(task.catalog, search.best.order)) else return
+  sections = task.look_ups_in(search.best.order) + rival.sections
+  search.offer(task.route_from(sections, width, edit budget))
 }
 
 // A wrong cost is refused and not corrected, since the search has judged other routes by it.

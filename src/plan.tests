@@ -1,10 +1,13 @@
 import random
 import tasks
+import ./catalog { Section }
 import ./gaps { find_gaps }
+import ./look_ups { allow_untaught }
 import ./model { cost_of, pages_rested_on, small_shelf, solve }
 import ./purposes { find_purposes }
 import ./report { describe }
 import ./samples { catalog_of, shelf_of_any_shape }
+import ./shortfall { Shortfall }
 import ./task { Route }
 import ./wide_model { joined, least_cost, least_cost_of_joined, wide_shelf }
 
@@ -192,4 +195,48 @@ test "the same is true with no work to spend, on 600 shuffled shelves of two or 
   }
 
   expect compared >= 100
+}
+
+test "with look-ups, it agrees with the model, however little work it's given" (
+  seed: u32,
+  switch_cost: Charge,
+  work: Work,
+) {
+  set_time_limit(120s)
+  for shelf in [small_shelf(seed), wide_shelf(seed)] {
+    shortfall = Shortfall(shelf, seed)
+    catalog = shortfall.catalog()
+    least = shortfall.least_cost(switch_cost)
+    hurried = make_plan(catalog, switch_cost, work)
+    thorough = make_plan(catalog, switch_cost, 100_000_000)
+    expect hurried.floor <= least and thorough.floor == least and thorough.cost == least
+    for plan in [hurried, thorough] { _ = shortfall.check(plan.order, plan.cost, switch_cost) }
+  }
+}
+
+test "look-ups aside, a hurried list keeps the one-notation limit, on 600 shelves" {
+  set_time_limit(120s)
+  var compared = 0
+  for seed in 0..600 {
+    var shelf = wide_shelf(u32(seed))
+    for id, edit section in shelf.sections { section.notation = Size((id + seed) / 3 % 2) }
+    shortfall = Shortfall(shelf, u32(seed))
+    plan = make_plan(shortfall.catalog(), seed % 50, 19 * (seed % 3) * seed)
+    compared += shortfall.check(plan.order, plan.cost, seed % 50)
+  }
+
+  expect compared >= 100
+}
+
+test "allowing look-ups that aren't needed doesn't change a search that's cut short" (seed: u32) {
+  set_time_limit(120s)
+  var catalog = shelf_of_any_shape(seed)
+  for section in catalog.sections.first_items(50).reversed() {
+    catalog.sections.push(Section { ..section, pages: 1, assumes: [catalog.ideas.size] })
+    catalog.ideas.push("shortcut")
+  }
+
+  without = make_plan(catalog, 10, 300_000)
+  allow_untaught(edit catalog, 1)
+  expect make_plan(catalog, 10, 300_000) == without
 }

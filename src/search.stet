@@ -2,6 +2,7 @@
 import ./bound { Bound, Decision, chosen_sections, find_bound, wanted_ideas }
 import ./budget { Budget }
 import ./catalog { IdeaId }
+import ./last_resort { still_needed }
 import ./task { Route, Task }
 
 // No route costs less than `floor`.
@@ -27,6 +28,7 @@ pub type Search {
 pub fn Search.new(task: Task, take start: Route, width: Size) -> Search {
   var root = Branch { floor: 0, decisions: List.filled(task.needs.size, Decision.dropped) }
   for id in task.useful { root.decisions[id] = :undecided }
+  for id in task.unavoidable_look_ups { root.decisions[id] = :chosen }
   Search { task, width, closed_floor: start.cost, best: start, branches: Heap.of([root], is_lower) }
 }
 
@@ -48,7 +50,10 @@ pub fn Search.advance(edit self, work: Int) {
     if bound.cost >= @best.cost { continue }
     open = open_ideas(@task, branch.decisions)
     if not open.is_empty() {
-      for child in split(@task, branch, bound, open, @best.cost) { @branches.push(child, is_lower) }
+      for child in split(@task, branch, bound, open, @best.cost, edit budget) {
+        @branches.push(child, is_lower)
+      }
+
       continue
     }
 
@@ -75,7 +80,14 @@ fn open_ideas(task: Task, decisions: [Decision]) -> List<IdeaId> {
 // Splits a branch by whether one section is chosen. Each half has its own copy of the decisions, so
 // a branch for every teacher of an idea would take far more memory than its bound took work. It
 // leaves out routes that can't cost less than `to_beat`.
-fn split(task: Task, branch: Branch, bound: Bound, open: [IdeaId], to_beat: Int) -> List<Branch> {
+fn split(
+  task: Task,
+  branch: Branch,
+  bound: Bound,
+  open: [IdeaId],
+  to_beat: Int,
+  edit budget: Budget,
+) -> List<Branch> {
   var decisions = copy branch.decisions
   for id in task.useful {
     if decisions[id] == :undecided and bound.cost + bound.surcharges[id] >= to_beat {
@@ -93,11 +105,31 @@ fn split(task: Task, branch: Branch, bound: Bound, open: [IdeaId], to_beat: Int)
   var children = List<Branch>()
   undecided = task.teachers[idea].filter(id => decisions[id] == :undecided)
   if undecided.min_by(id => bound.surcharges[id]) is some(id) {
-    decisions[id] = :chosen
-    children.push(Branch { floor: max(branch.floor, bound.cost + bound.surcharges[id]), decisions })
+    var child = Branch { floor: max(branch.floor, bound.cost + bound.surcharges[id]), decisions }
+    child.decisions[id] = :chosen
+    if not task.is_look_up(id) or keep_to_last_resorts(task, edit child.decisions, edit budget) {
+      children.push(child)
+    }
+
     decisions[id] = :dropped
   }
 
   children.push(Branch { floor: max(branch.floor, bound.cost), decisions })
   children
+}
+
+// Drops the look-ups that the chosen ones make needless, and returns false if one of those is
+// needless itself. It may miss that while more are needed, but not once the chosen ones are enough.
+fn keep_to_last_resorts(task: Task, edit decisions: List<Decision>, edit budget: Budget) -> Bool {
+  chosen = task.optional_look_ups.filter(id => decisions[id] == :chosen)
+  taken = task.unavoidable_look_ups + chosen
+  needed = still_needed(task, taken, id => decisions[id] != :dropped, edit budget)
+  for id in task.optional_look_ups {
+    if decisions[id] == :undecided and not needed.has(id) { decisions[id] = :dropped }
+  }
+
+  chosen.all(look_up => {
+    others = taken.filter(id => id != look_up)
+    still_needed(task, others, id => decisions[id] != :dropped, edit budget).has(look_up)
+  })
 }

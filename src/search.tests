@@ -1,5 +1,6 @@
 import ./catalog { Catalog, SwitchCost }
 import ./model { cost_of, small_shelf, solve }
+import ./shortfall { Shortfall }
 import ./wide_model { joined, least_cost, least_cost_of_joined, wide_shelf }
 
 type Charge = Int where 0 <= it <= 20
@@ -86,4 +87,23 @@ test "a search that's often stopped and taken up again never overstates its floo
     under_way.advance(work)
     expect under_way.outcome().floor <= least <= under_way.best.cost
   }
+}
+
+test "chooses look-ups and sections together on 500 shelves, and never overstates its floor" {
+  set_time_limit(120s)
+  var with_a_choice = 0
+  for seed in 0..500 {
+    shelf = if seed % 3 == 0 { wide_shelf(u32(seed)) } else { small_shelf(u32(seed)) }
+    shortfall = Shortfall(shelf, u32(seed))
+    catalog = shortfall.catalog()
+    switch_cost = SwitchCost(seed % 16)
+    least = shortfall.least_cost(switch_cost)
+    outcome = search_unaided(catalog, switch_cost, 200, 100_000_000)
+    expect outcome.is_settled() and outcome.floor == least
+    _ = shortfall.check(outcome.best.order, least, switch_cost)
+    expect search_unaided(catalog, switch_cost, 200, 20 * seed).floor <= least
+    if shortfall.last_resorts().size > 1 { with_a_choice += 1 }
+  }
+
+  expect with_a_choice >= 150
 }

@@ -3,9 +3,9 @@ import bitset { BitSet }
 import ./arrange { arrange }
 import ./budget { Budget }
 import ./catalog { Catalog, IdeaId, SectionId, SwitchCost }
-import ./gaps { reachable_ideas }
+import ./last_resort { still_needed, unavoidable_among }
 import ./route { can_skip, open_goals }
-import ./study { add_all, has_all }
+import ./study { add_all, has_all, study }
 
 pub data Task {
   catalog: read Catalog,
@@ -17,16 +17,42 @@ pub data Task {
   teachers: List<List<SectionId>>,  // for each idea, the useful sections that could introduce it
   users: List<List<SectionId>>,  // for each idea, the useful sections that need it
   depths: List<Int>,  // for each idea, how many sections deep it lies, by the shallowest way
+  // Work is charged by this count of sections. It leaves out the look-ups that were ruled out, so
+  // that allowing them doesn't change where a search stops.
+  size: Size,
+  unavoidable_look_ups: List<SectionId> = [],  // those that every route has
+  optional_look_ups: List<SectionId> = [],     // the other useful ones
 }
 
 pub fn Task.new(catalog: Catalog, switch_cost: SwitchCost) -> Task {
-  known = BitSet.of(catalog.known)
   goals = open_goals(catalog)
+  everything = List.filled_by(catalog.sections.size, id => Size(id))
+  whole = index(catalog, switch_cost, goals, everything)
+  if not everything.any(id => whole.is_look_up(id)) { return whole }
+
+  var uncharged = Budget(0)
+  look_ups = whole.look_ups_in(whole.useful)
+  unavoidable = unavoidable_among(whole, look_ups, [], edit uncharged)
+  optional = still_needed(whole, unavoidable, _ => true, edit uncharged)
+  offered = everything.filter(id => {
+    not whole.is_look_up(id) or optional.has(id) or unavoidable.has(id)
+  })
+
+  Task {
+    ..index(catalog, switch_cost, goals, offered),
+    unavoidable_look_ups: unavoidable,
+    optional_look_ups: optional.list(),
+  }
+}
+
+fn index(catalog: Catalog, switch_cost: SwitchCost, goals: [IdeaId], offered: [SectionId]) -> Task {
+  known = BitSet.of(catalog.known)
   needs = catalog.sections.map(section => section.assumes.filter(idea => not known.has(idea)))
 
-  reachable = reachable_ideas(catalog)
+  reachable = study(catalog, offered).learned
   var readable_teachers = List.filled(catalog.ideas.size, List<SectionId>())
-  for id, section in catalog.sections {
+  for id in offered {
+    section = catalog.sections[id]
     if not has_all(reachable, section.assumes) { continue }
     for idea in section.teaches {
       if not section.assumes.has(idea) { readable_teachers[idea].push(id) }
@@ -48,7 +74,18 @@ pub fn Task.new(catalog: Catalog, switch_cost: SwitchCost) -> Task {
   }
 
   depths = find_depths(catalog, useful.list(), needs, users)
-  Task { catalog, switch_cost, known, goals, useful: useful.list(), needs, teachers, users, depths }
+  Task {
+    catalog,
+    switch_cost,
+    known,
+    goals,
+    useful: useful.list(),
+    needs,
+    teachers,
+    users,
+    depths,
+    size: offered.size,
+  }
 }
 
 // Every idea that a useful section teaches has a depth of at least 1.
@@ -84,7 +121,14 @@ pub fn Task.pages(self, sections: [SectionId]) -> Int {
   sections.sum(id => Int(@catalog.sections[id].pages))
 }
 
-// Makes a route from some sections that are enough to reach the goals.
+pub fn Task.is_look_up(self, id: SectionId) -> Bool { @catalog.sections[id].is_look_up() }
+
+pub fn Task.look_ups_in(self, sections: [SectionId]) -> List<SectionId> {
+  sections.filter(id => @is_look_up(id))
+}
+
+// Makes a route from some sections that are enough to reach the goals. Each look-up among them has
+// to be a last resort.
 pub fn Task.route_from(
   self,
   take sections: List<SectionId>,
@@ -108,6 +152,7 @@ pub fn Task.trim(self, take sections: List<SectionId>, edit budget: Budget) -> L
   var required = BitSet.of(@goals)
   for at in reverse 0..sections.size {
     section = @catalog.sections[sections[at]]
+    if section.is_look_up() { continue }
     if not section.teaches.any(idea => required.has(idea) and teacher_counts[idea] == 1) {
       budget.spend(3 * sections.size)
       if can_skip(@catalog, @goals, sections, at) {
