@@ -34,8 +34,19 @@ pub fn look_up(names: [Text], idea: IdeaId, pages: Pages) -> Section {
 }
 
 // The ideas that a list looks up, in its order.
+pub spec fn ideas_looked_up(catalog: Catalog, order: [SectionId]) -> [IdeaId] {
+  order.flat_map(id => if is_look_up(catalog, id) { catalog.sections[id].teaches } else { [] })
+}
+
 pub fn looked_up(catalog: Catalog, order: [SectionId]) -> List<IdeaId> {
-  order.filter(id => catalog.sections[id].is_look_up()).flat_map(id => catalog.sections[id].teaches)
+  claim result == ideas_looked_up(catalog, order)
+
+  var ideas = List<IdeaId>()
+  for id in order {
+    if catalog.sections[id].is_look_up() { ideas.extend(catalog.sections[id].teaches) }
+  }
+
+  ideas
 }
 
 pub fn look_up_pages(catalog: Catalog, order: [SectionId]) -> Int {
@@ -56,11 +67,14 @@ pub fn after_look_ups(catalog: Catalog, order: [SectionId]) -> Catalog {
   Catalog { ..catalog, sections, known: catalog.known + looked_up(catalog, order), spellings: [] }
 }
 
-// Allows each idea that has neither a section nor a look-up yet.
-pub fn allow_untaught(edit catalog: Catalog, pages: Pages) {
+// If she gave a length, allows each idea that has neither a section nor a look-up yet.
+pub fn allow_untaught(take catalog: Catalog, length: Pages?) -> Catalog {
+  pages = length else return catalog
   var taught = BitSet.new()
   for section in catalog.sections { add_all(edit taught, section.teaches) }
   for idea in 0..catalog.ideas.size {
     if not taught.has(idea) { catalog.sections.push(look_up(catalog.ideas, idea, pages)) }
   }
+
+  catalog
 }

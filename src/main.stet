@@ -2,8 +2,9 @@
 import cli
 import io
 import system
-import ./catalog { Catalog, Pages, SwitchCost }
+import ./catalog { Pages, SwitchCost }
 import ./gaps
+import ./look_ups { after_look_ups, allow_untaught }
 import ./parse
 import ./plan
 import ./report
@@ -11,14 +12,18 @@ import ./warnings { find_warnings }
 
 // Plans what to read, and in what order, to reach the ideas that you need.
 data Options {
-  file: cli.FileOrDash,          // your books, goals and what you know, or - for standard input
-  pages_per_week: Pages = 40,    // the most that you can read in a week
+  file: cli.FileOrDash,  // your books, goals and what you know, or - for standard input
+  pages_per_week: Pages = 40,  // the most that you can read in a week
   switch_cost: SwitchCost = 10,  // what one change of notation costs you, in pages
-  effort: Effort = 1,            // search N times as long for a cheaper list
+  look_up: Pages?,  // as a last resort, look up ideas that no section teaches, at N pages each
+  effort: Effort = 1,  // search N times as long for a cheaper list
 }
 
 Options is cli.Cli {
-  file as "FILE", pages_per_week as "-w --pages-per-week", switch_cost as "-s --switch-cost"
+  file as "FILE",
+  pages_per_week as "-w --pages-per-week",
+  switch_cost as "-s --switch-cost",
+  look_up as "-l --look-up"
 }
 
 type Effort = Int where 1 <= it <= 100
@@ -36,8 +41,8 @@ fn report_error(exit_code: u8, message: Str) -> u8 {
 }
 
 // A warning that can't be written is dropped.
-fn warn(catalog: Catalog) {
-  for warning in find_warnings(catalog) { io.print_error(warning) }
+fn warn(warnings: [Text]) {
+  for warning in warnings { io.print_error(warning) }
 }
 
 fn main() -> u8 {
@@ -45,8 +50,13 @@ fn main() -> u8 {
   claim before parse.read_catalog(bytes) { io.Reader.read_all returned bytes }
 
   // The search and the report get the catalog that was read, and the options that she gave.
+  claim before allow_untaught(written, length) {
+    parse.read_catalog returned written
+      and any cli.read<Options>(_, _, _, _, _) returned options { length == options.look_up }
+  }
+
   claim before plan.make_plan(catalog, switch_cost, work, rounds) {
-    parse.read_catalog returned catalog and any cli.read<Options>(_, _, _, _, _) returned options {
+    allow_untaught returned catalog and any cli.read<Options>(_, _, _, _, _) returned options {
       switch_cost == options.switch_cost and work == work_per_round and rounds == options.effort
     }
   }
@@ -76,7 +86,10 @@ fn main() -> u8 {
     or ((result == lost_output_code or result == closed_pipe_code) and io.write_stdout failed _)
 
   // Every file that's read gets its warnings, and they come after the list.
-  claim after parse.read_catalog(_) returned catalog { warn(catalog) called }
+  claim after parse.read_catalog(_) returned written {
+    any find_warnings(given) returned warnings { given == written and warn(warnings) called }
+  }
+
   claim before warn(_) { io.write_stdout called }
 
   options = cli.read<Options>("reading-path") catch e { return cli.report(e) }
@@ -84,20 +97,22 @@ fn main() -> u8 {
     return report_error(bad_input_code, "{e}")
   }
 
-  catalog = parse.read_catalog(input) catch mistake {
+  written = parse.read_catalog(input) catch mistake {
     place = if mistake.line is some(line) { "line {line}: " } else { "" }
     return report_error(bad_input_code, place + mistake.problem.message)
   }
 
-  found = gaps.find_gaps(catalog)
+  warnings = find_warnings(written)
+  catalog = allow_untaught(written, options.look_up)
   chosen = plan.make_plan(catalog, options.switch_cost, work_per_round, options.effort)
+  found = gaps.find_gaps(after_look_ups(catalog, chosen.order))
   text = report.describe(catalog, chosen, found, options.pages_per_week)
   io.write_stdout(text) catch e {
-    warn(catalog)  // She may have read part of the list.
+    warn(warnings)  // She may have read part of the list.
     if e.reason is :closed { return closed_pipe_code }
     return report_error(lost_output_code, "the output is incomplete: {e}")
   }
 
-  warn(catalog)
+  warn(warnings)
   if found.any(gap => catalog.goals.has(gap.idea)) { missed_goal_code } else { 0 }
 }

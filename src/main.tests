@@ -416,3 +416,143 @@ test "the warnings are the model's, however the ideas are spelled" (seed: u32) w
     expect result.exit_code <= 1 and result.stderr == file.warnings()
   })
 }
+
+test "an idea that nothing teaches is looked up just before it's needed" with scenarios {
+  input = """
+    goals: Fredholm alternative
+    known: vector spaces
+    book: Analysis
+      section: 2 Normed spaces
+        pages: 18
+        assumes: vector spaces
+        teaches: Banach spaces
+    book: Operators
+      section: 3 The alternative
+        pages: 11
+        assumes: Banach spaces, Ascoli's theorem
+        teaches: Fredholm alternative
+      section: 6 Index theory
+        pages: 20
+        assumes: Banach spaces, K-theory
+        teaches: Fredholm alternative, index
+    """
+  stdout = """
+    Goals to reach: Fredholm alternative
+    To look up: Ascoli's theorem
+    Reading: 2 sections and 1 look-up in 1 week
+    Cost: 45 (35 pages, and 1 change of notation at 10)
+    No list costs less.
+
+    Week 1 (35 pages)
+      1. Analysis: 2 Normed spaces (18 pages)
+           Banach spaces: needed by step 3
+      2. Look up: Ascoli's theorem (6 pages)
+           Ascoli's theorem: needed by step 3
+      -- Notation changes from Analysis to Operators
+      3. Operators: 3 The alternative (11 pages)
+           Fredholm alternative: a goal
+
+    Out of reach
+      K-theory: no section teaches it
+      index: it rests on ideas that are out of reach
+        Operators: 6 Index theory assumes K-theory
+
+    """
+  with_tool(() => {
+    expect run_command("- -l 6", input: input) == CommandResult { stdout }
+  })
+}
+
+test "a goal can be looked up, but the option doesn't break a circle" with scenarios {
+  input = """
+    goals: spectral theorem, Stone's theorem
+    book: Short Course
+      section: 9 Spectra
+        pages: 3
+        assumes: functional calculus
+        teaches: spectral theorem
+    book: Algebras
+      section: 1.4 Functions of an operator
+        pages: 6
+        assumes: spectral theorem
+        teaches: functional calculus
+    """
+  stdout = """
+    Goals to reach: Stone's theorem
+    Goals out of reach: spectral theorem
+    To look up: Stone's theorem
+    Reading: 0 sections and 1 look-up in 1 week
+    Cost: 5 (5 pages, and no change of notation)
+    No list costs less.
+
+    Week 1 (5 pages)
+      1. Look up: Stone's theorem (5 pages)
+           Stone's theorem: a goal
+
+    Out of reach
+      spectral theorem (a goal): its explanation goes in a circle
+        Short Course: 9 Spectra assumes functional calculus
+      functional calculus: its explanation goes in a circle
+        Algebras: 1.4 Functions of an operator assumes spectral theorem
+
+    """
+  with_tool(() => {
+    expect run_command("- -l 5", input: input) == CommandResult { exit_code: 1, stdout }
+  })
+}
+
+test "look-ups and sections are chosen together" with scenarios {
+  input = """
+    goals: Hodge theorem, Poincare lemma
+    book: Manifolds
+      section: 4 Forms
+        pages: 14
+        teaches: forms
+      section: 6 Harmonic forms
+        pages: 16
+        assumes: forms, Sobolev spaces
+        teaches: Hodge theorem
+    book: Lectures
+      section: Heat flow
+        pages: 5
+        assumes: forms, heat kernels
+        teaches: Hodge theorem
+    """
+  stdout = """
+    Goals to reach: Hodge theorem, Poincare lemma
+    To look up: Sobolev spaces, Poincare lemma
+    Reading: 2 sections and 2 look-ups in 1 week
+    Cost: 36 (36 pages, and no change of notation)
+    No list costs less.
+
+    Week 1 (36 pages)
+      1. Manifolds: 4 Forms (14 pages)
+           forms: needed by step 3
+      2. Look up: Sobolev spaces (3 pages)
+           Sobolev spaces: needed by step 3
+      3. Manifolds: 6 Harmonic forms (16 pages)
+           Hodge theorem: a goal
+      4. Look up: Poincare lemma (3 pages)
+           Poincare lemma: a goal
+
+    Out of reach
+      heat kernels: no section teaches it
+
+    """
+  with_tool(() => {
+    expect run_command("- -l 3 -s 20", input: input) == CommandResult { stdout }
+  })
+}
+
+test "a look-up is from 1 to 100,000 pages, and changes nothing if none is needed" with scenarios {
+  with_tool(() => {
+    expect run_command("- -l {each(1, 100_000)}", input: example)
+      == run_command("-", input: example)
+    for pages in ["0", "100001", "2.5", "x"] {
+      refused = run_command("books.txt --look-up {pages}")
+      expect refused.exit_code == 2
+        and refused.stdout == ""
+        and refused.stderr.contains("--look-up")
+    }
+  })
+}

@@ -236,7 +236,5 @@ test "allowing look-ups that aren't needed doesn't change a search that's cut sh
     catalog.ideas.push("shortcut")
   }
 
-  without = make_plan(catalog, 10, 300_000)
-  allow_untaught(edit catalog, 1)
-  expect make_plan(catalog, 10, 300_000) == without
+  expect make_plan(allow_untaught(catalog, 1), 10, 300_000) == make_plan(catalog, 10, 300_000)
 }

@@ -2,6 +2,7 @@
 import ./catalog { Catalog, IdeaId, Pages, SectionId }
 import ./cost { change_at }
 import ./gaps { Gap, are_gaps, is_reachable }
+import ./look_ups { after_look_ups, looked_up }
 import ./plan { Plan, is_sound }
 import ./purposes { Purpose, find_purposes }
 import ./weeks { Portion, schedule }
@@ -10,7 +11,7 @@ import ./wording
 pub fn describe(catalog: Catalog, plan: Plan, gaps: [Gap], weekly_pages: Pages) -> Text
     uses nothing {
   require every goal in catalog.goals { goal < catalog.ideas.size }
-  proved require is_sound(catalog, plan), are_gaps(catalog, gaps)
+  proved require is_sound(catalog, plan), are_gaps(after_look_ups(catalog, plan.order), gaps)
   claim result == wording.report_text(
     catalog,
     plan,
@@ -25,6 +26,7 @@ pub fn describe(catalog: Catalog, plan: Plan, gaps: [Gap], weekly_pages: Pages) 
   totals = if weeks.is_empty() { "" } else { describe_totals(catalog, plan, weeks.size) }
   ending = if gaps.is_empty() { "" } else { "\n" + describe_gaps(catalog, gaps) }
   describe_goals(catalog, gaps)
+    + list_ideas(catalog, "To look up", looked_up(catalog, plan.order))
     + totals
     + describe_weeks(catalog, plan.order, purposes, weeks)
     + ending
@@ -32,7 +34,10 @@ pub fn describe(catalog: Catalog, plan: Plan, gaps: [Gap], weekly_pages: Pages) 
 
 fn describe_goals(catalog: Catalog, gaps: [Gap]) -> Text {
   require every goal in catalog.goals { goal < catalog.ideas.size }
-  proved require are_gaps(catalog, gaps)
+  proved require every goal in catalog.goals {
+    (any gap in gaps { gap.idea == goal }) == not is_reachable(catalog, goal)
+  }
+
   claim result == wording.goal_lines(catalog)
 
   known = Set.of(catalog.known)
@@ -46,15 +51,15 @@ fn describe_goals(catalog: Catalog, gaps: [Gap]) -> Text {
     == goals.filter(goal => is_reachable(catalog, goal) and not catalog.known.has(goal))
   prove already_known == goals.filter(goal => catalog.known.has(goal))
   prove missed == goals.filter(goal => not is_reachable(catalog, goal))
-  list_goals(catalog, "Goals to reach", to_reach)
-    + list_goals(catalog, "Goals already known", already_known)
-    + list_goals(catalog, "Goals out of reach", missed)
+  list_ideas(catalog, "Goals to reach", to_reach)
+    + list_ideas(catalog, "Goals already known", already_known)
+    + list_ideas(catalog, "Goals out of reach", missed)
 }
 
-fn list_goals(catalog: Catalog, label: Str, goals: [IdeaId]) -> Text {
-  claim result == wording.goal_line(catalog, label, goals)
+fn list_ideas(catalog: Catalog, label: Str, ideas: [IdeaId]) -> Text {
+  claim result == wording.idea_line(catalog, label, ideas)
 
-  if goals.is_empty() { "" } else { "{label}: {idea_names(catalog, goals)}\n" }
+  if ideas.is_empty() { "" } else { "{label}: {idea_names(catalog, ideas)}\n" }
 }
 
 fn describe_totals(catalog: Catalog, plan: Plan, week_count: Int) -> Text {
@@ -73,7 +78,10 @@ fn describe_totals(catalog: Catalog, plan: Plan, week_count: Int) -> Text {
     "This is the cheapest list found. None costs less than {plan.floor.with_commas()}. --effort sets how long to search."
   }
 
-  "Reading: {plan.order.size.with_noun("section")} in {week_count.with_noun("week")}\n"
+  look_ups = plan.order.count(id => catalog.sections[id].is_look_up())
+  sections = (plan.order.size - look_ups).with_noun("section")
+  steps = if look_ups == 0 { sections } else { "{sections} and {look_ups.with_noun("look-up")}" }
+  "Reading: {steps} in {week_count.with_noun("week")}\n"
     + "Cost: {plan.cost.with_commas()} ({plan.pages.with_noun("page")}, and {charge})\n{verdict}\n"
 }
 

@@ -24,9 +24,7 @@ pub fn catalog_of(header: Str, rows: [Str]) -> Catalog {
 
 // The look-ups come after the rows, in the order that their ideas first appear.
 pub fn catalog_allowing(pages: Pages, header: Str, rows: [Str]) -> Catalog {
-  var catalog = catalog_of(header, rows)
-  allow_untaught(edit catalog, pages)
-  catalog
+  allow_untaught(catalog_of(header, rows), pages)
 }
 
 // Returns 100 to 500 sections. The seed also chooses the proportions, so an idea may have a couple

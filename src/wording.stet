@@ -4,6 +4,7 @@
 import ./catalog { Catalog, IdeaId, NotationId, SectionId }
 import ./cost { changes_in, is_change, notation_before, pages_in }
 import ./gaps { Gap, is_reachable }
+import ./look_ups { ideas_looked_up, is_look_up }
 import ./plan { Plan }
 import ./purposes { Purpose }
 import ./weeks { Portion }
@@ -17,6 +18,7 @@ pub spec fn report_text(
 ) -> [u8] {
   weeks = portions.chunks_by(portion => portion.week)
   goal_lines(catalog)
+    + idea_line(catalog, "To look up", ideas_looked_up(catalog, plan.order))
     + (if weeks.size == 0 { "" } else { total_lines(catalog, plan, weeks.size) })
     + weeks.flat_map(week => "\n" + week_lines(catalog, plan.order, purposes, week))
     + if gaps.size == 0 { "" } else { "\n" + gap_lines(catalog, gaps) }
@@ -24,21 +26,21 @@ pub spec fn report_text(
 
 pub spec fn goal_lines(catalog: Catalog) -> [u8] {
   goals = catalog.goals
-  goal_line(
+  idea_line(
     catalog,
     "Goals to reach",
     goals.filter(goal => is_reachable(catalog, goal) and not catalog.known.has(goal)),
   )
-    + goal_line(catalog, "Goals already known", goals.filter(goal => catalog.known.has(goal)))
-    + goal_line(
+    + idea_line(catalog, "Goals already known", goals.filter(goal => catalog.known.has(goal)))
+    + idea_line(
       catalog,
       "Goals out of reach",
       goals.filter(goal => not is_reachable(catalog, goal)),
     )
 }
 
-pub spec fn goal_line(catalog: Catalog, label: [u8], goals: [IdeaId]) -> [u8] {
-  if goals.size == 0 { "" } else { label + ": " + names(catalog, goals) + "\n" }
+pub spec fn idea_line(catalog: Catalog, label: [u8], ideas: [IdeaId]) -> [u8] {
+  if ideas.size == 0 { "" } else { label + ": " + names(catalog, ideas) + "\n" }
 }
 
 pub spec fn total_lines(catalog: Catalog, plan: Plan, week_count: Int) -> [u8] {
@@ -59,8 +61,10 @@ pub spec fn total_lines(catalog: Catalog, plan: Plan, week_count: Int) -> [u8] {
       + ". --effort sets how long to search."
   }
 
+  look_ups = plan.order.count(id => is_look_up(catalog, id))
   "Reading: "
-    + counted(plan.order.size, "section")
+    + counted(plan.order.size - look_ups, "section")
+    + (if look_ups == 0 { "" } else { " and " + counted(look_ups, "look-up") })
     + " in "
     + counted(week_count, "week")
     + "\n"
