@@ -3,6 +3,7 @@ import graph
 import printf { replace_control_chars }
 import unicode
 import ./catalog { Catalog, IdeaId, NotationId, Pages, Section, Spelling }
+import ./look_ups { look_up }
 
 pub data Mistake { line: Int?, problem: Problem }
 
@@ -18,6 +19,7 @@ pub table Problem    | message: Str {
   repeated_book      | "this book is already listed"
   repeated_section   | "the book already has a section with this name"
   repeated_pages     | "the section already has a pages: line"
+  two_lengths        | "an earlier look up line gives one of these ideas a different length"
   no_pages           | "this section has no pages: line"
   teaches_nothing    | "this section teaches nothing, so it needs a teaches: line"
   no_goals           | "there are no goals, so add a line such as \"goals: spectral theorem\""
@@ -66,6 +68,7 @@ type Parser {
   sections: List<Section> = [],
   known: Set<IdeaId> = Set(),
   goals: Set<IdeaId> = Set(),
+  look_ups: Map<IdeaId, Pages> = Map(),
   book: OpenBook? = none,
   section: OpenSection? = none,
 }
@@ -80,8 +83,10 @@ pub fn read_catalog(input: [u8]) -> Catalog uses nothing {
   parser.close_section()
   if parser.goals.is_empty() { fail Mistake { line: none, problem: :no_goals } }
   parser.merge_notations()
+  ideas = parser.ideas.as_first_spelled()
+  for idea, pages in parser.look_ups { parser.sections.push(look_up(ideas, idea, pages)) }
   Catalog {
-    ideas: parser.ideas.as_first_spelled(),
+    ideas,
     notations: parser.notations.as_first_spelled(),
     sections: parser.sections,
     known: parser.known.keys(),
@@ -94,8 +99,13 @@ fn Parser.read_line(edit self, bytes: [u8]) {
   line = unicode.words(bytes.utf8() else fail Problem.not_utf8).join(" ")
   if line.is_empty() or line.starts_with("#") { return }
   (word, some(rest)) = line.cut(':') else fail Problem.no_keyword
-  keyword = Keyword.from_name(word.trim().lower_ascii()) else fail Problem.no_keyword
+  heading = word.trim().lower_ascii()
   value = rest.trim()
+  if heading.strip_prefix("look up") is some(length) and (length == "" or length.starts_with(" ")) {
+    return @allow_look_ups(read_pages(length.trim()), value)
+  }
+
+  keyword = Keyword.from_name(heading) else fail Problem.no_keyword
   match keyword {
     :goals => @goals.extend(read_ideas(value, @line, edit @ideas))
     :known => @known.extend(read_ideas(value, @line, edit @ideas))
@@ -105,8 +115,7 @@ fn Parser.read_line(edit self, bytes: [u8]) {
     :pages => {
       edit section = @section else fail Problem.outside_section
       if section.pages is not none { fail Problem.repeated_pages }
-      number = value.parse_digits(10) else fail Problem.bad_pages
-      section.pages = Pages.of(number) else fail Problem.bad_pages
+      section.pages = read_pages(value)
     }
     :assumes => {
       edit section = @section else fail Problem.outside_section
@@ -116,6 +125,12 @@ fn Parser.read_line(edit self, bytes: [u8]) {
       edit section = @section else fail Problem.outside_section
       section.teaches.extend(read_ideas(value, @line, edit @ideas))
     }
+  }
+}
+
+fn Parser.allow_look_ups(edit self, pages: Pages, names: Str) {
+  for idea in read_ideas(names, @line, edit @ideas) {
+    if @look_ups.get_or_insert(idea, pages) != pages { fail Problem.two_lengths }
   }
 }
 
@@ -175,6 +190,11 @@ fn Parser.close_section(edit self) {
     assumes: section.assumes.keys(),
     teaches: section.teaches.keys(),
   })
+}
+
+fn read_pages(digits: Str) -> Pages {
+  number = digits.parse_digits(10) else fail Problem.bad_pages
+  Pages.of(number) else fail Problem.bad_pages
 }
 
 fn read_ideas(value: Str, line: Int, edit ideas: Names) -> List<IdeaId> {

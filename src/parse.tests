@@ -109,6 +109,26 @@ test "each mistake is reported with its line" {
 test "a length is a whole number of pages in range" {
   pages = each("", "0", "-3", "2.5", "10-20", "100001", "99999999999999999999999")
   expect mistake_in("book: B\nsection: 1\npages: {pages}") == (3, :bad_pages)
+  expect mistake_in("goals: a\nlook up {pages}: {each("a", "")}") == (2, :bad_pages)
+}
+
+test "a look up line may stand anywhere and be repeated, with the same length for an idea" {
+  catalog = read_catalog("""
+    Look  Up 060 : b, (p,q)-forms
+    book: B
+    section: 1
+    look up 100000: a
+    pages: 2
+    teaches: a
+    look up 60: B
+    look up 1:
+    goals: a
+    """)
+  expect catalog.ideas == ["b", "(p,q)-forms", "a"]
+  expect catalog.sections.map(step => (step.is_look_up(), step.teaches, step.pages))
+    == [(false, [2], 2), (true, [0], 60), (true, [1], 60), (true, [2], 100_000)]
+  expect mistake_in("look up 2: a\nlook up 3: b\nlook up 3: b, A") == (3, :two_lengths)
+  expect mistake_in(each("look up 2 a", "lookup 2: a", "look upward: a")) == (1, :no_keyword)
 }
 
 test "damaged input is read or refused, without a panic" (position: u16, new_byte: u8?) {
