@@ -699,3 +699,48 @@ test "an idea can't be given two lengths" with scenarios {
       == refusal("line 4: an earlier look up line gives one of these ideas a different length")
   })
 }
+
+test "she's told when an idea to look up matches nothing" with scenarios {
+  input = """
+    goals: index
+    look up 60: K-thoery
+    book: Operators
+      section: 6 Index theory
+        pages: 20
+        assumes: K-theory
+        teaches: index
+    """
+  stdout = """
+    Goals to reach: index
+    To look up: K-theory
+    Reading: 1 section and 1 look-up in 1 week
+    Cost: 22 (22 pages, and no change of notation)
+    No list costs less.
+
+    Week 1 (22 pages)
+      1. Look up: K-theory (2 pages)
+           K-theory: needed by step 2
+      2. Operators: 6 Index theory (20 pages)
+           index: a goal
+
+    Out of reach
+      K-thoery: no section teaches it
+
+    """
+  stderr = warning("to look up, but named nowhere else: K-thoery (line 2)")
+  with_tool(() => {
+    expect run_command("- -l 2", input: input) == CommandResult { stdout, stderr }
+  })
+}
+
+test "known and look up lines don't match each other, and the option adds no warning"
+    with scenarios {
+  input = "look up 3: b\nknown: a, B, g\ngoals: g\n"
+  stderr = warning("taken as one idea: b (line 1), B (line 2)")
+    + warning("known, but named nowhere else: b (line 1), a (line 2)")
+    + warning("to look up, but named nowhere else: b (line 1)")
+  with_tool(() => {
+    expect run_command(each("-", "- -l 5"), input: input)
+      == CommandResult { stdout: "Goals already known: g\n", stderr }
+  })
+}

@@ -16,17 +16,20 @@ const ideas: List<List<Str>> = [
   ["\"a\\b\"\u{1b}[1m]", "\"A\\B\"\u{1b}[1m]"],
 ]
 
-type Mention { idea: Size, spelling: Text, line: Int, is_known: Bool }
+type Mention { idea: Size, spelling: Text, line: Int, keyword: Text }
 
 pub type Misspelled { lines: List<Text> = [], mentions: List<Mention> = [] }
 
 pub fn Misspelled.new(seed: u32) -> Misspelled {
   var rng = random.new(seed), file = Misspelled {}
+  most_look_ups = rng.below(3)
+  file.add_ideas("look up 5", rng.between(0, most_look_ups), edit rng)
   file.add_ideas("known", rng.below(3), edit rng)
   for book in 0..rng.below(4) {
     file.lines.extend(["", "# L^2", "book: L^2 {book}", "notation: {ideas[0][book % 2]}"])
     file.lines.extend(["section: METRIC spaces", "pages: 1"])
     file.add_ideas("teaches", rng.between(1, 3), edit rng)
+    file.add_ideas("look up 5", rng.between(0, most_look_ups), edit rng)
     file.add_ideas("assumes", rng.below(3), edit rng)
     file.add_ideas("known", rng.below(3), edit rng)
   }
@@ -43,7 +46,7 @@ fn Misspelled.add_ideas(edit self, keyword: Str, count: Int, edit rng: random.Rn
     spelling = ideas[idea][rng.below(ideas[idea].size)]
     space = [" ", "  ", "\t", "\u{a0}"][rng.below(4)]
     names.push(" {spelling}".replace(" ", space))
-    @mentions.push(Mention { idea, spelling, line: @lines.size + 1, is_known: keyword == "known" })
+    @mentions.push(Mention { idea, spelling, line: @lines.size + 1, keyword })
   }
 
   @lines.push("{keyword}:{names.join(",")}")
@@ -52,7 +55,7 @@ fn Misspelled.add_ideas(edit self, keyword: Str, count: Int, edit rng: random.Rn
 pub fn Misspelled.text(self) -> Text { @lines.join("\n") }
 
 pub fn Misspelled.warnings(self) -> Text {
-  var text = "", unmatched = List<Mention>()
+  var text = "", known = List<Mention>(), to_look_up = List<Mention>()
   for _, mentions in @mentions.group_by(mention => mention.idea) {
     var seen = Set<Text>()
     firsts = mentions.filter(mention => seen.add(mention.spelling))
@@ -60,11 +63,18 @@ pub fn Misspelled.warnings(self) -> Text {
       text.add("reading-path: warning: taken as one idea: {listed(firsts)}\n")
     }
 
-    if mentions.all(mention => mention.is_known) { unmatched.push(mentions[0]) }
+    keywords = mentions.map(mention => mention.keyword)
+    if keywords.any(keyword => keyword is "goals" | "assumes" | "teaches") { continue }
+    if keywords.has("known") { known.push(mentions[0]) }
+    if keywords.has("look up 5") { to_look_up.push(mentions[0]) }
   }
 
-  if unmatched.is_empty() { return text }
-  text + "reading-path: warning: known, but named nowhere else: {listed(unmatched)}\n"
+  text + unmatched("known", known) + unmatched("to look up", to_look_up)
+}
+
+fn unmatched(kind: Str, mentions: [Mention]) -> Text {
+  if mentions.is_empty() { return "" }
+  "reading-path: warning: {kind}, but named nowhere else: {listed(mentions)}\n"
 }
 
 fn listed(mentions: [Mention]) -> Text {

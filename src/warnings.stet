@@ -12,32 +12,36 @@ pub fn find_warnings(catalog: Catalog) -> List<Text> uses nothing {
   var warnings = catalog.spellings
     .filter(spellings => spellings.size > 1)
     .map(spellings => warning("taken as one idea", spellings))
-  unmatched = unmatched_ideas(catalog).map(idea => catalog.spellings[idea][0])
-  if not unmatched.is_empty() {
-    warnings.push(warning("known, but named nowhere else", unmatched))
+  to_look_up =
+    catalog.sections.filter(section => section.is_look_up()).flat_map(section => section.teaches)
+  for (label, ideas) in [("known", catalog.known), ("to look up", to_look_up)] {
+    unmatched = unmatched_ideas(catalog, ideas).sorted().map(idea => catalog.spellings[idea][0])
+    if not unmatched.is_empty() {
+      warnings.push(warning("{label}, but named nowhere else", unmatched))
+    }
   }
 
   warnings
 }
 
-// The known ideas that no goal or section names, in the file's order.
-fn unmatched_ideas(catalog: Catalog) -> List<IdeaId> {
+// Those of the ideas that no goal, and no section of a book, names.
+fn unmatched_ideas(catalog: Catalog, ideas: [IdeaId]) -> List<IdeaId> {
   claim every idea: IdeaId {
     result.has(idea)
-      == (catalog.known.has(idea)
-        and not catalog.goals.has(idea)
-        and every section in catalog.sections {
-          not section.assumes.has(idea) and not section.teaches.has(idea)
-        })
+      == (ideas.has(idea) and not catalog.goals.has(idea) and every section in catalog.sections {
+        section.notation is none
+          or (not section.assumes.has(idea) and not section.teaches.has(idea))
+      })
   }
 
   var named = BitSet.of(catalog.goals)
   for section in catalog.sections {
+    if section.is_look_up() { continue }
     add_all(edit named, section.assumes)
     add_all(edit named, section.teaches)
   }
 
-  catalog.known.filter(idea => not named.has(idea))
+  ideas.filter(idea => not named.has(idea))
 }
 
 fn warning(label: Str, spellings: [Spelling]) -> Text {
