@@ -3,9 +3,10 @@ import random
 import server/scenarios { CommandResult, run_command }
 import ./catalog { Catalog, Section }
 import ./misspelled { Misspelled }
-import ./model { cost_of, small_shelf }
-import ./printout { Printout, file_for, printed_order, with_own_books }
+import ./model { cost_of, ideas_from, small_shelf }
+import ./printout { Printout, file_for, ideas_in_file, printed_order, with_own_books }
 import ./samples { catalog_text }
+import ./shortfall { Shortfall }
 import ./wide_model { least_cost, unreachable_ideas, wide_shelf }
 
 const one_section = "goals: a\nbook: B\nsection: 1\npages: 5\nteaches: a\n"
@@ -742,5 +743,82 @@ test "known and look up lines don't match each other, and the option adds no war
   with_tool(() => {
     expect run_command(each("-", "- -l 5"), input: input)
       == CommandResult { stdout: "Goals already known: g\n", stderr }
+  })
+}
+
+// Returns what was printed. With the option, some of the look up lines are left out.
+fn check_look_ups(
+  take books: Catalog,
+  seed: u32,
+  option: Pages?,
+  weekly_pages: Int,
+  switch_cost: Int,
+) -> Text {
+  var shortfall = Shortfall(with_own_books(books), seed)
+  if option is not none {
+    shortfall.allowed = shortfall.allowed.last_items(Int(seed) % 4)
+  }
+
+  input = file_for(shortfall.catalog())
+  look_up_lines = shortfall.allowed.map(each => each.idea)
+  shortfall.file_order = ideas_in_file(shortfall.catalog())
+  var command = "- -w {weekly_pages} -s {switch_cost}"
+  if option is some(pages) {
+    command.add(" -l {pages}")
+    shortfall.allow_untaught(pages)
+  }
+
+  result = run_command(command, input: input)
+  shelf = shortfall.catalog()
+  order = printed_order(shelf, result.stdout)
+  _ = shortfall.check(order, shortfall.least_cost(switch_cost), switch_cost)
+
+  reached = ideas_from(shortfall.knowing(shortfall.look_ups_in(order)), shortfall.books.sections)
+  unreachable = shortfall.file_order.filter(idea => not reached.has(idea))
+  expected = Printout { shelf, look_up_lines, order, unreachable, weekly_pages, switch_cost }
+  exit_code: u8 = if shelf.goals.any(goal => unreachable.has(goal)) { 1 } else { 0 }
+  expect result == CommandResult { exit_code, stdout: expected.text(), stderr: expected.warnings() }
+  result.stdout + result.stderr
+}
+
+test "with look-ups, the whole output is the model's" (
+  seed: u32,
+  option: Pages?,
+  weekly_pages: FewPages,
+  switch_cost: Charge,
+) with scenarios {
+  set_time_limit(120s)
+  with_tool(() => {
+    // The longest look-ups would take too many short weeks to print.
+    _ = check_look_ups(
+      small_shelf(seed),
+      seed,
+      option,
+      weekly_pages + (option else 0) / 3,
+      switch_cost,
+    )
+  })
+}
+
+test "the same is true of 200 shelves, which have every kind of look-up between them"
+    with scenarios {
+  set_time_limit(120s)
+  with_tool(() => {
+    var printed = ""
+    for seed in 0..200 {
+      books = if seed % 5 == 0 { wide_shelf(u32(seed)) } else { small_shelf(u32(seed)) }
+      printed.add(check_look_ups(books, u32(seed), Pages.of(seed % 3 * 4), 1 + seed % 25, seed % 7))
+    }
+
+    phrases: List<Str> = [
+      "0 sections and",
+      "and 1 look-up in",
+      "and 3 look-ups in",
+      "Goals out of reach",
+      "goes in a circle",
+      "rests on ideas",
+      "to look up, but named",
+    ]
+    for phrase in phrases { expect printed.contains(phrase) }
   })
 }

@@ -12,6 +12,11 @@ pub fn with_own_books(take shelf: Catalog) -> Catalog {
 pub fn file_for(shelf: Catalog) -> Text {
   var text = "goals: {names(shelf, shelf.goals)}\nknown: {names(shelf, shelf.known)}\n"
   for section in shelf.sections {
+    if section.notation is none {
+      text.add("look up {section.pages}: {names(shelf, section.teaches)}\n")
+      continue
+    }
+
     text.add("book: {section.book}\nnotation: {notation_of(shelf, section)}\n")
     text.add("section: {section.title}\npages: {section.pages}\n")
     text.add("assumes: {names(shelf, section.assumes)}\nteaches: {names(shelf, section.teaches)}\n")
@@ -21,7 +26,7 @@ pub fn file_for(shelf: Catalog) -> Text {
 }
 
 // The ideas, in the order that the file first has them.
-fn ideas_in_file(shelf: Catalog) -> List<Size> {
+pub fn ideas_in_file(shelf: Catalog) -> List<Size> {
   in_sections = shelf.sections.flat_map(section => section.assumes + section.teaches)
   Set.of(shelf.goals + shelf.known + in_sections).keys()
 }
@@ -46,9 +51,10 @@ pub fn printed_order(shelf: Catalog, printed: Str) -> List<Size> {
 }
 
 pub data Printout {
-  shelf: Catalog,
+  shelf: Catalog,                  // with every look-up that's allowed, after the books
+  look_up_lines: List<Size> = [],  // the idea on each of the file's last lines
   order: List<Size>,
-  unreachable: List<Size>,
+  unreachable: List<Size>,  // once the list's look-ups are known
   weekly_pages: Int,
   switch_cost: Int,
 }
@@ -56,6 +62,7 @@ pub data Printout {
 pub fn Printout.text(self) -> Text {
   weeks = @weeks()
   var text = @goal_lines()
+  if not @looked_up().is_empty() { text.add("To look up: {names(@shelf, @looked_up())}\n") }
   if not weeks.is_empty() { text.add(@totals(weeks.size)) }
   for at, week in weeks {
     text.add("\nWeek {at + 1} ({week.pages.with_noun("page")})\n{week.lines}")
@@ -74,11 +81,41 @@ pub fn Printout.text(self) -> Text {
 
 // Each idea has one spelling, and the known ones are on the second line of the file.
 pub fn Printout.warnings(self) -> Text {
-  named = @shelf.goals + @shelf.sections.flat_map(section => section.assumes + section.teaches)
-  places =
-    @shelf.known.filter(idea => not named.has(idea)).map(idea => "{@shelf.ideas[idea]} (line 2)")
+  @unmatched("known", @shelf.known) + @unmatched("to look up", @look_up_lines)
+}
+
+fn Printout.unmatched(self, kind: Str, ideas: [Size]) -> Text {
+  books = @book_sections()
+  named = @shelf.goals + books.flat_map(section => section.assumes + section.teaches)
+  places = ideas_in_file(@shelf)
+    .filter(idea => ideas.has(idea) and not named.has(idea))
+    .map(idea => {
+      line = if not @shelf.known.has(idea) and @look_up_lines.find(idea) is some(at) {
+        3 + 6 * books.size + at
+      } else {
+        2
+      }
+
+      "{@shelf.ideas[idea]} (line {line})"
+    })
+
   if places.is_empty() { return "" }
-  "reading-path: warning: known, but named nowhere else: {places.join(", ")}\n"
+  "reading-path: warning: {kind}, but named nowhere else: {places.join(", ")}\n"
+}
+
+fn Printout.book_sections(self) -> List<Section> {
+  @shelf.sections.filter(section => section.notation is not none)
+}
+
+// The list's sections, without its look-ups.
+fn Printout.read_before(self, step: Int) -> List<Size> {
+  @order[..step].filter(id => @shelf.sections[id].notation is not none)
+}
+
+fn Printout.looked_up(self) -> List<Size> {
+  @order
+    .filter(id => @shelf.sections[id].notation is none)
+    .map(id => @shelf.sections[id].teaches[0])
 }
 
 fn Printout.goal_lines(self) -> Text {
@@ -96,13 +133,21 @@ fn Printout.goal_lines(self) -> Text {
 
 fn Printout.totals(self, week_count: Int) -> Text {
   pages = cost_of(@shelf, @order, 0)
-  charge = match cost_of(@shelf, @order, 1) - pages {
+  sections = @read_before(@order.size)
+  changes = cost_of(@shelf, sections, 1) - cost_of(@shelf, sections, 0)
+  charge = match changes {
     0 => "no change of notation"
-    changes => "{changes.with_noun("change")} of notation at {@switch_cost.with_commas()}"
+    else => "{changes.with_noun("change")} of notation at {@switch_cost.with_commas()}"
   }
 
-  cost = cost_of(@shelf, @order, @switch_cost)
-  "Reading: {@order.size.with_noun("section")} in {week_count.with_noun("week")}\n"
+  cost = pages + @switch_cost * changes
+  look_ups = match @looked_up().size {
+    0 => ""
+    1 => " and 1 look-up"
+    count => " and {count} look-ups"
+  }
+
+  "Reading: {sections.size.with_noun("section")}{look_ups} in {week_count.with_noun("week")}\n"
     + "Cost: {cost.with_commas()} ({pages.with_noun("page")}, and {charge})\nNo list costs less.\n"
 }
 
@@ -148,9 +193,9 @@ fn Printout.step_lines(self, step: Int, first_page: Int, last_page: Int) -> Text
     + "{cited(section)} ({part}{section.pages.with_noun("page")})\n"
   if first_page > 1 { return line }
 
-  before = @shelf.sections[@order[max(step - 1, 0)]]
+  before = @shelf.sections[@read_before(step).last() else @order[step]]
   var text = ""
-  if before.notation != section.notation {
+  if section.notation is not none and before.notation != section.notation {
     text.add(
       "  -- Notation changes from {notation_of(@shelf, before)} to {notation_of(@shelf, section)}\n"
     )
@@ -183,7 +228,7 @@ fn Printout.reason_to_learn(self, idea: Size, step: Int) -> Text? {
 }
 
 fn Printout.gap_lines(self, idea: Size) -> Text {
-  teachers = @shelf.sections.filter(section => section.teaches.has(idea))
+  teachers = @book_sections().filter(section => section.teaches.has(idea))
   reason = if teachers.is_empty() {
     "no section teaches it"
   } else if @rests_on_itself(idea) {
@@ -205,7 +250,7 @@ fn Printout.gap_lines(self, idea: Size) -> Text {
 fn Printout.rests_on_itself(self, idea: Size) -> Bool {
   var beneath = Set<Size>()
   for _ in @shelf.ideas {
-    for section in @shelf.sections {
+    for section in @book_sections() {
       if section.teaches.any(taught => taught == idea or beneath.has(taught)) {
         beneath.extend(section.assumes.filter(assumed => @unreachable.has(assumed)))
       }

@@ -7,8 +7,11 @@ import ./wide_model { least_cost }
 
 pub data Allowance { idea: Size, pages: Pages }
 
-// `books` has no look-ups.
-pub data Shortfall { books: Catalog, allowed: List<Allowance> }
+pub data Shortfall {
+  books: Catalog,  // with no look-ups
+  allowed: List<Allowance>,
+  file_order: List<Size>,  // the ideas, as they first appear
+}
 
 // Has most sections assume some of five new ideas. Most of those are allowed, and so are a few of
 // the old ones, which may be taught, known, goals or in a circle.
@@ -24,7 +27,15 @@ pub fn Shortfall.new(take books: Catalog, seed: u32) -> Shortfall {
   Shortfall {
     books,
     allowed: ideas.map(idea => Allowance { idea, pages: Pages(rng.between(1, 12)) }),
+    file_order: taught + untaught,
   }
+}
+
+// What the option adds: any idea in the file that no teaches: line or look up line names.
+pub fn Shortfall.allow_untaught(edit self, pages: Pages) {
+  named = @books.sections.flat_map(section => section.teaches) + @allowed.map(each => each.idea)
+  untaught = @file_order.filter(idea => not named.has(idea))
+  @allowed.extend(untaught.map(idea => Allowance { idea, pages }))
 }
 
 // The books' sections, and then a step for each allowance.
@@ -68,13 +79,16 @@ pub fn Shortfall.least_cost(self, switch_cost: Int) -> Int {
   costs.min() else panic("some set is a last resort")
 }
 
+pub fn Shortfall.look_ups_in(self, order: [Size]) -> List<Allowance> {
+  order.sorted().filter_map(id => @allowed.get(id - @books.sections.size))
+}
+
 // Checks a list's look-ups, their places, its cost and the one-notation limit. Returns how many
 // notations were enough by themselves.
 pub fn Shortfall.check(self, order: [Size], cost: Int, switch_cost: Int) -> Int {
   first_look_up = @books.sections.size
   sections = order.filter(id => id < first_look_up)
-  look_ups =
-    order.filter(id => id >= first_look_up).sorted().map(id => @allowed[id - first_look_up])
+  look_ups = @look_ups_in(order)
   expect @last_resorts().has(look_ups)
   expect cost == pages_of(look_ups) + cost_of(@books, sections, switch_cost)
 
@@ -82,7 +96,7 @@ pub fn Shortfall.check(self, order: [Size], cost: Int, switch_cost: Int) -> Int 
     if sections.find(id) is some(at) { return (at, Int.max_value()) }
     idea = @allowed[id - first_look_up].idea
     user = sections.find_where(section => @books.sections[section].assumes.has(idea))
-    (user else sections.size, Int(idea))
+    (user else sections.size, @file_order.find(idea) else panic("the file has the idea"))
   })
 
   limits = List
