@@ -3,6 +3,7 @@ import random
 from collections import namedtuple
 
 Section = namedtuple("Section", "book pages assumes teaches")
+UNTAUGHT = 1_000_000  # No section teaches an idea from this one up.
 
 
 def five_books(idea_count):
@@ -42,6 +43,37 @@ def tangled_books(count):
     sections = [Section(rng.randrange(count), 3, [i - count] if i >= count else [], [i])
                 for i in range(count * 10)]
     return sorted(sections, key=lambda section: section.book), range(count * 9, count * 10)
+
+
+def with_gaps(catalog, count, share):
+    """This share of the sections also assume one of `count` ideas that nothing teaches."""
+    rng = random.Random(count)
+    sections, goals = catalog
+    return [section._replace(assumes=section.assumes + [UNTAUGHT + rng.randrange(count)])
+            if rng.random() < share else section for section in sections], goals
+
+
+def forks(count):
+    """Each goal has two roads, and each road needs its own untaught idea. There's also a shortcut
+    that needs both, which makes one of them needless. At best, a goal takes 45 pages and a look-up.
+    """
+    sections = []
+    for goal in range(count):
+        left, right = UNTAUGHT + 2 * goal, UNTAUGHT + 2 * goal + 1
+        sections.append(Section(0, 1, [left, right], [goal]))
+        for gap, pages in [(left, 5 + goal % 2), (right, 6 - goal % 2)]:
+            first = count + len(sections)
+            road = [gap, *range(first, first + 8), goal]
+            sections += [Section(0, pages, [a], [b]) for a, b in zip(road, road[1:])]
+    return sections, range(count)
+
+
+def scattered_gaps(goal_count, count):
+    """Each goal has a section in each of five books, which needs one or two untaught ideas."""
+    rng = random.Random(count)
+    gaps = range(UNTAUGHT, UNTAUGHT + count)
+    return [Section(book, rng.randint(1, 20), rng.sample(gaps, rng.randint(1, 2)), [goal])
+            for book in range(5) for goal in range(goal_count)], range(goal_count)
 
 
 def catalog_text(sections, goals):
