@@ -4,7 +4,7 @@ import io
 import system
 import ./catalog { Pages, SwitchCost }
 import ./gaps
-import ./look_ups { after_look_ups, allow_untaught }
+import ./look_ups { allow_untaught, find_gaps_left }
 import ./parse
 import ./plan
 import ./report
@@ -105,7 +105,7 @@ fn main() -> u8 {
   warnings = find_warnings(written)
   catalog = allow_untaught(written, options.look_up)
   chosen = plan.make_plan(catalog, options.switch_cost, work_per_round, options.effort)
-  found = gaps.find_gaps(after_look_ups(catalog, chosen.order))
+  found = find_gaps_left(catalog, chosen.order)
   text = report.describe(catalog, chosen, found, options.pages_per_week)
   io.write_stdout(text) catch e {
     warn(warnings)  // She may have read part of the list.

@@ -1,8 +1,8 @@
 // Words the results for the student.
 import ./catalog { Catalog, IdeaId, Pages, SectionId }
 import ./cost { change_at }
-import ./gaps { Gap, are_gaps, is_reachable }
-import ./look_ups { after_look_ups, looked_up }
+import ./gaps { Gap, is_reachable }
+import ./look_ups { are_gaps_left, looked_up }
 import ./plan { Plan, is_sound }
 import ./purposes { Purpose, find_purposes }
 import ./weeks { Portion, schedule }
@@ -11,7 +11,7 @@ import ./wording
 pub fn describe(catalog: Catalog, plan: Plan, gaps: [Gap], weekly_pages: Pages) -> Text
     uses nothing {
   require every goal in catalog.goals { goal < catalog.ideas.size }
-  proved require is_sound(catalog, plan), are_gaps(after_look_ups(catalog, plan.order), gaps)
+  proved require is_sound(catalog, plan), are_gaps_left(catalog, plan.order, gaps)
   claim result == wording.report_text(
     catalog,
     plan,

@@ -2,7 +2,7 @@
 import ./catalog { Catalog, IdeaId, SectionId }
 import ./gaps { is_reachable, reachable_ideas }
 import ./look_ups { book_sections, is_look_up }
-import ./study { add_all, has_all, is_learned, is_readable, study }
+import ./study { add_all, has_all, is_learned, is_readable, once_is_enough, study, without_repeats }
 
 pub spec fn reaches_goals(catalog: Catalog, order: [SectionId]) -> Bool {
   every goal in catalog.goals {
@@ -26,6 +26,26 @@ pub spec fn is_last_resort(catalog: Catalog, order: [SectionId], at: Size) -> Bo
         and (every id in other { order.without(at).has(id) or not is_look_up(catalog, id) }) {
       not reaches_goals(catalog, other)
     }
+  }
+}
+
+// She never looks up an idea that her books and the list's other look-ups can teach her.
+pub proof fn nothing_needless(catalog: Catalog, order: [SectionId], at: Size, other: [SectionId]) {
+  require is_route(catalog, order), at < order.size, is_look_up(catalog, order[at])
+  require is_readable(catalog, other)
+  require every id in other { order.without(at).has(id) or not is_look_up(catalog, id) }
+  claim any idea in catalog.sections[order[at]].teaches { not is_learned(catalog, other, idea) }
+
+  // Otherwise she could read `other` in its place.
+  instead = other + order.without(at)
+  if every idea in catalog.sections[order[at]].teaches { is_learned(catalog, other, idea) } {
+    prove is_readable(catalog, instead)
+    prove reaches_goals(catalog, instead)
+    once_is_enough(catalog, instead)
+
+    // This is what the next line contradicts.
+    prove reaches_goals(catalog, without_repeats(instead))
+    prove is_last_resort(catalog, order, at)
   }
 }
 
@@ -76,11 +96,24 @@ pub fn passes_check(catalog: Catalog, order: [SectionId]) -> Bool {
     if can_skip(catalog, goals, order, at) { return false }
   }
 
-  with_books = order + book_sections(catalog)
-  for at, id in order {
-    if catalog.sections[id].is_look_up() and can_skip(catalog, goals, with_books, at) {
-      return false
+  has_only_last_resorts(catalog, goals, order)
+}
+
+fn has_only_last_resorts(catalog: Catalog, goals: [IdeaId], order: [SectionId]) -> Bool {
+  proved require every goal in goals { catalog.goals.has(goal) and is_reachable(catalog, goal) }
+  claim if result {
+    every at, id in order {
+      if is_look_up(catalog, id) { is_last_resort(catalog, order, at) }
     }
+  }
+
+  books = book_sections(catalog)
+  with_books = order + books[..]
+  for at, id in order {
+    if not catalog.sections[id].is_look_up() { continue }
+    if can_skip(catalog, goals, with_books, at) { return false }
+    prove with_books.without(at) == order.without(at) + books
+    prove is_last_resort(catalog, order, at)
   }
 
   true

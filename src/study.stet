@@ -17,6 +17,27 @@ pub spec fn is_readable(catalog: Catalog, order: [SectionId]) -> Bool {
   }
 }
 
+pub spec fn without_repeats(order: [SectionId]) -> [SectionId] {
+  claim every id: SectionId { result.has(id) == order.has(id) }
+  claim result.all_distinct(id => id)
+  decreases order.size
+
+  last = order.last() else return []
+  before = without_repeats(order[..order.size - 1])
+  if before.has(last) { before } else { before + [last] }
+}
+
+// A claim about every order only covers those that fit in a List. This makes any order fit.
+pub proof fn once_is_enough(catalog: Catalog, order: [SectionId]) {
+  require is_readable(catalog, order)
+  claim is_readable(catalog, without_repeats(order))
+  claim without_repeats(order).size <= catalog.sections.size
+  decreases order.size
+
+  if order.size > 0 { once_is_enough(catalog, order[..order.size - 1]) }
+  pigeonhole_in_range(without_repeats(order), id => id, 0, catalog.sections.size)
+}
+
 // No offered section could add anything to `learned`.
 spec fn is_exhausted(catalog: Catalog, offered: [SectionId], learned: BitSet) -> Bool {
   (every idea in catalog.known { learned.has(idea) }) and every id in offered {
