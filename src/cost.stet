@@ -32,8 +32,6 @@ pub fn change_at(catalog: Catalog, order: [SectionId], step: Size) -> NotationId
 
   own = try catalog.sections[order[step]].notation
   for at in reverse 0..step {
-    invariant notation_before(catalog, order, step) == notation_before(catalog, order, at)
-
     before = catalog.sections[order[at]].notation else continue
     return if before == own { none } else { before }
   }

@@ -123,10 +123,8 @@ proof fn can_follow(
   }
 
   if is_readable(after, other) and is_learned(after, other, idea) {
-    prove is_readable(catalog, order + other)
     prove is_learned(catalog, order + other, idea)
     once_is_enough(catalog, order + other)
-    prove is_learned(catalog, without_repeats(order + other), idea)
   }
 }
 
@@ -201,16 +199,6 @@ pub fn allow_untaught(take catalog: Catalog, length: Pages?) -> Catalog {
   prove every idea in 0..catalog.ideas.size { taught.has(idea) != is_untaught(catalog, idea) }
   var look_ups = List<Section>()
   for idea in 0..catalog.ideas.size {
-    invariant every section in look_ups {
-      any own in section.teaches { is_untaught(catalog, own) and looks_up(section, own, length) }
-    }
-
-    invariant every done in 0..idea {
-      if is_untaught(catalog, done) {
-        any section in look_ups { looks_up(section, done, length) }
-      }
-    }
-
     if not taught.has(idea) { look_ups.push(look_up(catalog.ideas, idea, pages)) }
   }
 

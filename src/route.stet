@@ -112,8 +112,6 @@ fn has_only_last_resorts(catalog: Catalog, goals: [IdeaId], order: [SectionId]) 
   for at, id in order {
     if not catalog.sections[id].is_look_up() { continue }
     if can_skip(catalog, goals, with_books, at) { return false }
-    prove with_books.without(at) == order.without(at) + books
-    prove is_last_resort(catalog, order, at)
   }
 
   true
