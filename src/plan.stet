@@ -9,7 +9,7 @@ import ./one_notation { rivals, shortest_rival }
 import ./route { is_route, passes_check }
 import ./search { Outcome, Search }
 import ./shortlist { route_in_few_notations }
-import ./task { Task }
+import ./task { Route, Task }
 
 // No list that keeps the rules costs less than `floor`.
 pub data Plan {
@@ -53,6 +53,7 @@ pub fn make_plan(catalog: Catalog, switch_cost: SwitchCost, work: Int, rounds: S
 
   // A short search settles most small catalogs. A long one goes further from a better start.
   search.advance(work / 20)
+  var look_up_sets: List<List<SectionId>> = [look_up_set(task, search.best)]
   for _ in 0..rounds {
     if search.outcome().is_settled() { break }
     var budget = Budget(work)
@@ -60,18 +61,20 @@ pub fn make_plan(catalog: Catalog, switch_cost: SwitchCost, work: Int, rounds: S
     search.offer(rough)
     search.offer(task.route_from(rough.order, width, edit budget))
     search.advance(work / 2)
+    look_up_sets.push_unique(look_up_set(task, search.best))
   }
 
-  // These come last, since annealing often does worse from a route that has few changes.
+  // These come last, since annealing often does worse from a route that has few changes. Each
+  // round's look-ups get their rival, or else another round could lose a cheap one.
   if not search.outcome().is_settled() {
     var budget = Budget(work / 10)
-    offer_rival(task, edit search, edit budget)
+    offer_rival(task, look_up_sets[0], edit search, edit budget)
     if route_in_few_notations(task, edit budget) is some(route) {
+      look_up_sets.push_unique(look_up_set(task, route))
       search.offer(route)
-
-      // That route may have other look-ups, and so another rival.
-      if not task.optional_look_ups.is_empty() { offer_rival(task, edit search, edit budget) }
     }
+
+    for look_ups in look_up_sets[1..] { offer_rival(task, look_ups, edit search, edit budget) }
   }
 
   plan = checked_plan(catalog, switch_cost, search.outcome())
@@ -84,11 +87,14 @@ pub fn make_plan(catalog: Catalog, switch_cost: SwitchCost, work: Int, rounds: S
   plan
 }
 
-// Offers the shortest route that has the best one's look-ups, and keeps to one notation.
-fn offer_rival(task: Task, edit search: Search, edit budget: Budget) {
-  rival = shortest_rival(after_look_ups(task.catalog, search.best.order)) else return
-  sections = task.look_ups_in(search.best.order) + rival.sections
-  search.offer(task.route_from(sections, width, edit budget))
+fn look_up_set(task: Task, route: Route) -> List<SectionId> {
+  task.look_ups_in(route.order).sorted()
+}
+
+// Offers the shortest route that has these look-ups, and keeps to one notation.
+fn offer_rival(task: Task, look_ups: [SectionId], edit search: Search, edit budget: Budget) {
+  rival = shortest_rival(after_look_ups(task.catalog, look_ups)) else return
+  search.offer(task.route_from(look_ups + rival.sections, width, edit budget))
 }
 
 // A wrong cost is refused and not corrected, since the search has judged other routes by it.

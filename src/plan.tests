@@ -8,7 +8,6 @@ import ./purposes { find_purposes }
 import ./report { describe }
 import ./samples { catalog_of, shelf_of_any_shape }
 import ./shortfall { Shortfall }
-import ./task { Route }
 import ./wide_model { joined, least_cost, least_cost_of_joined, wide_shelf }
 
 fn planned(header: Str, rows: [Str], switch_cost: SwitchCost) -> (List<SectionId>, Int) {
@@ -237,4 +236,16 @@ test "allowing look-ups that aren't needed doesn't change a search that's cut sh
   }
 
   expect make_plan(allow_untaught(catalog, 1), 10, 300_000) == make_plan(catalog, 10, 300_000)
+}
+
+test "more effort never gives a dearer list, even if it leads to other look-ups" {
+  set_time_limit(120s)
+  for seed in 0..1500 {
+    var shelf = wide_shelf(u32(seed))
+    for id, edit section in shelf.sections { section.notation = Size((id + seed) / 3 % 2) }
+    catalog = Shortfall(shelf, u32(seed)).catalog()
+    costs =
+      [Size(1), 2, 3].map(effort => make_plan(catalog, 50, 10 + seed % 4 * 1_000, effort).cost)
+    expect costs.reversed().is_sorted()
+  }
 }
