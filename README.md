@@ -3,7 +3,7 @@
 Picks and orders sections from several textbooks to reach the ideas that you need. It skips what you
 know, counts shared background once, and charges for each change of notation. It prints a weekly
 reading list that says which later step needs each section, and names the ideas that your books
-can't reach.
+can't reach. Where they fall short, it can tell you which ideas to look up elsewhere.
 
 Build it with `stet build -o reading-path`, and try it:
 
@@ -71,6 +71,44 @@ book: Seminar notes
   first section, with another book's title or a name that you give to both.
 - As you make progress, add to `known:` and run it again.
 
+## Looking things up
+
+Your books may assume ideas that none of them teaches. There are two ways to let the list send you
+elsewhere for an idea, and both take from 1 to 100,000 pages:
+
+- `-l N`, or `--look-up N`, allows any idea that no `teaches:` line names, at N pages each. It
+  doesn't break a circle.
+- A line such as `look up 60: K-theory, sheaves` allows those ideas at 60 pages each, with or
+  without the option, and overrides its N. It may name any idea, even one in a circle. Like
+  `known:`, it may stand anywhere and be repeated, but an idea can't be given two lengths.
+
+The list then reaches every goal that your books and the allowed look-ups together can reach.
+Looking up is a last resort, however much reading it would save: without any one of the list's
+look-ups, the others and all your books would miss a goal. If none is needed, the option changes
+nothing. Within that rule, look-ups and sections are chosen together, for the least cost.
+
+```text
+Goals to reach: Fredholm alternative
+To look up: Ascoli's theorem
+Reading: 2 sections and 1 look-up in 1 week
+Cost: 45 (35 pages, and 1 change of notation at 10)
+No list costs less.
+
+Week 1 (35 pages)
+  1. Analysis: 2 Normed spaces (18 pages)
+       Banach spaces: needed by step 3
+  2. Look up: Ascoli's theorem (6 pages)
+       Ascoli's theorem: needed by step 3
+  -- Notation changes from Analysis to Operators
+  3. Operators: 3 The alternative (11 pages)
+       Fredholm alternative: a goal
+```
+
+A look-up goes just before the first section that assumes its idea, or at the end if none does.
+Several at one place come in the order that the file first names them. Its pages count like a
+section's, but it has no notation, so it neither makes a change nor hides one. "Out of reach" is
+worked out as if you knew the list's look-ups, and no others.
+
 ## Warnings
 
 After the list, standard error has a line for each idea that's written in more than one way, spacing
@@ -84,6 +122,10 @@ an invisible character.
 
     reading-path: warning: known, but named nowhere else: topolgy (line 2), grups (line 3)
 
+A last one does the same for the ideas on `look up` lines.
+
+    reading-path: warning: to look up, but named nowhere else: K-thoery (line 2)
+
 Warnings change neither the list nor the exit code, even if they can't be written. A file that's
 refused gets only its error.
 
@@ -93,17 +135,18 @@ refused gets only its error.
 |-|-|-|
 | `-w`, `--pages-per-week N` | 40 | The most that you can read in a week |
 | `-s`, `--switch-cost N` | 10 | What one change of notation costs you, in pages |
+| `-l`, `--look-up N` | off | Allow looking up any idea that no section teaches, at N pages each |
 | `--effort N` | 1 | Search N times as long, up to 100 |
 
 Give `-` as the file to read standard input. The exit code is 0 if every goal is reached, 1 if one
 is out of reach, 2 for a mistake in the file or the options, and 3 if the list couldn't be written.
 A closed pipe ends it with 141, and no error message.
 
-A list costs its pages plus its changes of notation, and only lists with no section to spare are
-compared. Finding the cheapest is a hard problem, so the search stops after a fixed amount of work
-for each unit of effort. That usually takes a few seconds, but half a minute if each section assumes
-hundreds of ideas. On generated books that overlap heavily, it was enough to say "No list costs
-less" for 70 sections, but not for 130.
+A list costs its pages plus its changes of notation, and only lists with no section to spare and no
+needless look-up are compared. Finding the cheapest is a hard problem, so the search stops after a
+fixed amount of work for each unit of effort. That usually takes a few seconds, but half a minute if
+each section assumes hundreds of ideas. On generated books that overlap heavily, it was enough to
+say "No list costs less" for 70 sections, but not for 130.
 
 When it isn't sure, it prints the cheapest list that it found, and a cost that no list can beat.
 More effort never gives a dearer list, but it takes more memory: about 150 MB at `--effort 30`, on
@@ -113,27 +156,36 @@ If the sections of one notation reach every reachable goal by themselves, the li
 than the pages that the goals rest on there, at any size, price or effort. Those are its sections
 that teach a reachable goal that you don't know, and so on back through whatever they assume that
 you don't know. The search also tries keeping to two or more notations, but promises nothing there.
+A list's look-ups count as known here, and their pages come on top.
 
 ## What you can rely on
 
 The proofs start from the catalog as it was read, and end at the text that's printed. What they say
-of the report covers the runs that exit with 0 or 1.
+of the report covers the runs that exit with 0 or 1. A look-up counts as a section below, except in
+what's out of reach and in changes of notation.
 
 **Checked on every run,** by a check that's proved to accept only plans that keep these rules. If
 the search ever proposed another, the program would stop without printing it.
 - Every section comes after all that it assumes is known or taught.
-- The list reaches every goal that can be reached.
+- The list reaches every goal that your books and the allowed look-ups can reach.
 - Without any one of its sections, no order of the others reaches all those goals.
+- It only has look-ups that were allowed. Without any one of them, the others and all your books
+  miss a goal. So you never look up an idea that those could teach you.
 - The cost is the list's own pages, plus your price for each of its changes of notation. The cost
   that no list is said to beat is never above it.
-- The cost is no more than the pages that the goals rest on in any notation that's enough by itself.
+- Look-ups aside, the cost is no more than the pages that the goals rest on in any notation that's
+  enough by itself, once the list's look-ups are known.
 
 **Proved**
-- An idea is called out of reach exactly when no order of reading reaches it. Sections that explain
-  each other in a circle don't count. It's shown with every section that teaches it, and with just
-  those of the section's assumptions that are out of reach too.
-- The exit code is 1 exactly when a goal is out of reach. A run only exits with an error of its own
-  if the options or the file couldn't be read, or the output couldn't be written.
+- `--look-up` allows just the ideas that no section teaches and no `look up` line allows, each at
+  the length that you gave. Reading those lines is only tested.
+- An idea is called out of reach exactly when no order of reading your books reaches it, once the
+  list's look-ups are known. Sections that explain each other in a circle don't count. It's shown
+  with every section that teaches it, and with just those of the section's assumptions that are out
+  of reach too.
+- The exit code is 1 exactly when a goal is out of reach, even with every allowed look-up. A run
+  only exits with an error of its own if the options or the file couldn't be read, or the output
+  couldn't be written.
 - Every section on a list that passes the check names a goal or a later step that needs it. It lists
   just the ideas that you first meet there and that are goals or are assumed, each with exactly the
   steps that assume it.
@@ -142,11 +194,11 @@ the search ever proposed another, the program would stop without printing it.
   last one stopped. A week only ends when it's full, or when the next section would have to be split
   and could be read whole in the next.
 - Standard output is those results and nothing else, in the words that src/wording.stet lays down.
-  That covers the goal lines, the totals, the step and week numbers, the changes of notation, the
-  parts of a split section and the "needed by" lines.
-- A warning is made for every idea that was read with several spellings. A known idea is found to be
-  named nowhere else exactly when no goal or section has it. What the warnings say, and that they're
-  printed, is only tested.
+  That covers the goal lines, "To look up", the totals, the step and week numbers, the changes of
+  notation, the parts of a split section and the "needed by" lines.
+- A warning is made for every idea that was read with several spellings. An idea that's checked is
+  found to be named nowhere else exactly when no goal or book has it. That the known ideas and those
+  to look up are the ones checked, what the warnings say, and that they're printed, is only tested.
 
 The search can't read the clock or draw a fresh random seed, which the compiler enforces.
 
@@ -154,8 +206,11 @@ The search can't read the clock or draw a fresh random seed, which the compiler 
 - That "No list costs less" is true, and that no list beats the cost that's printed in its place.
   They're compared with a model that tries every order of up to 10 sections, and with a second that
   finds the least cost for up to 40 sections in 8 notations. Unrelated catalogs side by side take
-  that to some 300 sections, where the search is cut short and only its bound is judged.
+  that to some 300 sections, where the search is cut short and only its bound is judged. With
+  look-ups, a third tries every set of up to a dozen or so, on shelves of up to 40 sections.
 - That the search's plan passes the check, so that you get a list at all.
+- Where each look-up is placed and how it's named, and that the option changes nothing if none is
+  needed.
 - Whether an idea that's out of reach is said to be in a circle, and that ideas and steps are listed
   once each and in order. The whole output is compared with a model's, on generated files.
 - That `--effort` takes the search further, and never gives a dearer list or a lower bound than less
