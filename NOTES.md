@@ -1,11 +1,18 @@
 # Notes
 
 ## Open questions about the spec
-None.
+- Should a tick count if its section is in a circle? The ticket says that what a ticked section has
+  taught counts as known, and rule 1 says that a circle teaches nothing. Rule 1 is kept, so it
+  doesn't count until the circle is broken by a `known:` line or another tick.
+- If my ticked sections make a circle, and an unread section or a look-up leads into it, should the
+  list send me there to finish the circle? Today it doesn't, since it could name no step or goal that
+  needs it (rule 7). What only those ticked sections teach is out of reach until I know the way in,
+  and "Out of reach" says what they assume.
 
 ## Rules that must always hold
 1. I'm never sent to a section before I know, or have been taught, everything that it assumes.
-   Looking an idea up teaches it. Sections that explain each other in a circle teach me nothing.
+   Looking an idea up teaches it. Sections that explain each other in a circle teach me nothing,
+   even if I've ticked them.
 2. The list gets me to every goal that my books and the allowed look-ups together can reach.
 3. I read nothing that I could skip: without any one section, no order of the others reaches all
    those goals.
@@ -23,6 +30,8 @@ None.
    being told. Nor does an idea on a `look up` line.
 10. I never look up an idea that I didn't allow, or that my books and the list's other look-ups make
     needless: without any one look-up, the others and all my books miss a goal that the list reaches.
+11. I'm never sent to a section that I've ticked. In the rules above, my books are the sections that
+    I haven't ticked, and I know what the ticked ones have taught me.
 
 ## Other rules
 - A spare section always goes, even if the rest then has to be reordered and costs more.
@@ -41,7 +50,13 @@ None.
 - Every idea that's out of reach is named, goals first, even if no goal depends on it. Only a goal
   changes the exit code.
 - A section that assumes an idea doesn't count as teaching it. But its `teaches:` line still names
-  the idea, so `--look-up` doesn't allow it.
+  the idea, so `--look-up` doesn't allow it. Both hold for a ticked section too.
+- A tick counts even if I don't know all that its section assumes, circles aside. It doesn't make
+  those assumptions known, and the list doesn't go back for them.
+- A circle runs through ideas that I don't know. An unread section is only part of it where its idea
+  has no other way in. A `look up` line is a way in, and so is an unread section that rests on ideas
+  that nothing teaches. `--look-up` makes no difference to which ticks count.
+- A second `read:` in a section is refused even if the two agree, and so is `read: no` outside one.
 - A `look up` line with no ideas allows nothing, but its number still has to be good. When two lines
   give an idea different lengths, the error names the later one.
 - A name is printed as it was first spelled, with control characters replaced. Names that differ in
