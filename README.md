@@ -196,9 +196,10 @@ the search ever proposed another, the program would stop without printing it.
 - Standard output is those results and nothing else, in the words that src/wording.stet lays down.
   That covers the goal lines, "To look up", the totals, the step and week numbers, the changes of
   notation, the parts of a split section and the "needed by" lines.
-- A warning is made for every idea that was read with several spellings. An idea that's checked is
-  found to be named nowhere else exactly when no goal or book has it. That the known ideas and those
-  to look up are the ones checked, what the warnings say, and that they're printed, is only tested.
+- A warning is made for every idea that was read with several spellings. Your known ideas are all
+  checked, and if some are named by no goal or book, a warning is made that lists just those. That
+  the ideas to look up are checked too, how warnings are worded, and that they're printed, is only
+  tested.
 
 The search can't read the clock or draw a fresh random seed, which the compiler enforces.
 

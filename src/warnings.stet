@@ -9,19 +9,31 @@ pub fn find_warnings(catalog: Catalog) -> List<Text> uses nothing {
     if spellings.size > 1 { result.has(warning("taken as one idea", spellings)) }
   }
 
+  // Her known ideas are checked, and any that match nothing get their warning.
+  claim if unmatched_warning(catalog, "known", catalog.known) is some(line) { result.has(line) }
+
   var warnings = catalog.spellings
     .filter(spellings => spellings.size > 1)
     .map(spellings => warning("taken as one idea", spellings))
   to_look_up =
     catalog.sections.filter(section => section.is_look_up()).flat_map(section => section.teaches)
-  for (label, ideas) in [("known", catalog.known), ("to look up", to_look_up)] {
-    unmatched = unmatched_ideas(catalog, ideas).sorted().map(idea => catalog.spellings[idea][0])
-    if not unmatched.is_empty() {
-      warnings.push(warning("{label}, but named nowhere else", unmatched))
-    }
+  if unmatched_warning(catalog, "known", catalog.known) is some(line) { warnings.push(line) }
+  if unmatched_warning(catalog, "to look up", to_look_up) is some(line) { warnings.push(line) }
+  warnings
+}
+
+fn unmatched_warning(catalog: Catalog, label: Str, ideas: [IdeaId]) -> Text? {
+  claim (result is none) == unmatched_ideas(catalog, ideas).is_empty()
+  claim if result is some(line) {
+    line == warning(
+      "{label}, but named nowhere else",
+      unmatched_ideas(catalog, ideas).sorted().map(idea => catalog.spellings[idea][0]),
+    )
   }
 
-  warnings
+  unmatched = unmatched_ideas(catalog, ideas).sorted().map(idea => catalog.spellings[idea][0])
+  if unmatched.is_empty() { return none }
+  warning("{label}, but named nowhere else", unmatched)
 }
 
 // Those of the ideas that no goal, and no section of a book, names.
