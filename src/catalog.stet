@@ -21,6 +21,7 @@ pub data Section {
   pages: Pages,
   assumes: List<IdeaId>,
   teaches: List<IdeaId>,
+  is_ticked: Bool = false,  // she has read it already
 }
 
 pub fn Section.is_look_up(self) -> Bool { @notation is none }

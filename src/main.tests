@@ -822,3 +822,20 @@ test "the same is true of 200 shelves, which have every kind of look-up between 
     for phrase in phrases { expect printed.contains(phrase) }
   })
 }
+
+const rings = "goals: rings\nbook: Algebra\n  section: 1 Rings\n    pages: 5\n    teaches: rings\n"
+
+test "a bad read line is refused, and an unknown keyword's error lists them all" with scenarios {
+  fields = "book: Fields\n  read: yes\n  section: 1 Fields\n    pages: 5\n    teaches: fields\n"
+  with_tool(() => {
+    expect run_command("-", input: rings + "    read: half\n")
+      == refusal("line 6: expected read: yes or read: no")
+    expect run_command("-", input: rings + "    read: yes\n    read: yes\n")
+      == refusal("line 7: the section already has a read: line")
+    expect run_command("-", input: rings + fields)
+      == refusal("line 7: this line needs a section: line above it")
+    expect run_command("-", input: rings + "lookup 5: sets\n") == refusal(
+      "line 6: expected goals:, known:, look up N:, book:, notation:, section:, pages:, assumes:, teaches: or read:"
+    )
+  })
+}

@@ -9,23 +9,25 @@ pub data Mistake { line: Int?, problem: Problem }
 
 pub table Problem    | message: Str {
   not_utf8           | "the line isn't UTF-8"
-  no_keyword         | "expected goals:, known:, book:, notation:, section:, pages:, assumes: or teaches:"
+  no_keyword         | "expected goals:, known:, look up N:, book:, notation:, section:, pages:, assumes:, teaches: or read:"
   no_name            | "expected a name after the colon"
   unmatched_bracket  | "a bracket has no partner, so it isn't clear which commas separate ideas"
   bad_pages          | "expected a whole number of pages, from 1 to 100,000"
+  bad_tick           | "expected read: yes or read: no"
   outside_book       | "this line needs a book: line above it"
   outside_section    | "this line needs a section: line above it"
   misplaced_notation | "a book has at most one notation: line, above its first section"
   repeated_book      | "this book is already listed"
   repeated_section   | "the book already has a section with this name"
   repeated_pages     | "the section already has a pages: line"
+  repeated_tick      | "the section already has a read: line"
   two_lengths        | "an earlier look up line gives one of these ideas a different length"
   no_pages           | "this section has no pages: line"
   teaches_nothing    | "this section teaches nothing, so it needs a teaches: line"
   no_goals           | "there are no goals, so add a line such as \"goals: spectral theorem\""
 }
 
-type Keyword = goals | known | book | notation | section | pages | assumes | teaches
+type Keyword = goals | known | book | notation | section | pages | assumes | teaches | read
 
 // Numbers names in the order that they appear, whatever their case. A spelling is safe to print, so
 // two names may have the same one.
@@ -57,6 +59,7 @@ type OpenSection {
   pages: Pages? = none,
   assumes: Set<IdeaId> = Set(),
   teaches: Set<IdeaId> = Set(),
+  is_ticked: Bool? = none,
 }
 
 type Parser {
@@ -125,6 +128,11 @@ fn Parser.read_line(edit self, bytes: [u8]) {
       edit section = @section else fail Problem.outside_section
       section.teaches.extend(read_ideas(value, @line, edit @ideas))
     }
+    :read => {
+      edit section = @section else fail Problem.outside_section
+      if section.is_ticked is not none { fail Problem.repeated_tick }
+      section.is_ticked = read_tick(value)
+    }
   }
 }
 
@@ -189,12 +197,21 @@ fn Parser.close_section(edit self) {
     pages,
     assumes: section.assumes.keys(),
     teaches: section.teaches.keys(),
+    is_ticked: section.is_ticked else false,
   })
 }
 
 fn read_pages(digits: Str) -> Pages {
   number = digits.parse_digits(10) else fail Problem.bad_pages
   Pages.of(number) else fail Problem.bad_pages
+}
+
+fn read_tick(value: Str) -> Bool {
+  match value.lower_ascii() {
+    "yes" => true
+    "no" => false
+    else => fail Problem.bad_tick
+  }
 }
 
 fn read_ideas(value: Str, line: Int, edit ideas: Names) -> List<IdeaId> {

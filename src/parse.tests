@@ -131,6 +131,24 @@ test "a look up line may stand anywhere and be repeated, with the same length fo
   expect mistake_in(each("look up 2 a", "lookup 2: a", "look upward: a")) == (1, :no_keyword)
 }
 
+test "a read line may stand anywhere in its section, whatever its case and spacing" {
+  var lines: List<Str> = ["pages: 1", "known: b", "teaches: a"]
+  lines.insert(each(0..=3), each("read: yes", " READ :\tYes ", "read:YES"))
+  text = "goals: a\nbook: B\nsection: 1\n{lines.join("\n")}\nsection: 2\npages: 1\nteaches: a\n"
+  expect read_catalog(text).sections.map(section => section.is_ticked) == [true, false]
+  expect read_catalog(text + each("read: no", "Read:  NO")) == read_catalog(text)
+}
+
+test "a read line is yes or no, and a section has at most one" {
+  whole = "book: B\nsection: 1\npages: 1\nteaches: a\n"
+  expect mistake_in(whole + "read: {each("", "half", "y", "yes, no", "yes # May")}")
+    == (5, :bad_tick)
+  expect mistake_in(whole + "read: {each("yes", "no")}\nread: {each("yes", "no")}")
+    == (6, :repeated_tick)
+  expect mistake_in(whole + "book: C\nread: {each("yes", "no")}") == (6, :outside_section)
+  expect mistake_in("read: yes") == (1, :outside_section)
+}
+
 test "damaged input is read or refused, without a panic" (position: u16, new_byte: u8?) {
   var input = copy sample.bytes
   index = Int(position) % input.size
