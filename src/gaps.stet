@@ -2,9 +2,10 @@
 import bitset { BitSet }
 import graph
 import ./catalog { Catalog, IdeaId, SectionId }
-import ./study { is_learned, is_readable, study }
+import ./study { has_all, is_learned, is_readable, study }
 
-// A section that would teach an idea, and those of its assumptions that are out of reach too.
+// A section that would teach an idea, and those of its assumptions that are out of reach too. A
+// ticked one in a circle may have none of those, and then it has all that it assumes.
 pub data Obstacle { section: SectionId, missing: List<IdeaId> }
 
 // An idea with no obstacles is one that no section teaches.
@@ -39,10 +40,11 @@ spec fn teaches(catalog: Catalog, id: Int, idea: Int) -> Bool {
 }
 
 spec fn is_obstacle(catalog: Catalog, idea: Int, obstacle: Obstacle) -> Bool {
-  teaches(catalog, obstacle.section, idea)
-    and obstacle.missing == catalog.sections[obstacle.section].assumes.filter(
-      assumed => not is_reachable(catalog, assumed)
-    )
+  if not teaches(catalog, obstacle.section, idea) { return false }
+  section = catalog.sections[obstacle.section]
+  out_of_reach = section.assumes.filter(assumed => not is_reachable(catalog, assumed))
+  obstacle.missing
+    == if section.is_ticked and out_of_reach.size == 0 { section.assumes } else { out_of_reach }
 }
 
 // These name every idea that's out of reach and no other, each with what stands in its way.
@@ -72,6 +74,7 @@ pub fn find_gaps(catalog: Catalog) -> List<Gap> uses nothing {
   for idea in 0..catalog.ideas.size {
     if not reachable.has(idea) {
       is_circular = rests_on.is_on_cycle(components, idea)
+        or obstacles[idea].any(obstacle => has_all(reachable, obstacle.missing))
       gaps.push(Gap { idea, obstacles: obstacles[idea], is_circular })
     }
   }
@@ -95,8 +98,14 @@ fn obstacles_by_idea(catalog: Catalog, reachable: BitSet) -> List<List<Obstacle>
       }
     }
 
-    missing = section.assumes.filter(idea => not reachable.has(idea))
-    prove missing == section.assumes.filter(assumed => not is_reachable(catalog, assumed))
+    out_of_reach = section.assumes.filter(idea => not reachable.has(idea))
+    prove out_of_reach == section.assumes.filter(assumed => not is_reachable(catalog, assumed))
+    missing = if section.is_ticked and out_of_reach.is_empty() {
+      section.assumes
+    } else {
+      out_of_reach
+    }
+
     for done, idea in section.teaches {
       invariant every taught, found in obstacles {
         (every obstacle in found { is_obstacle(catalog, taught, obstacle) })

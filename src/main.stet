@@ -8,6 +8,7 @@ import ./look_ups { allow_untaught, find_gaps_left }
 import ./parse
 import ./plan
 import ./report
+import ./ticks { count_ticks }
 import ./warnings { find_warnings }
 
 // Plans what to read, and in what order, to reach the ideas that you need.
@@ -50,8 +51,9 @@ fn main() -> u8 {
   claim before parse.read_catalog(bytes) { io.Reader.read_all returned bytes }
 
   // The search and the report get the catalog that was read, and the options that she gave.
-  claim before allow_untaught(written, length) {
-    parse.read_catalog returned written
+  claim before count_ticks(written) { parse.read_catalog returned written }
+  claim before allow_untaught(counted, length) {
+    count_ticks returned counted
       and any cli.read<Options>(_, _, _, _, _) returned options { length == options.look_up }
   }
 
@@ -103,7 +105,7 @@ fn main() -> u8 {
   }
 
   warnings = find_warnings(written)
-  catalog = allow_untaught(written, options.look_up)
+  catalog = allow_untaught(count_ticks(written), options.look_up)
   chosen = plan.make_plan(catalog, options.switch_cost, work_per_round, options.effort)
   found = find_gaps_left(catalog, chosen.order)
   text = report.describe(catalog, chosen, found, options.pages_per_week)

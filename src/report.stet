@@ -26,6 +26,7 @@ pub fn describe(catalog: Catalog, plan: Plan, gaps: [Gap], weekly_pages: Pages) 
   totals = if weeks.is_empty() { "" } else { describe_totals(catalog, plan, weeks.size) }
   ending = if gaps.is_empty() { "" } else { "\n" + describe_gaps(catalog, gaps) }
   describe_goals(catalog, gaps)
+    + describe_ticks(catalog)
     + list_ideas(catalog, "To look up", looked_up(catalog, plan.order))
     + totals
     + describe_weeks(catalog, plan.order, purposes, weeks)
@@ -54,6 +55,15 @@ fn describe_goals(catalog: Catalog, gaps: [Gap]) -> Text {
   list_ideas(catalog, "Goals to reach", to_reach)
     + list_ideas(catalog, "Goals already known", already_known)
     + list_ideas(catalog, "Goals out of reach", missed)
+}
+
+fn describe_ticks(catalog: Catalog) -> Text {
+  claim result == wording.tick_line(catalog)
+
+  count = catalog.sections.count(section => section.is_ticked)
+  if count == 0 { return "" }
+  pages = catalog.sections.sum(section => if section.is_ticked { Int(section.pages) } else { 0 })
+  "Already read: {count.with_noun("section")} ({pages.with_noun("page")})\n"
 }
 
 fn list_ideas(catalog: Catalog, label: Str, ideas: [IdeaId]) -> Text {

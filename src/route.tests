@@ -26,3 +26,8 @@ test "the check refuses a look-up that the others make needless" {
   expect passes_check(catalog, [3, 0, 2]) and not passes_check(catalog, [3, 0, 4, 1])
   expect not passes_check(catalog, [])  // stops short of what a look-up would reach
 }
+
+test "the check refuses a section that she has ticked" {
+  catalog = catalog_of("goals: g", ["A 1 >g read", "B 900 >g"])
+  expect passes_check(catalog, [1]) and not passes_check(catalog, [0])
+}

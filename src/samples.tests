@@ -5,13 +5,16 @@ import ./look_ups { allow_untaught }
 import ./parse
 
 // Each row is "BOOK PAGES assumed,ideas>taught,ideas", and its position is its section's title.
+// A last word "read" ticks it.
 pub fn catalog_text(header: Str, rows: [Str]) -> Text {
   var text = "{header}\n", last_book = ""
   for id, row in rows {
-    [book, pages, ideas] = row.words().list() else panic("a row has three words")
+    [book, pages, ideas] =
+      row.trim_suffix(" read").words().list() else panic("a row has three words")
     (assumes, some(teaches)) = ideas.cut('>') else panic("a row has a >")
     if book != last_book { text.add("book: {book}\n") }
     text.add("section: {id}\npages: {pages}\nassumes: {assumes}\nteaches: {teaches}\n")
+    if row.ends_with(" read") { text.add("read: yes\n") }
     last_book = book
   }
 

@@ -10,9 +10,11 @@ pub spec fn is_learned(catalog: Catalog, read: [SectionId], idea: Int) -> Bool {
 }
 
 // Each section comes after all that it assumes. Only earlier sections count, so no circle does.
+// None is one that she has ticked.
 pub spec fn is_readable(catalog: Catalog, order: [SectionId]) -> Bool {
   every at, id in order {
     id < catalog.sections.size
+      and not catalog.sections[id].is_ticked
       and every idea in catalog.sections[id].assumes { is_learned(catalog, order[..at], idea) }
   }
 }
@@ -42,9 +44,10 @@ pub proof fn once_is_enough(catalog: Catalog, order: [SectionId]) {
 spec fn is_exhausted(catalog: Catalog, offered: [SectionId], learned: BitSet) -> Bool {
   (every idea in catalog.known { learned.has(idea) }) and every id in offered {
     id < catalog.sections.size
-      and if (every idea in catalog.sections[id].assumes { learned.has(idea) }) {
-        every idea in catalog.sections[id].teaches { learned.has(idea) }
-      }
+      and if not catalog.sections[id].is_ticked
+          and (every idea in catalog.sections[id].assumes { learned.has(idea) }) {
+            every idea in catalog.sections[id].teaches { learned.has(idea) }
+          }
   }
 }
 
@@ -118,7 +121,7 @@ pub fn study(catalog: Catalog, offered: [SectionId]) -> Study {
       invariant if order.size == read_before { is_exhausted(catalog, offered[..at], learned) }
 
       section = catalog.sections[id]
-      if not is_read[at] and has_all(learned, section.assumes) {
+      if not is_read[at] and not section.is_ticked and has_all(learned, section.assumes) {
         is_read[at] = true
         order.push(id)
         add_all(edit learned, section.teaches)

@@ -53,7 +53,7 @@ fn index(catalog: Catalog, switch_cost: SwitchCost, goals: [IdeaId], offered: [S
   var readable_teachers = List.filled(catalog.ideas.size, List<SectionId>())
   for id in offered {
     section = catalog.sections[id]
-    if not has_all(reachable, section.assumes) { continue }
+    if section.is_ticked or not has_all(reachable, section.assumes) { continue }
     for idea in section.teaches {
       if not section.assumes.has(idea) { readable_teachers[idea].push(id) }
     }

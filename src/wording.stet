@@ -18,6 +18,7 @@ pub spec fn report_text(
 ) -> [u8] {
   weeks = portions.chunks_by(portion => portion.week)
   goal_lines(catalog)
+    + tick_line(catalog)
     + idea_line(catalog, "To look up", ideas_looked_up(catalog, plan.order))
     + (if weeks.size == 0 { "" } else { total_lines(catalog, plan, weeks.size) })
     + weeks.flat_map(week => "\n" + week_lines(catalog, plan.order, purposes, week))
@@ -37,6 +38,16 @@ pub spec fn goal_lines(catalog: Catalog) -> [u8] {
       "Goals out of reach",
       goals.filter(goal => not is_reachable(catalog, goal)),
     )
+}
+
+pub spec fn tick_line(catalog: Catalog) -> [u8] {
+  ticked = catalog.sections.filter(section => section.is_ticked)
+  if ticked.size == 0 { return "" }
+  "Already read: "
+    + counted(ticked.size, "section")
+    + " ("
+    + counted(ticked.sum(section => section.pages), "page")
+    + ")\n"
 }
 
 pub spec fn idea_line(catalog: Catalog, label: [u8], ideas: [IdeaId]) -> [u8] {
