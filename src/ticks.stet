@@ -1,21 +1,73 @@
 // What the student has learned from the sections that she has ticked off.
+//
+// A tick counts even if she has skipped some of what its section assumes. But a circle teaches
+// nothing, so a section that's in one has to wait until the circle is broken.
 import bitset { BitSet }
-import ./catalog { Catalog }
+import graph
+import ./catalog { Catalog, IdeaId, Section, SectionId }
+import ./gaps { reachable_ideas }
+import ./look_ups { allow_untaught }
 import ./study { has_all }
 
 // Adds what the ticked sections have taught her to what she knows.
 pub fn count_ticks(take catalog: Catalog) -> Catalog uses nothing {
   var known = BitSet.of(catalog.known)
   loop {
-    due = catalog.sections.filter(section => {
-      section.is_ticked and has_all(known, section.assumes) and not has_all(known, section.teaches)
-    })
+    uncounted = uncounted_ticks(catalog, known)
+    if uncounted.is_empty() { return catalog }
 
-    if due.is_empty() { return catalog }
-    for section in due {
-      for idea in section.teaches {
-        if known.add(idea) { catalog.known.push(idea) }
+    // Circles are slow to find, so the plain cases go first.
+    var due = uncounted.filter(id => has_all(known, catalog.sections[id].assumes))
+    if due.is_empty() {
+      awaited = awaited_ideas(catalog)
+      due = uncounted.filter(id => awaited[id].is_empty())
+      if due.is_empty() { return catalog }
+    }
+
+    for id in due {
+      for idea in new_ideas(catalog.sections[id], known) {
+        known.add(idea)
+        catalog.known.push(idea)
       }
     }
   }
+}
+
+// The ticked sections that could still add to what she knows.
+fn uncounted_ticks(catalog: Catalog, known: BitSet) -> List<SectionId> {
+  var ids = List<SectionId>()
+  for id, section in catalog.sections {
+    if section.is_ticked and not new_ideas(section, known).is_empty() { ids.push(id) }
+  }
+
+  ids
+}
+
+// A section that assumes an idea doesn't count as teaching it.
+fn new_ideas(section: Section, known: BitSet) -> List<IdeaId> {
+  section.teaches.filter(idea => not known.has(idea) and not section.assumes.has(idea))
+}
+
+// For each section, those of its assumptions that rest on the section itself. An unknown idea rests
+// on its ticked teachers, and on the unread ones too if it has no way in.
+fn awaited_ideas(catalog: Catalog) -> List<List<IdeaId>> {
+  known = BitSet.of(catalog.known)
+
+  // An idea that nothing teaches is a gap and not a circle, whether or not she may look it up.
+  has_way_in = reachable_ideas(allow_untaught(catalog, 1))
+
+  // The nodes are the ideas, and then the sections.
+  first_section = catalog.ideas.size
+  var rests_on = List.filled(first_section, List<Int>())
+  for id, section in catalog.sections {
+    rests_on.push(section.assumes.map(idea => Int(idea)))
+    for idea in new_ideas(section, known) {
+      if section.is_ticked or not has_way_in.has(idea) { rests_on[idea].push(first_section + id) }
+    }
+  }
+
+  labels = graph.Graph.of_lists(rests_on).strongly_connected_components().labels
+  List.filled_by(catalog.sections.size, id => {
+    catalog.sections[id].assumes.filter(idea => labels[idea] == labels[first_section + id])
+  })
 }

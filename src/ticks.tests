@@ -18,3 +18,25 @@ test "ticked sections that explain each other teach nothing, until one idea is k
   expect known_after("goals: a\nknown: b", circle) == ["a", "b", "x"]
   expect known_after("goals: a", circle + ["C 1 >a read"]) == ["a", "b", "x"]
 }
+
+test "a tick counts though she skipped its background, which she still doesn't know" {
+  source = each("B 1 >other", "B 1 >b", "B 1 typo>b")
+  expect known_after("goals: a", ["A 1 b>a read", source]) == ["a"]
+}
+
+test "a ticked section doesn't teach what it assumes" {
+  expect known_after("goals: a", ["A 1 a>a,x read"]) == ["x"]
+}
+
+test "ticking part of a circle doesn't break it, unless something leads into it" {
+  circle: List<Str> = ["A 1 c>a read", "B 1 a>b", "B 1 b>c"]
+  expect known_after("goals: a", circle).is_empty()
+  expect known_after("goals: a", circle + [each("C 1 >b", "C 1 gap>c")]) == ["a"]
+  expect known_after("goals: a\nlook up 5: b", circle) == ["a"]
+}
+
+test "a tick that's only next to a circle counts" {
+  circle: List<Str> = ["A 1 b>a read", "B 1 a>b read"]
+  expect known_after("goals: a", circle + ["C 1 a>c read"]) == ["c"]
+  expect known_after("goals: a", circle + ["C 1 skipped>b read"]) == ["a", "b"]
+}
