@@ -3,11 +3,8 @@
 ## Open questions about the spec
 - Should a tick count if its section is in a circle? The ticket says that what a ticked section has
   taught counts as known, and rule 1 says that a circle teaches nothing. Rule 1 is kept, so it
-  doesn't count until the circle is broken by a `known:` line or another tick.
-- If my ticked sections make a circle, and an unread section or a look-up leads into it, should the
-  list send me there to finish the circle? Today it doesn't, since it could name no step or goal that
-  needs it (rule 7). What only those ticked sections teach is out of reach until I know the way in,
-  and "Out of reach" says what they assume.
+  doesn't count until the circle is broken. If a step of the list breaks it, that step is credited
+  with the ideas that only the ticked section teaches, which keeps rules 2 and 7.
 
 ## Rules that must always hold
 1. I'm never sent to a section before I know, or have been taught, everything that it assumes.
@@ -30,8 +27,8 @@
    being told. Nor does an idea on a `look up` line.
 10. I never look up an idea that I didn't allow, or that my books and the list's other look-ups make
     needless: without any one look-up, the others and all my books miss a goal that the list reaches.
-11. I'm never sent to a section that I've ticked. In the rules above, my books are the sections that
-    I haven't ticked, and I know what the ticked ones have taught me.
+11. I'm never sent to a section that I've ticked. In the rules above, I know what those have taught
+    me, and no tick puts an idea out of reach that my books could reach without it.
 
 ## Other rules
 - A spare section always goes, even if the rest then has to be reordered and costs more.
@@ -56,6 +53,8 @@
 - A circle runs through ideas that I don't know. An unread section is only part of it where its idea
   has no other way in. A `look up` line is a way in, and so is an unread section that rests on ideas
   that nothing teaches. `--look-up` makes no difference to which ticks count.
+- If a ticked section waits for several ideas of its circle, they all have to be within reach, but
+  the list only goes to one of those that are reached last.
 - A second `read:` in a section is refused even if the two agree, and so is `read: no` outside one.
 - A `look up` line with no ideas allows nothing, but its number still has to be good. When two lines
   give an idea different lengths, the error names the later one.

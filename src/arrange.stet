@@ -36,20 +36,23 @@ pub fn arrange(
   Arrangement { ..found, order: place_look_ups(catalog, found.order, look_ups) }
 }
 
-// Each goes just before the first section that assumes its idea, or else at the end. Those at one
-// place come in the order of their ideas.
+// Each goes just before the first section that assumes what it teaches, or else at the end. Those
+// at one place come in the order of their ideas.
 fn place_look_ups(catalog: Catalog, order: [SectionId], look_ups: [SectionId]) -> List<SectionId> {
-  var waiting = Map<IdeaId, SectionId>(), steps = List<SectionId>()
-  for id in look_ups { waiting[catalog.sections[id].teaches[0]] = id }
+  var teachers = Map<IdeaId, SectionId>(), waiting = BitSet.of(look_ups), steps = List<SectionId>()
+  for id in look_ups {
+    for idea in catalog.sections[id].teaches { teachers[idea] = id }
+  }
+
   for id in order {
     for idea in catalog.sections[id].assumes.sorted() {
-      if waiting.swap_remove(idea) is some(look_up) { steps.push(look_up) }
+      if teachers.get(idea) is some(look_up) and waiting.remove(look_up) { steps.push(look_up) }
     }
 
     steps.push(id)
   }
 
-  steps + waiting.values().sorted_by(id => catalog.sections[id].teaches[0])
+  steps + waiting.list().sorted_by(id => catalog.sections[id].teaches[0])
 }
 
 fn arrange_stints(

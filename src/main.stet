@@ -8,7 +8,7 @@ import ./look_ups { allow_untaught, find_gaps_left }
 import ./parse
 import ./plan
 import ./report
-import ./ticks { count_ticks }
+import ./ticks { count_ticks, credit_ways_in }
 import ./warnings { find_warnings }
 
 // Plans what to read, and in what order, to reach the ideas that you need.
@@ -57,8 +57,9 @@ fn main() -> u8 {
       and any cli.read<Options>(_, _, _, _, _) returned options { length == options.look_up }
   }
 
+  claim before credit_ways_in(allowed) { allow_untaught returned allowed }
   claim before plan.make_plan(catalog, switch_cost, work, rounds) {
-    allow_untaught returned catalog and any cli.read<Options>(_, _, _, _, _) returned options {
+    credit_ways_in returned catalog and any cli.read<Options>(_, _, _, _, _) returned options {
       switch_cost == options.switch_cost and work == work_per_round and rounds == options.effort
     }
   }
@@ -105,7 +106,7 @@ fn main() -> u8 {
   }
 
   warnings = find_warnings(written)
-  catalog = allow_untaught(count_ticks(written), options.look_up)
+  catalog = credit_ways_in(allow_untaught(count_ticks(written), options.look_up))
   chosen = plan.make_plan(catalog, options.switch_cost, work_per_round, options.effort)
   found = find_gaps_left(catalog, chosen.order)
   text = report.describe(catalog, chosen, found, options.pages_per_week)

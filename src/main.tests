@@ -1033,3 +1033,37 @@ test "a ticked circle teaches nothing" with scenarios {
       .ends_with("Out of reach\n  b: its explanation goes in a circle\n    B: 1 assumes a\n")
   })
 }
+
+test "the step that breaks a ticked circle is credited with what only the circle teaches"
+    with scenarios {
+  input = catalog_text("goals: a, g", ["A 1 b>a read", "B 1 a>b read", "C 2 a>g"])
+  by_book = """
+    Week 1 (11 pages)
+      1. C: 3 (9 pages)
+           a: a goal, and needed by step 2
+      2. C: 2 (2 pages)
+           g: a goal
+
+    """
+  by_look_up = """
+    Goals to reach: a, g
+    Already read: 2 sections (2 pages)
+    To look up: b
+    Reading: 1 section and 1 look-up in 1 week
+    Cost: 7 (7 pages, and no change of notation)
+    No list costs less.
+
+    Week 1 (7 pages)
+      1. Look up: b (5 pages)
+           a: a goal, and needed by step 2
+      2. C: 2 (2 pages)
+           g: a goal
+
+    """
+  with_tool(() => {
+    way_in = "section: 3\npages: 9\nteaches: b\n" + each("", "look up 1: a", "look up 1: b")
+    result = run_command("-", input: input + way_in)
+    expect result.exit_code == 0 and result.stdout.ends_with(by_book)
+    expect run_command("-", input: input + "look up 5: b") == CommandResult { stdout: by_look_up }
+  })
+}

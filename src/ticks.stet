@@ -6,8 +6,8 @@ import bitset { BitSet }
 import graph
 import ./catalog { Catalog, IdeaId, Section, SectionId }
 import ./gaps { reachable_ideas }
-import ./look_ups { allow_untaught }
-import ./study { has_all }
+import ./look_ups { allow_untaught, book_sections }
+import ./study { has_all, study }
 
 // Adds what the ticked sections have taught her to what she knows.
 pub fn count_ticks(take catalog: Catalog) -> Catalog uses nothing {
@@ -30,6 +30,47 @@ pub fn count_ticks(take catalog: Catalog) -> Catalog uses nothing {
         catalog.known.push(idea)
       }
     }
+  }
+}
+
+// She can't be sent back to a ticked section that's waiting, so a step that breaks its circle is
+// credited with the ideas that would be out of reach otherwise. Look-ups are a last resort here
+// too.
+pub fn credit_ways_in(take catalog: Catalog) -> Catalog uses nothing {
+  var reached = BitSet.of(catalog.known)
+  waiting = uncounted_ticks(catalog, reached)
+  if waiting.is_empty() { return catalog }
+  awaited = awaited_ideas(catalog)
+  everything = List.filled_by(catalog.sections.size, id => Size(id))
+  for offered in [book_sections(catalog), everything] {
+    loop {
+      reading = study(catalog, offered)
+      if reached.has_all(reading.learned) { break }
+      for id in waiting {
+        if not has_all(reading.learned, awaited[id]) { continue }
+        ways_in = awaited[id].filter(idea => not reached.has(idea))
+        if ways_in.is_empty() { continue }
+        credit(
+          edit catalog,
+          reading.order,
+          ways_in,
+          new_ideas(catalog.sections[id], reading.learned),
+        )
+      }
+
+      reached = reading.learned
+    }
+  }
+
+  catalog
+}
+
+// Each of the steps that teaches one of `ways_in` now teaches the ideas too.
+fn credit(edit catalog: Catalog, steps: [SectionId], ways_in: [IdeaId], ideas: [IdeaId]) {
+  for id in steps {
+    edit step = catalog.sections[id]
+    if not step.teaches.any(idea => ways_in.has(idea)) { continue }
+    for idea in ideas { step.teaches.push_unique(idea) }
   }
 }
 

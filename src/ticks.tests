@@ -40,3 +40,22 @@ test "a tick that's only next to a circle counts" {
   expect known_after("goals: a", circle + ["C 1 a>c read"]) == ["c"]
   expect known_after("goals: a", circle + ["C 1 skipped>b read"]) == ["a", "b"]
 }
+
+fn taught_after(header: Str, rows: [Str]) -> List<Text> {
+  catalog = credit_ways_in(count_ticks(catalog_of(header, rows)))
+  catalog.sections
+    .filter(section => not section.is_ticked)
+    .map(section => section.teaches.map(idea => catalog.ideas[idea]).join(","))
+}
+
+test "a way into a ticked circle is credited with just the ideas that have no other" {
+  circle: List<Str> = ["A 1 c>a,x read", "A 1 a>b read", "A 1 b,skipped>c read"]
+  expect taught_after("goals: a", circle + ["B 1 >a", "B 1 >x", "B 1 gap>a"]) == ["a,b,c", "x", "a"]
+}
+
+test "a ticked section waits for all that it assumes of its circle" {
+  circle: List<Str> = ["A 1 b,c>a read", "A 1 a>b,c read"]
+  expect taught_after("goals: a", circle + ["B 1 >b"]) == ["b"]
+  expect taught_after("goals: a", circle + ["B 1 >b", "B 1 >c"]) == ["b,a", "c,a"]
+  expect taught_after("goals: a\nlook up 1: c", circle + ["B 1 >b"]) == ["b", "c,a"]
+}
