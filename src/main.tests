@@ -7,6 +7,7 @@ import ./model { cost_of, ideas_from, small_shelf }
 import ./printout { Printout, file_for, ideas_in_file, printed_order, with_own_books }
 import ./samples { catalog_text }
 import ./shortfall { Shortfall }
+import ./ticked { circular_assumptions, copied_by_hand, waiting_ticks, with_ticks }
 import ./wide_model { least_cost, unreachable_ideas, wide_shelf }
 
 const one_section = "goals: a\nbook: B\nsection: 1\npages: 5\nteaches: a\n"
@@ -1065,5 +1066,92 @@ test "the step that breaks a ticked circle is credited with what only the circle
     result = run_command("-", input: input + way_in)
     expect result.exit_code == 0 and result.stdout.ends_with(by_book)
     expect run_command("-", input: input + "look up 5: b") == CommandResult { stdout: by_look_up }
+  })
+}
+
+// Returns which kind of shelf it was.
+fn check_ticks(take books: Catalog, seed: u32, option: Pages?) -> Str {
+  var shortfall = Shortfall(with_own_books(books), seed)
+  shelf = with_ticks(if seed % 2 == 0 { shortfall.books } else { shortfall.catalog() }, seed)
+  command = if option is some(pages) { "- -w 100000 -l {pages}" } else { "- -w 100000" }
+  input = file_for(shelf)
+  result = run_command(command, input: input)
+
+  // She's never sent to a ticked section, loses no goal by one, and gets the same warnings.
+  unticked = input.replace("read: yes", "read: no")
+  before = run_command(command, input: unticked)
+  expect printed_order(shelf, result.stdout).all(id => not shelf.sections[id].is_ticked)
+  expect missed_goals(before.stdout).has_all(missed_goals(result.stdout))
+  expect result.exit_code <= before.exit_code <= 1 and result.stderr == before.stderr
+
+  copied = copied_by_hand(shelf)
+  known = copied.known.map(idea => shelf.ideas[idea])
+  by_hand = run_command(command, input: unticked + "known: {known.join(", ")}")
+  var lines = by_hand.stdout.lines().map(line => "{line}\n")
+  ticked = shelf.sections.filter(section => section.is_ticked)
+  pages = ticked.sum(section => Int(section.pages))
+  goal_lines = lines.count(line => line.starts_with("Goals "))
+  if not ticked.is_empty() {
+    lines.insert(
+      goal_lines,
+      "Already read: {ticked.size.with_noun("section")} ({pages.with_noun("page")})\n",
+    )
+  }
+
+  expect line_of(result.stdout, "Goals already known")
+    == line_of(by_hand.stdout, "Goals already known")
+  expect line_of(result.stdout, "Already read") == line_of(lines.join(""), "Already read")
+
+  // The two are the same, unless something leads into a circle that a tick is waiting on.
+  shortfall.books = copied
+  shortfall.allowed = []
+  if option is not none { shortfall.allow_untaught(1) }
+  reachable = ideas_from(copied, shortfall.catalog().sections)
+  waiting = waiting_ticks(copied)
+  if waiting.any(section => reachable.has_all(Set.of(circular_assumptions(copied, section)))) {
+    return "way in"
+  }
+
+  expect result == CommandResult { ..by_hand, stdout: lines.join("") }
+  if waiting.is_empty() { "no circle" } else { "closed circle" }
+}
+
+// What follows the label, or nothing if no line has it.
+fn line_of(printed: Str, label: Str) -> Text {
+  printed.lines().filter_map(line => line.strip_prefix("{label}: ")).join("")
+}
+
+fn missed_goals(printed: Str) -> Set<Text> {
+  var goals = Set<Text>()
+  for name in line_of(printed, "Goals out of reach").split(',') {
+    if not name.is_empty() { goals.add(name.trim()) }
+  }
+
+  goals
+}
+
+test "ticking is like copying the ideas to a known: line, circles aside" (seed: u32, option: Pages?)
+    with scenarios {
+  set_time_limit(120s)
+  with_tool(() => { _ = check_ticks(small_shelf(seed), seed, option) })
+}
+
+test "the same is true of 400 shelves, half of which are thick with circles" with scenarios {
+  set_time_limit(120s)
+  with_tool(() => {
+    var kinds = Map<Text, Int>(), rng = random.new(1)
+    for seed in 0..400 {
+      var books = if seed % 10 < 2 { wide_shelf(u32(seed)) } else { small_shelf(u32(seed)) }
+      ideas = List.filled_by(books.ideas.size, idea => Size(idea))
+      for edit section in books.sections {
+        if seed % 4 < 2 and rng.chance(0.8) {
+          section.assumes = rng.sample(ideas, rng.between(1, 2))
+        }
+      }
+
+      kinds.increment(check_ticks(books, u32(seed), Pages.of(seed % 3 * 4)))
+    }
+
+    expect kinds.size == 3 and kinds.all((_, count) => count >= 15)
   })
 }

@@ -20,6 +20,7 @@ pub fn file_for(shelf: Catalog) -> Text {
     text.add("book: {section.book}\nnotation: {notation_of(shelf, section)}\n")
     text.add("section: {section.title}\npages: {section.pages}\n")
     text.add("assumes: {names(shelf, section.assumes)}\nteaches: {names(shelf, section.teaches)}\n")
+    if section.is_ticked { text.add("read: yes\n") }
   }
 
   text
