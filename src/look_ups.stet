@@ -98,6 +98,7 @@ spec fn is_after(catalog: Catalog, order: [SectionId], after: Catalog) -> Bool {
       after.sections[id].assumes == section.assumes
         and after.sections[id].notation == section.notation
         and after.sections[id].pages == section.pages
+        and after.sections[id].is_ticked == section.is_ticked
         and if is_look_up(catalog, id) {
           after.sections[id].teaches.size == 0
         } else {

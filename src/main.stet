@@ -52,12 +52,14 @@ fn main() -> u8 {
 
   // The search and the report get the catalog that was read, and the options that she gave.
   claim before count_ticks(written) { parse.read_catalog returned written }
-  claim before allow_untaught(counted, length) {
-    count_ticks returned counted
-      and any cli.read<Options>(_, _, _, _, _) returned options { length == options.look_up }
+  claim before credit_ways_in(given) {
+    any allow_untaught(counted, length) returned allowed {
+      given == allowed
+        and count_ticks returned counted
+        and any cli.read<Options>(_, _, _, _, _) returned options { length == options.look_up }
+    }
   }
 
-  claim before credit_ways_in(allowed) { allow_untaught returned allowed }
   claim before plan.make_plan(catalog, switch_cost, work, rounds) {
     credit_ways_in returned catalog and any cli.read<Options>(_, _, _, _, _) returned options {
       switch_cost == options.switch_cost and work == work_per_round and rounds == options.effort
@@ -69,6 +71,15 @@ fn main() -> u8 {
       and any cli.read<Options>(_, _, _, _, _) returned options {
         weekly_pages == options.pages_per_week
       }
+  }
+
+  // The list that's printed has no section that the file ticks.
+  claim before report.describe(_, chosen, _, _) {
+    any parse.read_catalog(_) returned written {
+      every id in chosen.order {
+        id >= written.sections.size or not written.sections[id].is_ticked
+      }
+    }
   }
 
   // Unless it exits with an error, it has printed that report and nothing else.

@@ -11,8 +11,26 @@ import ./study { has_all, study }
 
 // Adds what the ticked sections have taught her to what she knows.
 pub fn count_ticks(take catalog: Catalog) -> Catalog uses nothing {
+  claim result == Catalog { ..old catalog, known: result.known }
+  claim every idea in (old catalog).known { result.known.has(idea) }
+
+  // She gains only what a ticked section teaches, and all of that if she knows what it assumes.
+  claim every idea in result.known {
+    (old catalog).known.has(idea) or any section in result.sections {
+      section.is_ticked and section.teaches.has(idea) and not section.assumes.has(idea)
+    }
+  }
+
+  claim every section in result.sections {
+    if section.is_ticked and (every idea in section.assumes { result.known.has(idea) }) {
+      every idea in section.teaches { result.known.has(idea) }
+    }
+  }
+
   var known = BitSet.of(catalog.known)
   loop {
+    invariant every idea: IdeaId { known.has(idea) == catalog.known.has(idea) }
+
     uncounted = uncounted_ticks(catalog, known)
     if uncounted.is_empty() { return catalog }
 
@@ -37,6 +55,15 @@ pub fn count_ticks(take catalog: Catalog) -> Catalog uses nothing {
 // credited with the ideas that would be out of reach otherwise. Look-ups are a last resort here
 // too.
 pub fn credit_ways_in(take catalog: Catalog) -> Catalog uses nothing {
+  claim differs_in_teaching(old catalog, result)
+  claim if every section in (old catalog).sections {
+    if section.is_ticked {
+      every idea in section.teaches { (old catalog).known.has(idea) or section.assumes.has(idea) }
+    }
+  } {
+    result == old catalog
+  }
+
   var reached = BitSet.of(catalog.known)
   waiting = uncounted_ticks(catalog, reached)
   if waiting.is_empty() { return catalog }
@@ -65,8 +92,20 @@ pub fn credit_ways_in(take catalog: Catalog) -> Catalog uses nothing {
   catalog
 }
 
+// Sections may teach more, and nothing else has changed.
+spec fn differs_in_teaching(before: Catalog, after: Catalog) -> Bool {
+  after == Catalog { ..before, sections: after.sections }
+    and after.sections.size == before.sections.size
+    and every id, section in before.sections {
+      after.sections[id] == Section { ..section, teaches: after.sections[id].teaches }
+        and every idea in section.teaches { after.sections[id].teaches.has(idea) }
+    }
+}
+
 // Each of the steps that teaches one of `ways_in` now teaches the ideas too.
 fn credit(edit catalog: Catalog, steps: [SectionId], ways_in: [IdeaId], ideas: [IdeaId]) {
+  claim differs_in_teaching(old catalog, catalog)
+
   for id in steps {
     edit step = catalog.sections[id]
     if not step.teaches.any(idea => ways_in.has(idea)) { continue }
@@ -74,8 +113,21 @@ fn credit(edit catalog: Catalog, steps: [SectionId], ways_in: [IdeaId], ideas: [
   }
 }
 
-// The ticked sections that could still add to what she knows.
+// It's ticked, and could still add to what she knows.
+spec fn is_uncounted(section: Section, known: BitSet) -> Bool {
+  section.is_ticked
+    and any idea in section.teaches { not known.has(idea) and not section.assumes.has(idea) }
+}
+
 fn uncounted_ticks(catalog: Catalog, known: BitSet) -> List<SectionId> {
+  claim every id in result {
+    id < catalog.sections.size and is_uncounted(catalog.sections[id], known)
+  }
+
+  claim every id, section in catalog.sections {
+    if is_uncounted(section, known) { result.has(id) }
+  }
+
   var ids = List<SectionId>()
   for id, section in catalog.sections {
     if section.is_ticked and not new_ideas(section, known).is_empty() { ids.push(id) }
