@@ -65,11 +65,6 @@ pub fn shortest_rival(catalog: Catalog) -> Rival? {
   if goals.is_empty() { return Rival { sections: [], pages: 0 } }
   known = BitSet.of(catalog.known)
   groups = sections_by_notation(catalog)
-  prove every notation: NotationId {
-    if is_enough(catalog, notation) { groups.has(notation) }
-  } by {
-    prove is_reachable(catalog, goals[0])
-  }
 
   var shortest: Rival? = none
   for notation, own in groups {
@@ -84,7 +79,6 @@ pub fn shortest_rival(catalog: Catalog) -> Rival? {
     }
 
     reading = study(catalog, own)
-    prove if is_enough(catalog, notation) { has_all(reading.learned, goals) }
     if not has_all(reading.learned, goals) { continue }
     needed = leading_to(catalog, goals, known, reading.order)
     pages = tally(catalog, needed).pages

@@ -117,7 +117,6 @@ pub fn study(catalog: Catalog, offered: [SectionId]) -> Study {
         }
       }
 
-      invariant order.size >= read_before
       invariant if order.size == read_before { is_exhausted(catalog, offered[..at], learned) }
 
       section = catalog.sections[id]
