@@ -27,8 +27,8 @@
    being told. Nor does an idea on a `look up` line.
 10. I never look up an idea that I didn't allow, or that my books and the list's other look-ups make
     needless: without any one look-up, the others and all my books miss a goal that the list reaches.
-11. I'm never sent to a section that I've ticked. In the rules above, I know what those have taught
-    me, and no tick puts an idea out of reach that my books could reach without it.
+11. I'm never sent to a section that I've ticked. In the rules above, I know what those sections
+    have taught me. No tick puts a goal out of reach.
 
 ## Other rules
 - A spare section always goes, even if the rest then has to be reordered and costs more.

@@ -1,9 +1,9 @@
 # reading-path
 
 Picks and orders sections from several textbooks to reach the ideas that you need. It skips what you
-know, counts shared background once, and charges for each change of notation. It prints a weekly
-reading list that says which later step needs each section, and names the ideas that your books
-can't reach. Where they fall short, it can tell you which ideas to look up elsewhere.
+know or have read, counts shared background once, and charges for each change of notation. It prints
+a weekly reading list that says which later step needs each section, and names the ideas that your
+books can't reach. Where they fall short, it can tell you which ideas to look up elsewhere.
 
 Build it with `stet build -o reading-path`, and try it:
 
@@ -69,7 +69,32 @@ book: Seminar notes
 - Each section needs `pages:` (1 to 100,000) and `teaches:`.
 - Each book has its own notation, named after it. To share one, put `notation:` above the book's
   first section, with another book's title or a name that you give to both.
-- As you make progress, add to `known:` and run it again.
+- As you make progress, tick off what you've read and run it again.
+
+## Ticking off what you've read
+
+```text
+section: 2 Normed spaces
+  pages: 18
+  teaches: Banach spaces, bounded operators
+  read: yes
+```
+
+The `read:` line may stand anywhere in its section, once. `read: no` is the same as no line, and
+case and extra spaces don't matter. A look-up can't be ticked, so put its idea on a `known:` line.
+
+A ticked section is never on your list, and adds nothing to its cost or weeks. What it has taught
+you counts as known, even if you skipped some of what it assumes. Steps and weeks start from 1, the
+list's first notation is still free, and the warnings don't change. One line after the goals counts
+all your ticks, needed or not:
+
+    Already read: 2 sections (34 pages)
+
+Sections that explain each other in a circle still teach you nothing. Say that one teaches A and
+assumes B, and another does the reverse. Ticking one of them only counts if some other section or
+`look up` line leads into the circle. Ticking both doesn't count even then, but the list can send
+you to that way in, and credits it with the ideas that only the ticked sections teach. Once you tick
+it too, or put A or B on a `known:` line, the circle is broken.
 
 ## Looking things up
 
@@ -162,10 +187,12 @@ A list's look-ups count as known here, and their pages come on top.
 
 The proofs start from the catalog as it was read, and end at the text that's printed. What they say
 of the report covers the runs that exit with 0 or 1. A look-up counts as a section below, except in
-what's out of reach and in changes of notation.
+what's out of reach and in changes of notation. With ticks, "known" includes what they were found to
+have taught, "your books" are the unticked sections, and a step teaches what it's credited with.
 
 **Checked on every run,** by a check that's proved to accept only plans that keep these rules. If
 the search ever proposed another, the program would stop without printing it.
+- No section on the list is ticked.
 - Every section comes after all that it assumes is known or taught.
 - The list reaches every goal that your books and the allowed look-ups can reach.
 - Without any one of its sections, no order of the others reaches all those goals.
@@ -177,12 +204,15 @@ the search ever proposed another, the program would stop without printing it.
   enough by itself, once the list's look-ups are known.
 
 **Proved**
+- Ticks only add to what you know, and only ideas that a ticked section teaches and doesn't assume.
+  If you know all that it assumes, you get all that it teaches. Which other ticks count, and what a
+  step that breaks a circle is credited with, is only tested.
 - `--look-up` allows just the ideas that no section teaches and no `look up` line allows, each at
   the length that you gave. Reading those lines is only tested.
 - An idea is called out of reach exactly when no order of reading your books reaches it, once the
   list's look-ups are known. Sections that explain each other in a circle don't count. It's shown
   with every section that teaches it, and with just those of the section's assumptions that are out
-  of reach too.
+  of reach too. If a ticked section has none of those, all its assumptions are shown.
 - The exit code is 1 exactly when a goal is out of reach, even with every allowed look-up. A run
   only exits with an error of its own if the options or the file couldn't be read, or the output
   couldn't be written.
@@ -194,8 +224,8 @@ the search ever proposed another, the program would stop without printing it.
   last one stopped. A week only ends when it's full, or when the next section would have to be split
   and could be read whole in the next.
 - Standard output is those results and nothing else, in the words that src/wording.stet lays down.
-  That covers the goal lines, "To look up", the totals, the step and week numbers, the changes of
-  notation, the parts of a split section and the "needed by" lines.
+  That covers the goal lines, "Already read", "To look up", the totals, the step and week numbers,
+  the changes of notation, the parts of a split section and the "needed by" lines.
 - A warning is made for every idea that was read with several spellings. Your known ideas are all
   checked, and if some are named by no goal or book, a warning is made that lists just those. That
   the ideas to look up are checked too, how warnings are worded, and that they're printed, is only
@@ -210,6 +240,8 @@ The search can't read the clock or draw a fresh random seed, which the compiler 
   that to some 300 sections, where the search is cut short and only its bound is judged. With
   look-ups, a third tries every set of up to a dozen or so, on shelves of up to 40 sections.
 - That the search's plan passes the check, so that you get a list at all.
+- That ticking gives the same output as copying the ideas to a `known:` line, circles aside. That a
+  ticked circle teaches nothing, and that no tick puts a goal out of reach or changes a warning.
 - Where each look-up is placed and how it's named, and that the option changes nothing if none is
   needed.
 - Whether an idea that's out of reach is said to be in a circle, and that ideas and steps are listed
