@@ -185,10 +185,17 @@ A list's look-ups count as known here, and their pages come on top.
 
 ## What you can rely on
 
-The proofs start from the catalog as it was read, and end at the text that's printed. What they say
-of the report covers the runs that exit with 0 or 1. A look-up counts as a section below, except in
-what's out of reach and in changes of notation. With ticks, "known" includes what they were found to
-have taught, "your books" are the unticked sections, and a step teaches what it's credited with.
+The proofs start from your file as it was read, and end at the text that's printed. What they say of
+the report covers the runs that exit with 0 or 1. A look-up counts as a section below, except in
+what's out of reach and in changes of notation. "Known" includes what your ticks have taught you,
+and "your books" are the unticked sections.
+
+**Ticks leave one gap.** If you could have read the ticked sections in some order, knowing what each
+assumes, it's proved that you get exactly their ideas. Otherwise, the program decides which ticks
+count, and what to credit to a step that breaks a circle. That's only tested, and the rules below
+take it on trust. With a tick in a circle, it's known to go wrong: the list can have a step to
+spare, cost more than it needs to, or be wrong about what you can reach. REVIEWS.md has the cases.
+Even then, you're never sent to a ticked section.
 
 **Checked on every run,** by a check that's proved to accept only plans that keep these rules. If
 the search ever proposed another, the program would stop without printing it.
@@ -204,18 +211,17 @@ the search ever proposed another, the program would stop without printing it.
   enough by itself, once the list's look-ups are known.
 
 **Proved**
-- Ticks only add to what you know, and only ideas that a ticked section teaches and doesn't assume.
-  If you know all that it assumes, you get all that it teaches. Which other ticks count, and what a
-  step that breaks a circle is credited with, is only tested.
+- The ideas on your `known:` lines stay known. Ticks add only ideas that a ticked section teaches
+  and doesn't assume. If you know all that it assumes, you get all that it teaches.
 - `--look-up` allows just the ideas that no section teaches and no `look up` line allows, each at
   the length that you gave. Reading those lines is only tested.
 - An idea is called out of reach exactly when no order of reading your books reaches it, once the
-  list's look-ups are known. Sections that explain each other in a circle don't count. It's shown
-  with every section that teaches it, and with just those of the section's assumptions that are out
-  of reach too. If a ticked section has none of those, all its assumptions are shown.
-- The exit code is 1 exactly when a goal is out of reach, even with every allowed look-up. A run
-  only exits with an error of its own if the options or the file couldn't be read, or the output
-  couldn't be written.
+  list's look-ups are known. Unticked sections that explain each other in a circle don't reach it.
+- Such an idea is shown with every section that teaches it, and with just those of the section's
+  assumptions that are out of reach too. If a ticked section has none, all that it assumes is shown.
+- The exit code is 1 exactly when a goal is out of reach, even with every allowed look-up. Unless it
+  crashes or fails the check above, a run only exits with an error if the options or the file were
+  refused or couldn't be read, or the output couldn't be written.
 - Every section on a list that passes the check names a goal or a later step that needs it. It lists
   just the ideas that you first meet there and that are goals or are assumed, each with exactly the
   steps that assume it.
@@ -241,7 +247,8 @@ The search can't read the clock or draw a fresh random seed, which the compiler 
   look-ups, a third tries every set of up to a dozen or so, on shelves of up to 40 sections.
 - That the search's plan passes the check, so that you get a list at all.
 - That ticking gives the same output as copying the ideas to a `known:` line, circles aside. That a
-  ticked circle teaches nothing, and that no tick puts a goal out of reach or changes a warning.
+  ticked circle teaches nothing. That a file with ticks gets the same warnings as it would with
+  none, and reaches every goal that it would. One more tick can still lose a goal, in a circle.
 - Where each look-up is placed and how it's named, and that the option changes nothing if none is
   needed.
 - Whether an idea that's out of reach is said to be in a circle, and that ideas and steps are listed
