@@ -1,13 +1,17 @@
 import random
 import tasks
-import ./catalog { Section }
+import ./catalog { Pages, Section }
 import ./gaps { find_gaps }
 import ./look_ups { allow_untaught }
 import ./model { cost_of, pages_rested_on, small_shelf, solve }
+import ./parse
+import ./printout { file_for, with_own_books }
 import ./purposes { find_purposes }
 import ./report { describe }
 import ./samples { catalog_of, shelf_of_any_shape }
 import ./shortfall { Shortfall }
+import ./ticked { with_ticks }
+import ./ticks { count_ticks }
 import ./wide_model { joined, least_cost, least_cost_of_joined, wide_shelf }
 
 fn planned(header: Str, rows: [Str], switch_cost: SwitchCost) -> (List<SectionId>, Int) {
@@ -247,5 +251,40 @@ test "more effort never gives a dearer list, even if it leads to other look-ups"
     costs =
       [Size(1), 2, 3].map(effort => make_plan(catalog, 50, 10 + seed % 4 * 1_000, effort).cost)
     expect costs.reversed().is_sorted()
+  }
+}
+
+// The names of the steps, the cost and the floor.
+fn plan_for_file(text: Str, option: Pages?, work: Int) -> (List<Text>, Int, Int) {
+  catalog = allow_untaught(count_ticks(parse.read_catalog(text)), option)
+  plan = make_plan(catalog, 10, work)
+  steps = plan.order.map(id => "{catalog.sections[id].book}: {catalog.sections[id].title}")
+  (steps, plan.cost, plan.floor)
+}
+
+// Puts a few lines anywhere in the file. Some of their ideas are on lines of both kinds.
+fn with_strays(text: Str, edit rng: random.Rng) -> Text {
+  var lines = text.lines().map(line => "{line}")
+  for _ in 0..rng.between(1, 4) {
+    names = List.filled_by(1 << rng.below(10), at => "stray {at}").join(", ")
+    keyword = if rng.chance(0.5) { "known" } else { "look up 5" }
+    lines.insert(rng.below(lines.size + 1), "{keyword}: {names}")
+  }
+
+  lines.join("\n")
+}
+
+test "ideas that no goal or book names change nothing, wherever the search stops" {
+  set_time_limit(120s)
+  var rng = random.new(1)
+  for seed in 0..u32(200) {
+    books = with_own_books(if seed % 4 == 0 { shelf_of_any_shape(seed) } else { wide_shelf(seed) })
+    var shelf = if rng.chance(0.5) { Shortfall(books, seed).catalog() } else { books }
+    if rng.chance(0.3) { shelf = with_ticks(shelf, seed) }
+    text = file_for(shelf)
+    option = Pages.of(rng.below(2))
+    work = rng.below(2_000 * shelf.sections.size)
+    expect plan_for_file(with_strays(text, edit rng), option, work)
+      == plan_for_file(text, option, work)
   }
 }
