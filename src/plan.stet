@@ -9,6 +9,7 @@ import ./one_notation { rivals, shortest_rival }
 import ./route { is_route, passes_check }
 import ./search { Outcome, Search }
 import ./shortlist { route_in_few_notations }
+import ./strays { without_strays }
 import ./task { Route, Task }
 
 // No list that keeps the rules costs less than `floor`.
@@ -47,6 +48,22 @@ pub fn make_plan(catalog: Catalog, switch_cost: SwitchCost, work: Int, rounds: S
     )
   }
 
+  // Work is charged by the size of the catalog, so stray ideas would change where a search stops.
+  excerpt = without_strays(catalog)
+  var outcome = find_route(excerpt.catalog, switch_cost, work, rounds)
+  for edit id in outcome.best.order { id = excerpt.sources[id] }
+
+  plan = checked_plan(catalog, switch_cost, outcome)
+    else panic("the search only proposes routes, at their true cost")
+  if shortest_rival(after_look_ups(catalog, plan.order)) is some(shortest)
+      and plan.cost - look_up_pages(catalog, plan.order) > shortest.pages {
+    panic("the search keeps the cheapest route that it's offered")
+  }
+
+  plan
+}
+
+fn find_route(catalog: Catalog, switch_cost: SwitchCost, work: Int, rounds: Size) -> Outcome {
   task = Task(catalog, switch_cost)
   var first_budget = Budget(work), rng = random.new(1)
   var search = Search(task, first_route(task, edit first_budget), width)
@@ -77,14 +94,7 @@ pub fn make_plan(catalog: Catalog, switch_cost: SwitchCost, work: Int, rounds: S
     for look_ups in look_up_sets[1..] { offer_rival(task, look_ups, edit search, edit budget) }
   }
 
-  plan = checked_plan(catalog, switch_cost, search.outcome())
-    else panic("the search only proposes routes, at their true cost")
-  if shortest_rival(after_look_ups(catalog, plan.order)) is some(shortest)
-      and plan.cost - look_up_pages(catalog, plan.order) > shortest.pages {
-    panic("the search keeps the cheapest route that it's offered")
-  }
-
-  plan
+  search.outcome()
 }
 
 fn look_up_set(task: Task, route: Route) -> List<SectionId> {

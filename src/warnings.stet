@@ -1,7 +1,6 @@
 // Tells the student where her names may not have been read as she meant them.
-import bitset { BitSet }
 import ./catalog { Catalog, IdeaId, Spelling }
-import ./study { add_all }
+import ./strays { named_ideas }
 
 // Each warning is one line.
 pub fn find_warnings(catalog: Catalog) -> List<Text> uses nothing {
@@ -46,13 +45,7 @@ fn unmatched_ideas(catalog: Catalog, ideas: [IdeaId]) -> List<IdeaId> {
       })
   }
 
-  var named = BitSet.of(catalog.goals)
-  for section in catalog.sections {
-    if section.is_look_up() { continue }
-    add_all(edit named, section.assumes)
-    add_all(edit named, section.teaches)
-  }
-
+  named = named_ideas(catalog)
   ideas.filter(idea => not named.has(idea))
 }
 

@@ -21,3 +21,6 @@ plain = list_for(text)
 assert "cheapest list found" in plain
 for keyword in ["known", "look up 5"]:
     assert list_for(f"{text}\n{keyword}: {strays(100)}") == plain, keyword
+
+# Nor do they slow the search, however many there are.
+assert list_for(f"look up 5: {strays(200_000)}\nknown: {strays(100_000)}\n{text}") == plain

@@ -1,0 +1,57 @@
+// A stray idea is one that no goal, and no section of a book, names. It's only on known: or look up
+// lines, so it can't help the student or stand in her way.
+import bitset { BitSet }
+import ./catalog { Catalog, IdeaId, Section, SectionId }
+import ./study { add_all, has_all }
+
+// All the ideas but the stray ones.
+pub fn named_ideas(catalog: Catalog) -> BitSet {
+  claim every idea: IdeaId {
+    result.has(idea)
+      == (catalog.goals.has(idea) or any section in catalog.sections {
+        section.notation is not none and (section.assumes.has(idea) or section.teaches.has(idea))
+      })
+  }
+
+  var named = BitSet.of(catalog.goals)
+  for section in catalog.sections {
+    if section.is_look_up() { continue }
+    add_all(edit named, section.assumes)
+    add_all(edit named, section.teaches)
+  }
+
+  named
+}
+
+// A catalog that's been numbered afresh, and the number that each of its sections had before.
+pub data Excerpt { catalog: Catalog, sources: List<SectionId> }
+
+// The catalog as if the file had no stray ideas, and so no look-ups for them.
+pub fn without_strays(catalog: Catalog) -> Excerpt {
+  named = named_ideas(catalog)
+  var numbers = List.filled(catalog.ideas.size, IdeaId(0)), ideas = List<Text>()
+  for idea in named.iter() {
+    numbers[idea] = ideas.size
+    ideas.push(catalog.ideas[idea])
+  }
+
+  var sections = List<Section>(), sources = List<SectionId>()
+  for id, section in catalog.sections {
+    if not has_all(named, section.teaches) { continue }
+    sources.push(id)
+    sections.push(Section {
+      ..section,
+      assumes: renumber(section.assumes, numbers),
+      teaches: renumber(section.teaches, numbers),
+    })
+  }
+
+  known = renumber(catalog.known.filter(idea => named.has(idea)), numbers)
+  goals = renumber(catalog.goals, numbers)
+  Excerpt {
+    catalog: Catalog { ideas, notations: catalog.notations, sections, known, goals },
+    sources,
+  }
+}
+
+fn renumber(ideas: [IdeaId], numbers: [IdeaId]) -> List<IdeaId> { ideas.map(idea => numbers[idea]) }
