@@ -4,10 +4,12 @@ import server/scenarios { CommandResult, run_command }
 import ./catalog { Catalog, Section }
 import ./misspelled { Misspelled }
 import ./model { cost_of, ideas_from, small_shelf }
-import ./printout { Printout, file_for, ideas_in_file, printed_order, with_own_books }
+import ./printout {
+  Printout, file_for, ideas_in_file, printed_order, tick_line, waiting_lines, with_own_books,
+}
 import ./samples { catalog_text }
 import ./shortfall { Shortfall }
-import ./ticked { circular_assumptions, copied_by_hand, waiting_ticks, with_ticks }
+import ./ticked { counted, is_waited_for, waiting_ticks, with_ticked_circles, with_ticks }
 import ./wide_model { least_cost, unreachable_ideas, wide_shelf }
 
 const one_section = "goals: a\nbook: B\nsection: 1\npages: 5\nteaches: a\n"
@@ -139,11 +141,19 @@ fn check_printout(take catalog: Catalog, weekly_pages: Int, switch_cost: Int) ->
   shelf = with_own_books(catalog)
   result = run_command("- -w {weekly_pages} -s {switch_cost}", input: file_for(shelf))
   order = printed_order(shelf, result.stdout)
-  unreachable = unreachable_ideas(shelf)
-  expected = Printout { shelf, order, unreachable, weekly_pages, switch_cost }
+  unreachable = unreachable_ideas(counted(shelf))
+  expected = Printout {
+    shelf,
+    counted: counted(shelf),
+    order,
+    unreachable,
+    weekly_pages,
+    switch_cost,
+  }
+
   exit_code: u8 = if shelf.goals.any(goal => unreachable.has(goal)) { 1 } else { 0 }
   expect result == CommandResult { exit_code, stdout: expected.text(), stderr: expected.warnings() }
-  expect cost_of(shelf, order, switch_cost) == least_cost(shelf, switch_cost)
+  expect cost_of(shelf, order, switch_cost) == least_cost(counted(shelf), switch_cost)
   result.stdout
 }
 
@@ -772,11 +782,21 @@ fn check_look_ups(
   result = run_command(command, input: input)
   shelf = shortfall.catalog()
   order = printed_order(shelf, result.stdout)
+  shortfall.books = counted(shortfall.books)
   _ = shortfall.check(order, shortfall.least_cost(switch_cost), switch_cost)
 
   reached = ideas_from(shortfall.knowing(shortfall.look_ups_in(order)), shortfall.books.sections)
   unreachable = shortfall.file_order.filter(idea => not reached.has(idea))
-  expected = Printout { shelf, look_up_lines, order, unreachable, weekly_pages, switch_cost }
+  expected = Printout {
+    shelf,
+    counted: counted(shelf),
+    look_up_lines,
+    order,
+    unreachable,
+    weekly_pages,
+    switch_cost,
+  }
+
   exit_code: u8 = if shelf.goals.any(goal => unreachable.has(goal)) { 1 } else { 0 }
   expect result == CommandResult { exit_code, stdout: expected.text(), stderr: expected.warnings() }
   result.stdout + result.stderr
@@ -1329,43 +1349,33 @@ fn check_ticks(take books: Catalog, seed: u32, option: Pages?) -> Str {
   input = file_for(shelf)
   result = run_command(command, input: input)
 
-  // She's never sent to a ticked section, loses no goal by one, and gets the same warnings.
+  // She's never sent to a ticked section, loses no goal by one, and keeps her other warnings.
   unticked = input.replace("read: yes", "read: no")
   before = run_command(command, input: unticked)
   expect printed_order(shelf, result.stdout).all(id => not shelf.sections[id].is_ticked)
   expect missed_goals(before.stdout).has_all(missed_goals(result.stdout))
-  expect result.exit_code <= before.exit_code <= 1 and result.stderr == before.stderr
+  expect result.exit_code <= before.exit_code <= 1
 
-  copied = copied_by_hand(shelf)
+  copied = counted(shelf)
+  expect result.stderr == before.stderr + waiting_lines(copied)
   known = copied.known.map(idea => shelf.ideas[idea])
   by_hand = run_command(command, input: unticked + "known: {known.join(", ")}")
   var lines = by_hand.stdout.lines().map(line => "{line}\n")
-  ticked = shelf.sections.filter(section => section.is_ticked)
-  pages = ticked.sum(section => Int(section.pages))
-  goal_lines = lines.count(line => line.starts_with("Goals "))
-  if not ticked.is_empty() {
-    lines.insert(
-      goal_lines,
-      "Already read: {ticked.size.with_noun("section")} ({pages.with_noun("page")})\n",
-    )
-  }
-
+  lines.insert(lines.count(line => line.starts_with("Goals ")), tick_line(shelf))
   expect line_of(result.stdout, "Goals already known")
     == line_of(by_hand.stdout, "Goals already known")
   expect line_of(result.stdout, "Already read") == line_of(lines.join(""), "Already read")
 
-  // The two are the same, unless something leads into a circle that a tick is waiting on.
-  shortfall.books = copied
+  // The two are the same, unless she can reach an idea that a tick waits for.
+  shortfall.books = shelf
   shortfall.allowed = []
   if option is not none { shortfall.allow_untaught(1) }
-  reachable = ideas_from(copied, shortfall.catalog().sections)
-  waiting = waiting_ticks(copied)
-  if waiting.any(section => reachable.has_all(Set.of(circular_assumptions(copied, section)))) {
-    return "way in"
-  }
+  reachable = ideas_from(copied, counted(shortfall.catalog()).sections)
+  if reachable.any(idea => is_waited_for(copied, idea)) { return "way in" }
 
-  expect result == CommandResult { ..by_hand, stdout: lines.join("") }
-  if waiting.is_empty() { "no circle" } else { "closed circle" }
+  stderr = by_hand.stderr + waiting_lines(copied)
+  expect result == CommandResult { ..by_hand, stdout: lines.join(""), stderr }
+  if waiting_ticks(copied).is_empty() { "no circle" } else { "closed circle" }
 }
 
 // What follows the label, or nothing if no line has it.
@@ -1373,9 +1383,11 @@ fn line_of(printed: Str, label: Str) -> Text {
   printed.lines().filter_map(line => line.strip_prefix("{label}: ")).join("")
 }
 
-fn missed_goals(printed: Str) -> Set<Text> {
+fn missed_goals(printed: Str) -> Set<Text> { goals_on(printed, "Goals out of reach") }
+
+fn goals_on(printed: Str, label: Str) -> Set<Text> {
   var goals = Set<Text>()
-  for name in line_of(printed, "Goals out of reach").split(',') {
+  for name in line_of(printed, label).split(',') {
     if not name.is_empty() { goals.add(name.trim()) }
   }
 
@@ -1405,5 +1417,83 @@ test "the same is true of 400 shelves, half of which are thick with circles" wit
     }
 
     expect kinds.size == 3 and kinds.all((_, count) => count >= 15)
+  })
+}
+
+test "with ticks in circles, the whole output is the model's" (
+  seed: u32,
+  weekly_pages: FewPages,
+  switch_cost: Charge,
+) with scenarios {
+  set_time_limit(120s)
+  with_tool(() => {
+    books = with_ticked_circles(small_shelf(seed), seed)
+    _ = check_printout(books, weekly_pages, switch_cost)
+    _ = check_look_ups(books, seed, Pages.of(seed % 2 * 4), weekly_pages, switch_cost)
+  })
+}
+
+test "the same is true of 400 shelves, which have every kind of waiting tick between them"
+    with scenarios {
+  set_time_limit(120s)
+  with_tool(() => {
+    var printed = ""
+    for seed in 0..400 {
+      shelf = if seed % 5 == 0 { wide_shelf(u32(seed)) } else { small_shelf(u32(seed)) }
+      books = with_ticked_circles(shelf, u32(seed))
+      printed.add(check_printout(books, 1 + seed % 25, seed % 7))
+      printed.add(check_look_ups(books, u32(seed), Pages.of(seed % 3 * 4), 1 + seed % 25, seed % 7))
+    }
+
+    for purpose in [":", "a goal, and", "step 2, and"] {
+      expect printed.count("{purpose} needed by a ticked section") >= 5
+    }
+  })
+}
+
+// This and the next test take nothing from the model of ticks.
+test "once she has ticked her list and knows its look-ups, she knows the goals that it promised"
+    with scenarios {
+  set_time_limit(120s)
+  with_tool(() => {
+    for seed in 0..u32(300) {
+      books = with_own_books(with_ticked_circles(small_shelf(seed), seed))
+      var shelf = if seed % 2 == 0 { books } else { Shortfall(books, seed).catalog() }
+      first = run_command("-", input: file_for(shelf)).stdout
+      for id in printed_order(shelf, first) {
+        edit step = shelf.sections[id]
+        step.is_ticked = step.notation is not none
+      }
+
+      last =
+        run_command("-", input: file_for(shelf) + "known: {line_of(first, "To look up")}").stdout
+      promised = goals_on(first, "Goals to reach").union(goals_on(first, "Goals already known"))
+      expect goals_on(last, "Goals already known").has_all(promised)
+    }
+  })
+}
+
+test "one more tick never puts a goal out of reach, and never waits unless she's told"
+    with scenarios {
+  set_time_limit(120s)
+  with_tool(() => {
+    for seed in 0..u32(100) {
+      var shelf = with_own_books(with_ticked_circles(small_shelf(seed), seed))
+      shelf.goals = List.filled_by(shelf.ideas.size, idea => Size(idea))
+      var missed = missed_goals(run_command("-", input: file_for(shelf)).stdout)
+      for id in 0..shelf.sections.size {
+        if shelf.sections[id].is_ticked { continue }
+        shelf.sections[id].is_ticked = true
+        result = run_command("-", input: file_for(shelf))
+        expect missed.has_all(missed_goals(result.stdout))
+        missed = missed_goals(result.stdout)
+
+        known = goals_on(result.stdout, "Goals already known")
+        tick = shelf.sections[id]
+        expect result.stderr.contains("{tick.book}: {tick.title} waits for") == tick.teaches.any(
+          idea => not known.has(shelf.ideas[idea]) and not tick.assumes.has(idea)
+        )
+      }
+    }
   })
 }

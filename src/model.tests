@@ -1,5 +1,5 @@
 // A slow, plain version of the spec, and small shelves of books to try it on. It calls nothing of
-// the program's.
+// the program's. Here and in the other models, a shelf with ticks has to be `counted` first.
 import random
 import ./catalog { Catalog, Pages, Section }
 
@@ -35,7 +35,16 @@ pub fn small_shelf(seed: u32) -> Catalog {
 }
 
 pub fn knows(catalog: Catalog, read: [Size], idea: Size) -> Bool {
-  catalog.known.has(idea) or read.any(id => catalog.sections[id].teaches.has(idea))
+  var known = Set.of(catalog.known + read.flat_map(id => catalog.sections[id].teaches))
+  while catalog.sections.first_where(section => {
+    section.is_ticked
+      and section.assumes.all(assumed => known.has(assumed))
+      and not section.teaches.all(taught => known.has(taught))
+  }) is some(tick) {
+    known.extend(tick.teaches)
+  }
+
+  known.has(idea)
 }
 
 pub fn cost_of(catalog: Catalog, order: [Size], switch_cost: Int) -> Int {
@@ -92,9 +101,9 @@ pub fn Answers.least_cost(self, catalog: Catalog, switch_cost: Int) -> Int {
 }
 
 // The pages of the notation's sections that the goals rest on, or none if it misses a goal that the
-// whole shelf reaches.
+// whole shelf reaches. The way back goes through ticks in any notation, at no cost.
 pub fn pages_rested_on(catalog: Catalog, notation: Size) -> Int? {
-  own = catalog.sections.filter(section => section.notation == notation)
+  own = catalog.sections.filter(section => section.notation == notation or section.is_ticked)
   reachable = ideas_from(catalog, catalog.sections)
   goals = catalog.goals.filter(goal => reachable.has(goal))
   if not ideas_from(catalog, own).has_all(Set.of(goals)) { return none }
@@ -106,7 +115,10 @@ pub fn pages_rested_on(catalog: Catalog, notation: Size) -> Int? {
       section.teaches.any(idea => wanted.has(idea) and not catalog.known.has(idea))
     })
 
-    if more.size == rested_on.size { return rested_on.sum(section => Int(section.pages)) }
+    if more.size == rested_on.size {
+      return rested_on.filter(section => not section.is_ticked).sum(section => Int(section.pages))
+    }
+
     rested_on = more
   }
 }

@@ -2,6 +2,7 @@
 // nothing of the program's, and takes only the order of the sections from what was printed.
 import ./catalog { Catalog, Section }
 import ./model { cost_of, knows }
+import ./ticked { is_waited_for, waiting_ticks }
 
 // Gives each section a book of its own, so that a file can have them in the same order.
 pub fn with_own_books(take shelf: Catalog) -> Catalog {
@@ -53,6 +54,7 @@ pub fn printed_order(shelf: Catalog, printed: Str) -> List<Size> {
 
 pub data Printout {
   shelf: Catalog,                  // with every look-up that's allowed, after the books
+  counted: Catalog,                // the same, with its ticks counted
   look_up_lines: List<Size> = [],  // the idea on each of the file's last lines
   order: List<Size>,
   unreachable: List<Size>,  // once the list's look-ups are known
@@ -62,7 +64,7 @@ pub data Printout {
 
 pub fn Printout.text(self) -> Text {
   weeks = @weeks()
-  var text = @goal_lines()
+  var text = @goal_lines() + tick_line(@shelf)
   if not @looked_up().is_empty() { text.add("To look up: {names(@shelf, @looked_up())}\n") }
   if not weeks.is_empty() { text.add(@totals(weeks.size)) }
   for at, week in weeks {
@@ -82,7 +84,23 @@ pub fn Printout.text(self) -> Text {
 
 // Each idea has one spelling, and the known ones are on the second line of the file.
 pub fn Printout.warnings(self) -> Text {
-  @unmatched("known", @shelf.known) + @unmatched("to look up", @look_up_lines)
+  @unmatched("known", @shelf.known)
+    + @unmatched("to look up", @look_up_lines)
+    + waiting_lines(@counted)
+}
+
+pub fn tick_line(shelf: Catalog) -> Text {
+  ticked = shelf.sections.filter(section => section.is_ticked)
+  if ticked.is_empty() { return "" }
+  pages = ticked.sum(section => Int(section.pages))
+  "Already read: {ticked.size.with_noun("section")} ({pages.with_noun("page")})\n"
+}
+
+pub fn waiting_lines(counted: Catalog) -> Text {
+  waiting_ticks(counted)
+    .map(tick => "{cited(tick)} waits for {names(counted, tick.assumes)}")
+    .map(wait => "reading-path: warning: ticked, but in a circle: {wait}\n")
+    .join("")
 }
 
 fn Printout.unmatched(self, kind: Str, ideas: [Size]) -> Text {
@@ -92,7 +110,7 @@ fn Printout.unmatched(self, kind: Str, ideas: [Size]) -> Text {
     .filter(idea => ideas.has(idea) and not named.has(idea))
     .map(idea => {
       line = if not @shelf.known.has(idea) and @look_up_lines.find(idea) is some(at) {
-        3 + 6 * books.size + at
+        3 + 6 * books.size + books.count(section => section.is_ticked) + at
       } else {
         2
       }
@@ -122,8 +140,8 @@ fn Printout.looked_up(self) -> List<Size> {
 fn Printout.goal_lines(self) -> Text {
   var text = ""
   for (label, goals) in [
-    ("to reach", @shelf.goals.filter(goal => not (@shelf.known + @unreachable).has(goal))),
-    ("already known", @shelf.goals.filter(goal => @shelf.known.has(goal))),
+    ("to reach", @shelf.goals.filter(goal => not (@counted.known + @unreachable).has(goal))),
+    ("already known", @shelf.goals.filter(goal => @counted.known.has(goal))),
     ("out of reach", @shelf.goals.filter(goal => @unreachable.has(goal))),
   ] {
     if not goals.is_empty() { text.add("Goals {label}: {names(@shelf, goals)}\n") }
@@ -204,7 +222,7 @@ fn Printout.step_lines(self, step: Int, first_page: Int, last_page: Int) -> Text
 
   text.add(line)
   for idea in section.teaches {
-    if knows(@shelf, @order[..step], idea) { continue }
+    if knows(@counted, @order[..step], idea) { continue }
     reason = @reason_to_learn(idea, step) else continue
     text.add("{" ".repeat(margin + 2)}{@shelf.ideas[idea]}: {reason}\n")
   }
@@ -218,14 +236,16 @@ fn Printout.reason_to_learn(self, idea: Size, step: Int) -> Text? {
     if @shelf.sections[@order[later]].assumes.has(idea) { numbers.push("{later + 1}") }
   }
 
-  is_goal = @shelf.goals.has(idea)
-  need = match numbers {
-    [] => return if is_goal { "a goal" } else { none }
-    [number] => "needed by step {number}"
-    else => "needed by steps {numbers.join(", ")}"
+  var reasons = List<Text>()
+  if @shelf.goals.has(idea) { reasons.push("a goal") }
+  match numbers {
+    [] => {}
+    [number] => reasons.push("needed by step {number}")
+    else => reasons.push("needed by steps {numbers.join(", ")}")
   }
 
-  if is_goal { "a goal, and {need}" } else { need }
+  if is_waited_for(@counted, idea) { reasons.push("needed by a ticked section") }
+  if reasons.is_empty() { none } else { reasons.join(", and ") }
 }
 
 fn Printout.gap_lines(self, idea: Size) -> Text {

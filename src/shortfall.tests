@@ -3,6 +3,7 @@
 import random
 import ./catalog { Catalog, Pages, Section }
 import ./model { cost_of, ideas_from, pages_rested_on }
+import ./ticked { is_waited_for }
 import ./wide_model { least_cost }
 
 pub data Allowance { idea: Size, pages: Pages }
@@ -96,7 +97,8 @@ pub fn Shortfall.check(self, order: [Size], cost: Int, switch_cost: Int) -> Int 
     if sections.find(id) is some(at) { return (at, Int.max_value()) }
     idea = @allowed[id - first_look_up].idea
     user = sections.find_where(section => @books.sections[section].assumes.has(idea))
-    (user else sections.size, @file_order.find(idea) else panic("the file has the idea"))
+    place: Int = if is_waited_for(@books, idea) { -1 } else { user else sections.size }
+    (place, @file_order.find(idea) else panic("the file has the idea"))
   })
 
   limits = List

@@ -1,8 +1,7 @@
-// Shelves with ticks, and a slow, plain version of what they've taught. It calls nothing of the
+// Shelves with ticks, and a slow, plain version of what they teach. It calls nothing of the
 // program's.
 import random
 import ./catalog { Catalog, Section }
-import ./model { ideas_from }
 
 // Ticks from a few of the books' sections to nearly all.
 pub fn with_ticks(take shelf: Catalog, seed: u32) -> Catalog {
@@ -15,48 +14,70 @@ pub fn with_ticks(take shelf: Catalog, seed: u32) -> Catalog {
   shelf
 }
 
-// Copies the ideas of one ticked section at a time onto the known: line, unless it's in a circle.
-pub fn copied_by_hand(take shelf: Catalog) -> Catalog {
-  while waiting_ticks(shelf).find_where(section => circular_assumptions(shelf, section).is_empty())
-      is some(at) {
-    section = waiting_ticks(shelf).remove(at)
-    shelf.known.extend(section.teaches.filter(idea => adds(shelf, section, idea)))
+// Has from a few of the sections to most of them assume any idea at all, and then ticks some.
+pub fn with_ticked_circles(take books: Catalog, seed: u32) -> Catalog {
+  var rng = random.new(seed +% 1)
+  share = 0.2 + 0.6 * rng.float()
+  ideas = List.filled_by(books.ideas.size, idea => Size(idea))
+  for edit section in books.sections {
+    if rng.chance(share) { section.assumes = rng.sample(ideas, rng.between(1, 2)) }
   }
 
-  shelf
+  with_ticks(books, seed)
 }
 
+// The shelf as the other models take it. She knows what her ticks teach before the list starts. A
+// ticked section teaches only what's still new, and assumes only what it waits for.
+pub fn counted(shelf: Catalog) -> Catalog {
+  var after = copy shelf
+  for id, edit section in after.sections {
+    if not section.is_ticked { continue }
+    section.teaches = section.teaches.filter(idea => explains(shelf.sections[id], idea))
+    section.assumes = section.assumes.filter(idea => leads_back(shelf, idea, id))
+  }
+
+  for _ in shelf.sections {
+    for section in after.sections {
+      if section.is_ticked and section.assumes.all(idea => after.known.has(idea)) {
+        for idea in section.teaches { after.known.push_unique(idea) }
+      }
+    }
+  }
+
+  for edit section in after.sections {
+    if not section.is_ticked { continue }
+    section.teaches.retain(idea => not after.known.has(idea))
+    if section.teaches.is_empty() { section.assumes = [] }
+    section.assumes.retain(idea => not after.known.has(idea))
+  }
+
+  after
+}
+
+// The shelf has to have been counted.
 pub fn waiting_ticks(shelf: Catalog) -> List<Section> {
-  shelf.sections.filter(section => {
-    section.is_ticked and section.teaches.any(idea => adds(shelf, section, idea))
-  })
+  shelf.sections.filter(section => section.is_ticked and not section.assumes.is_empty())
 }
 
-fn adds(shelf: Catalog, section: Section, idea: Size) -> Bool {
-  section.teaches.has(idea) and not section.assumes.has(idea) and not shelf.known.has(idea)
+pub fn is_waited_for(shelf: Catalog, idea: Size) -> Bool {
+  waiting_ticks(shelf).any(section => section.assumes.has(idea))
 }
 
-pub fn circular_assumptions(shelf: Catalog, section: Section) -> List<Size> {
-  section.assumes.filter(assumed => comes_round(shelf, assumed, section))
+fn explains(section: Section, idea: Size) -> Bool {
+  section.teaches.has(idea) and not section.assumes.has(idea)
 }
 
-// Follows an idea back through its teachers, to see whether that leads to the section.
-fn comes_round(shelf: Catalog, first: Size, start: Section) -> Bool {
-  untaught = List
-    .filled_by(shelf.ideas.size, idea => Size(idea))
-    .filter(idea => not shelf.sections.any(section => section.teaches.has(idea)))
-  unread = shelf.sections.filter(section => not section.is_ticked)
-  has_way_in = ideas_from(Catalog { ..shelf, known: shelf.known + untaught }, unread)
-
+// Goes from an idea to any section that teaches it, then to what that assumes, and so on.
+fn leads_back(shelf: Catalog, first: Size, start: Int) -> Bool {
   var beneath: List<Size> = [first], next = 0
   while next < beneath.size {
     idea = copy beneath[next]
     next += 1
-    if adds(shelf, start, idea) { return true }
-    for section in shelf.sections {
-      if adds(shelf, section, idea) and (section.is_ticked or not has_way_in.has(idea)) {
-        for assumed in section.assumes { beneath.push_unique(assumed) }
-      }
+    if shelf.known.has(idea) { continue }
+    for id, section in shelf.sections {
+      if not explains(section, idea) { continue }
+      if id == start { return true }
+      for assumed in section.assumes { beneath.push_unique(assumed) }
     }
   }
 

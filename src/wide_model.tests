@@ -88,7 +88,18 @@ fn furthest(start: Place, lessons: [Lesson]) -> Int {
   place.learned
 }
 
-type Puzzle { lessons: List<Lesson>, switch_cost: Int, start: Place, goals: Int }
+type Puzzle {
+  lessons: List<Lesson>,
+  ticks: List<Lesson>,
+  switch_cost: Int,
+  start: Place,
+  goals: Int,
+}
+
+// Her ticks teach her all that they can after each lesson.
+fn Puzzle.after(self, place: Place, lesson: Lesson) -> Place {
+  Place { learned: furthest(place.after(lesson), @ticks), notation: lesson.notation }
+}
 
 fn Puzzle.price(self, place: Place, lesson: Lesson) -> Int {
   is_change = place.notation is some(last) and last != lesson.notation
@@ -102,7 +113,7 @@ fn Puzzle.cost_to_go(self, place: Place, edit memo: Map<Place, Int>) -> Int {
   var least = Int.max_value()
   for lesson in @lessons {
     if place.can_use(lesson) {
-      least = min(least, @price(place, lesson) + @cost_to_go(place.after(lesson), edit memo))
+      least = min(least, @price(place, lesson) + @cost_to_go(@after(place, lesson), edit memo))
     }
   }
 
@@ -112,7 +123,7 @@ fn Puzzle.cost_to_go(self, place: Place, edit memo: Map<Place, Int>) -> Int {
 
 fn Puzzle.has_spare(self, read: [Lesson]) -> Bool {
   for at in 0..read.size {
-    if (@goals & ~furthest(@start, read[..at] + read[at + 1..])) == 0 { return true }
+    if (@goals & ~furthest(@start, read[..at] + read[at + 1..] + @ticks[..])) == 0 { return true }
   }
 
   false
@@ -131,14 +142,14 @@ fn Puzzle.can_finish(
   for lesson in @lessons {
     if not place.can_use(lesson) { continue }
     left = allowance - @price(place, lesson)
-    if @can_finish(read + [lesson], place.after(lesson), left, edit memo) { return true }
+    if @can_finish(read + [lesson], @after(place, lesson), left, edit memo) { return true }
   }
 
   false
 }
 
-fn lessons_of(catalog: Catalog) -> List<Lesson> {
-  catalog.sections.map(section => Lesson {
+fn lessons_of(sections: [Section]) -> List<Lesson> {
+  sections.map(section => Lesson {
     notation: section.notation,
     pages: section.pages,
     assumes: bits(section.assumes),
@@ -147,17 +158,20 @@ fn lessons_of(catalog: Catalog) -> List<Lesson> {
 }
 
 pub fn unreachable_ideas(catalog: Catalog) -> List<Size> {
-  reached = furthest(Place { learned: bits(catalog.known), notation: none }, lessons_of(catalog))
+  reached =
+    furthest(Place { learned: bits(catalog.known), notation: none }, lessons_of(catalog.sections))
   List
     .filled_by(catalog.ideas.size, idea => Size(idea))
     .filter(idea => (reached & (1 << idea)) == 0)
 }
 
 pub fn least_cost(catalog: Catalog, switch_cost: Int) -> Int {
-  lessons = lessons_of(catalog)
-  start = Place { learned: bits(catalog.known), notation: none }
-  goals = bits(catalog.goals) & furthest(start, lessons)
-  puzzle = Puzzle { lessons, switch_cost, start, goals }
+  lessons = lessons_of(catalog.sections.filter(section => not section.is_ticked))
+  ticks = lessons_of(catalog.sections.filter(section => section.is_ticked))
+  known = furthest(Place { learned: bits(catalog.known), notation: none }, ticks)
+  start = Place { learned: known, notation: none }
+  goals = bits(catalog.goals) & furthest(start, lessons + ticks)
+  puzzle = Puzzle { lessons, ticks, switch_cost, start, goals }
   var memo = Map<Place, Int>(), allowance = 0
   while not puzzle.can_finish([], start, allowance, edit memo) { allowance += 1 }
   allowance
