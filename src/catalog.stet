@@ -1,4 +1,5 @@
 // What the student has written down: her books, what she knows and what she wants to reach.
+import ./waiting { Waiting }
 
 // Each of these is a position in one of a Catalog's lists.
 pub type IdeaId = Size
@@ -37,4 +38,5 @@ pub data Catalog {
   known: List<IdeaId>,
   goals: List<IdeaId>,
   spellings: List<List<Spelling>> = [],  // for each idea of a file, in the file's order
+  waiting: Waiting = Waiting([]),  // once her ticks are counted, those that haven't taught her yet
 }

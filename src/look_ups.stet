@@ -35,8 +35,7 @@ pub fn look_up(names: [Text], idea: IdeaId, pages: Pages) -> Section {
   }
 }
 
-// The ideas that a list looks up, in its order. A look-up's own idea comes before any that it's
-// credited with.
+// The ideas that a list looks up, in its order.
 pub spec fn ideas_looked_up(catalog: Catalog, order: [SectionId]) -> [IdeaId] {
   order.filter_map(id => if is_look_up(catalog, id) {
     catalog.sections[id].teaches.first()

@@ -8,8 +8,8 @@ import ./look_ups { allow_untaught, find_gaps_left }
 import ./parse
 import ./plan
 import ./report
-import ./ticks { count_ticks, credit_ways_in }
-import ./warnings { find_warnings }
+import ./ticks { count_ticks }
+import ./warnings { find_warnings, tick_warnings }
 
 // Plans what to read, and in what order, to reach the ideas that you need.
 data Options {
@@ -52,16 +52,13 @@ fn main() -> u8 {
 
   // The search and the report get the catalog that was read, and the options that she gave.
   claim before count_ticks(written) { parse.read_catalog returned written }
-  claim before credit_ways_in(given) {
-    any allow_untaught(counted, length) returned allowed {
-      given == allowed
-        and count_ticks returned counted
-        and any cli.read<Options>(_, _, _, _, _) returned options { length == options.look_up }
-    }
+  claim before allow_untaught(counted, length) {
+    count_ticks returned counted
+      and any cli.read<Options>(_, _, _, _, _) returned options { length == options.look_up }
   }
 
   claim before plan.make_plan(catalog, switch_cost, work, rounds) {
-    credit_ways_in returned catalog and any cli.read<Options>(_, _, _, _, _) returned options {
+    allow_untaught returned catalog and any cli.read<Options>(_, _, _, _, _) returned options {
       switch_cost == options.switch_cost and work == work_per_round and rounds == options.effort
     }
   }
@@ -104,6 +101,11 @@ fn main() -> u8 {
     any find_warnings(given) returned warnings { given == written and warn(warnings) called }
   }
 
+  // So does every tick that waits.
+  claim after count_ticks(_) returned counted {
+    any tick_warnings(given) returned warnings { given == counted and warn(warnings) called }
+  }
+
   claim before warn(_) { io.write_stdout called }
 
   options = cli.read<Options>("reading-path") catch e { return cli.report(e) }
@@ -117,16 +119,21 @@ fn main() -> u8 {
   }
 
   warnings = find_warnings(written)
-  catalog = credit_ways_in(allow_untaught(count_ticks(written), options.look_up))
+  counted = count_ticks(written)
+  waits = tick_warnings(counted)
+  catalog = allow_untaught(counted, options.look_up)
   chosen = plan.make_plan(catalog, options.switch_cost, work_per_round, options.effort)
   found = find_gaps_left(catalog, chosen.order)
   text = report.describe(catalog, chosen, found, options.pages_per_week)
   io.write_stdout(text) catch e {
-    warn(warnings)  // She may have read part of the list.
+    // She may have read part of the list.
+    warn(warnings)
+    warn(waits)
     if e.reason is :closed { return closed_pipe_code }
     return report_error(lost_output_code, "the output is incomplete: {e}")
   }
 
   warn(warnings)
+  warn(waits)
   if found.any(gap => catalog.goals.has(gap.idea)) { missed_goal_code } else { 0 }
 }

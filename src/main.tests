@@ -1047,7 +1047,8 @@ test "a ticked circle teaches nothing" with scenarios {
 
     """
   with_tool(() => {
-    expect run_command("-", input: input) == CommandResult { exit_code: 1, stdout }
+    stderr = waits("A: 0", "b") + waits("B: 1", "a")
+    expect run_command("-", input: input) == CommandResult { exit_code: 1, stdout, stderr }
     expect run_command("-", input: input + "book: C\nsection: 2\npages: 9\nteaches: a, b").stdout
       .ends_with("Week 1 (9 pages)\n  1. C: 2 (9 pages)\n       a: a goal\n")
     expect run_command("-", input: input + "look up 5: a, b").stdout

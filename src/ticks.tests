@@ -28,11 +28,17 @@ test "a ticked section doesn't teach what it assumes" {
   expect known_after("goals: a", ["A 1 a>a,x read"]) == ["x"]
 }
 
-test "ticking part of a circle doesn't break it, unless something leads into it" {
+test "ticking part of a circle doesn't break it, even if something leads into it" {
   circle: List<Str> = ["A 1 c>a read", "B 1 a>b", "B 1 b>c"]
   expect known_after("goals: a", circle).is_empty()
-  expect known_after("goals: a", circle + [each("C 1 >b", "C 1 gap>c")]) == ["a"]
-  expect known_after("goals: a\nlook up 5: b", circle) == ["a"]
+  expect known_after("goals: a", circle + [each("C 1 >b", "C 1 gap>c")]).is_empty()
+  expect known_after("goals: a\nlook up 5: b", circle).is_empty()
+}
+
+test "only a known: line stops the way back" {
+  circle: List<Str> = ["A 1 c>a read", "B 1 a>b", "B 1 b>c"]
+  expect known_after("goals: a\nknown: b", circle) == ["a", "b"]
+  expect known_after("goals: a", circle + ["C 1 >b read"]) == ["b"]
 }
 
 test "a tick that's only next to a circle counts" {
@@ -41,21 +47,22 @@ test "a tick that's only next to a circle counts" {
   expect known_after("goals: a", circle + ["C 1 skipped>b read"]) == ["a", "b"]
 }
 
-fn taught_after(header: Str, rows: [Str]) -> List<Text> {
-  catalog = credit_ways_in(count_ticks(catalog_of(header, rows)))
-  catalog.sections
-    .filter(section => not section.is_ticked)
-    .map(section => section.teaches.map(idea => catalog.ideas[idea]).join(","))
+// Each is in the form of a row: the section, what it waits for and what it would teach.
+fn waiting_after(header: Str, rows: [Str]) -> List<Text> {
+  catalog = count_ticks(catalog_of(header, rows))
+  catalog.waiting.ticks.map(tick => {
+    awaits = tick.awaits.map(idea => catalog.ideas[idea]).join(",")
+    teaches = tick.teaches.map(idea => catalog.ideas[idea]).join(",")
+    "{tick.section} {awaits}>{teaches}"
+  })
 }
 
-test "a way into a ticked circle is credited with just the ideas that have no other" {
-  circle: List<Str> = ["A 1 c>a,x read", "A 1 a>b read", "A 1 b,skipped>c read"]
-  expect taught_after("goals: a", circle + ["B 1 >a", "B 1 >x", "B 1 gap>a"]) == ["a,b,c", "x", "a"]
+test "a tick waits for all its circular assumptions that she doesn't know, in their own order" {
+  circle: List<Str> = ["A 1 d,skipped,c,b>a read", "A 1 a>b,c,d read"]
+  expect waiting_after("goals: a, b, c, d", circle) == ["0 d,c,b>a", "1 a>b,c,d"]
+  expect waiting_after("goals: a", circle + ["B 1 >c read"]) == ["0 d,b>a", "1 a>b,d"]
 }
 
-test "a ticked section waits for all that it assumes of its circle" {
-  circle: List<Str> = ["A 1 b,c>a read", "A 1 a>b,c read"]
-  expect taught_after("goals: a", circle + ["B 1 >b"]) == ["b"]
-  expect taught_after("goals: a", circle + ["B 1 >b", "B 1 >c"]) == ["b,a", "c,a"]
-  expect taught_after("goals: a\nlook up 1: c", circle + ["B 1 >b"]) == ["b", "c,a"]
+test "a tick with nothing new to teach doesn't wait" {
+  expect waiting_after("goals: a", ["A 1 b>a read", "A 1 a>b", "B 1 >a read"]).is_empty()
 }

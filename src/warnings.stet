@@ -1,6 +1,7 @@
-// Tells the student where her names may not have been read as she meant them.
+// Tells the student where her names or ticks may not have been taken as she meant them.
 import ./catalog { Catalog, IdeaId, Spelling }
 import ./strays { named_ideas }
+import ./waiting { Tick }
 
 // Each warning is one line.
 pub fn find_warnings(catalog: Catalog) -> List<Text> uses nothing {
@@ -19,6 +20,17 @@ pub fn find_warnings(catalog: Catalog) -> List<Text> uses nothing {
   if unmatched_warning(catalog, "known", catalog.known) is some(line) { warnings.push(line) }
   if unmatched_warning(catalog, "to look up", to_look_up) is some(line) { warnings.push(line) }
   warnings
+}
+
+// One for each tick that waits, in the file's order.
+pub fn tick_warnings(catalog: Catalog) -> List<Text> uses nothing {
+  catalog.waiting.ticks.map(tick => tick_warning(catalog, tick))
+}
+
+fn tick_warning(catalog: Catalog, tick: Tick) -> Text {
+  section = catalog.sections[tick.section]
+  awaited = tick.awaits.map(idea => catalog.ideas[idea]).join(", ")
+  "reading-path: warning: ticked, but in a circle: {section.book}: {section.title} waits for {awaited}"
 }
 
 fn unmatched_warning(catalog: Catalog, label: Str, ideas: [IdeaId]) -> Text? {

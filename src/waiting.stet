@@ -1,0 +1,35 @@
+// The ticked sections that are in a circle. Each teaches the student as soon as she has learned
+// what it waits for.
+import bitset { BitSet }
+import ./catalog { IdeaId, SectionId }
+import ./study { add_all, has_all }
+
+pub data Tick { section: SectionId, awaits: List<IdeaId>, teaches: List<IdeaId> }
+  where awaits.size > 0
+
+pub type Waiting {
+  pub readonly ticks: List<Tick> = [],
+  waiters: Map<IdeaId, List<Size>> = Map(),  // the positions of the ticks that wait for an idea
+}
+
+pub fn Waiting.new(take ticks: List<Tick>) -> Waiting {
+  var waiters = Map<IdeaId, List<Size>>()
+  for at, tick in ticks {
+    for idea in tick.awaits { waiters.get_or_insert(idea, []).push(at) }
+  }
+
+  Waiting { ticks, waiters }
+}
+
+// Adds the ideas, and whatever the ticks can teach her once she has them.
+pub fn Waiting.teach(self, edit learned: BitSet, ideas: [IdeaId]) {
+  if @ticks.is_empty() { return add_all(edit learned, ideas) }
+  var pending = copy ideas
+  while pending.pop() is some(idea) {
+    if not learned.add(idea) { continue }
+    waiters = @waiters.get(idea) else continue
+    for at in waiters {
+      if has_all(learned, @ticks[at].awaits) { pending.extend(@ticks[at].teaches) }
+    }
+  }
+}
