@@ -2,10 +2,9 @@
 import bitset { BitSet }
 import graph
 import ./catalog { Catalog, IdeaId, SectionId }
-import ./study { has_all, is_learned, is_readable, study }
+import ./study { is_learned, is_readable, study }
 
-// A section that would teach an idea, and those of its assumptions that are out of reach too. A
-// ticked one in a circle may have none of those, and then it has all that it assumes.
+// A section that would teach an idea, and those of its assumptions that are out of reach too.
 pub data Obstacle { section: SectionId, missing: List<IdeaId> }
 
 // An idea with no obstacles is one that no section teaches.
@@ -40,11 +39,10 @@ spec fn teaches(catalog: Catalog, id: Int, idea: Int) -> Bool {
 }
 
 spec fn is_obstacle(catalog: Catalog, idea: Int, obstacle: Obstacle) -> Bool {
-  if not teaches(catalog, obstacle.section, idea) { return false }
-  section = catalog.sections[obstacle.section]
-  out_of_reach = section.assumes.filter(assumed => not is_reachable(catalog, assumed))
-  obstacle.missing
-    == if section.is_ticked and out_of_reach.size == 0 { section.assumes } else { out_of_reach }
+  teaches(catalog, obstacle.section, idea)
+    and obstacle.missing == catalog.sections[obstacle.section].assumes.filter(
+      assumed => not is_reachable(catalog, assumed)
+    )
 }
 
 // These name every idea that's out of reach and no other, each with what stands in its way.
@@ -74,7 +72,6 @@ pub fn find_gaps(catalog: Catalog) -> List<Gap> uses nothing {
   for idea in 0..catalog.ideas.size {
     if not reachable.has(idea) {
       is_circular = rests_on.is_on_cycle(components, idea)
-        or obstacles[idea].any(obstacle => has_all(reachable, obstacle.missing))
       gaps.push(Gap { idea, obstacles: obstacles[idea], is_circular })
     }
   }
@@ -98,14 +95,8 @@ fn obstacles_by_idea(catalog: Catalog, reachable: BitSet) -> List<List<Obstacle>
       }
     }
 
-    out_of_reach = section.assumes.filter(idea => not reachable.has(idea))
-    prove out_of_reach == section.assumes.filter(assumed => not is_reachable(catalog, assumed))
-    missing = if section.is_ticked and out_of_reach.is_empty() {
-      section.assumes
-    } else {
-      out_of_reach
-    }
-
+    missing = section.assumes.filter(idea => not reachable.has(idea))
+    prove missing == section.assumes.filter(assumed => not is_reachable(catalog, assumed))
     for done, idea in section.teaches {
       invariant every taught, found in obstacles {
         (every obstacle in found { is_obstacle(catalog, taught, obstacle) })

@@ -1,9 +1,9 @@
 import ./parse
 import ./report
-import ./samples { catalog_of, catalog_text }
+import ./samples { catalog_text, counted_catalog }
 
 fn names_of_gaps(header: Str, rows: [Str]) -> List<Text> {
-  catalog = catalog_of(header, rows)
+  catalog = counted_catalog(header, rows)
   find_gaps(catalog).map(gap => catalog.ideas[gap.idea])
 }
 
@@ -12,6 +12,12 @@ test "a circle teaches nothing, unless something leads into it" {
   expect names_of_gaps("goals: a", ["A 1 b>a", "B 1 a>b"]) == ["a", "b"]
   expect names_of_gaps("goals: a\nknown: b", ["A 1 b>a", "B 1 a>b"]).is_empty()
   expect names_of_gaps("goals: a", ["A 1 b>a", "B 1 a>b", "C 90 >b"]).is_empty()
+}
+
+test "a waiting tick reaches its ideas once all that it waits for is reached" {
+  circle: List<Str> = ["A 1 b,c,skipped>a read", "A 1 a>b,c read"]
+  expect names_of_gaps("goals: a", circle + ["B 1 >b"]) == ["a", "c", "skipped"]
+  expect names_of_gaps("goals: a", circle + ["B 1 >b", "B 1 >c"]) == ["skipped"]
 }
 
 test "sections may be listed in any order" {

@@ -86,6 +86,7 @@ pub fn look_up_pages(catalog: Catalog, order: [SectionId]) -> Int {
 spec fn is_after(catalog: Catalog, order: [SectionId], after: Catalog) -> Bool {
   after.ideas == catalog.ideas
     and after.goals == catalog.goals
+    and after.waiting.ticks == catalog.waiting.ticks
     and (every idea: IdeaId {
       after.known.has(idea)
         == (catalog.known.has(idea) or any id in order {

@@ -1,10 +1,11 @@
 // Works out why each section is on the list.
+import bitset { BitSet }
 import ./catalog { Catalog, IdeaId, SectionId }
 import ./route { falls_short, is_route, reaches_goals }
 import ./study { is_learned, is_readable }
 
 // An idea that a step is the first to teach, and the positions of the later steps that assume it.
-pub data Purpose { idea: IdeaId, is_goal: Bool, needed_by: List<Size> }
+pub data Purpose { idea: IdeaId, is_goal: Bool, needed_by: List<Size>, is_awaited: Bool = false }
 
 spec fn assumes(catalog: Catalog, order: [SectionId], step: Int, idea: Int) -> Bool {
   0 <= step < order.size
@@ -12,13 +13,21 @@ spec fn assumes(catalog: Catalog, order: [SectionId], step: Int, idea: Int) -> B
     and any assumed in catalog.sections[order[step]].assumes { assumed == idea }
 }
 
-// She first meets the idea at this step, and it's a goal or a step assumes it.
+spec fn is_awaited(catalog: Catalog, idea: Int) -> Bool {
+  any tick in catalog.waiting.ticks {
+    any awaited in tick.awaits { awaited == idea }
+  }
+}
+
+// The step teaches the idea itself, and she first meets it there. It's a goal, or a step assumes
+// it, or a tick waits for it.
 spec fn is_purpose(catalog: Catalog, order: [SectionId], step: Int, idea: Int) -> Bool {
   0 <= step < order.size
     and order[step] < catalog.sections.size
     and (any taught in catalog.sections[order[step]].teaches { taught == idea })
     and not is_learned(catalog, order[..step], idea)
     and ((any goal in catalog.goals { goal == idea })
+      or is_awaited(catalog, idea)
       or any user in 0..order.size { assumes(catalog, order, user, idea) })
 }
 
@@ -39,6 +48,7 @@ pub spec fn are_purposes(
   (every purpose in found {
     is_purpose(catalog, order, step, purpose.idea)
       and purpose.is_goal == catalog.goals.has(purpose.idea)
+      and purpose.is_awaited == is_awaited(catalog, purpose.idea)
       and are_users(catalog, order, purpose.idea, purpose.needed_by)
   })
     and every idea: IdeaId {
@@ -48,10 +58,10 @@ pub spec fn are_purposes(
     }
 }
 
-// The step has a purpose, and each one names a goal or steps that come later.
+// The step has a purpose, and each one names a goal, a tick or steps that come later.
 pub spec fn is_explained(step: Int, found: [Purpose]) -> Bool {
   found.size > 0 and every purpose in found {
-    (purpose.is_goal or purpose.needed_by.size > 0)
+    (purpose.is_goal or purpose.is_awaited or purpose.needed_by.size > 0)
       and every user in purpose.needed_by { user > step }
   }
 }
@@ -92,7 +102,8 @@ pub fn find_purposes(catalog: Catalog, order: [SectionId]) -> List<List<Purpose>
 
   assumed_by = users_by_idea(catalog, order)
   goals = Set.of(catalog.goals)
-  var learned = Set.of(catalog.known), purposes = List<List<Purpose>>()
+  var learned = BitSet.new(), purposes = List<List<Purpose>>()
+  catalog.waiting.teach(edit learned, catalog.known)
   for at, id in order {
     invariant purposes.size == at
     invariant every step, found in purposes { are_purposes(catalog, order, step, found) }
@@ -101,14 +112,10 @@ pub fn find_purposes(catalog: Catalog, order: [SectionId]) -> List<List<Purpose>
     teaches = catalog.sections[id].teaches
     var found = List<Purpose>()
     for done, idea in teaches {
-      invariant every other: IdeaId {
-        learned.has(other)
-          == (is_learned(catalog, order[..at], other) or teaches[..done].has(other))
-      }
-
       invariant every purpose in found {
         is_purpose(catalog, order, at, purpose.idea)
           and purpose.is_goal == catalog.goals.has(purpose.idea)
+          and purpose.is_awaited == is_awaited(catalog, purpose.idea)
           and are_users(catalog, order, purpose.idea, purpose.needed_by)
       }
 
@@ -118,12 +125,20 @@ pub fn find_purposes(catalog: Catalog, order: [SectionId]) -> List<List<Purpose>
         }
       }
 
-      is_new = learned.add(idea)
-      if is_new and (goals.has(idea) or not assumed_by[idea].is_empty()) {
-        found.push(Purpose { idea, is_goal: goals.has(idea), needed_by: assumed_by[idea] })
+      if learned.has(idea) { continue }
+      purpose = Purpose {
+        idea,
+        is_goal: goals.has(idea),
+        needed_by: assumed_by[idea],
+        is_awaited: catalog.waiting.awaits(idea),
+      }
+
+      if purpose.is_goal or purpose.is_awaited or not purpose.needed_by.is_empty() {
+        found.push(purpose)
       }
     }
 
+    catalog.waiting.teach(edit learned, teaches)
     purposes.push(found)
   }
 

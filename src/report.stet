@@ -178,6 +178,7 @@ fn describe_purpose(catalog: Catalog, purpose: Purpose) -> Text {
     reasons.push("needed by {noun} {purpose.needed_by.map(at => "{at + 1}").join(", ")}")
   }
 
+  if purpose.is_awaited { reasons.push("needed by a ticked section") }
   "{catalog.ideas[purpose.idea]}: {reasons.join(", and ")}"
 }
 

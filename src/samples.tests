@@ -3,6 +3,7 @@ import random
 import ./catalog { Catalog, Pages, Section }
 import ./look_ups { allow_untaught }
 import ./parse
+import ./ticks { count_ticks }
 
 // Each row is "BOOK PAGES assumed,ideas>taught,ideas", and its position is its section's title.
 // A last word "read" ticks it.
@@ -23,6 +24,10 @@ pub fn catalog_text(header: Str, rows: [Str]) -> Text {
 
 pub fn catalog_of(header: Str, rows: [Str]) -> Catalog {
   parse.read_catalog(catalog_text(header, rows))
+}
+
+pub fn counted_catalog(header: Str, rows: [Str]) -> Catalog {
+  count_ticks(catalog_of(header, rows))
 }
 
 // The look-ups come after the rows, in the order that their ideas first appear.

@@ -2,10 +2,23 @@
 import bitset { BitSet }
 import ./catalog { Catalog, IdeaId, SectionId }
 
-// She knew the idea at the start, or one of these sections teaches it.
+// These include what she knew at the start, what the sections teach, and what any tick that has all
+// it waits for teaches.
+pub spec fn covers(catalog: Catalog, read: [SectionId], ideas: SpecSet<IdeaId>) -> Bool {
+  (every known in catalog.known { ideas.has(known) })
+    and (every id in read {
+      if id < catalog.sections.size {
+        every taught in catalog.sections[id].teaches { ideas.has(taught) }
+      }
+    })
+    and catalog.waiting.is_done(ideas)
+}
+
+// She has learned only the least that covers her reading, so ticks that wait for each other teach
+// her nothing.
 pub spec fn is_learned(catalog: Catalog, read: [SectionId], idea: Int) -> Bool {
-  (any known in catalog.known { known == idea }) or any id in read {
-    id < catalog.sections.size and any taught in catalog.sections[id].teaches { taught == idea }
+  every ideas: SpecSet<IdeaId> {
+    if covers(catalog, read, ideas) { ideas.has(idea) }
   }
 }
 
@@ -100,7 +113,7 @@ pub fn study(catalog: Catalog, offered: [SectionId]) -> Study {
   }
 
   var order = List<SectionId>(), learned = BitSet.new(), is_read = List.filled(offered.size, false)
-  add_all(edit learned, catalog.known)
+  catalog.waiting.teach(edit learned, catalog.known)
   loop {
     invariant every at, id in offered {
       if is_read[at] {
@@ -123,7 +136,7 @@ pub fn study(catalog: Catalog, offered: [SectionId]) -> Study {
       if not is_read[at] and not section.is_ticked and has_all(learned, section.assumes) {
         is_read[at] = true
         order.push(id)
-        add_all(edit learned, section.teaches)
+        catalog.waiting.teach(edit learned, section.teaches)
       }
     }
 

@@ -21,6 +21,17 @@ pub fn Waiting.new(take ticks: List<Tick>) -> Waiting {
   Waiting { ticks, waiters }
 }
 
+pub fn Waiting.awaits(self, idea: IdeaId) -> Bool { @waiters.has(idea) }
+
+// No tick could add anything to these ideas.
+pub spec fn Waiting.is_done(self, ideas: SpecSet<IdeaId>) -> Bool {
+  every tick in @ticks {
+    if every idea in tick.awaits { ideas.has(idea) } {
+      every idea in tick.teaches { ideas.has(idea) }
+    }
+  }
+}
+
 // Adds the ideas, and whatever the ticks can teach her once she has them.
 pub fn Waiting.teach(self, edit learned: BitSet, ideas: [IdeaId]) {
   if @ticks.is_empty() { return add_all(edit learned, ideas) }

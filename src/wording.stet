@@ -152,12 +152,20 @@ pub spec fn purpose_text(catalog: Catalog, purpose: Purpose) -> [u8] {
   steps = purpose.needed_by
   need = (if steps.size == 1 { "needed by step " } else { "needed by steps " })
     + steps.map(step => number(step)).join(", ")
-  name(catalog, purpose.idea) + ": " + match (purpose.is_goal, steps.size > 0) {
+  others = match (purpose.is_goal, steps.size > 0) {
     (true, true) => "a goal, and " + need
     (true, false) => "a goal"
     (false, true) => need
     (false, false) => ""
   }
+
+  name(catalog, purpose.idea)
+    + ": "
+    + match (purpose.is_goal or steps.size > 0, purpose.is_awaited) {
+      (true, true) => others + ", and needed by a ticked section"
+      (false, true) => "needed by a ticked section"
+      (_, false) => others
+    }
 }
 
 pub spec fn gap_lines(catalog: Catalog, gaps: [Gap]) -> [u8] {
