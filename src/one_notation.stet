@@ -4,7 +4,7 @@ import ./catalog { Catalog, IdeaId, NotationId, SectionId }
 import ./cost { pages_in, tally }
 import ./gaps { is_reachable }
 import ./route { open_goals, reaches_goals }
-import ./study { add_all, has_all, is_readable, study }
+import ./study { has_all, is_readable, study }
 
 spec fn is_all_in(catalog: Catalog, notation: NotationId, sections: [SectionId]) -> Bool {
   every id in sections { catalog.sections.get(id)?.notation == notation }
@@ -61,9 +61,9 @@ pub fn shortest_rival(catalog: Catalog) -> Rival? {
   }
 
   // With nothing to reach, even a notation that has no sections is enough.
-  goals = open_goals(catalog)
+  known = study(catalog, []).learned
+  goals = open_goals(catalog).filter(goal => not known.has(goal))
   if goals.is_empty() { return Rival { sections: [], pages: 0 } }
-  known = BitSet.of(catalog.known)
   groups = sections_by_notation(catalog)
 
   var shortest: Rival? = none
@@ -110,7 +110,8 @@ fn sections_by_notation(catalog: Catalog) -> Map<NotationId, List<SectionId>> {
   groups
 }
 
-// Works back from the goals, and keeps the first section to teach each idea that she needs.
+// Works back from the goals, through the waiting ticks too, and keeps the first section to teach
+// each idea that she needs.
 fn leading_to(
   catalog: Catalog,
   goals: [IdeaId],
@@ -131,7 +132,8 @@ fn leading_to(
     for idea in catalog.sections[id].teaches { first_teachers[idea] = id }
   }
 
-  var wanted = BitSet.of(goals), kept = Set<SectionId>()
+  var wanted = BitSet.new(), kept = Set<SectionId>()
+  catalog.waiting.want(edit wanted, goals, known)
   for id in reverse order {
     invariant every notation: NotationId, sections: List<SectionId> {
       if is_all_in(catalog, notation, order) and holds_up_goals(catalog, notation, sections) {
@@ -144,7 +146,7 @@ fn leading_to(
     section = catalog.sections[id]
     if section.teaches.any(idea => wanted.has(idea) and first_teachers.get(idea) == id) {
       kept.add(id)
-      add_all(edit wanted, section.assumes.filter(idea => not known.has(idea)))
+      catalog.waiting.want(edit wanted, section.assumes, known)
     }
   }
 
