@@ -62,7 +62,7 @@ fn shaken_prices(task: Task, route: Route, edit rng: random.Rng) -> List<F64> {
 
 // The prices first choose the look-ups. Those are then free, and no others can be had.
 pub fn route_at(task: Task, take prices: List<F64>, edit budget: Budget) -> Route {
-  for id in task.unavoidable_look_ups { prices[id] = 0.0 }
+  for id in task.unavoidable_look_ups + task.ticks { prices[id] = 0.0 }
   if not task.optional_look_ups.is_empty() {
     cheapest = BitSet.of(cheapest_sections(task, prices, edit budget))
     wished = task.optional_look_ups.filter(id => cheapest.has(id)).sorted_by(id => prices[id])
@@ -93,7 +93,7 @@ fn cheapest_lessons(task: Task, prices: [F64]) -> List<(IdeaId, SectionId)> {
   while offers.pop(is_cheaper) is some(offer) {
     var path = replace(edit backgrounds[offer.section], BitSet.new())
     path.add(offer.section)
-    for idea in task.catalog.sections[offer.section].teaches {
+    for idea in task.teaches[offer.section] {
       if not learned.add(idea) { continue }
       lessons.push((idea, offer.section))
       for user in task.users[idea] {
@@ -120,6 +120,8 @@ fn cheapest_sections(task: Task, prices: [F64], edit budget: Budget) -> List<Sec
     for need in task.needs[id] { wanted.add(need) }
   }
 
-  budget.spend(task.useful.size * (20 + chosen.size / 4) + task.size + task.catalog.ideas.size)
+  priced = task.useful.size + task.ticks.size
+  budget.spend(priced * (20 + chosen.size / 4) + task.size + task.catalog.ideas.size)
+  chosen.retain(id => not task.catalog.sections[id].is_ticked)
   chosen.reversed()
 }

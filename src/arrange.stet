@@ -6,7 +6,7 @@
 import bitset { BitSet }
 import ./budget { Budget }
 import ./catalog { Catalog, IdeaId, NotationId, SectionId }
-import ./study { add_all, has_all }
+import ./study { has_all }
 
 // No order has fewer stints than `fewest_stints`. That's `stints`, unless the search was narrowed.
 pub data Arrangement { order: List<SectionId>, stints: Size, fewest_stints: Size }
@@ -29,30 +29,34 @@ pub fn arrange(
   }
 
   var learned = copy given
-  for id in look_ups { add_all(edit learned, catalog.sections[id].teaches) }
+  for id in look_ups {
+    catalog.waiting.teach(edit learned, catalog.sections[id].teaches)
+  }
+
   in_books = sections.filter(id => not catalog.sections[id].is_look_up())
   found = arrange_stints(catalog, in_books, learned, width, edit budget)
   budget.spend(10 * sections.size)
   Arrangement { ..found, order: place_look_ups(catalog, found.order, look_ups) }
 }
 
-// Each goes just before the first section that assumes what it teaches, or else at the end. Those
-// at one place come in the order of their ideas.
+// Each goes at the start if a tick waits for it, or just before the first section that assumes it,
+// or else at the end. Those at one place come in the order of their ideas.
 fn place_look_ups(catalog: Catalog, order: [SectionId], look_ups: [SectionId]) -> List<SectionId> {
-  var teachers = Map<IdeaId, SectionId>(), waiting = BitSet.of(look_ups), steps = List<SectionId>()
-  for id in look_ups {
-    for idea in catalog.sections[id].teaches { teachers[idea] = id }
+  var unplaced = Map<IdeaId, SectionId>(), steps = List<SectionId>()
+  for id in look_ups.sorted_by(id => catalog.sections[id].teaches[0]) {
+    idea = catalog.sections[id].teaches[0]
+    if catalog.waiting.awaits(idea) { steps.push(id) } else { unplaced[idea] = id }
   }
 
   for id in order {
     for idea in catalog.sections[id].assumes.sorted() {
-      if teachers.get(idea) is some(look_up) and waiting.remove(look_up) { steps.push(look_up) }
+      if unplaced.swap_remove(idea) is some(look_up) { steps.push(look_up) }
     }
 
     steps.push(id)
   }
 
-  steps + waiting.list().sorted_by(id => catalog.sections[id].teaches[0])
+  steps + unplaced.keys().sorted().map(idea => unplaced[idea])
 }
 
 fn arrange_stints(
@@ -124,7 +128,7 @@ fn Opening.read_stint(edit self, catalog: Catalog, group: [SectionId]) {
       if @can_read(catalog, id) {
         @order.push(id)
         @read.add(id)
-        add_all(edit @learned, catalog.sections[id].teaches)
+        catalog.waiting.teach(edit @learned, catalog.sections[id].teaches)
       }
     }
 

@@ -10,7 +10,8 @@ import ./catalog { IdeaId, SectionId }
 import ./study { add_all }
 import ./task { Task }
 
-pub type Decision = undecided | chosen | dropped
+// There's nothing to decide about a waiting tick. It's free, and she needn't get what it waits for.
+pub type Decision = undecided | chosen | dropped | ticked
 
 // A route that keeps to the decisions costs at least `cost`, plus the `surcharges` of its sections.
 pub data Bound { cost: Int, surcharges: List<Int> }
@@ -25,7 +26,9 @@ pub fn find_bound(task: Task, decisions: [Decision], width: Size, edit budget: B
   // The chosen sections force some changes, even if all that the undecided ones teach is given.
   var given = copy task.known
   for idea, teachers in task.teachers {
-    if teachers.any(id => decisions[id] == :undecided) { given.add(idea) }
+    if teachers.any(id => decisions[id] == :undecided) {
+      task.catalog.waiting.teach(edit given, [idea])
+    }
   }
 
   changes = max(arrange(task.catalog, chosen, given, width, edit budget).fewest_stints - 1, 0)
@@ -143,7 +146,7 @@ fn Ledger.read_if_free(edit self, first: SectionId) {
   if not @is_free(first) { return }
   var pending: List<SectionId> = [first]
   while pending.pop() is some(id) {
-    for idea in @task.catalog.sections[id].teaches {
+    for idea in @task.teaches[id] {
       if not @free.add(idea) { continue }
       for user in @task.users[idea] {
         @missing[user] -= 1

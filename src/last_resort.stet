@@ -6,13 +6,13 @@ import ./catalog { SectionId }
 import ./study { has_all }
 import ./task { Task }
 
-// What these look-ups and all the useful sections of the books can teach her.
+// What these look-ups, her ticks and all the useful sections of the books can teach her.
 fn reach(task: Task, look_ups: [SectionId], edit budget: Budget) -> BitSet {
   var learned = copy task.known, missing = task.needs.map(needs => needs.size)
   var ready = task.useful.filter(id => missing[id] == 0 and not task.is_look_up(id)) + look_ups
   budget.spend(missing.size)
   while ready.pop() is some(id) {
-    for idea in task.catalog.sections[id].teaches {
+    for idea in task.teaches[id] {
       if not learned.add(idea) { continue }
       budget.spend(1 + task.users[idea].size)
       for user in task.users[idea] {

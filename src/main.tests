@@ -1050,19 +1050,25 @@ test "a ticked circle teaches nothing" with scenarios {
     stderr = waits("A: 0", "b") + waits("B: 1", "a")
     expect run_command("-", input: input) == CommandResult { exit_code: 1, stdout, stderr }
     expect run_command("-", input: input + "book: C\nsection: 2\npages: 9\nteaches: a, b").stdout
-      .ends_with("Week 1 (9 pages)\n  1. C: 2 (9 pages)\n       a: a goal\n")
-    expect run_command("-", input: input + "look up 5: a, b").stdout
-      .ends_with("Out of reach\n  b: its explanation goes in a circle\n    B: 1 assumes a\n")
+      .ends_with("""
+        Week 1 (9 pages)
+          1. C: 2 (9 pages)
+               a: a goal, and needed by a ticked section
+               b: needed by a ticked section
+
+        """)
+    expect run_command("-", input: input + "look up 5: a\nlook up 6: b").stdout
+      .ends_with("  1. Look up: a (5 pages)\n       a: a goal, and needed by a ticked section\n")
   })
 }
 
-test "the step that breaks a ticked circle is credited with what only the circle teaches"
+test "what a tick teaches partway through the list lets her read on, and no step is credited with it"
     with scenarios {
   input = catalog_text("goals: a, g", ["A 1 b>a read", "B 1 a>b read", "C 2 a>g"])
   by_book = """
     Week 1 (11 pages)
       1. C: 3 (9 pages)
-           a: a goal, and needed by step 2
+           b: needed by a ticked section
       2. C: 2 (2 pages)
            g: a goal
 
@@ -1077,7 +1083,7 @@ test "the step that breaks a ticked circle is credited with what only the circle
 
     Week 1 (7 pages)
       1. Look up: b (5 pages)
-           a: a goal, and needed by step 2
+           b: needed by a ticked section
       2. C: 2 (2 pages)
            g: a goal
 
@@ -1086,7 +1092,8 @@ test "the step that breaks a ticked circle is credited with what only the circle
     way_in = "section: 3\npages: 9\nteaches: b\n" + each("", "look up 1: a", "look up 1: b")
     result = run_command("-", input: input + way_in)
     expect result.exit_code == 0 and result.stdout.ends_with(by_book)
-    expect run_command("-", input: input + "look up 5: b") == CommandResult { stdout: by_look_up }
+    expect run_command("-", input: input + "look up 5: b")
+      == CommandResult { stdout: by_look_up, stderr: waits("A: 0", "b") + waits("B: 1", "a") }
   })
 }
 

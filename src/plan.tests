@@ -10,7 +10,7 @@ import ./purposes { find_purposes }
 import ./report { describe }
 import ./samples { catalog_of, shelf_of_any_shape }
 import ./shortfall { Shortfall }
-import ./ticked { with_ticks }
+import ./ticked { counted, with_ticked_circles }
 import ./ticks { count_ticks }
 import ./wide_model { joined, least_cost, least_cost_of_joined, wide_shelf }
 
@@ -278,13 +278,48 @@ test "ideas that no goal or book names change nothing, wherever the search stops
   set_time_limit(120s)
   var rng = random.new(1)
   for seed in 0..u32(200) {
-    books = with_own_books(if seed % 4 == 0 { shelf_of_any_shape(seed) } else { wide_shelf(seed) })
-    var shelf = if rng.chance(0.5) { Shortfall(books, seed).catalog() } else { books }
-    if rng.chance(0.3) { shelf = with_ticks(shelf, seed) }
+    var books =
+      with_own_books(if seed % 4 == 0 { shelf_of_any_shape(seed) } else { wide_shelf(seed) })
+    if rng.chance(0.3) { books = with_ticked_circles(books, seed) }
+    shelf = if rng.chance(0.5) { Shortfall(books, seed).catalog() } else { books }
     text = file_for(shelf)
     option = Pages.of(rng.below(2))
     work = rng.below(2_000 * shelf.sections.size)
     expect plan_for_file(with_strays(text, edit rng), option, work)
       == plan_for_file(text, option, work)
   }
+}
+
+test "with ticks in circles, it agrees with the model that tries every order" (
+  seed: u32,
+  switch_cost: Charge,
+  work: Work,
+) {
+  written = with_ticked_circles(small_shelf(seed), seed)
+  shelf = counted(written)
+  answers = solve(shelf)
+  least = answers.least_cost(shelf, switch_cost)
+  expect least_cost(shelf, switch_cost) == least
+
+  hurried = make_plan(count_ticks(written), switch_cost, work)
+  thorough = make_plan(count_ticks(written), switch_cost, 1_000_000)
+  expect hurried.floor <= least and thorough.floor == least and thorough.cost == least
+  for plan in [hurried, thorough] { expect answers.routes.has(plan.order) }
+}
+
+test "with ticks in circles, a hurried list keeps the one-notation limit, on 600 shelves" {
+  set_time_limit(120s)
+  var compared = 0
+  for seed in 0..600 {
+    var books = with_ticked_circles(wide_shelf(u32(seed)), u32(seed))
+    for id, edit section in books.sections { section.notation = Size((id + seed) / 3 % 2) }
+    var shortfall = Shortfall(books, u32(seed))
+    if seed % 2 == 0 { shortfall = Shortfall { ..shortfall, books, allowed: [] } }
+    plan = make_plan(count_ticks(shortfall.catalog()), seed % 50, 19 * (seed % 3) * seed)
+    shortfall.books = counted(shortfall.books)
+    limits = shortfall.check(plan.order, plan.cost, seed % 50)
+    if not plan.order.is_empty() { compared += limits }
+  }
+
+  expect compared >= 100
 }

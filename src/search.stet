@@ -1,4 +1,5 @@
 // Looks for the cheapest route by branch and bound, deciding on sections from the goals backward.
+import bitset { BitSet }
 import ./bound { Bound, Decision, chosen_sections, find_bound, wanted_ideas }
 import ./budget { Budget }
 import ./catalog { IdeaId }
@@ -28,6 +29,7 @@ pub type Search {
 pub fn Search.new(task: Task, take start: Route, width: Size) -> Search {
   var root = Branch { floor: 0, decisions: List.filled(task.needs.size, Decision.dropped) }
   for id in task.useful { root.decisions[id] = :undecided }
+  for id in task.ticks { root.decisions[id] = :ticked }
   for id in task.unavoidable_look_ups { root.decisions[id] = :chosen }
   Search { task, width, closed_floor: start.cost, best: start, branches: Heap.of([root], is_lower) }
 }
@@ -70,11 +72,12 @@ pub fn Search.advance(edit self, work: Int) {
 }
 
 // The wanted ideas that have an undecided teacher. One that a chosen section teaches may still be
-// open, since that section could be in a circle.
+// open, since that section could be in a circle. So may one that a tick needs to teach a wanted
+// idea.
 fn open_ideas(task: Task, decisions: [Decision]) -> List<IdeaId> {
-  wanted_ideas(task, decisions)
-    .list()
-    .filter(idea => { task.teachers[idea].any(id => decisions[id] == :undecided) })
+  var ideas = BitSet.new()
+  task.catalog.waiting.want(edit ideas, wanted_ideas(task, decisions).list(), task.known)
+  ideas.list().filter(idea => { task.teachers[idea].any(id => decisions[id] == :undecided) })
 }
 
 // Splits a branch by whether one section is chosen. Each half has its own copy of the decisions, so

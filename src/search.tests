@@ -1,6 +1,8 @@
 import ./catalog { Catalog, SwitchCost }
 import ./model { cost_of, small_shelf, solve }
 import ./shortfall { Shortfall }
+import ./ticked { counted, with_ticked_circles }
+import ./ticks { count_ticks }
 import ./wide_model { joined, least_cost, least_cost_of_joined, wide_shelf }
 
 type Charge = Int where 0 <= it <= 20
@@ -106,4 +108,27 @@ test "chooses look-ups and sections together on 500 shelves, and never overstate
   }
 
   expect with_a_choice >= 150
+}
+
+test "finds the cheapest route past waiting ticks on 1,000 shelves, and never overstates its floor" {
+  set_time_limit(120s)
+  var with_a_wait = 0
+  for seed in 0..1_000 {
+    shelf = if seed % 3 == 0 { wide_shelf(u32(seed)) } else { small_shelf(u32(seed)) }
+    books = with_ticked_circles(shelf, u32(seed))
+    var shortfall = Shortfall(books, u32(seed))
+    if seed % 2 == 0 { shortfall = Shortfall { ..shortfall, books, allowed: [] } }
+    catalog = count_ticks(shortfall.catalog())
+    shortfall.books = counted(shortfall.books)
+    switch_cost = SwitchCost(seed % 17)
+    least = shortfall.least_cost(switch_cost)
+    outcome = search_unaided(catalog, switch_cost, 200, 100_000_000)
+    expect outcome.is_settled() and outcome.floor == least
+    _ = shortfall.check(outcome.best.order, least, switch_cost)
+    expect search_unaided(catalog, switch_cost, 1, 100_000_000).floor <= least
+    expect search_unaided(catalog, switch_cost, 200, 10 * seed).floor <= least
+    if not Task(catalog, switch_cost).ticks.is_empty() { with_a_wait += 1 }
+  }
+
+  expect with_a_wait >= 250
 }

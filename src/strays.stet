@@ -3,6 +3,7 @@
 import bitset { BitSet }
 import ./catalog { Catalog, IdeaId, Section, SectionId }
 import ./study { add_all, has_all }
+import ./waiting { Tick, Waiting }
 
 // All the ideas but the stray ones.
 pub fn named_ideas(catalog: Catalog) -> BitSet {
@@ -46,10 +47,16 @@ pub fn without_strays(catalog: Catalog) -> Excerpt {
     })
   }
 
+  waiting = Waiting(catalog.waiting.ticks.map(tick => Tick {
+    section: sources.partition_point(id => id < tick.section),
+    awaits: renumber(tick.awaits, numbers),
+    teaches: renumber(tick.teaches, numbers),
+  }))
+
   known = renumber(catalog.known.filter(idea => named.has(idea)), numbers)
   goals = renumber(catalog.goals, numbers)
   Excerpt {
-    catalog: Catalog { ideas, notations: catalog.notations, sections, known, goals },
+    catalog: Catalog { ideas, notations: catalog.notations, sections, known, goals, waiting },
     sources,
   }
 }

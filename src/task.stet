@@ -13,7 +13,11 @@ pub data Task {
   known: BitSet,
   goals: List<IdeaId>,
   useful: List<SectionId>,  // those that can be read, and could lead to a goal
+  // The waiting ticks that could lead to a goal. In the lists below, each is a useful section that
+  // needs just what it waits for.
+  ticks: List<SectionId>,
   needs: List<List<IdeaId>>,  // for each section, what it assumes that she doesn't know
+  teaches: List<List<IdeaId>>,  // for each section
   teachers: List<List<SectionId>>,  // for each idea, the useful sections that could introduce it
   users: List<List<SectionId>>,  // for each idea, the useful sections that need it
   depths: List<Int>,  // for each idea, how many sections deep it lies, by the shallowest way
@@ -47,15 +51,20 @@ pub fn Task.new(catalog: Catalog, switch_cost: SwitchCost) -> Task {
 
 fn index(catalog: Catalog, switch_cost: SwitchCost, goals: [IdeaId], offered: [SectionId]) -> Task {
   known = BitSet.of(catalog.known)
-  needs = catalog.sections.map(section => section.assumes.filter(idea => not known.has(idea)))
+  var needs = catalog.sections.map(section => section.assumes.filter(idea => not known.has(idea)))
+  var teaches = catalog.sections.map(section => section.teaches)
+  for tick in catalog.waiting.ticks {
+    needs[tick.section] = tick.awaits
+    teaches[tick.section] = tick.teaches
+  }
 
   reachable = study(catalog, offered).learned
   var readable_teachers = List.filled(catalog.ideas.size, List<SectionId>())
-  for id in offered {
-    section = catalog.sections[id]
-    if section.is_ticked or not has_all(reachable, section.assumes) { continue }
-    for idea in section.teaches {
-      if not section.assumes.has(idea) { readable_teachers[idea].push(id) }
+  unticked = offered.filter(id => not catalog.sections[id].is_ticked)
+  for id in unticked + catalog.waiting.ticks.map(tick => tick.section) {
+    if not has_all(reachable, needs[id]) { continue }
+    for idea in teaches[id] {
+      if not catalog.sections[id].assumes.has(idea) { readable_teachers[idea].push(id) }
     }
   }
 
@@ -73,14 +82,16 @@ fn index(catalog: Catalog, switch_cost: SwitchCost, goals: [IdeaId], offered: [S
     }
   }
 
-  depths = find_depths(catalog, useful.list(), needs, users)
+  depths = find_depths(useful.list(), needs, teaches, users)
   Task {
     catalog,
     switch_cost,
     known,
     goals,
-    useful: useful.list(),
+    useful: useful.list().filter(id => not catalog.sections[id].is_ticked),
+    ticks: useful.list().filter(id => catalog.sections[id].is_ticked),
     needs,
+    teaches,
     teachers,
     users,
     depths,
@@ -90,17 +101,17 @@ fn index(catalog: Catalog, switch_cost: SwitchCost, goals: [IdeaId], offered: [S
 
 // Every idea that a useful section teaches has a depth of at least 1.
 fn find_depths(
-  catalog: Catalog,
   useful: [SectionId],
   needs: [List<IdeaId>],
+  teaches: [List<IdeaId>],
   users: [List<SectionId>],
 ) -> List<Int> {
-  var depths = List.filled(catalog.ideas.size, 0), missing = needs.map(ideas => ideas.size)
+  var depths = List.filled(users.size, 0), missing = needs.map(ideas => ideas.size)
   var ready = useful.filter(id => missing[id] == 0), depth = 0
   while not ready.is_empty() {
     depth += 1
     for id in replace(edit ready, []) {
-      for idea in catalog.sections[id].teaches {
+      for idea in teaches[id] {
         if depths[idea] > 0 { continue }
         depths[idea] = depth
         for user in users[idea] {
@@ -144,8 +155,8 @@ pub fn Task.route_from(
 // Drops sections until each one that's left is needed for the goals, trying the last ones first.
 pub fn Task.trim(self, take sections: List<SectionId>, edit budget: Budget) -> List<SectionId> {
   var teacher_counts = List.filled(@catalog.ideas.size, 0)
-  for id in sections {
-    for idea in @catalog.sections[id].teaches { teacher_counts[idea] += 1 }
+  for id in sections + @ticks {
+    for idea in @teaches[id] { teacher_counts[idea] += 1 }
   }
 
   // The only teacher of a required idea has to stay, which spares most sections the slow test.
@@ -154,7 +165,7 @@ pub fn Task.trim(self, take sections: List<SectionId>, edit budget: Budget) -> L
     section = @catalog.sections[sections[at]]
     if section.is_look_up() { continue }
     if not section.teaches.any(idea => required.has(idea) and teacher_counts[idea] == 1) {
-      budget.spend(3 * sections.size)
+      budget.spend(3 * (sections.size + @catalog.waiting.ticks.size))
       if can_skip(@catalog, @goals, sections, at) {
         for idea in section.teaches { teacher_counts[idea] -= 1 }
         _ = sections.remove(at)

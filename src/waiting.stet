@@ -9,7 +9,7 @@ pub data Tick { section: SectionId, awaits: List<IdeaId>, teaches: List<IdeaId> 
 
 pub type Waiting {
   pub readonly ticks: List<Tick> = [],
-  waiters: Map<IdeaId, List<Size>> = Map(),  // the positions of the ticks that wait for an idea
+  waiters: Map<IdeaId, List<Size>> = Map(),   // the positions of the ticks that wait for an idea
   teachers: Map<IdeaId, List<Size>> = Map(),  // and of those that teach it
 }
 
