@@ -88,11 +88,12 @@ fn cheapest_lessons(task: Task, prices: [F64]) -> List<(IdeaId, SectionId)> {
     }
   }
 
+  // A free section is left out of these, or a long run of ticks would be slow to price.
   var backgrounds = List.filled(prices.size, BitSet.new())
   var learned = copy task.known, lessons = List<(IdeaId, SectionId)>()
   while offers.pop(is_cheaper) is some(offer) {
     var path = replace(edit backgrounds[offer.section], BitSet.new())
-    path.add(offer.section)
+    if prices[offer.section] > 0.0 { path.add(offer.section) }
     for idea in task.teaches[offer.section] {
       if not learned.add(idea) { continue }
       lessons.push((idea, offer.section))
@@ -120,8 +121,8 @@ fn cheapest_sections(task: Task, prices: [F64], edit budget: Budget) -> List<Sec
     for need in task.needs[id] { wanted.add(need) }
   }
 
+  chosen.retain(id => not task.catalog.sections[id].is_ticked)
   priced = task.useful.size + task.ticks.size
   budget.spend(priced * (20 + chosen.size / 4) + task.size + task.catalog.ideas.size)
-  chosen.retain(id => not task.catalog.sections[id].is_ticked)
   chosen.reversed()
 }

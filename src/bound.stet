@@ -49,12 +49,14 @@ pub fn wanted_ideas(task: Task, decisions: [Decision]) -> BitSet {
   wanted
 }
 
-// The wanted ideas, and whatever all the remaining teachers of one of them need.
+// The wanted ideas, and whatever all the remaining teachers of one of them need. An idea that only
+// ticks teach is left to its cut, since each along a run of ticks would walk the whole run.
 fn unavoidable_ideas(task: Task, decisions: [Decision]) -> List<IdeaId> {
   var ideas = wanted_ideas(task, decisions), pending = ideas.list()
   while pending.pop() is some(idea) {
     teachers = task.teachers[idea].filter(id => decisions[id] != :dropped)
     first = teachers.first() else continue
+    if decisions[first] == :ticked { continue }
     for need in task.needs[first] {
       if teachers.all(id => task.needs[id].has(need)) and ideas.add(need) { pending.push(need) }
     }

@@ -21,6 +21,19 @@ def five_books(idea_count):
     return sections, range(idea_count - 3, idea_count)
 
 
+def reordered_books(idea_count):
+    """Five books cover the same ideas, each in an order of its own, so there are large circles."""
+    rng = random.Random(idea_count)
+    sections = []
+    for book in range(5):
+        ideas = sorted(range(idea_count), key=lambda idea: idea + rng.uniform(0, 30))
+        for at, idea in enumerate(ideas):
+            earlier = ideas[max(at - 10, 0):at]
+            assumes = rng.sample(earlier, min(len(earlier), 3))
+            sections.append(Section(book, rng.randint(4, 12), assumes, [idea]))
+    return sections, range(idea_count - 3, idea_count)
+
+
 def split_first_book(catalog, *cuts):
     """At each cut, the first book's sections for that idea and up become a book of their own."""
     sections, goals = catalog

@@ -5,10 +5,14 @@ import re
 import subprocess
 import time
 
-from catalogs import Section, backward_chain, catalog_text, five_books
+from catalogs import Section, backward_chain, catalog_text, five_books, reordered_books
 
 
-def run(name, sections, goals, ticked, known=(), waiting=0):
+def steps_of(output):
+    return {int(at) for at in re.findall(r"^ +\d+\. Book \d+: (\d+) ", output, re.MULTILINE)}
+
+
+def run(name, sections, goals, ticked, known=(), waiting=()):
     text = re.sub(r"^section: (\d+)$",
                   lambda line: line[0] + "\nread: yes" * (int(line[1]) in ticked),
                   catalog_text(sections, goals), flags=re.MULTILINE)
@@ -18,9 +22,10 @@ def run(name, sections, goals, ticked, known=(), waiting=0):
                             capture_output=True, timeout=60)
     print(f"{name}: {len(sections)} sections in {time.monotonic() - start:.1f} s")
     assert result.returncode == ("Goals out of reach" in result.stdout)
-    assert result.stderr.count("\n") == result.stderr.count("ticked, but in a circle") == waiting
-    steps = re.findall(r"^ +\d+\. Book \d+: (\d+) ", result.stdout, re.MULTILINE)
-    assert not any(int(at) in ticked for at in steps)
+    warned = [re.fullmatch(r"reading-path: warning: ticked, but in a circle: Book \d+: (\d+) .*", line)[1]
+              for line in result.stderr.splitlines()]
+    assert warned == [str(at) for at in sorted(waiting)]
+    assert not any(at in ticked for at in steps_of(result.stdout))
     return result.stdout
 
 
@@ -38,7 +43,34 @@ assert (run("a backward chain", *backward_chain(2000), range(2000))
         == "Goals already known: idea 0\nAlready read: 2,000 sections (100,000 pages)\n")
 
 ring = [Section(0, 1, [(idea + 1) % 2000], [idea]) for idea in range(2000)]
-output = run("a ticked circle", ring, [1], range(2000), waiting=2000)
+output = run("a ticked circle", ring, [1], range(2000), waiting=range(2000))
 assert output.count("its explanation goes in a circle") == 2000
-output = run("a way into it", ring + [Section(1, 7, [], [0])], [1], range(2000), waiting=2000)
+output = run("a way into it", ring + [Section(1, 7, [], [0])], [1], range(2000), waiting=range(2000))
 assert output.endswith("  1. Book 1: 2000 (7 pages)\n       idea 0: needed by a ticked section\n")
+
+count = 100_000
+ring = [Section(0, 1, [(idea + 1) % count], [idea]) for idea in range(count)]
+output = run("a way into a huge one", ring + [Section(1, 7, [], [0])], [1], range(count),
+             waiting=range(count))
+assert "No list costs less." in output and steps_of(output) == {count}
+
+
+def still_waiting(sections, ticked):
+    """The circles are so large here that a tick counts only if it could have been read."""
+    known = set()
+    while ready := {sections[at].teaches[0] for at in ticked
+                    if known.issuperset(sections[at].assumes)} - known:
+        known |= ready
+    return [at for at in ticked if sections[at].teaches[0] not in known]
+
+
+# The search is cut short, and its list still gets her to her goals.
+sections, goals = reordered_books(2000)
+ticked = {at for at in range(len(sections)) if at % 7 == 3}
+output = run("books in different orders", sections, goals, ticked,
+             waiting=still_waiting(sections, ticked))
+assert "cheapest list found" in output and "needed by a ticked section" in output
+ticked |= steps_of(output)
+output = run("the same, with its list ticked", sections, goals, ticked,
+             waiting=still_waiting(sections, ticked))
+assert output.startswith("Goals already known: idea 1997, idea 1998, idea 1999\n")
