@@ -4,7 +4,10 @@ import ./catalog { Catalog, IdeaId, NotationId, SectionId }
 import ./cost { pages_in, tally }
 import ./gaps { is_reachable }
 import ./route { open_goals, reaches_goals }
-import ./study { has_all, is_readable, study }
+import ./study {
+  has_all, includes, is_learned, is_least, is_readable, is_within, members, starting_ideas, study,
+}
+import ./waiting { has_backgrounds }
 
 spec fn is_all_in(catalog: Catalog, notation: NotationId, sections: [SectionId]) -> Bool {
   every id in sections { catalog.sections.get(id)?.notation == notation }
@@ -19,29 +22,38 @@ spec fn is_enough(catalog: Catalog, notation: NotationId) -> Bool {
   }
 }
 
-// She doesn't know the idea, and it's a reachable goal or one of these sections assumes it.
-spec fn is_wanted(catalog: Catalog, sections: [SectionId], idea: IdeaId) -> Bool {
-  not catalog.known.has(idea)
-    and ((catalog.goals.has(idea) and is_reachable(catalog, idea)) or any id in sections {
-      id < catalog.sections.size and catalog.sections[id].assumes.has(idea)
+// These include all the ideas that the goals rest on in the notation, and all its unticked sections
+// that teach one which she doesn't know. The way back goes through waiting ticks too, in any
+// notation. The shortest such list has just those sections.
+spec fn holds_up_goals(
+  catalog: Catalog,
+  notation: NotationId,
+  ideas: SpecSet<Int>,
+  sections: [SectionId],
+) -> Bool {
+  (every goal in catalog.goals {
+    if is_reachable(catalog, goal) { ideas.has(goal) }
+  })
+    and (every id, section in catalog.sections {
+      if section.notation == notation
+          and not section.is_ticked
+          and is_wanted(catalog, ideas, section.teaches) {
+        sections.has(id) and includes(ideas, section.assumes)
+      }
     })
+    and every tick in catalog.waiting.ticks {
+      if is_wanted(catalog, ideas, tick.teaches) { includes(ideas, tick.awaits) }
+    }
 }
 
-// These include all of the notation's sections that the goals rest on. The shortest such list has
-// just those.
-spec fn holds_up_goals(catalog: Catalog, notation: NotationId, sections: [SectionId]) -> Bool {
-  every id, section in catalog.sections {
-    if section.notation == notation
-        and (any idea in section.teaches { is_wanted(catalog, sections, idea) }) {
-      sections.has(id)
-    }
-  }
+spec fn is_wanted(catalog: Catalog, ideas: SpecSet<Int>, teaches: [IdeaId]) -> Bool {
+  any idea in teaches { ideas.has(idea) and not is_learned(catalog, [], idea) }
 }
 
 // If the notation is enough, the goals rest on at least `cost` pages of it.
 pub spec fn rivals(catalog: Catalog, notation: NotationId, cost: Int) -> Bool {
-  every sections: List<SectionId> {
-    if is_enough(catalog, notation) and holds_up_goals(catalog, notation, sections) {
+  every ideas: SpecSet<Int>, sections: List<SectionId> {
+    if is_enough(catalog, notation) and holds_up_goals(catalog, notation, ideas, sections) {
       cost <= pages_in(catalog, sections)
     }
   }
@@ -61,7 +73,7 @@ pub fn shortest_rival(catalog: Catalog) -> Rival? {
   }
 
   // With nothing to reach, even a notation that has no sections is enough.
-  known = study(catalog, []).learned
+  known = starting_ideas(catalog)
   goals = open_goals(catalog).filter(goal => not known.has(goal))
   if goals.is_empty() { return Rival { sections: [], pages: 0 } }
   groups = sections_by_notation(catalog)
@@ -82,8 +94,8 @@ pub fn shortest_rival(catalog: Catalog) -> Rival? {
     if not has_all(reading.learned, goals) { continue }
     needed = leading_to(catalog, goals, known, reading.order)
     pages = tally(catalog, needed).pages
-    prove every sections: List<SectionId> {
-      if holds_up_goals(catalog, notation, sections) { pages <= pages_in(catalog, sections) }
+    prove every ideas: SpecSet<Int>, sections: List<SectionId> {
+      if holds_up_goals(catalog, notation, ideas, sections) { pages <= pages_in(catalog, sections) }
     } by {
       part_has_fewer_pages(catalog, needed, sections)
     }
@@ -118,11 +130,15 @@ fn leading_to(
   known: BitSet,
   order: [SectionId],
 ) -> List<SectionId> {
-  proved require every idea: IdeaId { known.has(idea) == catalog.known.has(idea) }
-  proved require every goal in goals { is_wanted(catalog, [], goal) }
+  proved require every idea: IdeaId { known.has(idea) == is_learned(catalog, [], idea) }
+  proved require every goal in goals { catalog.goals.has(goal) and is_reachable(catalog, goal) }
+  proved require every id in order {
+    id < catalog.sections.size and not catalog.sections[id].is_ticked
+  }
+
   claim result.all_distinct(id => id)
-  claim every notation: NotationId, sections: List<SectionId> {
-    if is_all_in(catalog, notation, order) and holds_up_goals(catalog, notation, sections) {
+  claim every notation: NotationId, ideas: SpecSet<Int>, sections: List<SectionId> {
+    if is_all_in(catalog, notation, order) and holds_up_goals(catalog, notation, ideas, sections) {
       every id in result { sections.has(id) }
     }
   }
@@ -132,16 +148,23 @@ fn leading_to(
     for idea in catalog.sections[id].teaches { first_teachers[idea] = id }
   }
 
+  prove every notation: NotationId, ideas: SpecSet<Int>, sections: List<SectionId> {
+    if holds_up_goals(catalog, notation, ideas, sections) {
+      has_backgrounds(catalog.waiting.ticks, ideas, members(known))
+    }
+  }
+
   var wanted = BitSet.new(), kept = Set<SectionId>()
   catalog.waiting.want(edit wanted, goals, known)
   for id in reverse order {
-    invariant every notation: NotationId, sections: List<SectionId> {
-      if is_all_in(catalog, notation, order) and holds_up_goals(catalog, notation, sections) {
-        (every other in kept { sections.has(other) }) and every idea: IdeaId {
-          if wanted.has(idea) { is_wanted(catalog, sections, idea) }
-        }
+    invariant every notation: NotationId, ideas: SpecSet<Int>, sections: List<SectionId> {
+      if is_all_in(catalog, notation, order)
+          and holds_up_goals(catalog, notation, ideas, sections) {
+        (every other in kept { sections.has(other) }) and is_within(wanted, ideas)
       }
     }
+
+    invariant every idea: IdeaId { not (wanted.has(idea) and known.has(idea)) }
 
     section = catalog.sections[id]
     if section.teaches.any(idea => wanted.has(idea) and first_teachers.get(idea) == id) {

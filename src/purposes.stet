@@ -1,8 +1,7 @@
 // Works out why each section is on the list.
-import bitset { BitSet }
 import ./catalog { Catalog, IdeaId, SectionId }
 import ./route { falls_short, is_route, reaches_goals }
-import ./study { is_learned, is_readable }
+import ./study { covers, is_learned, is_least, is_readable, learns_as_much, starting_ideas }
 
 // An idea that a step is the first to teach, and the positions of the later steps that assume it.
 pub data Purpose { idea: IdeaId, is_goal: Bool, needed_by: List<Size>, is_awaited: Bool = false }
@@ -19,16 +18,19 @@ spec fn is_awaited(catalog: Catalog, idea: Int) -> Bool {
   }
 }
 
-// The step teaches the idea itself, and she first meets it there. It's a goal, or a step assumes
-// it, or a tick waits for it.
+spec fn is_needed(catalog: Catalog, order: [SectionId], idea: Int) -> Bool {
+  (any goal in catalog.goals { goal == idea })
+    or is_awaited(catalog, idea)
+    or any user in 0..order.size { assumes(catalog, order, user, idea) }
+}
+
+// The step teaches the idea itself, she first meets it there, and something needs it.
 spec fn is_purpose(catalog: Catalog, order: [SectionId], step: Int, idea: Int) -> Bool {
   0 <= step < order.size
     and order[step] < catalog.sections.size
     and (any taught in catalog.sections[order[step]].teaches { taught == idea })
     and not is_learned(catalog, order[..step], idea)
-    and ((any goal in catalog.goals { goal == idea })
-      or is_awaited(catalog, idea)
-      or any user in 0..order.size { assumes(catalog, order, user, idea) })
+    and is_needed(catalog, order, idea)
 }
 
 // These are the steps that assume the idea, and no others.
@@ -66,6 +68,39 @@ pub spec fn is_explained(step: Int, found: [Purpose]) -> Bool {
   }
 }
 
+// What a step with no purpose adds sets off no tick, so nothing that's needed is lost without it.
+proof fn loses_nothing(catalog: Catalog, order: [SectionId], step: Size, end: Int) {
+  require step < end <= order.size, order[step] < catalog.sections.size
+  require every idea in catalog.sections[order[step]].teaches {
+    not is_purpose(catalog, order, step, idea)
+  }
+
+  claim every idea: IdeaId {
+    if is_needed(catalog, order, idea) and is_learned(catalog, order[..end], idea) {
+      is_learned(catalog, order.without(step)[..end - 1], idea)
+    }
+  }
+
+  teaches = catalog.sections[order[step]].teaches
+  rest = order.without(step)[..end - 1]
+  prove every ideas: SpecSet<Int>, idea: IdeaId {
+    if covers(catalog, rest, ideas)
+        and is_needed(catalog, order, idea)
+        and is_learned(catalog, order[..end], idea) {
+      ideas.has(idea)
+    }
+  } by {
+    more = ideas.union(SpecSet.of(teaches.map(taught => Int(taught))))
+    prove every taught in teaches { more.has(taught) }
+    prove covers(catalog, order[..step], ideas)
+    prove every other: IdeaId {
+      if more.has(other) and is_needed(catalog, order, other) { ideas.has(other) }
+    }
+
+    prove covers(catalog, order[..end], more)
+  }
+}
+
 // Without a step that has no purpose, the rest would still reach the goals in the same order.
 proof fn has_a_purpose(catalog: Catalog, order: [SectionId], step: Size) {
   require is_route(catalog, order), step < order.size
@@ -75,7 +110,17 @@ proof fn has_a_purpose(catalog: Catalog, order: [SectionId], step: Size) {
   if every idea in catalog.sections[order[step]].teaches {
     not is_purpose(catalog, order, step, idea)
   } {
+    prove every at, id in rest {
+      every idea in catalog.sections[id].assumes { is_learned(catalog, rest[..at], idea) }
+    } by {
+      if at >= step {
+        loses_nothing(catalog, order, step, at + 1)
+        prove assumes(catalog, order, at + 1, idea)
+      }
+    }
+
     prove is_readable(catalog, rest)
+    loses_nothing(catalog, order, step, order.size)
     prove reaches_goals(catalog, rest)  // This is what the next line contradicts.
     prove falls_short(catalog, rest)
   }
@@ -86,6 +131,11 @@ proof fn route_is_explained(catalog: Catalog, order: [SectionId], step: Size, fo
   claim is_explained(step, found)
 
   has_a_purpose(catalog, order, step)
+  prove every user in 0..=step, idea: IdeaId {
+    if assumes(catalog, order, user, idea) { is_learned(catalog, order[..step], idea) }
+  } by {
+    learns_as_much(catalog, order[..user], order[..step])
+  }
 }
 
 // Returns the purposes of each step. Ideas that a step only teaches in passing are left out.
@@ -102,12 +152,11 @@ pub fn find_purposes(catalog: Catalog, order: [SectionId]) -> List<List<Purpose>
 
   assumed_by = users_by_idea(catalog, order)
   goals = Set.of(catalog.goals)
-  var learned = BitSet.new(), purposes = List<List<Purpose>>()
-  catalog.waiting.teach(edit learned, catalog.known)
+  var learned = starting_ideas(catalog), purposes = List<List<Purpose>>()
   for at, id in order {
     invariant purposes.size == at
     invariant every step, found in purposes { are_purposes(catalog, order, step, found) }
-    invariant every idea: IdeaId { learned.has(idea) == is_learned(catalog, order[..at], idea) }
+    invariant is_least(catalog, order[..at], learned)
 
     teaches = catalog.sections[id].teaches
     var found = List<Purpose>()
@@ -133,6 +182,7 @@ pub fn find_purposes(catalog: Catalog, order: [SectionId]) -> List<List<Purpose>
         is_awaited: catalog.waiting.awaits(idea),
       }
 
+      prove if purpose.needed_by.size > 0 { assumes(catalog, order, purpose.needed_by[0], idea) }
       if purpose.is_goal or purpose.is_awaited or not purpose.needed_by.is_empty() {
         found.push(purpose)
       }

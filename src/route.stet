@@ -2,7 +2,9 @@
 import ./catalog { Catalog, IdeaId, SectionId }
 import ./gaps { is_reachable, reachable_ideas }
 import ./look_ups { book_sections, is_look_up }
-import ./study { add_all, has_all, is_learned, is_readable, once_is_enough, study, without_repeats }
+import ./study {
+  has_all, is_learned, is_readable, learns_as_much, once_is_enough, study, without_repeats,
+}
 
 pub spec fn reaches_goals(catalog: Catalog, order: [SectionId]) -> Bool {
   every goal in catalog.goals {
@@ -39,9 +41,24 @@ pub proof fn nothing_needless(catalog: Catalog, order: [SectionId], at: Size, ot
   // Otherwise she could read `other` in its place.
   instead = other + order.without(at)
   if every idea in catalog.sections[order[at]].teaches { is_learned(catalog, other, idea) } {
+    prove every step in 0..instead.size {
+      every idea in catalog.sections[instead[step]].assumes {
+        is_learned(catalog, instead[..step], idea)
+      }
+    } by {
+      if step >= other.size {
+        own = step - other.size
+        learns_as_much(catalog, other, instead[..step])
+        learns_as_much(catalog, order[..if own < at { own } else { own + 1 }], instead[..step])
+      }
+    }
+
     prove is_readable(catalog, instead)
+    learns_as_much(catalog, other, instead)
+    learns_as_much(catalog, order, instead)
     prove reaches_goals(catalog, instead)
     once_is_enough(catalog, instead)
+    learns_as_much(catalog, instead, without_repeats(instead))
 
     // This is what the next line contradicts.
     prove reaches_goals(catalog, without_repeats(instead))

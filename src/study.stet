@@ -1,25 +1,80 @@
 // What it means to read sections in order, and how far a set of sections can take the student.
 import bitset { BitSet }
 import ./catalog { Catalog, IdeaId, SectionId }
+import ./waiting { is_closed }
+
+pub spec fn includes(set: SpecSet<Int>, ideas: [IdeaId]) -> Bool {
+  every idea in ideas { set.has(idea) }
+}
+
+pub spec fn is_within(ideas: BitSet, set: SpecSet<Int>) -> Bool {
+  every idea: IdeaId {
+    if ideas.has(idea) { set.has(idea) }
+  }
+}
+
+// The same ideas, in the kind of set that a claim can range over.
+pub spec fn members(ideas: BitSet) -> SpecSet<Int> {
+  opaque
+
+  claim every idea: IdeaId { result.has(idea) == ideas.has(idea) }
+
+  SpecSet.of(range_list(0, Int.max_value()).filter(idea => ideas.has(idea)))
+}
 
 // These include what she knew at the start, what the sections teach, and what any tick that has all
 // it waits for teaches.
-pub spec fn covers(catalog: Catalog, read: [SectionId], ideas: SpecSet<IdeaId>) -> Bool {
-  (every known in catalog.known { ideas.has(known) })
+pub spec fn covers(catalog: Catalog, read: [SectionId], ideas: SpecSet<Int>) -> Bool {
+  includes(ideas, catalog.known)
     and (every id in read {
-      if id < catalog.sections.size {
-        every taught in catalog.sections[id].teaches { ideas.has(taught) }
-      }
+      if id < catalog.sections.size { includes(ideas, catalog.sections[id].teaches) }
     })
-    and catalog.waiting.is_done(ideas)
+    and is_closed(catalog.waiting.ticks, ideas)
 }
 
 // She has learned only the least that covers her reading, so ticks that wait for each other teach
 // her nothing.
 pub spec fn is_learned(catalog: Catalog, read: [SectionId], idea: Int) -> Bool {
-  every ideas: SpecSet<IdeaId> {
+  every ideas: SpecSet<Int> {
     if covers(catalog, read, ideas) { ideas.has(idea) }
   }
+}
+
+// She loses nothing by reading `instead`, if it teaches her all that these sections do.
+pub proof fn learns_as_much(catalog: Catalog, read: [SectionId], instead: [SectionId]) {
+  require every id in read {
+    instead.has(id)
+      or id < catalog.sections.size
+        and every idea in catalog.sections[id].teaches { is_learned(catalog, instead, idea) }
+  }
+
+  claim every idea: IdeaId {
+    if is_learned(catalog, read, idea) { is_learned(catalog, instead, idea) }
+  }
+
+  prove every ideas: SpecSet<Int> {
+    if covers(catalog, instead, ideas) { covers(catalog, read, ideas) }
+  }
+}
+
+// These are just the ideas that she has learned.
+pub spec fn is_least(catalog: Catalog, read: [SectionId], learned: BitSet) -> Bool {
+  claim if result {
+    every idea: IdeaId { learned.has(idea) == is_learned(catalog, read, idea) }
+  }
+
+  covers(catalog, read, members(learned)) and every ideas: SpecSet<Int> {
+    if covers(catalog, read, ideas) { is_within(learned, ideas) }
+  }
+}
+
+// What she knows before she reads anything.
+pub fn starting_ideas(catalog: Catalog) -> BitSet {
+  claim is_least(catalog, [], result)
+
+  var learned = BitSet.new()
+  catalog.waiting.teach(edit learned, catalog.known)
+  learned
 }
 
 // Each section comes after all that it assumes. Only earlier sections count, so no circle does.
@@ -49,13 +104,18 @@ pub proof fn once_is_enough(catalog: Catalog, order: [SectionId]) {
   claim without_repeats(order).size <= catalog.sections.size
   decreases order.size
 
-  if order.size > 0 { once_is_enough(catalog, order[..order.size - 1]) }
+  if order.size > 0 {
+    before = order[..order.size - 1]
+    once_is_enough(catalog, before)
+    learns_as_much(catalog, before, without_repeats(before))
+  }
+
   pigeonhole_in_range(without_repeats(order), id => id, 0, catalog.sections.size)
 }
 
 // No offered section could add anything to `learned`.
 spec fn is_exhausted(catalog: Catalog, offered: [SectionId], learned: BitSet) -> Bool {
-  (every idea in catalog.known { learned.has(idea) }) and every id in offered {
+  covers(catalog, [], members(learned)) and every id in offered {
     id < catalog.sections.size
       and if not catalog.sections[id].is_ticked
           and (every idea in catalog.sections[id].assumes { learned.has(idea) }) {
@@ -73,10 +133,7 @@ proof fn nothing_escapes(
 ) {
   require is_exhausted(catalog, offered, learned), is_readable(catalog, order)
   require every id in order { offered.has(id) }
-  claim every idea: IdeaId {
-    if is_learned(catalog, order, idea) { learned.has(idea) }
-  }
-
+  claim covers(catalog, order, members(learned))
   decreases order.size
 
   if order.size > 0 {
@@ -112,9 +169,11 @@ pub fn study(catalog: Catalog, offered: [SectionId]) -> Study {
     }
   }
 
-  var order = List<SectionId>(), learned = BitSet.new(), is_read = List.filled(offered.size, false)
-  catalog.waiting.teach(edit learned, catalog.known)
+  var order = List<SectionId>()
+  var learned = starting_ideas(catalog)
+  var is_read = List.filled(offered.size, false)
   loop {
+    invariant is_readable(catalog, order) and is_least(catalog, order, learned)
     invariant every at, id in offered {
       if is_read[at] {
         id < catalog.sections.size and has_all(learned, catalog.sections[id].teaches)
@@ -123,7 +182,8 @@ pub fn study(catalog: Catalog, offered: [SectionId]) -> Study {
 
     read_before = order.size
     for at, id in offered {
-      invariant is_read.size == offered.size and has_all(learned, catalog.known)
+      invariant is_read.size == offered.size
+      invariant is_readable(catalog, order) and is_least(catalog, order, learned)
       invariant every i, other in offered {
         if is_read[i] {
           other < catalog.sections.size and has_all(learned, catalog.sections[other].teaches)

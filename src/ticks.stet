@@ -5,7 +5,18 @@
 import bitset { BitSet }
 import graph
 import ./catalog { Catalog, IdeaId, Section }
-import ./waiting { Tick, Waiting }
+import ./study { covers, includes, is_within, members }
+import ./waiting { Tick, Waiting, is_closed }
+
+// These include her known: lines, and what each ticked section teaches if they include all its
+// circular assumptions.
+spec fn heeds_ticks(written: Catalog, circular: [List<IdeaId>], ideas: SpecSet<Int>) -> Bool {
+  includes(ideas, written.known) and every id, section in written.sections {
+    if section.is_ticked and id < circular.size and includes(ideas, circular[id]) {
+      every idea in section.teaches { ideas.has(idea) or section.assumes.has(idea) }
+    }
+  }
+}
 
 // Adds what the ticked sections have taught her to what she knows, and finds those that wait.
 pub fn count_ticks(take catalog: Catalog) -> Catalog uses nothing {
@@ -25,9 +36,46 @@ pub fn count_ticks(take catalog: Catalog) -> Catalog uses nothing {
     }
   }
 
+  // Together, what she knows and the ticks that wait say just what her file does.
+  claim every ideas: SpecSet<Int> {
+    covers(result, [], ideas) == heeds_ticks(old catalog, circular_assumptions(old catalog), ideas)
+  }
+
+  // A tick that has anything left to teach her is among those that wait.
+  claim every id, section in result.sections {
+    if section.is_ticked {
+      every idea in section.teaches {
+        result.known.has(idea)
+          or section.assumes.has(idea)
+          or any tick in result.waiting.ticks { tick.section == id }
+      }
+    }
+  }
+
+  // Each of those has something new, and waits for just its circular assumptions that she lacks.
+  claim every tick in result.waiting.ticks {
+    is_waiting(result, circular_assumptions(old catalog), tick)
+  }
+
   circular = circular_assumptions(catalog)
   var given = copy catalog.known, in_circles = List<Tick>()
   for id, section in catalog.sections {
+    invariant every idea: IdeaId {
+      given.has(idea)
+        == (catalog.known.has(idea) or any done in 0..id {
+          catalog.sections[done].is_ticked
+            and circular[done].size == 0
+            and explains(catalog.sections[done], idea)
+        })
+    }
+
+    invariant every tick in in_circles { stands_for(catalog, circular, tick) }
+    invariant every done in 0..id {
+      if catalog.sections[done].is_ticked and circular[done].size > 0 {
+        any tick in in_circles { tick.section == done }
+      }
+    }
+
     if not section.is_ticked { continue }
     if circular[id].is_empty() {
       given.append(explained_by(section))
@@ -37,27 +85,116 @@ pub fn count_ticks(take catalog: Catalog) -> Catalog uses nothing {
   }
 
   var known = BitSet.new()
+  prove every tick in in_circles { not members(known).has(tick.awaits[0]) }
   Waiting(in_circles).teach(edit known, given)
+  waiting = still_waiting(in_circles, known)
+  prove is_closed(in_circles, members(known))
+  prove every ideas: SpecSet<Int> {
+    heeds_ticks(catalog, circular, ideas)
+      == (includes(ideas, given) and is_closed(in_circles, ideas))
+  }
+
+  prove every id, section in catalog.sections {
+    if section.is_ticked {
+      every idea in section.teaches {
+        known.has(idea) or section.assumes.has(idea) or any tick in waiting { tick.section == id }
+      }
+    }
+  }
+
+  prove heeds_ticks(catalog, circular, members(known))
   catalog.known = known.list()
-  catalog.waiting = Waiting(in_circles.filter_map(tick => still_waiting(tick, known)))
+  catalog.waiting = Waiting(waiting)
   catalog
 }
 
-fn still_waiting(tick: Tick, known: BitSet) -> Tick? {
-  awaits = tick.awaits.filter(idea => not known.has(idea))
-  teaches = tick.teaches.filter(idea => not known.has(idea))
-  if awaits.is_empty() or teaches.is_empty() { return none }
-  Tick { section: tick.section, awaits, teaches }
+spec fn is_waiting(counted: Catalog, circular: [List<IdeaId>], tick: Tick) -> Bool {
+  tick.section < counted.sections.size
+    and tick.section < circular.size
+    and counted.sections[tick.section].is_ticked
+    and tick.teaches.size > 0
+    and (every idea in tick.teaches {
+      explains(counted.sections[tick.section], idea) and not counted.known.has(idea)
+    })
+    and every idea: IdeaId {
+      tick.awaits.has(idea) == (circular[tick.section].has(idea) and not counted.known.has(idea))
+    }
+}
+
+spec fn stands_for(written: Catalog, circular: [List<IdeaId>], tick: Tick) -> Bool {
+  tick.section < written.sections.size
+    and tick.section < circular.size
+    and written.sections[tick.section].is_ticked
+    and tick.awaits == circular[tick.section]
+    and every idea: IdeaId {
+      tick.teaches.has(idea) == explains(written.sections[tick.section], idea)
+    }
+}
+
+// What's left of the ticks, which have taught her all that they can so far.
+fn still_waiting(ticks: [Tick], known: BitSet) -> List<Tick> {
+  proved require is_closed(ticks, members(known))
+  claim every tick in ticks {
+    (every idea in tick.teaches { known.has(idea) })
+      or any left in result { left.section == tick.section }
+  }
+
+  claim every left in result {
+    any tick in ticks { is_left_of(tick, known, left) }
+  }
+
+  claim every ideas: SpecSet<Int> {
+    if is_within(known, ideas) { is_closed(result, ideas) == is_closed(ticks, ideas) }
+  }
+
+  var waiting = List<Tick>()
+  for at, tick in ticks {
+    invariant every left in waiting {
+      any whole in ticks { is_left_of(whole, known, left) }
+    }
+
+    invariant every ideas: SpecSet<Int> {
+      if is_within(known, ideas) { is_closed(waiting, ideas) == is_closed(ticks[..at], ideas) }
+    }
+
+    awaits = tick.awaits.filter(idea => not known.has(idea))
+    teaches = tick.teaches.filter(idea => not known.has(idea))
+    if not teaches.is_empty() {
+      waiting.push(Tick { section: tick.section, awaits, teaches })
+    }
+  }
+
+  waiting
+}
+
+spec fn is_left_of(tick: Tick, known: BitSet, left: Tick) -> Bool {
+  left.section == tick.section
+    and left.teaches.size > 0
+    and (every idea in left.teaches { tick.teaches.has(idea) and not known.has(idea) })
+    and every idea: IdeaId {
+      left.awaits.has(idea) == (tick.awaits.has(idea) and not known.has(idea))
+    }
 }
 
 // A section that assumes an idea doesn't count as teaching it.
+spec fn explains(section: Section, idea: IdeaId) -> Bool {
+  section.teaches.has(idea) and not section.assumes.has(idea)
+}
+
 fn explained_by(section: Section) -> List<IdeaId> {
+  claim every idea: IdeaId { result.has(idea) == explains(section, idea) }
+
   section.teaches.filter(idea => not section.assumes.has(idea))
 }
 
 // For each section, those of its assumptions that lead back to it. Only her known: lines stop the
 // way back. If ticks or look-ups had a say, following the list could change what's circular.
 fn circular_assumptions(written: Catalog) -> List<List<IdeaId>> {
+  claim result.size == written.sections.size
+  claim every id, ideas in result {
+    every idea in ideas { written.sections[id].assumes.has(idea) }
+  }
+
   known = BitSet.of(written.known)
 
   // The nodes are the ideas, and then the sections.

@@ -2,18 +2,31 @@
 // what it waits for.
 import bitset { BitSet }
 import ./catalog { IdeaId, SectionId }
-import ./study { add_all, has_all }
+import ./study { add_all, has_all, includes, is_within, members }
 
 pub data Tick { section: SectionId, awaits: List<IdeaId>, teaches: List<IdeaId> }
   where awaits.size > 0
 
 pub type Waiting {
-  pub readonly ticks: List<Tick> = [],
-  waiters: Map<IdeaId, List<Size>> = Map(),   // the positions of the ticks that wait for an idea
-  teachers: Map<IdeaId, List<Size>> = Map(),  // and of those that teach it
+  pub readonly ticks: List<Tick>,
+  waiters: Map<IdeaId, List<Size>>,   // the positions of the ticks that wait for an idea
+  teachers: Map<IdeaId, List<Size>>,  // and of those that teach it
 }
+  claim every at, tick in @ticks {
+    every idea in tick.awaits { @waiters.get(idea) is some(found) and found.has(at) }
+  }
+
+  claim every idea, found in @waiters {
+    found.size > 0 and every at in found { at < @ticks.size and @ticks[at].awaits.has(idea) }
+  }
+
+  claim every idea, found in @teachers {
+    every at in found { at < @ticks.size and @ticks[at].teaches.has(idea) }
+  }
 
 pub fn Waiting.new(take ticks: List<Tick>) -> Waiting {
+  claim result.ticks == old ticks
+
   var waiters = Map<IdeaId, List<Size>>(), teachers = Map<IdeaId, List<Size>>()
   for at, tick in ticks {
     for idea in tick.awaits { waiters.get_or_insert(idea, []).push(at) }
@@ -23,36 +36,145 @@ pub fn Waiting.new(take ticks: List<Tick>) -> Waiting {
   Waiting { ticks, waiters, teachers }
 }
 
-pub fn Waiting.awaits(self, idea: IdeaId) -> Bool { @waiters.has(idea) }
+pub fn Waiting.awaits(self, idea: IdeaId) -> Bool {
+  claim result == any tick in @ticks { tick.awaits.has(idea) }
+
+  @waiters.has(idea)
+}
 
 // No tick could add anything to these ideas.
-pub spec fn Waiting.is_done(self, ideas: SpecSet<IdeaId>) -> Bool {
-  every tick in @ticks {
-    if every idea in tick.awaits { ideas.has(idea) } {
-      every idea in tick.teaches { ideas.has(idea) }
-    }
+pub spec fn is_closed(ticks: [Tick], ideas: SpecSet<Int>) -> Bool {
+  every tick in ticks {
+    if includes(ideas, tick.awaits) { includes(ideas, tick.teaches) }
   }
 }
 
 // Adds the ideas, and whatever the ticks can teach her once she has them.
 pub fn Waiting.teach(self, edit learned: BitSet, ideas: [IdeaId]) {
+  claim every idea: IdeaId {
+    if (old learned).has(idea) or ideas.has(idea) { learned.has(idea) }
+  }
+
+  claim if is_closed(@ticks, members(old learned)) { is_closed(@ticks, members(learned)) }
+
+  // It adds only what a tick teaches, and nothing that could be left out.
+  claim every idea: IdeaId {
+    if learned.has(idea) {
+      (old learned).has(idea) or ideas.has(idea) or any tick in @ticks { tick.teaches.has(idea) }
+    }
+  }
+
+  claim every other: SpecSet<Int> {
+    if is_closed(@ticks, other) and is_within(old learned, other) and includes(other, ideas) {
+      is_within(learned, other)
+    }
+  }
+
   if @ticks.is_empty() { return add_all(edit learned, ideas) }
   var pending = copy ideas
   while pending.pop() is some(idea) {
+    invariant every given: IdeaId {
+      (if (old learned).has(given) { learned.has(given) })
+        and if ideas.has(given) { learned.has(given) or pending.has(given) }
+    }
+
+    invariant every other: IdeaId {
+      if learned.has(other) or pending.has(other) {
+        (old learned).has(other)
+          or ideas.has(other)
+          or any tick in @ticks { tick.teaches.has(other) }
+      }
+    }
+
+    invariant if is_closed(@ticks, members(old learned)) {
+      every tick in @ticks { is_served(tick, learned, pending) }
+    }
+
+    invariant every other: SpecSet<Int> {
+      if is_closed(@ticks, other) and is_within(old learned, other) and includes(other, ideas) {
+        is_within(learned, other) and includes(other, pending)
+      }
+    }
+
     if not learned.add(idea) { continue }
     waiters = @waiters.get(idea) else continue
-    for at in waiters {
+    for done, at in waiters {
+      invariant every given in ideas { learned.has(given) or pending.has(given) }
+      invariant every other in pending {
+        (old learned).has(other)
+          or ideas.has(other)
+          or any tick in @ticks { tick.teaches.has(other) }
+      }
+
+      invariant if is_closed(@ticks, members(old learned)) {
+        every position, tick in @ticks {
+          is_served(tick, learned, pending) or waiters[done..].has(position)
+        }
+      }
+
+      invariant every other: SpecSet<Int> {
+        if is_closed(@ticks, other) and is_within(old learned, other) and includes(other, ideas) {
+          includes(other, pending)
+        }
+      }
+
       if has_all(learned, @ticks[at].awaits) { pending.extend(@ticks[at].teaches) }
+    }
+  }
+}
+
+// If she has all that the tick waits for, each of its ideas is learned or about to be.
+spec fn is_served(tick: Tick, learned: BitSet, pending: [IdeaId]) -> Bool {
+  if every idea in tick.awaits { learned.has(idea) } {
+    every idea in tick.teaches { learned.has(idea) or pending.has(idea) }
+  }
+}
+
+// These include what a tick waits for, if they include something new that it teaches.
+pub spec fn has_backgrounds(ticks: [Tick], ideas: SpecSet<Int>, known: SpecSet<Int>) -> Bool {
+  every tick in ticks {
+    if any idea in tick.teaches { ideas.has(idea) and not known.has(idea) } {
+      includes(ideas, tick.awaits)
     }
   }
 }
 
 // Adds the ideas, and whatever a tick that teaches one is waiting for, apart from what she knows.
 pub fn Waiting.want(self, edit wanted: BitSet, ideas: [IdeaId], known: BitSet) {
+  claim every idea: IdeaId {
+    if wanted.has(idea) { (old wanted).has(idea) or not known.has(idea) }
+  }
+
+  claim every other: SpecSet<Int> {
+    if has_backgrounds(@ticks, other, members(known))
+        and is_within(old wanted, other)
+        and includes(other, ideas) {
+      is_within(wanted, other)
+    }
+  }
+
   var pending = copy ideas
   while pending.pop() is some(idea) {
+    invariant every other: SpecSet<Int> {
+      if has_backgrounds(@ticks, other, members(known))
+          and is_within(old wanted, other)
+          and includes(other, ideas) {
+        is_within(wanted, other) and includes(other, pending)
+      }
+    }
+
     if known.has(idea) or not wanted.add(idea) { continue }
     teachers = @teachers.get(idea) else continue
-    for at in teachers { pending.extend(@ticks[at].awaits) }
+    for at in teachers {
+      invariant every other: SpecSet<Int> {
+        if has_backgrounds(@ticks, other, members(known))
+            and is_within(old wanted, other)
+            and includes(other, ideas) {
+          includes(other, pending)
+        }
+      }
+
+      pending.extend(@ticks[at].awaits)
+    }
   }
 }

@@ -24,6 +24,8 @@ pub fn find_warnings(catalog: Catalog) -> List<Text> uses nothing {
 
 // One for each tick that waits, in the file's order.
 pub fn tick_warnings(catalog: Catalog) -> List<Text> uses nothing {
+  claim every tick in catalog.waiting.ticks { result.has(tick_warning(catalog, tick)) }
+
   catalog.waiting.ticks.map(tick => tick_warning(catalog, tick))
 }
 
