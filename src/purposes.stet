@@ -91,8 +91,9 @@ proof fn loses_nothing(catalog: Catalog, order: [SectionId], step: Size, end: In
     }
   } by {
     more = ideas.union(SpecSet.of(teaches.map(taught => Int(taught))))
-    prove every taught in teaches { more.has(taught) }
     prove covers(catalog, order[..step], ideas)
+
+    // Each needed idea that the step teaches was learned before it, so no tick gains by the rest.
     prove every other: IdeaId {
       if more.has(other) and is_needed(catalog, order, other) { ideas.has(other) }
     }
@@ -113,13 +114,9 @@ proof fn has_a_purpose(catalog: Catalog, order: [SectionId], step: Size) {
     prove every at, id in rest {
       every idea in catalog.sections[id].assumes { is_learned(catalog, rest[..at], idea) }
     } by {
-      if at >= step {
-        loses_nothing(catalog, order, step, at + 1)
-        prove assumes(catalog, order, at + 1, idea)
-      }
+      if at >= step { loses_nothing(catalog, order, step, at + 1) }
     }
 
-    prove is_readable(catalog, rest)
     loses_nothing(catalog, order, step, order.size)
     prove reaches_goals(catalog, rest)  // This is what the next line contradicts.
     prove falls_short(catalog, rest)

@@ -48,15 +48,11 @@ pub proof fn nothing_needless(catalog: Catalog, order: [SectionId], at: Size, ot
     } by {
       if step >= other.size {
         own = step - other.size
-        learns_as_much(catalog, other, instead[..step])
         learns_as_much(catalog, order[..if own < at { own } else { own + 1 }], instead[..step])
       }
     }
 
-    prove is_readable(catalog, instead)
-    learns_as_much(catalog, other, instead)
     learns_as_much(catalog, order, instead)
-    prove reaches_goals(catalog, instead)
     once_is_enough(catalog, instead)
     learns_as_much(catalog, instead, without_repeats(instead))
 

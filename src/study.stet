@@ -51,10 +51,6 @@ pub proof fn learns_as_much(catalog: Catalog, read: [SectionId], instead: [Secti
   claim every idea: IdeaId {
     if is_learned(catalog, read, idea) { is_learned(catalog, instead, idea) }
   }
-
-  prove every ideas: SpecSet<Int> {
-    if covers(catalog, instead, ideas) { covers(catalog, read, ideas) }
-  }
 }
 
 // These are just the ideas that she has learned.
@@ -173,7 +169,6 @@ pub fn study(catalog: Catalog, offered: [SectionId]) -> Study {
   var learned = starting_ideas(catalog)
   var is_read = List.filled(offered.size, false)
   loop {
-    invariant is_readable(catalog, order) and is_least(catalog, order, learned)
     invariant every at, id in offered {
       if is_read[at] {
         id < catalog.sections.size and has_all(learned, catalog.sections[id].teaches)
@@ -182,13 +177,7 @@ pub fn study(catalog: Catalog, offered: [SectionId]) -> Study {
 
     read_before = order.size
     for at, id in offered {
-      invariant is_read.size == offered.size
       invariant is_readable(catalog, order) and is_least(catalog, order, learned)
-      invariant every i, other in offered {
-        if is_read[i] {
-          other < catalog.sections.size and has_all(learned, catalog.sections[other].teaches)
-        }
-      }
 
       invariant if order.size == read_before { is_exhausted(catalog, offered[..at], learned) }
 

@@ -88,7 +88,6 @@ pub fn count_ticks(take catalog: Catalog) -> Catalog uses nothing {
   prove every tick in in_circles { not members(known).has(tick.awaits[0]) }
   Waiting(in_circles).teach(edit known, given)
   waiting = still_waiting(in_circles, known)
-  prove is_closed(in_circles, members(known))
   prove every ideas: SpecSet<Int> {
     heeds_ticks(catalog, circular, ideas)
       == (includes(ideas, given) and is_closed(in_circles, ideas))
@@ -149,10 +148,6 @@ fn still_waiting(ticks: [Tick], known: BitSet) -> List<Tick> {
 
   var waiting = List<Tick>()
   for at, tick in ticks {
-    invariant every left in waiting {
-      any whole in ticks { is_left_of(whole, known, left) }
-    }
-
     invariant every ideas: SpecSet<Int> {
       if is_within(known, ideas) { is_closed(waiting, ideas) == is_closed(ticks[..at], ideas) }
     }
