@@ -37,25 +37,11 @@ pub fn look_up(names: [Text], idea: IdeaId, pages: Pages) -> Section {
 
 // The ideas that a list looks up, in its order.
 pub spec fn ideas_looked_up(catalog: Catalog, order: [SectionId]) -> [IdeaId] {
-  order.filter_map(id => if is_look_up(catalog, id) {
-    catalog.sections[id].teaches.first()
-  } else {
-    none
-  })
+  order.flat_map(id => if is_look_up(catalog, id) { catalog.sections[id].teaches } else { [] })
 }
 
 pub fn looked_up(catalog: Catalog, order: [SectionId]) -> List<IdeaId> {
   claim result == ideas_looked_up(catalog, order)
-
-  var ideas = List<IdeaId>()
-  for id in order {
-    if catalog.sections[id].is_look_up() { ideas.push(catalog.sections[id].teaches[0]) }
-  }
-
-  ideas
-}
-
-fn taught_by_look_ups(catalog: Catalog, order: [SectionId]) -> List<IdeaId> {
   claim every idea: IdeaId {
     result.has(idea) == any id in order {
       is_look_up(catalog, id) and catalog.sections[id].teaches.has(idea)
@@ -152,12 +138,7 @@ pub fn after_look_ups(catalog: Catalog, order: [SectionId]) -> Catalog {
     Section { ..section, teaches: if section.is_look_up() { [] } else { section.teaches } }
   })
 
-  Catalog {
-    ..catalog,
-    sections,
-    known: catalog.known + taught_by_look_ups(catalog, order),
-    spellings: [],
-  }
+  Catalog { ..catalog, sections, known: catalog.known + looked_up(catalog, order), spellings: [] }
 }
 
 // These name just the ideas that are out of reach once the list's look-ups are known. A goal is

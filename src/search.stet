@@ -77,7 +77,7 @@ pub fn Search.advance(edit self, work: Int) {
 fn open_ideas(task: Task, decisions: [Decision]) -> List<IdeaId> {
   var ideas = BitSet.new()
   task.catalog.waiting.want(edit ideas, wanted_ideas(task, decisions).list(), task.known)
-  ideas.list().filter(idea => { task.teachers[idea].any(id => decisions[id] == :undecided) })
+  ideas.list().filter(idea => task.teachers[idea].any(id => decisions[id] == :undecided))
 }
 
 // Splits a branch by whether one section is chosen. Each half has its own copy of the decisions, so
