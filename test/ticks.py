@@ -7,6 +7,8 @@ import time
 
 from catalogs import Section, backward_chain, catalog_text, five_books, reordered_books
 
+WARNING = r"reading-path: warning: ticked, but in a circle: Book \d+: (\d+) waits for .+"
+
 
 def steps_of(output):
     return {int(at) for at in re.findall(r"^ +\d+\. Book \d+: (\d+) ", output, re.MULTILINE)}
@@ -22,8 +24,7 @@ def run(name, sections, goals, ticked, known=(), waiting=()):
                             capture_output=True, timeout=60)
     print(f"{name}: {len(sections)} sections in {time.monotonic() - start:.1f} s")
     assert result.returncode == ("Goals out of reach" in result.stdout)
-    warned = [re.fullmatch(r"reading-path: warning: ticked, but in a circle: Book \d+: (\d+) .*", line)[1]
-              for line in result.stderr.splitlines()]
+    warned = [re.fullmatch(WARNING, line)[1] for line in result.stderr.splitlines()]
     assert warned == [str(at) for at in sorted(waiting)]
     assert not any(at in ticked for at in steps_of(result.stdout))
     return result.stdout
@@ -45,7 +46,8 @@ assert (run("a backward chain", *backward_chain(2000), range(2000))
 ring = [Section(0, 1, [(idea + 1) % 2000], [idea]) for idea in range(2000)]
 output = run("a ticked circle", ring, [1], range(2000), waiting=range(2000))
 assert output.count("its explanation goes in a circle") == 2000
-output = run("a way into it", ring + [Section(1, 7, [], [0])], [1], range(2000), waiting=range(2000))
+output = run("a way into it", ring + [Section(1, 7, [], [0])], [1], range(2000),
+             waiting=range(2000))
 assert output.endswith("  1. Book 1: 2000 (7 pages)\n       idea 0: needed by a ticked section\n")
 
 count = 100_000
