@@ -1,10 +1,10 @@
 # Notes
 
 ## Open questions about the spec
-- Should a tick count if its section is in a circle? The ticket says that what a ticked section has
-  taught counts as known, and rule 1 says that a circle teaches nothing. Rule 1 is kept, so it
-  doesn't count until the circle is broken. If a step of the list breaks it, that step is credited
-  with the ideas that only the ticked section teaches, which keeps rules 2 and 7.
+- On the way back round a circle, does a section that assumes an idea count as teaching it? The
+  ticket on circles says that every section counts, but doesn't withdraw the older rule that such a
+  section doesn't teach the idea. That rule is kept. So a tick that assumes A, and teaches A and B,
+  gives me B without waiting, and never gives me A.
 
 ## Rules that must always hold
 1. I'm never sent to a section before I know, or have been taught, everything that it assumes.
@@ -19,7 +19,7 @@
    whatever they look up. Shared background is counted once, and every change of notation is
    charged. A look-up's pages count, and it neither makes a change nor hides one.
 6. No week has more pages than I asked for, and the weeks hold every page of the list, in order.
-7. Each section or look-up says which later step, or which goal, needs it.
+7. Each section or look-up says which later step or goal needs it, or that a ticked section does.
 8. If one notation's books get me to all my reachable goals, my list never costs more than reading
    what those goals rest on there. This holds at any size, price and effort. The list's look-ups
    are taken as known here, and their pages are left aside.
@@ -27,8 +27,13 @@
    being told. Nor does an idea on a `look up` line.
 10. I never look up an idea that I didn't allow, or that my books and the list's other look-ups make
     needless: without any one look-up, the others and all my books miss a goal that the list reaches.
-11. I'm never sent to a section that I've ticked. In the rules above, I know what those sections
-    have taught me. No tick puts a goal out of reach.
+11. I'm never sent to a section that I've ticked. It teaches me, at no cost, as soon as its circular
+    assumptions are known or taught, even partway through the list. The rules above all count that.
+12. No tick waits without my being told.
+13. No tick puts a goal out of reach. Once I've ticked my whole list and put its look-ups on a
+    `known:` line, every goal that it promised is known.
+14. An idea that's only on `known:` or `look up` lines never changes my list, even if the search is
+    cut short.
 
 ## Other rules
 - A spare section always goes, even if the rest then has to be reordered and costs more.
@@ -48,13 +53,14 @@
   changes the exit code.
 - A section that assumes an idea doesn't count as teaching it. But its `teaches:` line still names
   the idea, so `--look-up` doesn't allow it. Both hold for a ticked section too.
-- A tick counts even if I don't know all that its section assumes, circles aside. It doesn't make
-  those assumptions known, and the list doesn't go back for them.
-- A circle runs through ideas that I don't know. An unread section is only part of it where its idea
-  has no other way in. A `look up` line is a way in, and so is an unread section that rests on ideas
-  that nothing teaches. `--look-up` makes no difference to which ticks count.
-- If a ticked section waits for several ideas of its circle, they all have to be within reach, but
-  the list only goes to one of those that are reached last.
+- An assumption that a tick is forgiven doesn't become known, and the list doesn't go back for it.
+- An idea that a tick has taught me, or that the list looks up, doesn't stop the way back round a
+  circle. That holds for "Out of reach" too.
+- Under "Out of reach", a waiting tick is shown with all its assumptions that are out of reach,
+  forgiven or not. Its warning has only those that it waits for.
+- A step says "needed by a ticked section" even if no goal needs that tick, or the tick never gets
+  the rest of what it waits for. A look-up goes at the start in those cases too, ahead of any that
+  are only there for the first section.
 - A second `read:` in a section is refused even if the two agree, and so is `read: no` outside one.
 - A `look up` line with no ideas allows nothing, but its number still has to be good. When two lines
   give an idea different lengths, the error names the later one.

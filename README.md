@@ -84,17 +84,39 @@ The `read:` line may stand anywhere in its section, once. `read: no` is the same
 case and extra spaces don't matter. A look-up can't be ticked, so put its idea on a `known:` line.
 
 A ticked section is never on your list, and adds nothing to its cost or weeks. What it has taught
-you counts as known, even if you skipped some of what it assumes. Steps and weeks start from 1, the
-list's first notation is still free, and the warnings don't change. One line after the goals counts
-all your ticks, needed or not:
+you counts as known, even if you skipped some of what it assumes. Steps and weeks start from 1, and
+the list's first notation is still free. One line after the goals counts all your ticks, needed or
+not:
 
     Already read: 2 sections (34 pages)
 
-Sections that explain each other in a circle still teach you nothing. Say that one teaches A and
-assumes B, and another does the reverse. Ticking one of them only counts if some other section or
-`look up` line leads into the circle. Ticking both doesn't count even then, but the list can send
-you to that way in, and credits it with the ideas that only the ticked sections teach. Once you tick
-it too, or put A or B on a `known:` line, the circle is broken.
+### Ticks in a circle
+
+A circle teaches you nothing, ticked or not. A section's assumption is *circular* if it leads back
+to that section: go from an idea to any section that teaches it, then to what that assumes, and so
+on. Every section counts here, ticked or not, readable or not. Only ideas on `known:` lines stop the
+way back.
+
+A ticked section teaches you, at no cost, as soon as all its circular assumptions are known or
+taught, even partway through the list. Its other assumptions are forgiven. It *waits* if, before the
+list starts, it has something new to teach you and a circular assumption that you don't know. Each
+waiting tick gets a warning.
+
+Say that Logarithm assumes exp and teaches log, Exponential does the reverse, and you've ticked
+both. If your goal is log, any way into the circle will do:
+
+```text
+Week 1 (30 pages)
+  1. Three: Series (30 pages)
+       exp: needed by a ticked section
+```
+
+A step shows only ideas that it teaches itself, and that you first meet there.
+
+**Where books order their topics differently, a tick that's out of turn may wait.** If one builds
+integrals on measures and another does the reverse, ticking the first book's integrals doesn't count
+until you have measures. The way out is to put the idea that it waits for on a `known:` line. Ticks
+that could have been read in some order never wait.
 
 ## Looking things up
 
@@ -129,10 +151,11 @@ Week 1 (35 pages)
        Fredholm alternative: a goal
 ```
 
-A look-up goes just before the first section that assumes its idea, or at the end if none does.
-Several at one place come in the order that the file first names them. Its pages count like a
-section's, but it has no notation, so it neither makes a change nor hides one. "Out of reach" is
-worked out as if you knew the list's look-ups, and no others.
+A look-up goes at the start of the list if a tick waits for it. Otherwise it goes just before the
+first section that assumes its idea, or at the end if none does. Several at one place come in the
+order that the file first names them. Its pages count like a section's, but it has no notation, so
+it neither makes a change nor hides one. "Out of reach" is worked out as if you had learned the
+list's look-ups, and no others.
 
 ## Warnings
 
@@ -147,9 +170,14 @@ an invisible character.
 
     reading-path: warning: known, but named nowhere else: topolgy (line 2), grups (line 3)
 
-A last one does the same for the ideas on `look up` lines.
+Another does the same for the ideas on `look up` lines.
 
     reading-path: warning: to look up, but named nowhere else: K-thoery (line 2)
+
+Last, each waiting tick gets a line, in the file's order, with its ideas in the order that it
+assumes them.
+
+    reading-path: warning: ticked, but in a circle: One: Logarithm waits for exp
 
 Warnings change neither the list nor the exit code, even if they can't be written. A file that's
 refused gets only its error.
@@ -180,22 +208,20 @@ More effort never gives a dearer list, but it takes more memory: about 150 MB at
 If the sections of one notation reach every reachable goal by themselves, the list never costs more
 than the pages that the goals rest on there, at any size, price or effort. Those are its sections
 that teach a reachable goal that you don't know, and so on back through whatever they assume that
-you don't know. The search also tries keeping to two or more notations, but promises nothing there.
-A list's look-ups count as known here, and their pages come on top.
+you don't know. That goes through a waiting tick in any notation, at no cost, to what it waits for.
+A list's look-ups count as known here, and their pages come on top. The search also tries keeping to
+two or more notations, but promises nothing there.
 
 ## What you can rely on
 
 The proofs start from your file as it was read, and end at the text that's printed. What they say of
 the report covers the runs that exit with 0 or 1. A look-up counts as a section below, except in
-what's out of reach and in changes of notation. "Known" includes what your ticks have taught you,
-and "your books" are the unticked sections.
+what's out of reach and in changes of notation. "Known" and "taught" include what your ticks have
+taught you by then, and "your books" are the unticked sections, with the help of your ticks.
 
-**Ticks leave one gap.** If you could have read the ticked sections in some order, knowing what each
-assumes, it's proved that you get exactly their ideas. Otherwise, the program decides which ticks
-count, and what to credit to a step that breaks a circle. That's only tested, and the rules below
-take it on trust. With a tick in a circle, it's known to go wrong: the list can have a step to
-spare, cost more than it needs to, or be wrong about what you can reach. REVIEWS.md has the cases.
-Even then, you're never sent to a ticked section.
+**Finding which assumptions are circular is only tested,** and the rules below take it on trust. If
+you could have read the ticked sections in some order, knowing what each assumes, it's proved that
+you get exactly their ideas, whichever are circular.
 
 **Checked on every run,** by a check that's proved to accept only plans that keep these rules. If
 the search ever proposed another, the program would stop without printing it.
@@ -213,18 +239,22 @@ the search ever proposed another, the program would stop without printing it.
 **Proved**
 - The ideas on your `known:` lines stay known. Ticks add only ideas that a ticked section teaches
   and doesn't assume. If you know all that it assumes, you get all that it teaches.
+- A tick teaches you just when its circular assumptions are all known or taught. So ticks that only
+  wait for each other teach you nothing.
+- A warning is made for every tick that has something new to teach you when the list starts. Such a
+  tick waits for just its circular assumptions that you don't know.
 - `--look-up` allows just the ideas that no section teaches and no `look up` line allows, each at
   the length that you gave. Reading those lines is only tested.
 - An idea is called out of reach exactly when no order of reading your books reaches it, once the
   list's look-ups are known. Unticked sections that explain each other in a circle don't reach it.
 - Such an idea is shown with every section that teaches it, and with just those of the section's
-  assumptions that are out of reach too. If a ticked section has none, all that it assumes is shown.
+  assumptions that are out of reach too.
 - The exit code is 1 exactly when a goal is out of reach, even with every allowed look-up. Unless it
   crashes or fails the check above, a run only exits with an error if the options or the file were
   refused or couldn't be read, or the output couldn't be written.
-- Every section on a list that passes the check names a goal or a later step that needs it. It lists
-  just the ideas that you first meet there and that are goals or are assumed, each with exactly the
-  steps that assume it.
+- Every section on a list that passes the check names a goal, a later step or a waiting tick that
+  needs it. It lists just the ideas that it teaches, that you first meet there, and that are goals,
+  assumed or waited for, each with exactly the steps that assume it.
 - No week has more pages than you asked for, and the weeks hold each section's full length, in the
   list's order. Only a section that's longer than a week is split, and each part takes up where the
   last one stopped. A week only ends when it's full, or when the next section would have to be split
@@ -244,11 +274,16 @@ The search can't read the clock or draw a fresh random seed, which the compiler 
   They're compared with a model that tries every order of up to 10 sections, and with a second that
   finds the least cost for up to 40 sections in 8 notations. Unrelated catalogs side by side take
   that to some 300 sections, where the search is cut short and only its bound is judged. With
-  look-ups, a third tries every set of up to a dozen or so, on shelves of up to 40 sections.
+  look-ups, a third tries every set of up to a dozen or so, on shelves of up to 40 sections. All
+  three are also given shelves with ticks in circles.
 - That the search's plan passes the check, so that you get a list at all.
-- That ticking gives the same output as copying the ideas to a `known:` line, circles aside. That a
-  ticked circle teaches nothing. That a file with ticks gets the same warnings as it would with
-  none, and reaches every goal that it would. One more tick can still lose a goal, in a circle.
+- Which assumptions are circular. The whole output is compared with a model's, on generated files
+  that are thick with ticked circles. Without circles, ticking gives the same output as copying the
+  ideas to a `known:` line.
+- That no tick puts a goal out of reach, and that ticking a list and putting its look-ups on a
+  `known:` line gives you every goal that it promised.
+- That ideas which are only on `known:` or `look up` lines don't change the list, wherever the
+  search stops. They're taken out before it starts.
 - Where each look-up is placed and how it's named, and that the option changes nothing if none is
   needed.
 - Whether an idea that's out of reach is said to be in a circle, and that ideas and steps are listed

@@ -1,5 +1,8 @@
 # Reviews
 
+The seven bugs below have been fixed. A ticked circle now follows the rules in README.md, which also
+settle the first review's points for the owner. The second review's points are still open.
+
 ## 2027-01-09, after the ticket on ticking
 
 **Tried,** through the built program:
