@@ -67,6 +67,8 @@ book: Seminar notes
 - Case and extra spaces don't matter, so `l^2` and `L^2` are one idea, with a warning. To keep them
   apart, write something like `little l^2`.
 - Each section needs `pages:` (1 to 100,000) and `teaches:`.
+- A section never teaches an idea that it assumes, even if its `teaches:` line names it. That holds
+  for a ticked section, and on the way back round a circle, too.
 - Each book has its own notation, named after it. To share one, put `notation:` above the book's
   first section, with another book's title or a name that you give to both.
 - As you make progress, tick off what you've read and run it again.
@@ -211,6 +213,15 @@ that teach a reachable goal that you don't know, and so on back through whatever
 you don't know. That goes through a waiting tick in any notation, at no cost, to what it waits for.
 A list's look-ups count as known here, and their pages come on top. The search also tries keeping to
 two or more notations, but promises nothing there.
+
+## Limits
+
+- A slip on a `teaches:` line gets no warning, so the section is taken to teach some other idea.
+- A lone carriage return counts as a space and doesn't end a line, so a file that has no line feeds
+  is read as one line.
+- Where the search is cut short, planning again after you've ticked off a week may make the rest of
+  the list dearer.
+- Where the search is cut short, books that have nothing to do with your goals may weaken it.
 
 ## What you can rely on
 
