@@ -2,7 +2,6 @@
 import random
 import server/scenarios { CommandResult, run_command }
 import ./catalog { Catalog, Section }
-import ./misspelled { Misspelled }
 import ./model { cost_of, ideas_from, small_shelf }
 import ./printout {
   Printout, file_for, ideas_in_file, printed_order, tick_line, waiting_lines, with_own_books,
@@ -12,15 +11,17 @@ import ./shortfall { Shortfall }
 import ./ticked { counted, is_waited_for, waiting_ticks, with_ticked_circles, with_ticks }
 import ./wide_model { least_cost, unreachable_ideas, wide_shelf }
 
-const one_section = "goals: a\nbook: B\nsection: 1\npages: 5\nteaches: a\n"
+pub const one_section = "goals: a\nbook: B\nsection: 1\npages: 5\nteaches: a\n"
 
-fn with_tool(scene: fn()) {
+pub fn with_tool(scene: fn()) {
   scenarios.run(main, autostart: false, files: [("books.txt", one_section)], scene)
 }
 
-fn refusal(message: Str) -> CommandResult {
+pub fn refusal(message: Str) -> CommandResult {
   CommandResult { exit_code: 2, stderr: "reading-path: {message}\n" }
 }
+
+pub fn warning(message: Str) -> Text { "reading-path: warning: {message}\n" }
 
 test "reads a file or standard input" with scenarios {
   with_tool(() => {
@@ -47,81 +48,6 @@ test "the effort is from 1 to 100, and makes no difference to a list that's sett
       refused = run_command("books.txt --effort {effort}")
       expect refused.exit_code == 2 and refused.stdout == "" and refused.stderr.contains("--effort")
     }
-  })
-}
-
-test "a goal that's out of reach is named, the others are planned, and the exit code is 1"
-    with scenarios {
-  input =
-    catalog_text("goals: z, c, a, k\nknown: k", ["A 3 a,b>c", "A 1 a,k>b", "A 2 >a", "A 9 >k"])
-  expected = """
-    Goals to reach: c, a
-    Goals already known: k
-    Goals out of reach: z
-    Reading: 3 sections in 1 week
-    Cost: 6 (6 pages, and no change of notation)
-    No list costs less.
-
-    Week 1 (6 pages)
-      1. A: 2 (2 pages)
-           a: a goal, and needed by steps 2, 3
-      2. A: 1 (1 page)
-           b: needed by step 3
-      3. A: 0 (3 pages)
-           c: a goal
-
-    Out of reach
-      z (a goal): no section teaches it
-
-    """
-  with_tool(() => {
-    expect run_command("-", input: input) == CommandResult { exit_code: 1, stdout: expected }
-  })
-}
-
-test "there's nothing to read if she knows her goals" with scenarios {
-  with_tool(() => {
-    expect run_command("-", input: one_section + "known: a")
-      == CommandResult { stdout: "Goals already known: a\n" }
-  })
-}
-
-test "a section that's longer than a week is spread over several" with scenarios {
-  input = catalog_text("goals: b", ["A 4 >a", "A 17 a>b"])
-  with_tool(() => {
-    expect run_command("- --pages-per-week 10", input: input).stdout.ends_with("""
-      Week 1 (10 pages)
-        1. A: 0 (4 pages)
-             a: needed by step 2
-        2. A: 1 (first 6 of 17 pages)
-             b: a goal
-
-      Week 2 (10 pages)
-        2. A: 1 (next 10 of 17 pages)
-
-      Week 3 (1 page)
-        2. A: 1 (last 1 of 17 pages)
-
-      """)
-    expect run_command("books.txt --pages-per-week 0").exit_code == 2
-  })
-}
-
-test "each change of notation is marked, and books that share one need no change" with scenarios {
-  input = catalog_text("goals: c", ["A 1 >a", "B 1 a>b", "C 1 b>c"])
-    .replace("book: B\n", "book: B\nnotation: A\n")
-  with_tool(() => {
-    expect run_command("-", input: input).stdout.ends_with("""
-      Week 1 (3 pages)
-        1. A: 0 (1 page)
-             a: needed by step 2
-        2. B: 1 (1 page)
-             b: needed by step 3
-        -- Notation changes from A to C
-        3. C: 2 (1 page)
-             c: a goal
-
-      """)
   })
 }
 
@@ -218,214 +144,6 @@ test "the same is true of a list with two-digit steps, and thousands of pages" w
   with_tool(() => {
     expect check_printout(shelf, 1_500, 1_000)
       .contains("  12. Volume 11: 11 (next 1,500 of 4,401 pages)")
-  })
-}
-
-fn warning(message: Str) -> Text { "reading-path: warning: {message}\n" }
-
-test "she's told when what she knows is taken for another idea" with scenarios {
-  input = """
-    goals: Plancherel theorem
-    known: l^2
-    book: Real Analysis
-    section: 3 Lebesgue spaces
-    pages: 16
-    teaches: L^2
-    section: 9 Fourier transforms
-    pages: 18
-    assumes: L^2
-    teaches: Plancherel theorem
-    """
-  stdout = """
-    Goals to reach: Plancherel theorem
-    Reading: 1 section in 1 week
-    Cost: 18 (18 pages, and no change of notation)
-    No list costs less.
-
-    Week 1 (18 pages)
-      1. Real Analysis: 9 Fourier transforms (18 pages)
-           Plancherel theorem: a goal
-
-    """
-  stderr = warning("taken as one idea: l^2 (line 2), L^2 (line 6)")
-  with_tool(() => {
-    expect run_command("-", input: input) == CommandResult { stdout, stderr }
-  })
-}
-
-test "she's told when a goal is taken for another idea, even if one is out of reach"
-    with scenarios {
-  input = """
-    goals: su(2), spin groups
-    book: Lie Groups
-      section: 1 Matrix groups
-        pages: 16
-        teaches: SU(2)
-      section: 3 Lie algebras
-        pages: 8
-        assumes: SU(2)
-        teaches: su(2)
-    """
-  stdout = """
-    Goals to reach: su(2)
-    Goals out of reach: spin groups
-    Reading: 1 section in 1 week
-    Cost: 16 (16 pages, and no change of notation)
-    No list costs less.
-
-    Week 1 (16 pages)
-      1. Lie Groups: 1 Matrix groups (16 pages)
-           su(2): a goal
-
-    Out of reach
-      spin groups (a goal): no section teaches it
-
-    """
-  stderr = warning("taken as one idea: su(2) (line 1), SU(2) (line 5)")
-  scenarios.run(main, autostart: false, files: [("lie.txt", input)], () => {
-    expect run_command("lie.txt") == CommandResult { exit_code: 1, stdout, stderr }
-  })
-}
-
-test "she's told when what she knows matches nothing" with scenarios {
-  input = """
-    goals: Baire theorem
-    known: metric spaces # first year
-    book: Topology
-    section: 1 Distance
-    pages: 16
-    teaches: metric spaces
-    section: 2 Completeness
-    pages: 18
-    assumes: metric spaces
-    teaches: Baire theorem
-    """
-  stdout = """
-    Goals to reach: Baire theorem
-    Reading: 2 sections in 1 week
-    Cost: 34 (34 pages, and no change of notation)
-    No list costs less.
-
-    Week 1 (34 pages)
-      1. Topology: 1 Distance (16 pages)
-           metric spaces: needed by step 2
-      2. Topology: 2 Completeness (18 pages)
-           Baire theorem: a goal
-
-    """
-  stderr = warning("known, but named nowhere else: metric spaces # first year (line 2)")
-  with_tool(() => {
-    expect run_command("-", input: input) == CommandResult { stdout, stderr }
-  })
-}
-
-test "the known ideas that match nothing share the last warning, once each" with scenarios {
-  input = "goals: rings\nknown: topolgy, Rings\nknown: grups, Topolgy\n"
-  stderr = warning("taken as one idea: rings (line 1), Rings (line 2)")
-    + warning("taken as one idea: topolgy (line 2), Topolgy (line 3)")
-    + warning("known, but named nowhere else: topolgy (line 2), grups (line 3)")
-  with_tool(() => {
-    expect run_command("-", input: input)
-      == CommandResult { stdout: "Goals already known: rings\n", stderr }
-  })
-}
-
-test "spacing gets no warning" with scenarios {
-  input = """
-    goals: fixed  points
-    known: sets, logic
-    book: Analysis
-      section: 1 Distance
-        pages: 20
-        assumes: sets
-        teaches: metric spaces, logic
-      section: 2 Limits
-        pages: 12
-        assumes: metric   spaces
-        teaches: completeness
-      section: 3 Contractions
-        pages: 8
-        assumes: completeness
-        teaches: fixed points
-    book: Notes
-      section: Cauchy sequences
-        pages: 3
-        assumes: metric spaces
-        teaches: completeness
-    """
-  stdout = """
-    Goals to reach: fixed points
-    Reading: 3 sections in 1 week
-    Cost: 40 (40 pages, and no change of notation)
-    No list costs less.
-
-    Week 1 (40 pages)
-      1. Analysis: 1 Distance (20 pages)
-           metric spaces: needed by step 2
-      2. Analysis: 2 Limits (12 pages)
-           completeness: needed by step 3
-      3. Analysis: 3 Contractions (8 pages)
-           fixed points: a goal
-
-    """
-  with_tool(() => {
-    expect run_command("- -s 50", input: input) == CommandResult { stdout }
-  })
-}
-
-test "the case of a notation's name gets no warning" with scenarios {
-  input = """
-    goals: fixed points
-    book: Analysis
-      section: 1 Distance
-        pages: 20
-        teaches: metric spaces
-      section: 2 Contractions
-        pages: 8
-        assumes: metric spaces
-        teaches: fixed points
-    book: Primer
-      section: Metrics
-        pages: 6
-        teaches: metric spaces
-    book: Seminar
-      notation: ANALYSIS
-      section: Banach's theorem
-        pages: 4
-        assumes: metric spaces
-        teaches: fixed points
-    """
-  stdout = """
-    Goals to reach: fixed points
-    Reading: 2 sections in 1 week
-    Cost: 15 (10 pages, and 1 change of notation at 5)
-    No list costs less.
-
-    Week 1 (10 pages)
-      1. Primer: Metrics (6 pages)
-           metric spaces: needed by step 2
-      -- Notation changes from Primer to Analysis
-      2. Seminar: Banach's theorem (4 pages)
-           fixed points: a goal
-
-    """
-  with_tool(() => {
-    expect run_command("- -s 5", input: input) == CommandResult { stdout }
-  })
-}
-
-test "a file that's refused gets only its error" with scenarios {
-  input = "goals: rings\nknown: grups, Rings\nbook: Algebra\nsection: 1 Groups\nteaches: groups\n"
-  with_tool(() => {
-    expect run_command("-", input: input) == refusal("line 4: this section has no pages: line")
-  })
-}
-
-test "the warnings are the model's, however the ideas are spelled" (seed: u32) with scenarios {
-  file = Misspelled(seed)
-  with_tool(() => {
-    result = run_command("-", input: file.text())
-    expect result.exit_code <= 1 and result.stderr == file.warnings()
   })
 }
 
@@ -709,51 +427,6 @@ test "an idea can't be given two lengths" with scenarios {
   with_tool(() => {
     expect run_command("-", input: input)
       == refusal("line 4: an earlier look up line gives one of these ideas a different length")
-  })
-}
-
-test "she's told when an idea to look up matches nothing" with scenarios {
-  input = """
-    goals: index
-    look up 60: K-thoery
-    book: Operators
-      section: 6 Index theory
-        pages: 20
-        assumes: K-theory
-        teaches: index
-    """
-  stdout = """
-    Goals to reach: index
-    To look up: K-theory
-    Reading: 1 section and 1 look-up in 1 week
-    Cost: 22 (22 pages, and no change of notation)
-    No list costs less.
-
-    Week 1 (22 pages)
-      1. Look up: K-theory (2 pages)
-           K-theory: needed by step 2
-      2. Operators: 6 Index theory (20 pages)
-           index: a goal
-
-    Out of reach
-      K-thoery: no section teaches it
-
-    """
-  stderr = warning("to look up, but named nowhere else: K-thoery (line 2)")
-  with_tool(() => {
-    expect run_command("- -l 2", input: input) == CommandResult { stdout, stderr }
-  })
-}
-
-test "known and look up lines don't match each other, and the option adds no warning"
-    with scenarios {
-  input = "look up 3: b\nknown: a, B, g\ngoals: g\n"
-  stderr = warning("taken as one idea: b (line 1), B (line 2)")
-    + warning("known, but named nowhere else: b (line 1), a (line 2)")
-    + warning("to look up, but named nowhere else: b (line 1)")
-  with_tool(() => {
-    expect run_command(each("-", "- -l 5"), input: input)
-      == CommandResult { stdout: "Goals already known: g\n", stderr }
   })
 }
 
