@@ -95,7 +95,7 @@ test "on a wide shelf, the least cost is between the floor and the cost" (
   expect plan.cost == cost_of(catalog, plan.order, switch_cost)
 }
 
-test "the same is true of some 60 to 300 sections, in dozens of notations" {
+test "on 60 to 300 sections in dozens of notations, the least cost is between the floor and the cost" {
   set_time_limit(120s)
   for count in 2..=10 {
     shelves = List.filled_by(count, at => wide_shelf(u32(100 * count + at)))
@@ -184,7 +184,7 @@ test "a list never costs more than what the goals rest on in one notation" (
   }
 }
 
-test "the same is true with no work to spend, on 600 shuffled shelves of two or three notations" {
+test "with no work to spend, a list keeps the one-notation limit, on 600 shuffled shelves" {
   set_time_limit(120s)
   var rng = random.new(1), compared = 0
   for seed in 0..600 {
