@@ -1,6 +1,6 @@
 // Runs the real main on a simulated machine. These tests cover its input, options and errors. Those
 // of each other group of rules have a file in command/.
-import server/scenarios { CommandResult, run_command }
+import server/scenarios { CommandResult, run_command, write_file }
 
 pub const one_section = "goals: a\nbook: B\nsection: 1\npages: 5\nteaches: a\n"
 
@@ -18,6 +18,44 @@ test "reads a file or standard input" with scenarios {
   with_tool(() => {
     expect run_command("books.txt").stdout.contains("1. B: 1 (5 pages)")
     expect run_command("-", input: one_section) == run_command("books.txt")
+  })
+}
+
+test "reads a file from Windows, with comments, and with brackets, colons and # in its names"
+    with scenarios {
+  lines = """
+    # For the seminar
+    goals: (p,q)-forms, #P-hardness
+    book: Notes
+      section: Week 1: Intervals
+        pages: 2
+        teaches: [0,1), counting
+      # The next one is long.
+      section: Week 2
+        pages: 30
+        assumes: [0,1)
+        assumes: counting
+        teaches: (p,q)-forms, #P-hardness
+
+    """
+  stdout = """
+    Goals to reach: (p,q)-forms, #P-hardness
+    Reading: 2 sections in 1 week
+    Cost: 32 (32 pages, and no change of notation)
+    No list costs less.
+
+    Week 1 (32 pages)
+      1. Notes: Week 1: Intervals (2 pages)
+           [0,1): needed by step 2
+           counting: needed by step 2
+      2. Notes: Week 2 (30 pages)
+           (p,q)-forms: a goal
+           #P-hardness: a goal
+
+    """
+  with_tool(() => {
+    write_file("windows.txt", "\u{feff}" + lines.replace("\n", "\r\n"))
+    expect run_command("windows.txt") == CommandResult { stdout }
   })
 }
 
@@ -67,5 +105,12 @@ test "a bad read line is refused, and an unknown keyword's error lists them all"
     expect run_command("-", input: rings + "lookup 5: sets\n") == refusal(
       "line 6: expected goals:, known:, look up N:, book:, notation:, section:, pages:, assumes:, teaches: or read:"
     )
+  })
+}
+
+test "only the first mistake is reported" with scenarios {
+  input = rings + "book: ALGEBRA\n  section: 2 Fields\n    pages: none\n"
+  with_tool(() => {
+    expect run_command("-", input: input) == refusal("line 6: this book is already listed")
   })
 }

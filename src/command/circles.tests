@@ -318,3 +318,82 @@ test "a tick that's out of turn waits, where books order their topics differentl
     expect run_command("-", input: input) == CommandResult { stdout, stderr }
   })
 }
+
+test "a known: line for what a tick waits for is the way out" with scenarios {
+  input = """
+    goals: dominated convergence, integral
+    known: measure
+    book: Measure First
+      section: 1 Measures
+        pages: 10
+        teaches: measure
+      section: 2 Integration
+        pages: 10
+        assumes: measure
+        teaches: integral
+        read: yes
+      section: 3 Limits
+        pages: 7
+        assumes: measure, integral
+        teaches: dominated convergence
+    book: Integral First
+      section: 1 The Daniell integral
+        pages: 12
+        teaches: integral
+      section: 2 Measure from integrals
+        pages: 9
+        assumes: integral
+        teaches: measure
+        read: yes
+    """
+  stdout = """
+    Goals to reach: dominated convergence
+    Goals already known: integral
+    Already read: 2 sections (19 pages)
+    Reading: 1 section in 1 week
+    Cost: 7 (7 pages, and no change of notation)
+    No list costs less.
+
+    Week 1 (7 pages)
+      1. Measure First: 3 Limits (7 pages)
+           dominated convergence: a goal
+
+    """
+  with_tool(() => {
+    expect run_command("-", input: input) == CommandResult { stdout }
+  })
+}
+
+test "out of reach, a waiting tick shows its forgiven assumptions too, though its warning doesn't"
+    with scenarios {
+  input = """
+    goals: log
+    book: One
+      section: Logarithm
+        pages: 5
+        assumes: limits, exp
+        teaches: log
+        read: yes
+    book: Two
+      section: Exponential
+        pages: 5
+        assumes: log
+        teaches: exp
+    """
+  stdout = """
+    Goals out of reach: log
+    Already read: 1 section (5 pages)
+
+    Out of reach
+      log (a goal): its explanation goes in a circle
+        One: Logarithm assumes limits, exp
+      limits: no section teaches it
+      exp: its explanation goes in a circle
+        Two: Exponential assumes log
+
+    """
+  stderr = waits("One: Logarithm", "exp")
+  with_tool(() => {
+    expect run_command("-", input: input) == CommandResult { exit_code: 1, stdout, stderr }
+  })
+}

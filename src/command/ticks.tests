@@ -174,3 +174,42 @@ test "the count of ticks comes before the look-ups, and a tick in no circle adds
     expect run_command("- -l 4", input: input) == CommandResult { exit_code: 1, stdout, stderr }
   })
 }
+
+test "a tick never teaches an idea that it assumes, and doesn't wait for it either" with scenarios {
+  input = """
+    goals: completeness, Baire theorem
+    book: Analysis
+      section: 2 Complete spaces
+        pages: 12
+        assumes: metric spaces
+        teaches: metric spaces, completeness
+        read: yes
+      section: 3 Category
+        pages: 9
+        assumes: metric spaces, completeness
+        teaches: Baire theorem
+    book: Primer
+      section: 1 Distance
+        pages: 6
+        teaches: metric spaces
+    """
+  stdout = """
+    Goals to reach: Baire theorem
+    Goals already known: completeness
+    Already read: 1 section (12 pages)
+    Reading: 2 sections in 1 week
+    Cost: 25 (15 pages, and 1 change of notation at 10)
+    No list costs less.
+
+    Week 1 (15 pages)
+      1. Primer: 1 Distance (6 pages)
+           metric spaces: needed by step 2
+      -- Notation changes from Primer to Analysis
+      2. Analysis: 3 Category (9 pages)
+           Baire theorem: a goal
+
+    """
+  with_tool(() => {
+    expect run_command("-", input: input) == CommandResult { stdout }
+  })
+}

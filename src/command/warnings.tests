@@ -1,4 +1,4 @@
-// The warnings about spellings and stray ideas. Those about ticks are in circles.tests.
+// The warnings about spellings and stray ideas. circles.tests has those about ticks.
 import server/scenarios { CommandResult, run_command, write_file }
 import ../main { refusal, warning, with_tool }
 import ../misspelled { Misspelled }
@@ -253,5 +253,60 @@ test "the warnings are the model's, however the ideas are spelled" (seed: u32) w
   with_tool(() => {
     result = run_command("-", input: file.text())
     expect result.exit_code <= 1 and result.stderr == file.warnings()
+  })
+}
+
+test "the warnings come in order: spellings, known strays, strays to look up, and then ticks"
+    with scenarios {
+  input = """
+    goals: Fourier series
+    known: Sets, grups
+    look up 8: exp, K-thoery
+    book: One
+      section: Logarithm
+        pages: 5
+        assumes: exp
+        teaches: log
+        read: yes
+    book: Two
+      section: Exponential
+        pages: 5
+        assumes: log
+        teaches: exp
+      section: Integrals
+        pages: 10
+        assumes: sets
+        teaches: integrals
+      section: Waves
+        pages: 7
+        assumes: integrals, exp
+        teaches: Fourier series
+    """
+  stdout = """
+    Goals to reach: Fourier series
+    Already read: 1 section (5 pages)
+    To look up: exp
+    Reading: 2 sections and 1 look-up in 1 week
+    Cost: 25 (25 pages, and no change of notation)
+    No list costs less.
+
+    Week 1 (25 pages)
+      1. Look up: exp (8 pages)
+           exp: needed by step 3, and needed by a ticked section
+      2. Two: Integrals (10 pages)
+           integrals: needed by step 3
+      3. Two: Waves (7 pages)
+           Fourier series: a goal
+
+    Out of reach
+      K-thoery: no section teaches it
+
+    """
+  stderr = warning("taken as one idea: Sets (line 2), sets (line 17)")
+    + warning("known, but named nowhere else: grups (line 2)")
+    + warning("to look up, but named nowhere else: K-thoery (line 3)")
+    + warning("ticked, but in a circle: One: Logarithm waits for exp")
+  with_tool(() => {
+    expect run_command("-", input: input) == CommandResult { stdout, stderr }
   })
 }
