@@ -32,7 +32,7 @@ test "a narrow search may miss the best order, and doesn't claim to have found i
   expect arrange_all(rows, work: 0) == narrow
 }
 
-test "a look-up goes just before the first section that assumes it, or at the end" {
+test "with no tick waiting, a look-up goes just before the first section that assumes it, or last" {
   // Steps 3 to 7 look up last, x, end, y and z.
   rows: List<Str> = ["A 1 >a", "A 1 y,a,x>b", "B 1 b,x,z>g"]
   catalog = catalog_allowing(1, "goals: last, x, end, g", rows)

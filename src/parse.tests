@@ -162,7 +162,7 @@ test "names that differ in a control character are different ideas" {
   expect catalog.goals == [0] and catalog.known == [1]
 }
 
-test "only case and spacing make two names the same, and every name is safe to print" {
+test "names with different keys are kept apart, and every name is safe to print" {
   set_time_limit(120s)
 
   // These go past the last control character and direction mark. The rest have a meaning here.

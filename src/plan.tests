@@ -105,7 +105,9 @@ test "on 60 to 300 sections in dozens of notations, the least cost is between th
   }
 }
 
-test "every step names a goal, or a later step that assumes what it teaches" (seed: u32) {
+test "without ticks, every step names a goal, or a later step that assumes what it teaches" (
+  seed: u32,
+) {
   catalog = small_shelf(seed)
   order = make_plan(catalog, 5, 10_000).order
   for at, purposes in find_purposes(catalog, order) {

@@ -30,7 +30,7 @@ fn both_wait() -> Text {
   waits("One: Logarithm", "exp") + waits("Two: Exponential", "log")
 }
 
-test "a ticked circle teaches nothing" with scenarios {
+test "a ticked circle teaches nothing until a section or a look-up leads into it" with scenarios {
   input = catalog_text("goals: a", ["A 1 b>a read", "B 1 a>b read"])
   stdout = """
     Goals out of reach: a
