@@ -3,16 +3,16 @@ import tasks
 import ./catalog { Pages, Section }
 import ./gaps { find_gaps }
 import ./look_ups { allow_untaught }
-import ./model { cost_of, pages_rested_on, small_shelf, solve }
+import ./models/every_order { cost_of, pages_rested_on, small_shelf, solve }
+import ./models/printout { file_for, with_own_books }
+import ./models/ticked { counted, with_ticked_circles }
+import ./models/wide { joined, least_cost, least_cost_of_joined, wide_shelf }
 import ./parse
-import ./printout { file_for, with_own_books }
 import ./purposes { find_purposes }
 import ./report { describe }
 import ./samples { catalog_of, shelf_of_any_shape }
 import ./shortfall { Shortfall }
-import ./ticked { counted, with_ticked_circles }
 import ./ticks { count_ticks }
-import ./wide_model { joined, least_cost, least_cost_of_joined, wide_shelf }
 
 fn planned(header: Str, rows: [Str], switch_cost: SwitchCost) -> (List<SectionId>, Int) {
   plan = make_plan(catalog_of(header, rows), switch_cost, 1_000_000)

@@ -1,9 +1,9 @@
 import ./catalog { Catalog, SwitchCost }
-import ./model { cost_of, small_shelf, solve }
+import ./models/every_order { cost_of, small_shelf, solve }
+import ./models/ticked { counted, with_ticked_circles }
+import ./models/wide { joined, least_cost, least_cost_of_joined, wide_shelf }
 import ./shortfall { Shortfall }
-import ./ticked { counted, with_ticked_circles }
 import ./ticks { count_ticks }
-import ./wide_model { joined, least_cost, least_cost_of_joined, wide_shelf }
 
 type Charge = Int where 0 <= it <= 20
 type Work = Int where 0 <= it <= 3_000

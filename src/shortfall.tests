@@ -2,9 +2,9 @@
 // tries every set of them, and calls nothing of the program's.
 import random
 import ./catalog { Catalog, Pages, Section }
-import ./model { cost_of, ideas_from, pages_rested_on }
-import ./ticked { is_waited_for }
-import ./wide_model { least_cost }
+import ./models/every_order { cost_of, ideas_from, pages_rested_on }
+import ./models/ticked { is_waited_for }
+import ./models/wide { least_cost }
 
 pub data Allowance { idea: Size, pages: Pages }
 

@@ -3,11 +3,11 @@ import random
 import server/scenarios { CommandResult, run_command }
 import ../catalog { Catalog, Pages, Section }
 import ../main { with_tool }
-import ../model { cost_of, ideas_from, small_shelf }
-import ../printout { Printout, file_for, ideas_in_file, printed_order, with_own_books }
+import ../models/every_order { cost_of, ideas_from, small_shelf }
+import ../models/printout { Printout, file_for, ideas_in_file, printed_order, with_own_books }
+import ../models/ticked { counted, with_ticked_circles }
+import ../models/wide { least_cost, unreachable_ideas, wide_shelf }
 import ../shortfall { Shortfall }
-import ../ticked { counted, with_ticked_circles }
-import ../wide_model { least_cost, unreachable_ideas, wide_shelf }
 
 // Returns what was printed.
 fn check_printout(take catalog: Catalog, weekly_pages: Int, switch_cost: Int) -> Text {

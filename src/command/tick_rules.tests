@@ -3,11 +3,11 @@ import random
 import server/scenarios { CommandResult, run_command }
 import ../catalog { Catalog, Pages }
 import ../main { with_tool }
-import ../model { ideas_from, small_shelf }
-import ../printout { file_for, printed_order, tick_line, waiting_lines, with_own_books }
+import ../models/every_order { ideas_from, small_shelf }
+import ../models/printout { file_for, printed_order, tick_line, waiting_lines, with_own_books }
+import ../models/ticked { counted, is_waited_for, waiting_ticks, with_ticked_circles, with_ticks }
+import ../models/wide { wide_shelf }
 import ../shortfall { Shortfall }
-import ../ticked { counted, is_waited_for, waiting_ticks, with_ticked_circles, with_ticks }
-import ../wide_model { wide_shelf }
 
 // Returns which kind of shelf it was.
 fn check_ticks(take books: Catalog, seed: u32, option: Pages?) -> Str {

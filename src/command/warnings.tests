@@ -1,7 +1,7 @@
 // The warnings about spellings and stray ideas. circles.tests has those about ticks.
 import server/scenarios { CommandResult, run_command, write_file }
 import ../main { refusal, warning, with_tool }
-import ../misspelled { Misspelled }
+import ../models/misspelled { Misspelled }
 
 test "she's told when what she knows is taken for another idea" with scenarios {
   input = """

@@ -1,7 +1,7 @@
 // The least cost of a route, for shelves that are too large to try every order on. It shares
 // nothing with the program's search: it reads forward, and remembers each set of ideas.
 import random
-import ./catalog { Catalog, Pages, Section }
+import ../catalog { Catalog, Pages, Section }
 
 // Returns 20 to 40 sections in 4 to 8 notations, with a few circles. Short sections are common, so
 // that a spare one could often save a change.

@@ -1,7 +1,7 @@
 // A slow, plain version of the spec, and small shelves of books to try it on. It calls nothing of
 // the program's. Here and in the other models, a shelf with ticks has to be `counted` first.
 import random
-import ./catalog { Catalog, Pages, Section }
+import ../catalog { Catalog, Pages, Section }
 
 // Returns up to 10 sections in 3 notations. Most of them build on lower-numbered ideas, so that
 // routes are long, and the rest may assume anything, so that there are circles and dead ends.

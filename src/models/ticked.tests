@@ -1,7 +1,7 @@
 // Shelves with ticks, and a slow, plain version of what they teach. It calls nothing of the
 // program's.
 import random
-import ./catalog { Catalog, Section }
+import ../catalog { Catalog, Section }
 
 // Ticks from a few of the books' sections to nearly all.
 pub fn with_ticks(take shelf: Catalog, seed: u32) -> Catalog {
