@@ -3,14 +3,15 @@ import tasks
 import ./catalog { Pages, Section }
 import ./gaps { find_gaps }
 import ./look_ups { allow_untaught }
-import ./models/every_order { cost_of, pages_rested_on, small_shelf, solve }
-import ./models/printout { file_for, with_own_books }
-import ./models/ticked { counted, with_ticked_circles }
-import ./models/wide { joined, least_cost, least_cost_of_joined, wide_shelf }
+import ./models/every_order { cost_of, pages_rested_on, solve }
+import ./models/printout { file_for }
+import ./models/ticked { counted }
+import ./models/wide { least_cost, least_cost_of_joined }
 import ./parse
 import ./purposes { find_purposes }
 import ./report { describe }
-import ./samples { catalog_of, shelf_of_any_shape }
+import ./samples { catalog_of }
+import ./shelves { joined, shelf_of_any_shape, small_shelf, wide_shelf, with_ticked_circles }
 import ./shortfall { Shortfall }
 import ./ticks { count_ticks }
 
@@ -280,8 +281,7 @@ test "ideas that no goal or book names change nothing, wherever the search stops
   set_time_limit(120s)
   var rng = random.new(1)
   for seed in 0..u32(200) {
-    var books =
-      with_own_books(if seed % 4 == 0 { shelf_of_any_shape(seed) } else { wide_shelf(seed) })
+    var books = if seed % 4 == 0 { shelf_of_any_shape(seed) } else { wide_shelf(seed) }
     if rng.chance(0.3) { books = with_ticked_circles(books, seed) }
     shelf = if rng.chance(0.5) { Shortfall(books, seed).catalog() } else { books }
     text = file_for(shelf)

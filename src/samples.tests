@@ -1,6 +1,5 @@
-// Catalogs for the tests of several modules.
-import random
-import ./catalog { Catalog, Pages, Section }
+// A short way to write a catalog by hand, for the tests of several modules.
+import ./catalog { Catalog, Pages }
 import ./look_ups { allow_untaught }
 import ./parse
 import ./ticks { count_ticks }
@@ -33,38 +32,4 @@ pub fn counted_catalog(header: Str, rows: [Str]) -> Catalog {
 // The look-ups come after the rows, in the order that their ideas first appear.
 pub fn catalog_allowing(pages: Pages, header: Str, rows: [Str]) -> Catalog {
   allow_untaught(catalog_of(header, rows), pages)
-}
-
-// Returns 100 to 500 sections. The seed also chooses the proportions, so an idea may have a couple
-// of treatments or hundreds, and the books may be few or as many as the sections.
-pub fn shelf_of_any_shape(seed: u32) -> Catalog {
-  var rng = random.new(seed)
-  section_count = rng.between(100, 500)
-  ideas = List.filled_by(3 << rng.below(6), idea => Size(idea))
-  notations = List.filled_by(2 << rng.below(9), notation => "notation {notation}")
-  most_assumed = rng.below(4)
-  most_pages = 1 << rng.below(6)
-  var sections = List<Section>()
-  for id in 0..section_count {
-    topic = ideas[id % ideas.size]
-    var teaches: List<Size> = [topic]
-    if rng.chance(0.3) { teaches.push_unique(ideas[rng.below(topic + 1)]) }
-    notation = rng.below(notations.size)
-    sections.push(Section {
-      book: "book {notation}",
-      title: "{id}",
-      notation,
-      pages: Pages(rng.between(1, most_pages)),
-      assumes: rng.sample(ideas[..topic], min(most_assumed, topic)),
-      teaches,
-    })
-  }
-
-  Catalog {
-    ideas: ideas.map(idea => "idea {idea}"),
-    notations,
-    sections,
-    known: [],
-    goals: rng.sample(ideas, rng.between(3, ideas.size)),
-  }
 }

@@ -1,7 +1,8 @@
 import ./catalog { Catalog, SwitchCost }
-import ./models/every_order { cost_of, small_shelf, solve }
-import ./models/ticked { counted, with_ticked_circles }
-import ./models/wide { joined, least_cost, least_cost_of_joined, wide_shelf }
+import ./models/every_order { cost_of, solve }
+import ./models/ticked { counted }
+import ./models/wide { least_cost, least_cost_of_joined }
+import ./shelves { joined, small_shelf, wide_shelf, with_ticked_circles }
 import ./shortfall { Shortfall }
 import ./ticks { count_ticks }
 

@@ -3,15 +3,15 @@ import random
 import server/scenarios { CommandResult, run_command }
 import ../catalog { Catalog, Pages, Section }
 import ../main { with_tool }
-import ../models/every_order { cost_of, ideas_from, small_shelf }
-import ../models/printout { Printout, file_for, ideas_in_file, printed_order, with_own_books }
-import ../models/ticked { counted, with_ticked_circles }
-import ../models/wide { least_cost, unreachable_ideas, wide_shelf }
+import ../models/every_order { cost_of, ideas_from }
+import ../models/printout { Printout, file_for, ideas_in_file, printed_order }
+import ../models/ticked { counted }
+import ../models/wide { least_cost, unreachable_ideas }
+import ../shelves { small_shelf, wide_shelf, with_ticked_circles }
 import ../shortfall { Shortfall }
 
 // Returns what was printed.
-fn check_printout(take catalog: Catalog, weekly_pages: Int, switch_cost: Int) -> Text {
-  shelf = with_own_books(catalog)
+fn check_printout(shelf: Catalog, weekly_pages: Int, switch_cost: Int) -> Text {
   result = run_command("- -w {weekly_pages} -s {switch_cost}", input: file_for(shelf))
   order = printed_order(shelf, result.stdout)
   unreachable = unreachable_ideas(counted(shelf))
@@ -79,7 +79,7 @@ test "the whole output is the model's for two-digit steps, and thousands of page
   for id in 0..12 {
     shelf.ideas.push("idea {id}")
     shelf.sections.push(Section {
-      book: "",
+      book: "Volume {id}",
       title: "{id}",
       notation: id / 4 % 2,
       pages: Pages(1 + 400 * id),
@@ -102,7 +102,7 @@ fn check_look_ups(
   weekly_pages: Int,
   switch_cost: Int,
 ) -> Text {
-  var shortfall = Shortfall(with_own_books(books), seed)
+  var shortfall = Shortfall(books, seed)
   if option is not none {
     shortfall.allowed = shortfall.allowed.last_items(Int(seed) % 4)
   }

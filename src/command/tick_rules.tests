@@ -3,15 +3,15 @@ import random
 import server/scenarios { CommandResult, run_command }
 import ../catalog { Catalog, Pages }
 import ../main { with_tool }
-import ../models/every_order { ideas_from, small_shelf }
-import ../models/printout { file_for, printed_order, tick_line, waiting_lines, with_own_books }
-import ../models/ticked { counted, is_waited_for, waiting_ticks, with_ticked_circles, with_ticks }
-import ../models/wide { wide_shelf }
+import ../models/every_order { ideas_from }
+import ../models/printout { file_for, printed_order, tick_line, waiting_lines }
+import ../models/ticked { counted, is_waited_for, waiting_ticks }
+import ../shelves { all_ideas, small_shelf, wide_shelf, with_ticked_circles, with_ticks }
 import ../shortfall { Shortfall }
 
 // Returns which kind of shelf it was.
 fn check_ticks(take books: Catalog, seed: u32, option: Pages?) -> Str {
-  var shortfall = Shortfall(with_own_books(books), seed)
+  var shortfall = Shortfall(books, seed)
   shelf = with_ticks(if seed % 2 == 0 { shortfall.books } else { shortfall.catalog() }, seed)
   command = if option is some(pages) { "- -w 100000 -l {pages}" } else { "- -w 100000" }
   input = file_for(shelf)
@@ -75,7 +75,7 @@ test "ticking is like copying the ideas to a known: line, circles aside, on 400 
     var kinds = Map<Text, Int>(), rng = random.new(1)
     for seed in 0..400 {
       var books = if seed % 10 < 2 { wide_shelf(u32(seed)) } else { small_shelf(u32(seed)) }
-      ideas = List.filled_by(books.ideas.size, idea => Size(idea))
+      ideas = all_ideas(books)
       for edit section in books.sections {
         if seed % 4 < 2 and rng.chance(0.8) {
           section.assumes = rng.sample(ideas, rng.between(1, 2))
@@ -95,7 +95,7 @@ test "once she has ticked her list and knows its look-ups, she knows the goals t
   set_time_limit(120s)
   with_tool(() => {
     for seed in 0..u32(300) {
-      books = with_own_books(with_ticked_circles(small_shelf(seed), seed))
+      books = with_ticked_circles(small_shelf(seed), seed)
       var shelf = if seed % 2 == 0 { books } else { Shortfall(books, seed).catalog() }
       first = run_command("-", input: file_for(shelf)).stdout
       for id in printed_order(shelf, first) {
@@ -116,8 +116,8 @@ test "one more tick never puts a goal out of reach, and never waits unless she's
   set_time_limit(120s)
   with_tool(() => {
     for seed in 0..u32(100) {
-      var shelf = with_own_books(with_ticked_circles(small_shelf(seed), seed))
-      shelf.goals = List.filled_by(shelf.ideas.size, idea => Size(idea))
+      var shelf = with_ticked_circles(small_shelf(seed), seed)
+      shelf.goals = all_ideas(shelf)
       var missed = missed_goals(run_command("-", input: file_for(shelf)).stdout)
       for id in 0..shelf.sections.size {
         if shelf.sections[id].is_ticked { continue }

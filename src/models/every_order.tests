@@ -1,38 +1,6 @@
-// A slow, plain version of the spec, and small shelves of books to try it on. It calls nothing of
+// A slow, plain version of the spec, which tries every order of a small shelf. It calls nothing of
 // the program's. Here and in the other models, a shelf with ticks has to be `counted` first.
-import random
-import ../catalog { Catalog, Pages, Section }
-
-// Returns up to 10 sections in 3 notations. Most of them build on lower-numbered ideas, so that
-// routes are long, and the rest may assume anything, so that there are circles and dead ends.
-pub fn small_shelf(seed: u32) -> Catalog {
-  var rng = random.new(seed)
-  ideas = List.filled_by(rng.between(4, 7), idea => Size(idea))
-  var sections = List<Section>()
-  for id in 0..rng.between(6, 10) {
-    topic = ideas[id % ideas.size]
-    background = if rng.chance(0.2) { ideas[..] } else { ideas[..topic] }
-    var teaches: List<Size> = [topic]
-    if rng.chance(0.3) { teaches.push_unique(ideas[rng.below(ideas.size)]) }
-    notation = rng.below(3)
-    sections.push(Section {
-      book: "book {notation}",
-      title: "{id}",
-      notation,
-      pages: Pages(rng.between(1, 9)),
-      assumes: rng.sample(background, min(rng.below(4), background.size)),
-      teaches,
-    })
-  }
-
-  Catalog {
-    ideas: ideas.map(idea => "idea {idea}"),
-    notations: ["A", "B", "C"],
-    sections,
-    known: rng.sample(ideas, rng.below(2)),
-    goals: rng.sample(ideas, rng.between(1, 4)),
-  }
-}
+import ../catalog { Catalog, Section }
 
 pub fn knows(catalog: Catalog, read: [Size], idea: Size) -> Bool {
   var known = Set.of(catalog.known + read.flat_map(id => catalog.sections[id].teaches))

@@ -4,12 +4,6 @@ import ../catalog { Catalog, Section }
 import ./every_order { cost_of, knows }
 import ./ticked { is_waited_for, waiting_ticks }
 
-// Gives each section a book of its own, so that a file can have them in the same order.
-pub fn with_own_books(take shelf: Catalog) -> Catalog {
-  for id, edit section in shelf.sections { section.book = "Volume {id}" }
-  shelf
-}
-
 pub fn file_for(shelf: Catalog) -> Text {
   var text = "goals: {names(shelf, shelf.goals)}\nknown: {names(shelf, shelf.known)}\n"
   for section in shelf.sections {

@@ -1,30 +1,5 @@
-// Shelves with ticks, and a slow, plain version of what they teach. It calls nothing of the
-// program's.
-import random
+// A slow, plain version of what ticks teach. It calls nothing of the program's.
 import ../catalog { Catalog, Section }
-
-// Ticks from a few of the books' sections to nearly all.
-pub fn with_ticks(take shelf: Catalog, seed: u32) -> Catalog {
-  var rng = random.new(seed)
-  share = 0.1 + 0.8 * rng.float()
-  for edit section in shelf.sections {
-    section.is_ticked = section.notation is not none and rng.chance(share)
-  }
-
-  shelf
-}
-
-// Has from a few of the sections to most of them assume any idea at all, and then ticks some.
-pub fn with_ticked_circles(take books: Catalog, seed: u32) -> Catalog {
-  var rng = random.new(seed +% 1)
-  share = 0.2 + 0.6 * rng.float()
-  ideas = List.filled_by(books.ideas.size, idea => Size(idea))
-  for edit section in books.sections {
-    if rng.chance(share) { section.assumes = rng.sample(ideas, rng.between(1, 2)) }
-  }
-
-  with_ticks(books, seed)
-}
 
 // The shelf as the other models take it. She knows what her ticks teach before the list starts. A
 // ticked section teaches only what's still new, and assumes only what it waits for.

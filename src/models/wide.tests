@@ -1,67 +1,6 @@
 // The least cost of a route, for shelves that are too large to try every order on. It shares
 // nothing with the program's search: it reads forward, and remembers each set of ideas.
-import random
-import ../catalog { Catalog, Pages, Section }
-
-// Returns 20 to 40 sections in 4 to 8 notations, with a few circles. Short sections are common, so
-// that a spare one could often save a change.
-pub fn wide_shelf(seed: u32) -> Catalog {
-  var rng = random.new(seed)
-  ideas = List.filled_by(rng.between(8, 12), idea => Size(idea))
-  notations = List.filled_by(rng.between(4, 8), notation => "notation {notation}")
-  var sections = List<Section>()
-  for id in 0..rng.between(20, 40) {
-    topic = ideas[id % ideas.size]
-    background = if rng.chance(0.1) { ideas[..] } else { ideas[max(topic - 4, 0)..topic] }
-    var teaches: List<Size> = [topic]
-    if rng.chance(0.3) {
-      teaches.push_unique(ideas[rng.below(min(topic + 2, ideas.size))])
-    }
-
-    notation = rng.below(notations.size)
-    sections.push(Section {
-      book: "book {notation}",
-      title: "{id}",
-      notation,
-      pages: Pages(rng.between(1, if rng.chance(0.3) { 3 } else { 20 })),
-      assumes: rng.sample(background, min(rng.between(1, 3), background.size)),
-      teaches,
-    })
-  }
-
-  Catalog {
-    ideas: ideas.map(idea => "idea {idea}"),
-    notations,
-    sections,
-    known: rng.sample(ideas, rng.below(2)),
-    goals: rng.sample(ideas.last_items(5), rng.between(2, 4)),
-  }
-}
-
-// Puts shelves side by side, with no idea or notation in common.
-pub fn joined(shelves: [Catalog]) -> Catalog {
-  var whole = Catalog { ideas: [], notations: [], sections: [], known: [], goals: [] }
-  for shelf in shelves {
-    first = whole.ideas.size
-    for section in shelf.sections {
-      whole.sections.push(Section {
-        ..section,
-        notation: section.notation.map(id => Size(whole.notations.size + id)),
-        assumes: shifted(section.assumes, first),
-        teaches: shifted(section.teaches, first),
-      })
-    }
-
-    whole.known.append(shifted(shelf.known, first))
-    whole.goals.append(shifted(shelf.goals, first))
-    whole.ideas.extend(shelf.ideas)
-    whole.notations.extend(shelf.notations)
-  }
-
-  whole
-}
-
-fn shifted(ideas: [Size], distance: Size) -> List<Size> { ideas.map(idea => Size(idea + distance)) }
+import ../catalog { Catalog, Section }
 
 // A set of ideas has a bit for each.
 fn bits(ideas: [Size]) -> Int { ideas.sum(idea => 1 << idea) }
