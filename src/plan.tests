@@ -2,8 +2,10 @@ import random
 import tasks
 import ./catalog { Pages, Section }
 import ./gaps { find_gaps }
+import ./list_checks { check_list }
 import ./look_ups { allow_untaught }
-import ./models/every_order { cost_of, pages_rested_on, solve }
+import ./models/every_look_up { LookUpModel }
+import ./models/every_order { cost_of, one_notation_limits, solve }
 import ./models/printout { file_for }
 import ./models/ticked { counted }
 import ./models/wide { least_cost, least_cost_of_joined }
@@ -11,8 +13,10 @@ import ./parse
 import ./purposes { find_purposes }
 import ./report { describe }
 import ./samples { catalog_of }
-import ./shelves { joined, shelf_of_any_shape, small_shelf, wide_shelf, with_ticked_circles }
-import ./shortfall { Shortfall }
+import ./shelves {
+  all_ideas, joined, shelf_of_any_shape, small_shelf, wide_shelf, with_look_ups,
+  with_ticked_circles,
+}
 import ./ticks { count_ticks }
 
 fn planned(header: Str, rows: [Str], switch_cost: SwitchCost) -> (List<SectionId>, Int) {
@@ -166,15 +170,6 @@ test "more effort never gives a dearer list, or a lower floor" (
   expect more.cost <= less.cost and more.floor >= less.floor
 }
 
-// Returns how many notations were enough by themselves.
-fn check_against_each_notation(catalog: Catalog, plan: Plan) -> Int {
-  limits = List
-    .filled_by(catalog.notations.size, notation => Size(notation))
-    .filter_map(notation => pages_rested_on(catalog, notation))
-  for pages in limits { expect plan.cost <= pages }
-  limits.size
-}
-
 test "a list never costs more than what the goals rest on in one notation" (
   seed: u32,
   switch_cost: SwitchCost,
@@ -183,7 +178,8 @@ test "a list never costs more than what the goals rest on in one notation" (
 ) {
   set_time_limit(120s)
   for catalog in [small_shelf(seed), wide_shelf(seed), shelf_of_any_shape(seed)] {
-    _ = check_against_each_notation(catalog, make_plan(catalog, switch_cost, work, effort))
+    cost = make_plan(catalog, switch_cost, work, effort).cost
+    for pages in one_notation_limits(catalog) { expect cost <= pages }
   }
 }
 
@@ -197,7 +193,11 @@ test "with no work to spend, a list keeps the one-notation limit, on 600 shuffle
       section.notation = section.notation.map(id => Size(id % (2 + seed % 2)))
     }
 
-    compared += check_against_each_notation(catalog, make_plan(catalog, seed % 50, 0))
+    cost = make_plan(catalog, seed % 50, 0).cost
+    for pages in one_notation_limits(catalog) {
+      expect cost <= pages
+      compared += 1
+    }
   }
 
   expect compared >= 100
@@ -209,14 +209,16 @@ test "with look-ups, it agrees with the model, however little work it's given" (
   work: Work,
 ) {
   set_time_limit(120s)
-  for shelf in [small_shelf(seed), wide_shelf(seed)] {
-    shortfall = Shortfall(shelf, seed)
-    catalog = shortfall.catalog()
-    least = shortfall.least_cost(switch_cost)
+  for books in [small_shelf(seed), wide_shelf(seed)] {
+    catalog = with_look_ups(books, seed)
+    model = LookUpModel(catalog)
+    least = model.least_cost(switch_cost)
     hurried = make_plan(catalog, switch_cost, work)
     thorough = make_plan(catalog, switch_cost, 100_000_000)
     expect hurried.floor <= least and thorough.floor == least and thorough.cost == least
-    for plan in [hurried, thorough] { _ = shortfall.check(plan.order, plan.cost, switch_cost) }
+    for plan in [hurried, thorough] {
+      check_list(model, all_ideas(catalog), plan.order, plan.cost, switch_cost)
+    }
   }
 }
 
@@ -226,9 +228,11 @@ test "look-ups aside, a hurried list keeps the one-notation limit, on 600 shelve
   for seed in 0..600 {
     var shelf = wide_shelf(u32(seed))
     for id, edit section in shelf.sections { section.notation = Size((id + seed) / 3 % 2) }
-    shortfall = Shortfall(shelf, u32(seed))
-    plan = make_plan(shortfall.catalog(), seed % 50, 19 * (seed % 3) * seed)
-    compared += shortfall.check(plan.order, plan.cost, seed % 50)
+    catalog = with_look_ups(shelf, u32(seed))
+    model = LookUpModel(catalog)
+    plan = make_plan(catalog, seed % 50, 19 * (seed % 3) * seed)
+    check_list(model, all_ideas(catalog), plan.order, plan.cost, seed % 50)
+    compared += one_notation_limits(model.books_after(plan.order)).size
   }
 
   expect compared >= 100
@@ -250,7 +254,7 @@ test "more effort never gives a dearer list, even if it leads to other look-ups"
   for seed in 0..1500 {
     var shelf = wide_shelf(u32(seed))
     for id, edit section in shelf.sections { section.notation = Size((id + seed) / 3 % 2) }
-    catalog = Shortfall(shelf, u32(seed)).catalog()
+    catalog = with_look_ups(shelf, u32(seed))
     costs =
       [Size(1), 2, 3].map(effort => make_plan(catalog, 50, 10 + seed % 4 * 1_000, effort).cost)
     expect costs.reversed().is_sorted()
@@ -283,7 +287,7 @@ test "ideas that no goal or book names change nothing, wherever the search stops
   for seed in 0..u32(200) {
     var books = if seed % 4 == 0 { shelf_of_any_shape(seed) } else { wide_shelf(seed) }
     if rng.chance(0.3) { books = with_ticked_circles(books, seed) }
-    shelf = if rng.chance(0.5) { Shortfall(books, seed).catalog() } else { books }
+    shelf = if rng.chance(0.5) { with_look_ups(books, seed) } else { books }
     text = file_for(shelf)
     option = Pages.of(rng.below(2))
     work = rng.below(2_000 * shelf.sections.size)
@@ -315,12 +319,13 @@ test "with ticks in circles, a hurried list keeps the one-notation limit, on 600
   for seed in 0..600 {
     var books = with_ticked_circles(wide_shelf(u32(seed)), u32(seed))
     for id, edit section in books.sections { section.notation = Size((id + seed) / 3 % 2) }
-    var shortfall = Shortfall(books, u32(seed))
-    if seed % 2 == 0 { shortfall = Shortfall { ..shortfall, books, allowed: [] } }
-    plan = make_plan(count_ticks(shortfall.catalog()), seed % 50, 19 * (seed % 3) * seed)
-    shortfall.books = counted(shortfall.books)
-    limits = shortfall.check(plan.order, plan.cost, seed % 50)
-    if not plan.order.is_empty() { compared += limits }
+    shelf = if seed % 2 == 0 { books } else { with_look_ups(books, u32(seed)) }
+    model = LookUpModel(shelf)
+    plan = make_plan(count_ticks(shelf), seed % 50, 19 * (seed % 3) * seed)
+    check_list(model, all_ideas(shelf), plan.order, plan.cost, seed % 50)
+    if not plan.order.is_empty() {
+      compared += one_notation_limits(model.books_after(plan.order)).size
+    }
   }
 
   expect compared >= 100

@@ -1,9 +1,9 @@
 import ./catalog { Catalog, SwitchCost }
+import ./list_checks { check_list }
+import ./models/every_look_up { LookUpModel }
 import ./models/every_order { cost_of, solve }
-import ./models/ticked { counted }
 import ./models/wide { least_cost, least_cost_of_joined }
-import ./shelves { joined, small_shelf, wide_shelf, with_ticked_circles }
-import ./shortfall { Shortfall }
+import ./shelves { all_ideas, joined, small_shelf, wide_shelf, with_look_ups, with_ticked_circles }
 import ./ticks { count_ticks }
 
 type Charge = Int where 0 <= it <= 20
@@ -97,15 +97,15 @@ test "chooses look-ups and sections together on 500 shelves, and never overstate
   var with_a_choice = 0
   for seed in 0..500 {
     shelf = if seed % 3 == 0 { wide_shelf(u32(seed)) } else { small_shelf(u32(seed)) }
-    shortfall = Shortfall(shelf, u32(seed))
-    catalog = shortfall.catalog()
+    catalog = with_look_ups(shelf, u32(seed))
+    model = LookUpModel(catalog)
     switch_cost = SwitchCost(seed % 16)
-    least = shortfall.least_cost(switch_cost)
+    least = model.least_cost(switch_cost)
     outcome = search_unaided(catalog, switch_cost, 200, 100_000_000)
     expect outcome.is_settled() and outcome.floor == least
-    _ = shortfall.check(outcome.best.order, least, switch_cost)
+    check_list(model, all_ideas(catalog), outcome.best.order, least, switch_cost)
     expect search_unaided(catalog, switch_cost, 200, 20 * seed).floor <= least
-    if shortfall.last_resorts().size > 1 { with_a_choice += 1 }
+    if model.last_resorts().size > 1 { with_a_choice += 1 }
   }
 
   expect with_a_choice >= 150
@@ -117,15 +117,14 @@ test "finds the cheapest route past waiting ticks on 1,000 shelves, and never ov
   for seed in 0..1_000 {
     shelf = if seed % 3 == 0 { wide_shelf(u32(seed)) } else { small_shelf(u32(seed)) }
     books = with_ticked_circles(shelf, u32(seed))
-    var shortfall = Shortfall(books, u32(seed))
-    if seed % 2 == 0 { shortfall = Shortfall { ..shortfall, books, allowed: [] } }
-    catalog = count_ticks(shortfall.catalog())
-    shortfall.books = counted(shortfall.books)
+    written = if seed % 2 == 0 { books } else { with_look_ups(books, u32(seed)) }
+    catalog = count_ticks(written)
+    model = LookUpModel(written)
     switch_cost = SwitchCost(seed % 17)
-    least = shortfall.least_cost(switch_cost)
+    least = model.least_cost(switch_cost)
     outcome = search_unaided(catalog, switch_cost, 200, 100_000_000)
     expect outcome.is_settled() and outcome.floor == least
-    _ = shortfall.check(outcome.best.order, least, switch_cost)
+    check_list(model, all_ideas(catalog), outcome.best.order, least, switch_cost)
     expect search_unaided(catalog, switch_cost, 1, 100_000_000).floor <= least
     expect search_unaided(catalog, switch_cost, 200, 10 * seed).floor <= least
     if not Task(catalog, switch_cost).ticks.is_empty() { with_a_wait += 1 }

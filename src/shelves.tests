@@ -1,6 +1,7 @@
 // Draws shelves of books at random, for the tests that compare the program with the models.
 import random
 import ./catalog { Catalog, Pages, Section }
+import ./models/every_look_up { Allowance, allowing }
 
 // The proportions of a shelf. Its sections take the ideas in turn as their topics. Most build on
 // the ideas before their topic, so that routes are long.
@@ -115,6 +116,27 @@ fn draw_section(shape: Shape, id: Size, edit rng: random.Rng) -> Section {
 
 pub fn all_ideas(shelf: Catalog) -> List<Size> {
   List.filled_by(shelf.ideas.size, idea => Size(idea))
+}
+
+// Has most sections assume some of five new ideas, and returns the look-ups to allow. Those are
+// most of the new ideas, and a few of the old ones, which may be taught, known, goals or in a
+// circle.
+pub fn draw_gaps(edit books: Catalog, seed: u32) -> List<Allowance> {
+  var rng = random.new(seed)
+  taught = all_ideas(books)
+  untaught = List.filled_by(5, at => Size(taught.size + at))
+  books.ideas.extend(untaught.map(idea => "idea {idea}"))
+  for edit section in books.sections { section.assumes.extend(rng.sample(untaught, rng.below(3))) }
+  if rng.chance(0.1) { books.goals.push(untaught[0]) }
+
+  ideas = rng.sample(untaught, rng.between(4, 5)) + rng.sample(taught, rng.below(3))
+  ideas.map(idea => Allowance { idea, pages: Pages(rng.between(1, 12)) })
+}
+
+// The books with those gaps, and all those look-ups.
+pub fn with_look_ups(take books: Catalog, seed: u32) -> Catalog {
+  allowed = draw_gaps(edit books, seed)
+  allowing(books, allowed)
 }
 
 // Ticks from a few of the books' sections to nearly all.

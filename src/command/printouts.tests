@@ -2,13 +2,14 @@
 import random
 import server/scenarios { CommandResult, run_command }
 import ../catalog { Catalog, Pages, Section }
+import ../list_checks { check_list }
 import ../main { with_tool }
+import ../models/every_look_up { LookUpModel, allowing, with_option }
 import ../models/every_order { cost_of, ideas_from }
 import ../models/printout { Printout, file_for, ideas_in_file, printed_order }
 import ../models/ticked { counted }
 import ../models/wide { least_cost, unreachable_ideas }
-import ../shelves { small_shelf, wide_shelf, with_ticked_circles }
-import ../shortfall { Shortfall }
+import ../shelves { draw_gaps, small_shelf, wide_shelf, with_ticked_circles }
 
 // Returns what was printed.
 fn check_printout(shelf: Catalog, weekly_pages: Int, switch_cost: Int) -> Text {
@@ -102,28 +103,21 @@ fn check_look_ups(
   weekly_pages: Int,
   switch_cost: Int,
 ) -> Text {
-  var shortfall = Shortfall(books, seed)
-  if option is not none {
-    shortfall.allowed = shortfall.allowed.last_items(Int(seed) % 4)
-  }
-
-  input = file_for(shortfall.catalog())
-  look_up_lines = shortfall.allowed.map(each => each.idea)
-  shortfall.file_order = ideas_in_file(shortfall.catalog())
+  allowed = draw_gaps(edit books, seed)
+  lines = if option is none { allowed[..] } else { allowed.last_items(Int(seed) % 4) }
+  look_up_lines = lines.map(each => each.idea)
+  written = allowing(books, lines)
   var command = "- -w {weekly_pages} -s {switch_cost}"
-  if option is some(pages) {
-    command.add(" -l {pages}")
-    shortfall.allow_untaught(pages)
-  }
+  if option is some(pages) { command.add(" -l {pages}") }
 
-  result = run_command(command, input: input)
-  shelf = shortfall.catalog()
+  result = run_command(command, input: file_for(written))
+  shelf = with_option(written, option)
   order = printed_order(shelf, result.stdout)
-  shortfall.books = counted(shortfall.books)
-  _ = shortfall.check(order, shortfall.least_cost(switch_cost), switch_cost)
+  model = LookUpModel(shelf)
+  check_list(model, ideas_in_file(written), order, model.least_cost(switch_cost), switch_cost)
 
-  reached = ideas_from(shortfall.knowing(shortfall.look_ups_in(order)), shortfall.books.sections)
-  unreachable = shortfall.file_order.filter(idea => not reached.has(idea))
+  reached = ideas_from(model.books_after(order), model.books.sections)
+  unreachable = ideas_in_file(written).filter(idea => not reached.has(idea))
   expected = Printout {
     shelf,
     counted: counted(shelf),

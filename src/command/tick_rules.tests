@@ -3,16 +3,18 @@ import random
 import server/scenarios { CommandResult, run_command }
 import ../catalog { Catalog, Pages }
 import ../main { with_tool }
+import ../models/every_look_up { allowing, with_option }
 import ../models/every_order { ideas_from }
 import ../models/printout { file_for, printed_order, tick_line, waiting_lines }
 import ../models/ticked { counted, is_waited_for, waiting_ticks }
-import ../shelves { all_ideas, small_shelf, wide_shelf, with_ticked_circles, with_ticks }
-import ../shortfall { Shortfall }
+import ../shelves {
+  all_ideas, draw_gaps, small_shelf, wide_shelf, with_look_ups, with_ticked_circles, with_ticks,
+}
 
 // Returns which kind of shelf it was.
 fn check_ticks(take books: Catalog, seed: u32, option: Pages?) -> Str {
-  var shortfall = Shortfall(books, seed)
-  shelf = with_ticks(if seed % 2 == 0 { shortfall.books } else { shortfall.catalog() }, seed)
+  allowed = draw_gaps(edit books, seed)
+  shelf = with_ticks(if seed % 2 == 0 { books } else { allowing(books, allowed) }, seed)
   command = if option is some(pages) { "- -w 100000 -l {pages}" } else { "- -w 100000" }
   input = file_for(shelf)
   result = run_command(command, input: input)
@@ -35,10 +37,7 @@ fn check_ticks(take books: Catalog, seed: u32, option: Pages?) -> Str {
   expect line_of(result.stdout, "Already read") == line_of(lines.join(""), "Already read")
 
   // The two are the same, unless she can reach an idea that a tick waits for.
-  shortfall.books = shelf
-  shortfall.allowed = []
-  if option is not none { shortfall.allow_untaught(1) }
-  reachable = ideas_from(copied, counted(shortfall.catalog()).sections)
+  reachable = ideas_from(copied, counted(with_option(shelf, option)).sections)
   if reachable.any(idea => is_waited_for(copied, idea)) { return "way in" }
 
   stderr = by_hand.stderr + waiting_lines(copied)
@@ -96,7 +95,7 @@ test "once she has ticked her list and knows its look-ups, she knows the goals t
   with_tool(() => {
     for seed in 0..u32(300) {
       books = with_ticked_circles(small_shelf(seed), seed)
-      var shelf = if seed % 2 == 0 { books } else { Shortfall(books, seed).catalog() }
+      var shelf = if seed % 2 == 0 { books } else { with_look_ups(books, seed) }
       first = run_command("-", input: file_for(shelf)).stdout
       for id in printed_order(shelf, first) {
         edit step = shelf.sections[id]

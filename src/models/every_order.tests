@@ -68,9 +68,16 @@ pub fn Answers.least_cost(self, catalog: Catalog, switch_cost: Int) -> Int {
   @routes.map(order => cost_of(catalog, order, switch_cost)).min() else panic("there is a route")
 }
 
+// For each notation that's enough by itself, the pages that the goals rest on there.
+pub fn one_notation_limits(catalog: Catalog) -> List<Int> {
+  List
+    .filled_by(catalog.notations.size, notation => Size(notation))
+    .filter_map(notation => pages_rested_on(catalog, notation))
+}
+
 // The pages of the notation's sections that the goals rest on, or none if it misses a goal that the
 // whole shelf reaches. The way back goes through ticks in any notation, at no cost.
-pub fn pages_rested_on(catalog: Catalog, notation: Size) -> Int? {
+fn pages_rested_on(catalog: Catalog, notation: Size) -> Int? {
   own = catalog.sections.filter(section => section.notation == notation or section.is_ticked)
   reachable = ideas_from(catalog, catalog.sections)
   goals = catalog.goals.filter(goal => reachable.has(goal))
