@@ -139,6 +139,9 @@ pub fn with_look_ups(take books: Catalog, seed: u32) -> Catalog {
   allowing(books, allowed)
 }
 
+// A value for --look-up: none, 4 and 8 in turn.
+pub fn option_for(seed: u32) -> Pages? { Pages.of(seed % 3 * 4) }
+
 // Ticks from a few of the books' sections to nearly all.
 pub fn with_ticks(take shelf: Catalog, seed: u32) -> Catalog {
   var rng = random.new(seed)

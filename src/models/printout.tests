@@ -47,9 +47,9 @@ pub fn printed_order(shelf: Catalog, printed: Str) -> List<Size> {
 }
 
 pub data Printout {
-  shelf: Catalog,                  // with every look-up that's allowed, after the books
-  counted: Catalog,                // the same, with its ticks counted
-  look_up_lines: List<Size> = [],  // the idea on each of the file's last lines
+  shelf: Catalog,             // with every look-up that's allowed, after the books
+  counted: Catalog,           // the same, with its ticks counted
+  look_up_lines: List<Size>,  // the idea on each of the file's last lines
   order: List<Size>,
   unreachable: List<Size>,  // once the list's look-ups are known
   weekly_pages: Int,
