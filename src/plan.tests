@@ -14,7 +14,7 @@ import ./purposes { find_purposes }
 import ./report { describe }
 import ./samples { catalog_of }
 import ./shelves {
-  all_ideas, joined, shelf_of_any_shape, small_shelf, wide_shelf, with_look_ups,
+  all_ideas, in_two_notations, joined, shelf_of_any_shape, small_shelf, wide_shelf, with_look_ups,
   with_ticked_circles,
 }
 import ./ticks { count_ticks }
@@ -222,15 +222,18 @@ test "with look-ups, it agrees with the model, however little work it's given" (
   }
 }
 
+// A third of the seeds get no work at all. The rest of the first 600 get from next to none up to
+// some 23,000, so that the search is cut short at many different points.
+fn hurried_work(seed: Int) -> Int { 19 * (seed % 3) * seed }
+
 test "look-ups aside, a hurried list keeps the one-notation limit, on 600 shelves" {
   set_time_limit(120s)
   var compared = 0
   for seed in 0..600 {
-    var shelf = wide_shelf(u32(seed))
-    for id, edit section in shelf.sections { section.notation = Size((id + seed) / 3 % 2) }
+    shelf = in_two_notations(wide_shelf(u32(seed)), u32(seed))
     catalog = with_look_ups(shelf, u32(seed))
     model = LookUpModel(catalog)
-    plan = make_plan(catalog, seed % 50, 19 * (seed % 3) * seed)
+    plan = make_plan(catalog, seed % 50, hurried_work(seed))
     check_list(model, all_ideas(catalog), plan.order, plan.cost, seed % 50)
     compared += one_notation_limits(model.books_after(plan.order)).size
   }
@@ -252,8 +255,7 @@ test "allowing look-ups that aren't needed doesn't change a search that's cut sh
 test "more effort never gives a dearer list, even if it leads to other look-ups" {
   set_time_limit(120s)
   for seed in 0..1500 {
-    var shelf = wide_shelf(u32(seed))
-    for id, edit section in shelf.sections { section.notation = Size((id + seed) / 3 % 2) }
+    shelf = in_two_notations(wide_shelf(u32(seed)), u32(seed))
     catalog = with_look_ups(shelf, u32(seed))
     costs =
       [Size(1), 2, 3].map(effort => make_plan(catalog, 50, 10 + seed % 4 * 1_000, effort).cost)
@@ -317,11 +319,10 @@ test "with ticks in circles, a hurried list keeps the one-notation limit, on 600
   set_time_limit(120s)
   var compared = 0
   for seed in 0..600 {
-    var books = with_ticked_circles(wide_shelf(u32(seed)), u32(seed))
-    for id, edit section in books.sections { section.notation = Size((id + seed) / 3 % 2) }
+    books = in_two_notations(with_ticked_circles(wide_shelf(u32(seed)), u32(seed)), u32(seed))
     shelf = if seed % 2 == 0 { books } else { with_look_ups(books, u32(seed)) }
     model = LookUpModel(shelf)
-    plan = make_plan(count_ticks(shelf), seed % 50, 19 * (seed % 3) * seed)
+    plan = make_plan(count_ticks(shelf), seed % 50, hurried_work(seed))
     check_list(model, all_ideas(shelf), plan.order, plan.cost, seed % 50)
     if not plan.order.is_empty() {
       compared += one_notation_limits(model.books_after(plan.order)).size

@@ -118,6 +118,13 @@ pub fn all_ideas(shelf: Catalog) -> List<Size> {
   List.filled_by(shelf.ideas.size, idea => Size(idea))
 }
 
+// Gives the sections two notations, which take turns at three sections each. With so few, one
+// is often enough by itself. The seed moves where the turns begin.
+pub fn in_two_notations(take books: Catalog, seed: u32) -> Catalog {
+  for id, edit section in books.sections { section.notation = Size((id + seed) / 3 % 2) }
+  books
+}
+
 // Has most sections assume some of five new ideas, and returns the look-ups to allow. Those are
 // most of the new ideas, and a few of the old ones, which may be taught, known, goals or in a
 // circle.
