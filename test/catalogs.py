@@ -2,7 +2,7 @@
 import random
 from collections import namedtuple
 
-Section = namedtuple("Section", "book pages assumes teaches")
+Section = namedtuple("Section", "book pages assumes teaches is_ticked", defaults=[False])
 UNTAUGHT = 1_000_000  # No section teaches an idea from this one up.
 
 
@@ -66,6 +66,11 @@ def with_gaps(catalog, count, share):
             if rng.random() < share else section for section in sections], goals
 
 
+def with_ticks(sections, ticked):
+    """Ticks the sections at these positions."""
+    return [section._replace(is_ticked=at in ticked) for at, section in enumerate(sections)]
+
+
 def forks(count):
     """Each goal has two roads, and each road needs its own untaught idea. There's also a shortcut
     that needs both, which makes one of them needless. At best, a goal takes 45 pages and a look-up.
@@ -89,7 +94,7 @@ def scattered_gaps(goal_count, count):
             for book in range(5) for goal in range(goal_count)], range(goal_count)
 
 
-def catalog_text(sections, goals):
+def catalog_text(sections, goals, known=()):
     def names(ideas):
         return ", ".join(f"idea {idea}" for idea in ideas)
 
@@ -99,4 +104,8 @@ def catalog_text(sections, goals):
             lines.append(f"book: Book {section.book}")
         lines += [f"section: {at}", f"pages: {section.pages}",
                   f"assumes: {names(section.assumes)}", f"teaches: {names(section.teaches)}"]
+        if section.is_ticked:
+            lines.append("read: yes")
+    if known:
+        lines.append(f"known: {names(known)}")
     return "\n".join(lines)

@@ -1,21 +1,17 @@
 #!/usr/bin/env python3
 """Checks that the built program doesn't lose to a few of the books that it's given."""
-import os
 import random
-import re
-import subprocess
 
 from catalogs import catalog_text, five_books, split_first_book
+from program import cost_of, list_for
 
 
-def cost_of(catalog, *options):
-    output = subprocess.run([os.environ["PROGRAM"], "-", *options], input=catalog_text(*catalog),
-                            text=True, capture_output=True, check=True, timeout=300).stdout
-    return int(re.search(r"^Cost: ([\d,]+) ", output, re.MULTILINE)[1].replace(",", ""))
+def cost_for(catalog, *options):
+    return cost_of(list_for(catalog_text(*catalog), *options))
 
 
 def check(catalog, most, *options):
-    cost = cost_of(catalog, *options)
+    cost = cost_for(catalog, *options)
     assert cost <= most, f"{len(catalog[0])} sections with {options} cost {cost}, not {most}"
 
 
@@ -29,7 +25,7 @@ def check_volumes(seed):
     sections.sort(key=lambda section: books.index(section.book))
     volumes = [section for section in sections if section.book not in range(1, 5)]
     price = str(rng.choice([25, 50, 100, 1_000]))
-    check((sections, goals), cost_of((volumes, goals), "-s", price), "-s", price)
+    check((sections, goals), cost_for((volumes, goals), "-s", price), "-s", price)
 
 
 # Each limit is what the first book costs by itself.

@@ -1,12 +1,10 @@
 #!/usr/bin/env python3
 """Runs the built program on large and awkward catalogs, and checks the list that it prints."""
-import os
 import re
-import subprocess
-import time
 from collections import Counter, defaultdict
 
 from catalogs import backward_chain, catalog_text, five_books, tangled_books
+from program import cost_of, floor_of, is_settled, list_for, steps_of
 
 
 def check_steps(output, order, goals):
@@ -35,13 +33,8 @@ def check_steps(output, order, goals):
 
 
 def check(name, sections, goals):
-    start = time.monotonic()
-    output = subprocess.run([os.environ["PROGRAM"], "-"], input=catalog_text(sections, goals),
-                            text=True, capture_output=True, check=True, timeout=300).stdout
-    print(f"{name}: {len(sections)} sections in {time.monotonic() - start:.1f} s")
-
-    steps = dict(re.findall(r"^ +(\d+)\. Book \d+: (\d+) ", output, re.MULTILINE))
-    order = [sections[int(at)] for at in steps.values()]
+    output = list_for(catalog_text(sections, goals), name=name)
+    order = [sections[step.section] for step in steps_of(output)]
     learned = set()
     for section in order:
         assert learned.issuperset(section.assumes), f"{section} comes too early"
@@ -55,8 +48,7 @@ def check(name, sections, goals):
     assert sum(weeks) == pages and max(weeks) <= 40
     assert output.count("-- Notation changes") == changes
     assert f"Cost: {pages + 10 * changes:,} " in output
-    if floor := re.search(r"None costs less than ([\d,]+)\.", output):
-        assert int(floor[1].replace(",", "")) < pages + 10 * changes
+    assert is_settled(output) or floor_of(output) < cost_of(output)
 
 
 check("five textbooks", *five_books(200))

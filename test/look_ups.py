@@ -1,17 +1,12 @@
 #!/usr/bin/env python3
 """Runs the built program on large shelves that fall short, and checks what it has her look up."""
-import os
 import re
-import subprocess
-import time
 
 from catalogs import (UNTAUGHT, Section, backward_chain, catalog_text, five_books, forks,
                       scattered_gaps, with_gaps)
+from program import list_for, steps_of
 
-
-def run(catalog, *options):
-    return subprocess.run([os.environ["PROGRAM"], "-", *options], input=catalog_text(*catalog),
-                          text=True, capture_output=True, check=True, timeout=60).stdout
+TIME_LIMIT = 60  # in seconds, for each run
 
 
 def reach(sections, known):
@@ -31,18 +26,15 @@ def reach(sections, known):
 def check(name, catalog, pages):
     """Returns the cost."""
     sections, goals = catalog
-    start = time.monotonic()
-    output = run(catalog, "-l", str(pages))
-    print(f"{name}: {len(sections)} sections in {time.monotonic() - start:.1f} s")
+    output = list_for(catalog_text(*catalog), "-l", str(pages), name=name, timeout=TIME_LIMIT)
 
-    steps = re.findall(r"^ +\d+\. (?:Book \d+: (\d+)|Look up: idea (\d+)) ", output, re.MULTILINE)
     read, looked_up, learned = [], [], set()
-    for at, idea in dict.fromkeys(steps):
-        if idea:
-            looked_up.append(int(idea))
-            learned.add(int(idea))
+    for step in steps_of(output):
+        if step.look_up is not None:
+            looked_up.append(step.look_up)
+            learned.add(step.look_up)
         else:
-            read.append(sections[int(at)])
+            read.append(sections[step.section])
             assert learned.issuperset(read[-1].assumes), f"{read[-1]} comes too early"
             learned.update(read[-1].teaches)
     assert learned.issuperset(goals)
@@ -74,5 +66,5 @@ roads = [Section(0, 5, [UNTAUGHT + gap], [0]) for gap in range(100_000)]
 assert check("a look-up for each section", (roads, [0]), 5) == 10
 
 # The books are enough here, and the search is cut short.
-enough = with_gaps(five_books(230), 50, 0.1)
-assert run(enough, "-l", "1") == run(enough)
+enough = catalog_text(*with_gaps(five_books(230), 50, 0.1))
+assert list_for(enough, "-l", "1", timeout=TIME_LIMIT) == list_for(enough, timeout=TIME_LIMIT)
