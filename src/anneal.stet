@@ -3,8 +3,9 @@
 import bitset { BitSet }
 import random
 import ./budget { Budget }
-import ./catalog { IdeaId, SectionId }
+import ./idea_sets { IdeaId }
 import ./last_resort { drop_needless }
+import ./sections { SectionId }
 import ./task { Route, Task }
 
 // How many orders are followed at once. Most routes are thrown away, so a rough order will do.

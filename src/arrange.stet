@@ -5,8 +5,9 @@
 // breadth-first search does. A look-up belongs to no stint, and is put in afterward.
 import bitset { BitSet }
 import ./budget { Budget }
-import ./catalog { Catalog, IdeaId, NotationId, SectionId }
-import ./study { has_all }
+import ./catalog { Catalog }
+import ./idea_sets { IdeaId, has_all }
+import ./sections { NotationId, SectionId }
 
 // No order has fewer stints than `fewest_stints`. That's `stints`, unless the search was narrowed.
 pub data Arrangement { order: List<SectionId>, stints: Size, fewest_stints: Size }

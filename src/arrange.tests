@@ -1,8 +1,8 @@
 import random
-import ./catalog { Section }
 import ./models/every_order { cost_of }
 import ./models/wide { least_cost }
 import ./samples { catalog_allowing, catalog_of }
+import ./sections { Section }
 
 fn arrange_all(rows: [Str], width: Size = 100, work: Int = 1_000_000) -> Arrangement {
   var budget = Budget(work)

@@ -6,8 +6,8 @@
 import bitset { BitSet }
 import ./arrange { arrange }
 import ./budget { Budget }
-import ./catalog { IdeaId, SectionId }
-import ./study { add_all }
+import ./idea_sets { IdeaId, add_all }
+import ./sections { SectionId }
 import ./task { Task }
 
 // There's nothing to decide about a waiting tick. It's free, and she needn't get what it waits for.

@@ -1,5 +1,6 @@
 // What a reading list costs, worked out from the list alone. The search keeps its own figures.
-import ./catalog { Catalog, NotationId, SectionId }
+import ./catalog { Catalog }
+import ./sections { NotationId, SectionId }
 
 pub spec fn pages_in(catalog: Catalog, order: [SectionId]) -> Int {
   order.sum(id => catalog.sections.get(id)?.pages else 0)

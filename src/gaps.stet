@@ -1,7 +1,9 @@
 // Finds the ideas that no reading can reach, and what stands in the way of each.
 import bitset { BitSet }
 import graph
-import ./catalog { Catalog, IdeaId, SectionId }
+import ./catalog { Catalog }
+import ./idea_sets { IdeaId }
+import ./sections { SectionId }
 import ./study { is_learned, is_readable, study }
 
 // A section that would teach an idea, and those of its assumptions that are out of reach too.

@@ -2,8 +2,8 @@
 // others and all the books miss a goal.
 import bitset { BitSet }
 import ./budget { Budget }
-import ./catalog { SectionId }
-import ./study { has_all }
+import ./idea_sets { has_all }
+import ./sections { SectionId }
 import ./task { Task }
 
 // What these look-ups, her ticks and all the useful sections of the books can teach her.

@@ -1,9 +1,11 @@
 // The ideas that the student may find outside her books.
 import bitset { BitSet }
-import ./catalog { Catalog, IdeaId, Pages, Section, SectionId }
+import ./catalog { Catalog }
 import ./gaps { Gap, are_gaps, find_gaps, is_reachable }
+import ./idea_sets { IdeaId, add_all }
 import ./route { reaches_goals }
-import ./study { add_all, is_learned, is_readable, once_is_enough, without_repeats }
+import ./sections { Pages, Section, SectionId }
+import ./study { is_learned, is_readable, once_is_enough }
 
 pub spec fn is_look_up(catalog: Catalog, id: Int) -> Bool {
   0 <= id < catalog.sections.size and catalog.sections[id].notation is none

@@ -2,12 +2,13 @@
 import cli
 import io
 import system
-import ./catalog { Pages, SwitchCost }
+import ./catalog { SwitchCost }
 import ./gaps
 import ./look_ups { allow_untaught, find_gaps_left }
 import ./parse
 import ./plan
 import ./report
+import ./sections { Pages }
 import ./ticks { count_ticks }
 import ./warnings { find_warnings, tick_warnings }
 

@@ -1,12 +1,12 @@
 // What it takes to reach the goals without ever changing notation.
 import bitset { BitSet }
-import ./catalog { Catalog, IdeaId, NotationId, SectionId }
+import ./catalog { Catalog }
 import ./cost { pages_in, tally }
 import ./gaps { is_reachable }
+import ./idea_sets { IdeaId, has_all, includes, is_within, members }
 import ./route { open_goals, reaches_goals }
-import ./study {
-  has_all, includes, is_learned, is_least, is_readable, is_within, members, starting_ideas, study,
-}
+import ./sections { NotationId, SectionId }
+import ./study { is_learned, is_readable, starting_ideas, study }
 import ./waiting { has_backgrounds }
 
 spec fn is_all_in(catalog: Catalog, notation: NotationId, sections: [SectionId]) -> Bool {

@@ -2,8 +2,10 @@
 import graph
 import printf { replace_control_chars }
 import unicode
-import ./catalog { Catalog, IdeaId, NotationId, Pages, Section, Spelling }
+import ./catalog { Catalog, Spelling }
+import ./idea_sets { IdeaId }
 import ./look_ups { look_up }
+import ./sections { NotationId, Pages, Section }
 
 pub data Mistake { line: Int?, problem: Problem }
 

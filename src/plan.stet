@@ -2,12 +2,13 @@
 import random
 import ./anneal { anneal, first_route }
 import ./budget { Budget }
-import ./catalog { Catalog, NotationId, SectionId, SwitchCost }
+import ./catalog { Catalog, SwitchCost }
 import ./cost { changes_in, pages_in, tally }
 import ./look_ups { after_look_ups, look_up_pages }
 import ./one_notation { rivals, shortest_rival }
 import ./route { is_route, passes_check }
 import ./search { Outcome, Search }
+import ./sections { NotationId, SectionId }
 import ./shortlist { route_in_few_notations }
 import ./strays { without_strays }
 import ./task { Route, Task }

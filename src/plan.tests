@@ -1,6 +1,5 @@
 import random
 import tasks
-import ./catalog { Pages, Section }
 import ./gaps { find_gaps }
 import ./list_checks { check_list }
 import ./look_ups { allow_untaught }
@@ -13,6 +12,7 @@ import ./parse
 import ./purposes { find_purposes }
 import ./report { describe }
 import ./samples { catalog_of }
+import ./sections { Pages, Section }
 import ./shelves {
   all_ideas, in_two_notations, joined, shelf_of_any_shape, small_shelf, wide_shelf, with_look_ups,
   with_ticked_circles,

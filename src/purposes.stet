@@ -1,7 +1,9 @@
 // Works out why each section is on the list.
-import ./catalog { Catalog, IdeaId, SectionId }
+import ./catalog { Catalog }
+import ./idea_sets { IdeaId }
 import ./route { falls_short, is_route, reaches_goals }
-import ./study { covers, is_learned, is_least, is_readable, learns_as_much, starting_ideas }
+import ./sections { SectionId }
+import ./study { covers, is_learned, is_least, learns_as_much, starting_ideas }
 
 // An idea that a step is the first to teach, and the positions of the later steps that assume it.
 pub data Purpose { idea: IdeaId, is_goal: Bool, needed_by: List<Size>, is_awaited: Bool = false }

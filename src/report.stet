@@ -1,10 +1,12 @@
 // Words the results for the student.
-import ./catalog { Catalog, IdeaId, Pages, SectionId }
+import ./catalog { Catalog }
 import ./cost { change_at }
 import ./gaps { Gap, is_reachable }
+import ./idea_sets { IdeaId }
 import ./look_ups { are_gaps_left, looked_up }
 import ./plan { Plan, is_sound }
 import ./purposes { Purpose, find_purposes }
+import ./sections { Pages, SectionId }
 import ./weeks { Portion, schedule }
 import ./wording
 

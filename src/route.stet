@@ -1,10 +1,10 @@
 // The rules that a reading list has to keep, however it was found.
-import ./catalog { Catalog, IdeaId, SectionId }
+import ./catalog { Catalog }
 import ./gaps { is_reachable, reachable_ideas }
+import ./idea_sets { IdeaId, has_all }
 import ./look_ups { book_sections, is_look_up }
-import ./study {
-  has_all, is_learned, is_readable, learns_as_much, once_is_enough, study, without_repeats,
-}
+import ./sections { SectionId }
+import ./study { is_learned, is_readable, learns_as_much, once_is_enough, study, without_repeats }
 
 pub spec fn reaches_goals(catalog: Catalog, order: [SectionId]) -> Bool {
   every goal in catalog.goals {

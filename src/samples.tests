@@ -1,7 +1,8 @@
 // A short way to write a catalog by hand, for the tests of several modules.
-import ./catalog { Catalog, Pages }
+import ./catalog { Catalog }
 import ./look_ups { allow_untaught }
 import ./parse
+import ./sections { Pages }
 import ./ticks { count_ticks }
 
 // Each row is "BOOK PAGES assumed,ideas>taught,ideas", and its position is its section's title.

@@ -2,7 +2,7 @@
 import bitset { BitSet }
 import ./bound { Bound, Decision, chosen_sections, find_bound, wanted_ideas }
 import ./budget { Budget }
-import ./catalog { IdeaId }
+import ./idea_sets { IdeaId }
 import ./last_resort { still_needed }
 import ./task { Route, Task }
 

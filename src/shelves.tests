@@ -1,7 +1,8 @@
 // Draws shelves of books at random, for the tests that compare the program with the models.
 import random
-import ./catalog { Catalog, Pages, Section }
+import ./catalog { Catalog }
 import ./models/every_look_up { Allowance, allowing }
+import ./sections { Pages, Section }
 
 // The proportions of a shelf. Its sections take the ideas in turn as their topics. Most build on
 // the ideas before their topic, so that routes are long.

@@ -3,7 +3,7 @@
 import bitset { BitSet }
 import ./anneal { route_at }
 import ./budget { Budget }
-import ./catalog { NotationId }
+import ./sections { NotationId }
 import ./task { Route, Task }
 
 // Some notations in rising order, and the cost of a route that leaves them as little as it can.

@@ -1,8 +1,9 @@
 // A stray idea is one that no goal, and no section of a book, names. It's only on known: or look up
 // lines, so it can't help the student or stand in her way.
 import bitset { BitSet }
-import ./catalog { Catalog, IdeaId, Section, SectionId }
-import ./study { add_all, has_all }
+import ./catalog { Catalog }
+import ./idea_sets { IdeaId, add_all, has_all }
+import ./sections { Section, SectionId }
 import ./waiting { Tick, Waiting }
 
 // All the ideas but the stray ones.

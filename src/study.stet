@@ -1,26 +1,9 @@
 // What it means to read sections in order, and how far a set of sections can take the student.
 import bitset { BitSet }
-import ./catalog { Catalog, IdeaId, SectionId }
+import ./catalog { Catalog }
+import ./idea_sets { IdeaId, has_all, includes, is_within, members }
+import ./sections { SectionId }
 import ./waiting { is_closed }
-
-pub spec fn includes(set: SpecSet<Int>, ideas: [IdeaId]) -> Bool {
-  every idea in ideas { set.has(idea) }
-}
-
-pub spec fn is_within(ideas: BitSet, set: SpecSet<Int>) -> Bool {
-  every idea: IdeaId {
-    if ideas.has(idea) { set.has(idea) }
-  }
-}
-
-// The same ideas, in the kind of set that a claim can range over.
-pub spec fn members(ideas: BitSet) -> SpecSet<Int> {
-  opaque
-
-  claim every idea: IdeaId { result.has(idea) == ideas.has(idea) }
-
-  SpecSet.of(range_list(0, Int.max_value()).filter(idea => ideas.has(idea)))
-}
 
 // These include what she knew at the start, what the sections teach, and what any tick that has all
 // it waits for teaches.
@@ -138,16 +121,6 @@ proof fn nothing_escapes(
 }
 
 pub data Study { order: List<SectionId>, learned: BitSet }
-
-pub fn has_all(learned: BitSet, ideas: [IdeaId]) -> Bool { ideas.all(idea => learned.has(idea)) }
-
-pub fn add_all(edit learned: BitSet, ideas: [IdeaId]) {
-  claim every idea: IdeaId {
-    learned.has(idea) == ((old learned).has(idea) or ideas.has(idea))
-  }
-
-  for idea in ideas { learned.add(idea) }
-}
 
 // Reads every offered section that can be read, keeping to their order where that's possible.
 pub fn study(catalog: Catalog, offered: [SectionId]) -> Study {

@@ -2,10 +2,12 @@
 import bitset { BitSet }
 import ./arrange { arrange }
 import ./budget { Budget }
-import ./catalog { Catalog, IdeaId, SectionId, SwitchCost }
+import ./catalog { Catalog, SwitchCost }
+import ./idea_sets { IdeaId, add_all, has_all }
 import ./last_resort { still_needed, unavoidable_among }
 import ./route { can_skip, open_goals }
-import ./study { add_all, has_all, study }
+import ./sections { SectionId }
+import ./study { study }
 
 pub data Task {
   catalog: read Catalog,

@@ -4,8 +4,10 @@
 // nothing, so a tick has to wait for the assumptions that lead back to its own section.
 import bitset { BitSet }
 import graph
-import ./catalog { Catalog, IdeaId, Section }
-import ./study { covers, includes, is_within, members }
+import ./catalog { Catalog }
+import ./idea_sets { IdeaId, includes, is_within, members }
+import ./sections { Section }
+import ./study { covers }
 import ./waiting { Tick, Waiting, is_closed }
 
 // These include her known: lines, and what each ticked section teaches if they include all its

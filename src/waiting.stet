@@ -1,8 +1,8 @@
 // The ticked sections that are in a circle. Each teaches the student as soon as she has learned
 // what it waits for.
 import bitset { BitSet }
-import ./catalog { IdeaId, SectionId }
-import ./study { add_all, has_all, includes, is_within, members }
+import ./idea_sets { IdeaId, add_all, has_all, includes, is_within, members }
+import ./sections { SectionId }
 
 pub data Tick { section: SectionId, awaits: List<IdeaId>, teaches: List<IdeaId> }
   where awaits.size > 0

@@ -1,5 +1,6 @@
 // Tells the student where her names or ticks may not have been taken as she meant them.
-import ./catalog { Catalog, IdeaId, Spelling }
+import ./catalog { Catalog, Spelling }
+import ./idea_sets { IdeaId }
 import ./strays { named_ideas }
 import ./waiting { Tick }
 

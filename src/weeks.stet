@@ -1,5 +1,6 @@
 // Divides the reading list into weeks.
-import ./catalog { Catalog, Pages, SectionId }
+import ./catalog { Catalog }
+import ./sections { Pages, SectionId }
 
 // What's read of one step in one week. Steps and weeks count from 0.
 pub data Portion { step: Size, week: Size, pages_before: Size, pages: Size }

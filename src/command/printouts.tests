@@ -1,13 +1,14 @@
 // Compares all that the command prints with what the models say, on generated shelves.
 import random
 import server/scenarios { CommandResult, run_command }
-import ../catalog { Catalog, Pages, Section }
+import ../catalog { Catalog }
 import ../list_checks { check_list }
 import ../main { with_tool }
 import ../models/every_look_up { LookUpModel, allowing, with_option }
 import ../models/printout { Printout, file_for, ideas_in_file, printed_order }
 import ../models/ticked { counted }
 import ../models/wide { unreachable_ideas }
+import ../sections { Pages, Section }
 import ../shelves { draw_gaps, option_for, small_shelf, wide_shelf, with_ticked_circles }
 
 // Runs the command on the shelf's file, and returns what was printed. Only the order of the steps

@@ -1,12 +1,13 @@
 // The rules that ticking has to keep, tried on generated shelves.
 import random
 import server/scenarios { CommandResult, run_command }
-import ../catalog { Catalog, Pages }
+import ../catalog { Catalog }
 import ../main { with_tool }
 import ../models/every_look_up { allowing, with_option }
 import ../models/every_order { ideas_from }
 import ../models/printout { file_for, printed_order, tick_line, waiting_lines }
 import ../models/ticked { counted, is_waited_for, waiting_ticks }
+import ../sections { Pages }
 import ../shelves {
   all_ideas, draw_gaps, option_for, small_shelf, wide_shelf, with_look_ups, with_ticked_circles,
   with_ticks,

@@ -1,6 +1,7 @@
 // A slow, plain version of the rules for look-ups, which tries every set of them. It calls nothing
 // of the program's.
-import ../catalog { Catalog, Pages, Section }
+import ../catalog { Catalog }
+import ../sections { Pages, Section }
 import ./every_order { ideas_from }
 import ./printout { ideas_in_file }
 import ./ticked { counted }

@@ -1,6 +1,7 @@
 // A slow, plain version of the spec, which tries every order of a small shelf. It calls nothing of
 // the program's. Here and in the other models, a shelf with ticks has to be `counted` first.
-import ../catalog { Catalog, Section }
+import ../catalog { Catalog }
+import ../sections { Section }
 
 pub fn knows(catalog: Catalog, read: [Size], idea: Size) -> Bool {
   var known = Set.of(catalog.known + read.flat_map(id => catalog.sections[id].teaches))

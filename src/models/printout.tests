@@ -1,6 +1,7 @@
 // What the command should print for a shelf, worked out from the README and the notes. It calls
 // nothing of the program's, and takes only the order of the sections from what was printed.
-import ../catalog { Catalog, Section }
+import ../catalog { Catalog }
+import ../sections { Section }
 import ./every_order { cost_of, knows }
 import ./ticked { is_waited_for, waiting_ticks }
 

@@ -1,5 +1,6 @@
 // A slow, plain version of what ticks teach. It calls nothing of the program's.
-import ../catalog { Catalog, Section }
+import ../catalog { Catalog }
+import ../sections { Section }
 
 // The shelf as the other models take it. She knows what her ticks teach before the list starts. A
 // ticked section teaches only what's still new, and assumes only what it waits for.

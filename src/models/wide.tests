@@ -1,6 +1,7 @@
 // The least cost of a route, for shelves that are too large to try every order on. It shares
 // nothing with the program's search: it reads forward, and remembers each set of ideas.
-import ../catalog { Catalog, Section }
+import ../catalog { Catalog }
+import ../sections { Section }
 
 // A set of ideas has a bit for each.
 fn bits(ideas: [Size]) -> Int { ideas.sum(idea => 1 << idea) }
