@@ -63,7 +63,7 @@ fn shaken_prices(task: Task, route: Route, edit rng: random.Rng) -> List<F64> {
 
 // The prices first choose the look-ups. Those are then free, and no others can be had.
 pub fn route_at(task: Task, take prices: List<F64>, edit budget: Budget) -> Route {
-  for id in task.unavoidable_look_ups + task.ticks { prices[id] = 0.0 }
+  for id in task.unavoidable_look_ups + task.waiting_ticks { prices[id] = 0.0 }
   if not task.optional_look_ups.is_empty() {
     cheapest = BitSet.of(cheapest_sections(task, prices, edit budget))
     wished = task.optional_look_ups.filter(id => cheapest.has(id)).sorted_by(id => prices[id])
@@ -123,7 +123,7 @@ fn cheapest_sections(task: Task, prices: [F64], edit budget: Budget) -> List<Sec
   }
 
   chosen.retain(id => not task.catalog.sections[id].is_ticked)
-  priced = task.useful.size + task.ticks.size
+  priced = task.useful.size + task.waiting_ticks.size
   budget.spend(priced * (20 + chosen.size / 4) + task.size + task.catalog.ideas.size)
   chosen.reversed()
 }

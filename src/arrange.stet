@@ -30,9 +30,7 @@ pub fn arrange(
   }
 
   var learned = copy given
-  for id in look_ups {
-    catalog.waiting.teach(edit learned, catalog.sections[id].teaches)
-  }
+  for id in look_ups { catalog.learn(edit learned, catalog.sections[id].teaches) }
 
   in_books = sections.filter(id => not catalog.sections[id].is_look_up())
   found = arrange_stints(catalog, in_books, learned, width, edit budget)
@@ -129,7 +127,7 @@ fn Opening.read_stint(edit self, catalog: Catalog, group: [SectionId]) {
       if @can_read(catalog, id) {
         @order.push(id)
         @read.add(id)
-        catalog.waiting.teach(edit @learned, catalog.sections[id].teaches)
+        catalog.learn(edit @learned, catalog.sections[id].teaches)
       }
     }
 

@@ -11,7 +11,7 @@ import ./sections { SectionId }
 import ./task { Task }
 
 // There's nothing to decide about a waiting tick. It's free, and she needn't get what it waits for.
-pub type Decision = undecided | chosen | dropped | ticked
+pub type Decision = undecided | chosen | dropped | waiting
 
 // A route that keeps to the decisions costs at least `cost`, plus the `surcharges` of its sections.
 pub data Bound { cost: Int, surcharges: List<Int> }
@@ -26,9 +26,7 @@ pub fn find_bound(task: Task, decisions: [Decision], width: Size, edit budget: B
   // The chosen sections force some changes, even if all that the undecided ones teach is given.
   var given = copy task.known
   for idea, teachers in task.teachers {
-    if teachers.any(id => decisions[id] == :undecided) {
-      task.catalog.waiting.teach(edit given, [idea])
-    }
+    if teachers.any(id => decisions[id] == :undecided) { task.catalog.learn(edit given, [idea]) }
   }
 
   changes = max(arrange(task.catalog, chosen, given, width, edit budget).fewest_stints - 1, 0)
@@ -56,7 +54,7 @@ fn unavoidable_ideas(task: Task, decisions: [Decision]) -> List<IdeaId> {
   while pending.pop() is some(idea) {
     teachers = task.teachers[idea].filter(id => decisions[id] != :dropped)
     first = teachers.first() else continue
-    if decisions[first] == :ticked { continue }
+    if decisions[first] == :waiting { continue }
     for need in task.needs[first] {
       if teachers.all(id => task.needs[id].has(need)) and ideas.add(need) { pending.push(need) }
     }

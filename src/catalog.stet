@@ -1,4 +1,5 @@
 // What the student has written down: her books, what she knows and what she wants to reach.
+import bitset { BitSet }
 import ./idea_sets { IdeaId }
 import ./sections { Section, max_pages }
 import ./waiting { Waiting }
@@ -18,4 +19,9 @@ pub data Catalog {
   goals: List<IdeaId>,
   spellings: List<List<Spelling>> = [],  // for each idea of a file, in the file's order
   waiting: Waiting = Waiting([]),  // once her ticks are counted, those that haven't taught her yet
+}
+
+// She learns these ideas, and then whatever her waiting ticks can teach her.
+pub fn Catalog.learn(self, edit learned: BitSet, ideas: [IdeaId]) {
+  @waiting.add_with_taught(edit learned, ideas)
 }

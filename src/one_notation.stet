@@ -155,7 +155,7 @@ fn leading_to(
   }
 
   var wanted = BitSet.new(), kept = Set<SectionId>()
-  catalog.waiting.want(edit wanted, goals, known)
+  catalog.waiting.add_with_awaited(edit wanted, goals, known)
   for id in reverse order {
     invariant every notation: NotationId, ideas: SpecSet<Int>, sections: List<SectionId> {
       if is_all_in(catalog, notation, order)
@@ -169,7 +169,7 @@ fn leading_to(
     section = catalog.sections[id]
     if section.teaches.any(idea => wanted.has(idea) and first_teachers.get(idea) == id) {
       kept.add(id)
-      catalog.waiting.want(edit wanted, section.assumes, known)
+      catalog.waiting.add_with_awaited(edit wanted, section.assumes, known)
     }
   }
 

@@ -187,7 +187,7 @@ pub fn find_purposes(catalog: Catalog, order: [SectionId]) -> List<List<Purpose>
       }
     }
 
-    catalog.waiting.teach(edit learned, teaches)
+    catalog.learn(edit learned, teaches)
     purposes.push(found)
   }
 

@@ -29,7 +29,7 @@ pub type Search {
 pub fn Search.new(task: Task, take start: Route, width: Size) -> Search {
   var root = Branch { floor: 0, decisions: List.filled(task.needs.size, Decision.dropped) }
   for id in task.useful { root.decisions[id] = :undecided }
-  for id in task.ticks { root.decisions[id] = :ticked }
+  for id in task.waiting_ticks { root.decisions[id] = :waiting }
   for id in task.unavoidable_look_ups { root.decisions[id] = :chosen }
   Search { task, width, closed_floor: start.cost, best: start, branches: Heap.of([root], is_lower) }
 }
@@ -76,7 +76,11 @@ pub fn Search.advance(edit self, work: Int) {
 // idea.
 fn open_ideas(task: Task, decisions: [Decision]) -> List<IdeaId> {
   var ideas = BitSet.new()
-  task.catalog.waiting.want(edit ideas, wanted_ideas(task, decisions).list(), task.known)
+  task.catalog.waiting.add_with_awaited(
+    edit ideas,
+    wanted_ideas(task, decisions).list(),
+    task.known,
+  )
   ideas.list().filter(idea => task.teachers[idea].any(id => decisions[id] == :undecided))
 }
 

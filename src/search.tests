@@ -127,7 +127,7 @@ test "finds the cheapest route past waiting ticks on 1,000 shelves, and never ov
     check_list(model, all_ideas(catalog), outcome.best.order, least, switch_cost)
     expect search_unaided(catalog, switch_cost, 1, 100_000_000).floor <= least
     expect search_unaided(catalog, switch_cost, 200, 10 * seed).floor <= least
-    if not Task(catalog, switch_cost).ticks.is_empty() { with_a_wait += 1 }
+    if not Task(catalog, switch_cost).waiting_ticks.is_empty() { with_a_wait += 1 }
   }
 
   expect with_a_wait >= 250

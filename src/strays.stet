@@ -4,7 +4,7 @@ import bitset { BitSet }
 import ./catalog { Catalog }
 import ./idea_sets { IdeaId, add_all, has_all }
 import ./sections { Section, SectionId }
-import ./waiting { Tick, Waiting }
+import ./waiting { Waiting, WaitingTick }
 
 // All the ideas but the stray ones.
 pub fn named_ideas(catalog: Catalog) -> BitSet {
@@ -48,7 +48,7 @@ pub fn without_strays(catalog: Catalog) -> Excerpt {
     })
   }
 
-  waiting = Waiting(catalog.waiting.ticks.map(tick => Tick {
+  waiting = Waiting(catalog.waiting.ticks.map(tick => WaitingTick {
     section: sources.partition_point(id => id < tick.section),
     awaits: renumber(tick.awaits, numbers),
     teaches: renumber(tick.teaches, numbers),

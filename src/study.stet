@@ -52,7 +52,7 @@ pub fn starting_ideas(catalog: Catalog) -> BitSet {
   claim is_least(catalog, [], result)
 
   var learned = BitSet.new()
-  catalog.waiting.teach(edit learned, catalog.known)
+  catalog.learn(edit learned, catalog.known)
   learned
 }
 
@@ -158,7 +158,7 @@ pub fn study(catalog: Catalog, offered: [SectionId]) -> Study {
       if not is_read[at] and not section.is_ticked and has_all(learned, section.assumes) {
         is_read[at] = true
         order.push(id)
-        catalog.waiting.teach(edit learned, section.teaches)
+        catalog.learn(edit learned, section.teaches)
       }
     }
 

@@ -17,7 +17,7 @@ pub data Task {
   useful: List<SectionId>,  // those that can be read, and could lead to a goal
   // The waiting ticks that could lead to a goal. In the lists below, each is a useful section that
   // needs just what it waits for.
-  ticks: List<SectionId>,
+  waiting_ticks: List<SectionId>,
   needs: List<List<IdeaId>>,  // for each section, what it assumes that she doesn't know
   teaches: List<List<IdeaId>>,  // for each section
   teachers: List<List<SectionId>>,  // for each idea, the useful sections that could introduce it
@@ -91,7 +91,7 @@ fn index(catalog: Catalog, switch_cost: SwitchCost, goals: [IdeaId], offered: [S
     known,
     goals,
     useful: useful.list().filter(id => not catalog.sections[id].is_ticked),
-    ticks: useful.list().filter(id => catalog.sections[id].is_ticked),
+    waiting_ticks: useful.list().filter(id => catalog.sections[id].is_ticked),
     needs,
     teaches,
     teachers,
@@ -157,7 +157,7 @@ pub fn Task.route_from(
 // Drops sections until each one that's left is needed for the goals, trying the last ones first.
 pub fn Task.trim(self, take sections: List<SectionId>, edit budget: Budget) -> List<SectionId> {
   var teacher_counts = List.filled(@catalog.ideas.size, 0)
-  for id in sections + @ticks {
+  for id in sections + @waiting_ticks {
     for idea in @teaches[id] { teacher_counts[idea] += 1 }
   }
 

@@ -8,7 +8,7 @@ import ./catalog { Catalog }
 import ./idea_sets { IdeaId, includes, is_within, members }
 import ./sections { Section }
 import ./study { covers }
-import ./waiting { Tick, Waiting, is_closed }
+import ./waiting { Waiting, WaitingTick, is_closed }
 
 // These include her known: lines, and what each ticked section teaches if they include all its
 // circular assumptions.
@@ -60,7 +60,7 @@ pub fn count_ticks(take catalog: Catalog) -> Catalog uses nothing {
   }
 
   circular = circular_assumptions(catalog)
-  var given = copy catalog.known, in_circles = List<Tick>()
+  var given = copy catalog.known, in_circles = List<WaitingTick>()
   for id, section in catalog.sections {
     invariant every idea: IdeaId {
       given.has(idea)
@@ -82,13 +82,17 @@ pub fn count_ticks(take catalog: Catalog) -> Catalog uses nothing {
     if circular[id].is_empty() {
       given.append(explained_by(section))
     } else {
-      in_circles.push(Tick { section: id, awaits: circular[id], teaches: explained_by(section) })
+      in_circles.push(WaitingTick {
+        section: id,
+        awaits: circular[id],
+        teaches: explained_by(section),
+      })
     }
   }
 
   var known = BitSet.new()
   prove every tick in in_circles { not members(known).has(tick.awaits[0]) }
-  Waiting(in_circles).teach(edit known, given)
+  Waiting(in_circles).add_with_taught(edit known, given)
   waiting = still_waiting(in_circles, known)
   prove every ideas: SpecSet<Int> {
     heeds_ticks(catalog, circular, ideas)
@@ -109,7 +113,7 @@ pub fn count_ticks(take catalog: Catalog) -> Catalog uses nothing {
   catalog
 }
 
-spec fn is_waiting(counted: Catalog, circular: [List<IdeaId>], tick: Tick) -> Bool {
+spec fn is_waiting(counted: Catalog, circular: [List<IdeaId>], tick: WaitingTick) -> Bool {
   tick.section < counted.sections.size
     and tick.section < circular.size
     and counted.sections[tick.section].is_ticked
@@ -122,7 +126,7 @@ spec fn is_waiting(counted: Catalog, circular: [List<IdeaId>], tick: Tick) -> Bo
     }
 }
 
-spec fn stands_for(written: Catalog, circular: [List<IdeaId>], tick: Tick) -> Bool {
+spec fn stands_for(written: Catalog, circular: [List<IdeaId>], tick: WaitingTick) -> Bool {
   tick.section < written.sections.size
     and tick.section < circular.size
     and written.sections[tick.section].is_ticked
@@ -133,7 +137,7 @@ spec fn stands_for(written: Catalog, circular: [List<IdeaId>], tick: Tick) -> Bo
 }
 
 // What's left of the ticks, which have taught her all that they can so far.
-fn still_waiting(ticks: [Tick], known: BitSet) -> List<Tick> {
+fn still_waiting(ticks: [WaitingTick], known: BitSet) -> List<WaitingTick> {
   proved require is_closed(ticks, members(known))
   claim every tick in ticks {
     (every idea in tick.teaches { known.has(idea) })
@@ -148,7 +152,7 @@ fn still_waiting(ticks: [Tick], known: BitSet) -> List<Tick> {
     if is_within(known, ideas) { is_closed(result, ideas) == is_closed(ticks, ideas) }
   }
 
-  var waiting = List<Tick>()
+  var waiting = List<WaitingTick>()
   for at, tick in ticks {
     invariant every ideas: SpecSet<Int> {
       if is_within(known, ideas) { is_closed(waiting, ideas) == is_closed(ticks[..at], ideas) }
@@ -157,14 +161,14 @@ fn still_waiting(ticks: [Tick], known: BitSet) -> List<Tick> {
     awaits = tick.awaits.filter(idea => not known.has(idea))
     teaches = tick.teaches.filter(idea => not known.has(idea))
     if not teaches.is_empty() {
-      waiting.push(Tick { section: tick.section, awaits, teaches })
+      waiting.push(WaitingTick { section: tick.section, awaits, teaches })
     }
   }
 
   waiting
 }
 
-spec fn is_left_of(tick: Tick, known: BitSet, left: Tick) -> Bool {
+spec fn is_left_of(tick: WaitingTick, known: BitSet, left: WaitingTick) -> Bool {
   left.section == tick.section
     and left.teaches.size > 0
     and (every idea in left.teaches { tick.teaches.has(idea) and not known.has(idea) })

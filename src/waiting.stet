@@ -4,11 +4,12 @@ import bitset { BitSet }
 import ./idea_sets { IdeaId, add_all, has_all, includes, is_within, members }
 import ./sections { SectionId }
 
-pub data Tick { section: SectionId, awaits: List<IdeaId>, teaches: List<IdeaId> }
+// Unlike its section, it has only the ideas that it waits for, and those that it would teach.
+pub data WaitingTick { section: SectionId, awaits: List<IdeaId>, teaches: List<IdeaId> }
   where awaits.size > 0
 
 pub type Waiting {
-  pub readonly ticks: List<Tick>,
+  pub readonly ticks: List<WaitingTick>,
   waiters: Map<IdeaId, List<Size>>,   // the positions of the ticks that wait for an idea
   teachers: Map<IdeaId, List<Size>>,  // and of those that teach it
 }
@@ -24,7 +25,7 @@ pub type Waiting {
     every at in found { at < @ticks.size and @ticks[at].teaches.has(idea) }
   }
 
-pub fn Waiting.new(take ticks: List<Tick>) -> Waiting {
+pub fn Waiting.new(take ticks: List<WaitingTick>) -> Waiting {
   claim result.ticks == old ticks
 
   var waiters = Map<IdeaId, List<Size>>(), teachers = Map<IdeaId, List<Size>>()
@@ -43,14 +44,14 @@ pub fn Waiting.awaits(self, idea: IdeaId) -> Bool {
 }
 
 // No tick could add anything to these ideas.
-pub spec fn is_closed(ticks: [Tick], ideas: SpecSet<Int>) -> Bool {
+pub spec fn is_closed(ticks: [WaitingTick], ideas: SpecSet<Int>) -> Bool {
   every tick in ticks {
     if includes(ideas, tick.awaits) { includes(ideas, tick.teaches) }
   }
 }
 
 // Adds the ideas, and whatever the ticks can teach her once she has them.
-pub fn Waiting.teach(self, edit learned: BitSet, ideas: [IdeaId]) {
+pub fn Waiting.add_with_taught(self, edit learned: BitSet, ideas: [IdeaId]) {
   claim every idea: IdeaId {
     if (old learned).has(idea) or ideas.has(idea) { learned.has(idea) }
   }
@@ -124,14 +125,18 @@ pub fn Waiting.teach(self, edit learned: BitSet, ideas: [IdeaId]) {
 }
 
 // If she has all that the tick waits for, each of its ideas is learned or about to be.
-spec fn is_served(tick: Tick, learned: BitSet, pending: [IdeaId]) -> Bool {
+spec fn is_served(tick: WaitingTick, learned: BitSet, pending: [IdeaId]) -> Bool {
   if every idea in tick.awaits { learned.has(idea) } {
     every idea in tick.teaches { learned.has(idea) or pending.has(idea) }
   }
 }
 
 // These include what a tick waits for, if they include something new that it teaches.
-pub spec fn has_backgrounds(ticks: [Tick], ideas: SpecSet<Int>, known: SpecSet<Int>) -> Bool {
+pub spec fn has_backgrounds(
+  ticks: [WaitingTick],
+  ideas: SpecSet<Int>,
+  known: SpecSet<Int>,
+) -> Bool {
   every tick in ticks {
     if any idea in tick.teaches { ideas.has(idea) and not known.has(idea) } {
       includes(ideas, tick.awaits)
@@ -140,7 +145,7 @@ pub spec fn has_backgrounds(ticks: [Tick], ideas: SpecSet<Int>, known: SpecSet<I
 }
 
 // Adds the ideas, and whatever a tick that teaches one is waiting for, apart from what she knows.
-pub fn Waiting.want(self, edit wanted: BitSet, ideas: [IdeaId], known: BitSet) {
+pub fn Waiting.add_with_awaited(self, edit wanted: BitSet, ideas: [IdeaId], known: BitSet) {
   claim every idea: IdeaId {
     if wanted.has(idea) { (old wanted).has(idea) or not known.has(idea) }
   }

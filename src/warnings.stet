@@ -2,7 +2,7 @@
 import ./catalog { Catalog, Spelling }
 import ./idea_sets { IdeaId }
 import ./strays { named_ideas }
-import ./waiting { Tick }
+import ./waiting { WaitingTick }
 
 // Each warning is one line.
 pub fn find_warnings(catalog: Catalog) -> List<Text> uses nothing {
@@ -30,7 +30,7 @@ pub fn tick_warnings(catalog: Catalog) -> List<Text> uses nothing {
   catalog.waiting.ticks.map(tick => tick_warning(catalog, tick))
 }
 
-fn tick_warning(catalog: Catalog, tick: Tick) -> Text {
+fn tick_warning(catalog: Catalog, tick: WaitingTick) -> Text {
   section = catalog.sections[tick.section]
   awaited = tick.awaits.map(idea => catalog.ideas[idea]).join(", ")
   "reading-path: warning: ticked, but in a circle: {section.book}: {section.title} waits for {awaited}"
