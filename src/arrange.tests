@@ -1,7 +1,9 @@
 import random
+import ./catalog { WrittenCatalog }
 import ./models/every_order { cost_of }
+import ./models/ticked { counted }
 import ./models/wide { least_cost }
-import ./samples { catalog_allowing, catalog_of }
+import ./samples { catalog_allowing, catalog_from, catalog_of }
 import ./sections { Section }
 
 fn arrange_all(rows: [Str], width: Size = 100, work: Int = 1_000_000) -> Arrangement {
@@ -43,7 +45,7 @@ test "with no tick waiting, a look-up goes just before the first section that as
 
 // Three chains of sections wander among the notations. Each section is the only teacher of a goal,
 // so only the order is left to choose.
-fn tangled_shelf(seed: u32) -> Catalog {
+fn tangled_shelf(seed: u32) -> WrittenCatalog {
   var rng = random.new(seed)
   ideas = List.filled_by(24, idea => Size(idea))
   sections = ideas.map(idea => Section {
@@ -55,11 +57,11 @@ fn tangled_shelf(seed: u32) -> Catalog {
     teaches: [idea],
   })
 
-  Catalog {
+  WrittenCatalog {
     ideas: ideas.map(idea => "{idea}"),
     notations: ["A", "B", "C", "D"],
     sections,
-    known: [],
+    listed_as_known: [],
     goals: ideas,
   }
 }
@@ -67,13 +69,14 @@ fn tangled_shelf(seed: u32) -> Catalog {
 test "however often the search is narrowed, no order has fewer stints than it says" {
   set_time_limit(120s)
   for seed in 0..300 {
-    catalog = tangled_shelf(u32(seed))
+    shelf = tangled_shelf(u32(seed))
+    catalog = catalog_from(shelf)
     everything = List.filled_by(catalog.sections.size, id => Size(id))
-    fewest = least_cost(catalog, 1) - everything.size + 1
+    fewest = least_cost(counted(shelf), 1) - everything.size + 1
     for width in [Size(1), 2, 3, 1_000] {
       var budget = Budget(1_000_000)
       found = arrange(catalog, everything, BitSet.new(), width, edit budget)
-      expect found.stints == cost_of(catalog, found.order, 1) - everything.size + 1
+      expect found.stints == cost_of(shelf.sections, found.order, 1) - everything.size + 1
       expect found.fewest_stints <= fewest <= found.stints
       if width == 1_000 { expect found.fewest_stints == found.stints }
     }

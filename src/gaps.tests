@@ -1,9 +1,9 @@
 import ./parse
 import ./report
-import ./samples { catalog_text, counted_catalog }
+import ./samples { catalog_from, catalog_of, catalog_text }
 
 fn names_of_gaps(header: Str, rows: [Str]) -> List<Text> {
-  catalog = counted_catalog(header, rows)
+  catalog = catalog_of(header, rows)
   find_gaps(catalog).map(gap => catalog.ideas[gap.idea])
 }
 
@@ -26,7 +26,7 @@ test "sections may be listed in any order" {
 
 test "each gap is explained, with the goals first" {
   text = catalog_text("known: k", ["A 1 k,typo>x", "A 1 c>b", "B 1 b>c", "B 1 b,x>g"])
-  catalog = parse.read_catalog(text + "goals: g")
+  catalog = catalog_from(parse.read_catalog(text + "goals: g"))
   expect report.describe_gaps(catalog, find_gaps(catalog)) == """
     Out of reach
       g (a goal): it rests on ideas that are out of reach

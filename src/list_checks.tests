@@ -16,7 +16,7 @@ pub fn check_list(
   sections = order.filter(id => id < model.books.sections.size)
   expect model.last_resorts().has(look_ups)
   check_places(model, file_order, order, sections)
-  expect cost == pages_of(look_ups) + cost_of(model.books, sections, switch_cost)
+  expect cost == pages_of(look_ups) + cost_of(model.books.sections, sections, switch_cost)
   for pages in one_notation_limits(model.books_after(order)) {
     expect cost - pages_of(look_ups) <= pages
   }

@@ -140,7 +140,7 @@ pub fn after_look_ups(catalog: Catalog, order: [SectionId]) -> Catalog {
     Section { ..section, teaches: if section.is_look_up() { [] } else { section.teaches } }
   })
 
-  Catalog { ..catalog, sections, known: catalog.known + looked_up(catalog, order), spellings: [] }
+  Catalog { ..catalog, sections, known: catalog.known + looked_up(catalog, order) }
 }
 
 // These name just the ideas that are out of reach once the list's look-ups are known. A goal is

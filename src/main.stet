@@ -2,7 +2,7 @@
 import cli
 import io
 import system
-import ./catalog { SwitchCost }
+import ./catalog { Catalog, SwitchCost }
 import ./gaps
 import ./look_ups { allow_untaught, find_gaps_left }
 import ./parse
@@ -53,8 +53,12 @@ fn main() -> u8 {
 
   // The search and the report get the catalog that was read, and the options that she gave.
   claim before count_ticks(written) { parse.read_catalog returned written }
+  claim before Catalog.new(written, progress) {
+    parse.read_catalog returned written and count_ticks returned progress
+  }
+
   claim before allow_untaught(counted, length) {
-    count_ticks returned counted
+    Catalog.new returned counted
       and any cli.read<Options>(_, _, _, _, _) returned options { length == options.look_up }
   }
 
@@ -103,8 +107,10 @@ fn main() -> u8 {
   }
 
   // So does every tick that waits.
-  claim after count_ticks(_) returned counted {
-    any tick_warnings(given) returned warnings { given == counted and warn(warnings) called }
+  claim after count_ticks(_) returned progress {
+    any tick_warnings(_, waiting) returned warnings {
+      waiting == progress.waiting.ticks and warn(warnings) called
+    }
   }
 
   claim before warn(_) { io.write_stdout called }
@@ -120,9 +126,9 @@ fn main() -> u8 {
   }
 
   warnings = find_warnings(written)
-  counted = count_ticks(written)
-  waits = tick_warnings(counted)
-  catalog = allow_untaught(counted, options.look_up)
+  progress = count_ticks(written)
+  waits = tick_warnings(written, progress.waiting.ticks)
+  catalog = allow_untaught(Catalog(written, progress), options.look_up)
   chosen = plan.make_plan(catalog, options.switch_cost, work_per_round, options.effort)
   found = find_gaps_left(catalog, chosen.order)
   text = report.describe(catalog, chosen, found, options.pages_per_week)

@@ -2,7 +2,7 @@
 import graph
 import printf { replace_control_chars }
 import unicode
-import ./catalog { Catalog, Spelling }
+import ./catalog { Spelling, WrittenCatalog }
 import ./idea_sets { IdeaId }
 import ./look_ups { look_up }
 import ./sections { NotationId, Pages, Section }
@@ -78,7 +78,7 @@ type Parser {
   section: OpenSection? = none,
 }
 
-pub fn read_catalog(input: [u8]) -> Catalog uses nothing {
+pub fn read_catalog(input: [u8]) -> WrittenCatalog uses nothing {
   var parser = Parser {}
   for line in (input.strip_prefix("\u{feff}") else input).split('\n') {
     parser.line += 1
@@ -90,11 +90,11 @@ pub fn read_catalog(input: [u8]) -> Catalog uses nothing {
   parser.merge_notations()
   ideas = parser.ideas.as_first_spelled()
   for idea, pages in parser.look_ups { parser.sections.push(look_up(ideas, idea, pages)) }
-  Catalog {
+  WrittenCatalog {
     ideas,
     notations: parser.notations.as_first_spelled(),
     sections: parser.sections,
-    known: parser.known.keys(),
+    listed_as_known: parser.known.keys(),
     goals: parser.goals.keys(),
     spellings: parser.ideas.spellings,
   }

@@ -1,3 +1,5 @@
+import ./catalog { WrittenCatalog }
+
 const sample = """
   # For the seminar.
   goals: Spectral Theorem
@@ -18,7 +20,7 @@ const sample = """
   """
 
 test "reads every keyword, and matches names whatever their case and spacing" {
-  expect read_catalog(sample) == Catalog {
+  expect read_catalog(sample) == WrittenCatalog {
     ideas: ["Spectral Theorem", "sets", "eigenvalues"],
     notations: ["Axler"],
     sections: [
@@ -39,7 +41,7 @@ test "reads every keyword, and matches names whatever their case and spacing" {
         teaches: [0],
       },
     ],
-    known: [1],
+    listed_as_known: [1],
     goals: [0],
     spellings: [
       [
@@ -159,7 +161,7 @@ test "damaged input is read or refused, without a panic" (position: u16, new_byt
 // Copied from an old TeX PDF, the letters pi and lambda become these control characters.
 test "names that differ in a control character are different ideas" {
   catalog = read_catalog("goals: \u{19}-systems\nknown: \u{15}-systems")
-  expect catalog.goals == [0] and catalog.known == [1]
+  expect catalog.goals == [0] and catalog.listed_as_known == [1]
 }
 
 test "names with different keys are kept apart, and every name is safe to print" {

@@ -11,13 +11,12 @@ import ./models/wide { least_cost, least_cost_of_joined }
 import ./parse
 import ./purposes { find_purposes }
 import ./report { describe }
-import ./samples { catalog_of }
+import ./samples { catalog_from, catalog_of, catalog_text }
 import ./sections { Pages, Section }
 import ./shelves {
   all_ideas, in_two_notations, joined, shelf_of_any_shape, small_shelf, wide_shelf, with_look_ups,
   with_ticked_circles,
 }
-import ./ticks { count_ticks }
 
 fn planned(header: Str, rows: [Str], switch_cost: SwitchCost) -> (List<SectionId>, Int) {
   plan = make_plan(catalog_of(header, rows), switch_cost, 1_000_000)
@@ -64,9 +63,10 @@ test "agrees with the model, however little work it's given" (
   switch_cost: Charge,
   work: Work,
 ) {
-  catalog = small_shelf(seed)
-  answers = solve(catalog)
-  least = answers.least_cost(catalog, switch_cost)
+  shelf = small_shelf(seed)
+  catalog = catalog_from(shelf)
+  answers = solve(counted(shelf))
+  least = answers.least_cost(counted(shelf), switch_cost)
   expect find_gaps(catalog).map(gap => gap.idea) == answers.unreachable
 
   hurried = make_plan(catalog, switch_cost, work)
@@ -74,18 +74,18 @@ test "agrees with the model, however little work it's given" (
   expect hurried.floor <= least and thorough.floor == least and thorough.cost == least
   for plan in [hurried, thorough] {
     expect answers.routes.has(plan.order)
-    expect plan.cost == cost_of(catalog, plan.order, switch_cost)
+    expect plan.cost == cost_of(shelf.sections, plan.order, switch_cost)
   }
 }
 
 test "the wide model agrees with the one that tries every order" (seed: u32, switch_cost: Charge) {
-  catalog = small_shelf(seed)
-  expect least_cost(catalog, switch_cost) == solve(catalog).least_cost(catalog, switch_cost)
+  shelf = counted(small_shelf(seed))
+  expect least_cost(shelf, switch_cost) == solve(shelf).least_cost(shelf, switch_cost)
 }
 
 test "the wide model doesn't keep a spare section either" {
-  catalog = catalog_of("goals: g", ["A 1 >p", "A 1 p>z", "B 1 >p,q", "B 1 z,q>g"])
-  expect least_cost(catalog, 10) == 23
+  text = catalog_text("goals: g", ["A 1 >p", "A 1 p>z", "B 1 >p,q", "B 1 z,q>g"])
+  expect least_cost(counted(parse.read_catalog(text)), 10) == 23
 }
 
 test "on a wide shelf, the least cost is between the floor and the cost" (
@@ -94,10 +94,10 @@ test "on a wide shelf, the least cost is between the floor and the cost" (
   work: Work,
   effort: SomeEffort,
 ) {
-  catalog = wide_shelf(seed)
-  plan = make_plan(catalog, switch_cost, 10 * work, effort)
-  expect plan.floor <= least_cost(catalog, switch_cost) <= plan.cost
-  expect plan.cost == cost_of(catalog, plan.order, switch_cost)
+  shelf = wide_shelf(seed)
+  plan = make_plan(catalog_from(shelf), switch_cost, 10 * work, effort)
+  expect plan.floor <= least_cost(counted(shelf), switch_cost) <= plan.cost
+  expect plan.cost == cost_of(shelf.sections, plan.order, switch_cost)
 }
 
 test "on 60 to 300 sections in dozens of notations, the least cost is between the floor and the cost" {
@@ -105,7 +105,7 @@ test "on 60 to 300 sections in dozens of notations, the least cost is between th
   for count in 2..=10 {
     shelves = List.filled_by(count, at => wide_shelf(u32(100 * count + at)))
     switch_cost = SwitchCost(3 * (count % 4))
-    plan = make_plan(joined(shelves), switch_cost, 2_000_000)
+    plan = make_plan(catalog_from(joined(shelves)), switch_cost, 2_000_000)
     expect plan.floor <= least_cost_of_joined(shelves, switch_cost) <= plan.cost
   }
 }
@@ -113,7 +113,7 @@ test "on 60 to 300 sections in dozens of notations, the least cost is between th
 test "without ticks, every step names a goal, or a later step that assumes what it teaches" (
   seed: u32,
 ) {
-  catalog = small_shelf(seed)
+  catalog = catalog_from(small_shelf(seed))
   order = make_plan(catalog, 5, 10_000).order
   for at, purposes in find_purposes(catalog, order) {
     expect not purposes.is_empty()
@@ -154,7 +154,7 @@ test "hundreds of treatments of the same three ideas don't fill the memory" {
 test "memory keeps in step with the work, whatever the shape of the shelf" (seed: u32) {
   set_time_limit(120s)
   work = 4_000_000
-  _ = plan_within((1 << 20) + work / 4, shelf_of_any_shape(seed), 10, work)
+  _ = plan_within((1 << 20) + work / 4, catalog_from(shelf_of_any_shape(seed)), 10, work)
 }
 
 test "more effort never gives a dearer list, or a lower floor" (
@@ -164,7 +164,7 @@ test "more effort never gives a dearer list, or a lower floor" (
   effort: SomeEffort,
 ) {
   set_time_limit(120s)
-  catalog = shelf_of_any_shape(seed)
+  catalog = catalog_from(shelf_of_any_shape(seed))
   less = make_plan(catalog, switch_cost, 30 * work, effort)
   more = make_plan(catalog, switch_cost, 30 * work, effort + 1)
   expect more.cost <= less.cost and more.floor >= less.floor
@@ -177,9 +177,9 @@ test "a list never costs more than what the goals rest on in one notation" (
   effort: SomeEffort,
 ) {
   set_time_limit(120s)
-  for catalog in [small_shelf(seed), wide_shelf(seed), shelf_of_any_shape(seed)] {
-    cost = make_plan(catalog, switch_cost, work, effort).cost
-    for pages in one_notation_limits(catalog) { expect cost <= pages }
+  for shelf in [small_shelf(seed), wide_shelf(seed), shelf_of_any_shape(seed)] {
+    cost = make_plan(catalog_from(shelf), switch_cost, work, effort).cost
+    for pages in one_notation_limits(counted(shelf)) { expect cost <= pages }
   }
 }
 
@@ -187,14 +187,14 @@ test "with no work to spend, a list keeps the one-notation limit, on 600 shuffle
   set_time_limit(120s)
   var rng = random.new(1), compared = 0
   for seed in 0..600 {
-    var catalog = wide_shelf(u32(seed))
-    rng.shuffle(edit catalog.sections)
-    for edit section in catalog.sections {
+    var shelf = wide_shelf(u32(seed))
+    rng.shuffle(edit shelf.sections)
+    for edit section in shelf.sections {
       section.notation = section.notation.map(id => Size(id % (2 + seed % 2)))
     }
 
-    cost = make_plan(catalog, seed % 50, 0).cost
-    for pages in one_notation_limits(catalog) {
+    cost = make_plan(catalog_from(shelf), seed % 50, 0).cost
+    for pages in one_notation_limits(counted(shelf)) {
       expect cost <= pages
       compared += 1
     }
@@ -210,14 +210,15 @@ test "with look-ups, it agrees with the model, however little work it's given" (
 ) {
   set_time_limit(120s)
   for books in [small_shelf(seed), wide_shelf(seed)] {
-    catalog = with_look_ups(books, seed)
-    model = LookUpModel(catalog)
+    shelf = with_look_ups(books, seed)
+    catalog = catalog_from(shelf)
+    model = LookUpModel(shelf)
     least = model.least_cost(switch_cost)
     hurried = make_plan(catalog, switch_cost, work)
     thorough = make_plan(catalog, switch_cost, 100_000_000)
     expect hurried.floor <= least and thorough.floor == least and thorough.cost == least
     for plan in [hurried, thorough] {
-      check_list(model, all_ideas(catalog), plan.order, plan.cost, switch_cost)
+      check_list(model, all_ideas(shelf), plan.order, plan.cost, switch_cost)
     }
   }
 }
@@ -230,11 +231,11 @@ test "look-ups aside, a hurried list keeps the one-notation limit, on 600 shelve
   set_time_limit(120s)
   var compared = 0
   for seed in 0..600 {
-    shelf = in_two_notations(wide_shelf(u32(seed)), u32(seed))
-    catalog = with_look_ups(shelf, u32(seed))
-    model = LookUpModel(catalog)
-    plan = make_plan(catalog, seed % 50, hurried_work(seed))
-    check_list(model, all_ideas(catalog), plan.order, plan.cost, seed % 50)
+    books = in_two_notations(wide_shelf(u32(seed)), u32(seed))
+    shelf = with_look_ups(books, u32(seed))
+    model = LookUpModel(shelf)
+    plan = make_plan(catalog_from(shelf), seed % 50, hurried_work(seed))
+    check_list(model, all_ideas(shelf), plan.order, plan.cost, seed % 50)
     compared += one_notation_limits(model.books_after(plan.order)).size
   }
 
@@ -243,7 +244,7 @@ test "look-ups aside, a hurried list keeps the one-notation limit, on 600 shelve
 
 test "allowing look-ups that aren't needed doesn't change a search that's cut short" (seed: u32) {
   set_time_limit(120s)
-  var catalog = shelf_of_any_shape(seed)
+  var catalog = catalog_from(shelf_of_any_shape(seed))
   for section in catalog.sections.first_items(50).reversed() {
     catalog.sections.push(Section { ..section, pages: 1, assumes: [catalog.ideas.size] })
     catalog.ideas.push("shortcut")
@@ -256,7 +257,7 @@ test "more effort never gives a dearer list, even if it leads to other look-ups"
   set_time_limit(120s)
   for seed in 0..1500 {
     shelf = in_two_notations(wide_shelf(u32(seed)), u32(seed))
-    catalog = with_look_ups(shelf, u32(seed))
+    catalog = catalog_from(with_look_ups(shelf, u32(seed)))
     costs =
       [Size(1), 2, 3].map(effort => make_plan(catalog, 50, 10 + seed % 4 * 1_000, effort).cost)
     expect costs.reversed().is_sorted()
@@ -265,7 +266,7 @@ test "more effort never gives a dearer list, even if it leads to other look-ups"
 
 // The names of the steps, the cost and the floor.
 fn plan_for_file(text: Str, option: Pages?, work: Int) -> (List<Text>, Int, Int) {
-  catalog = allow_untaught(count_ticks(parse.read_catalog(text)), option)
+  catalog = allow_untaught(catalog_from(parse.read_catalog(text)), option)
   plan = make_plan(catalog, 10, work)
   steps = plan.order.map(id => "{catalog.sections[id].book}: {catalog.sections[id].title}")
   (steps, plan.cost, plan.floor)
@@ -309,8 +310,8 @@ test "with ticks in circles, it agrees with the model that tries every order" (
   least = answers.least_cost(shelf, switch_cost)
   expect least_cost(shelf, switch_cost) == least
 
-  hurried = make_plan(count_ticks(written), switch_cost, work)
-  thorough = make_plan(count_ticks(written), switch_cost, 1_000_000)
+  hurried = make_plan(catalog_from(written), switch_cost, work)
+  thorough = make_plan(catalog_from(written), switch_cost, 1_000_000)
   expect hurried.floor <= least and thorough.floor == least and thorough.cost == least
   for plan in [hurried, thorough] { expect answers.routes.has(plan.order) }
 }
@@ -322,7 +323,7 @@ test "with ticks in circles, a hurried list keeps the one-notation limit, on 600
     books = in_two_notations(with_ticked_circles(wide_shelf(u32(seed)), u32(seed)), u32(seed))
     shelf = if seed % 2 == 0 { books } else { with_look_ups(books, u32(seed)) }
     model = LookUpModel(shelf)
-    plan = make_plan(count_ticks(shelf), seed % 50, hurried_work(seed))
+    plan = make_plan(catalog_from(shelf), seed % 50, hurried_work(seed))
     check_list(model, all_ideas(shelf), plan.order, plan.cost, seed % 50)
     if not plan.order.is_empty() {
       compared += one_notation_limits(model.books_after(plan.order)).size

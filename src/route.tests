@@ -1,4 +1,4 @@
-import ./samples { catalog_allowing, catalog_of, counted_catalog }
+import ./samples { catalog_allowing, catalog_of }
 
 test "the check accepts a route, and refuses each way of breaking the rules" {
   catalog = catalog_of("goals: g, nowhere", ["A 1 >a", "A 1 a>g", "A 1 >spare", "B 1 g>a"])
@@ -28,13 +28,14 @@ test "the check refuses a look-up that the others make needless" {
 }
 
 test "the check refuses a section that she has ticked" {
-  catalog = catalog_of("goals: g", ["A 1 >g read", "B 900 >g"])
+  // With what the tick has taught her taken away, only being ticked can rule its section out.
+  catalog = Catalog { ..catalog_of("goals: g", ["A 1 >g read", "B 900 >g"]), known: [] }
   expect passes_check(catalog, [1]) and not passes_check(catalog, [0])
 }
 
 test "the check counts what a tick teaches partway through the list, and no sooner" {
   rows: List<Str> = ["A 1 b>a read", "A 1 a>b read", "B 1 a>g", "B 1 >b", "B 1 >a"]
-  catalog = counted_catalog("goals: g", rows)
+  catalog = catalog_of("goals: g", rows)
   expect passes_check(catalog, [3, 2]) and passes_check(catalog, [4, 2])
   expect not passes_check(catalog, [2]) and not passes_check(catalog, [2, 3])  // circular
   expect not passes_check(catalog, [3, 0, 2])  // has the tick as a step
@@ -42,6 +43,6 @@ test "the check counts what a tick teaches partway through the list, and no soon
 }
 
 test "the check refuses a look-up that her books and ticks make needless" {
-  catalog = counted_catalog("goals: a\nlook up 1: a", ["A 1 b>a read", "A 1 a>b read", "B 900 >b"])
+  catalog = catalog_of("goals: a\nlook up 1: a", ["A 1 b>a read", "A 1 a>b read", "B 900 >b"])
   expect passes_check(catalog, [2]) and not passes_check(catalog, [3])
 }

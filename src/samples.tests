@@ -1,5 +1,5 @@
 // A short way to write a catalog by hand, for the tests of several modules.
-import ./catalog { Catalog }
+import ./catalog { Catalog, WrittenCatalog }
 import ./look_ups { allow_untaught }
 import ./parse
 import ./sections { Pages }
@@ -22,12 +22,11 @@ pub fn catalog_text(header: Str, rows: [Str]) -> Text {
   text
 }
 
-pub fn catalog_of(header: Str, rows: [Str]) -> Catalog {
-  parse.read_catalog(catalog_text(header, rows))
-}
+// Counts the ticks, as main does before it plans.
+pub fn catalog_from(written: WrittenCatalog) -> Catalog { Catalog(written, count_ticks(written)) }
 
-pub fn counted_catalog(header: Str, rows: [Str]) -> Catalog {
-  count_ticks(catalog_of(header, rows))
+pub fn catalog_of(header: Str, rows: [Str]) -> Catalog {
+  catalog_from(parse.read_catalog(catalog_text(header, rows)))
 }
 
 // The look-ups come after the rows, in the order that their ideas first appear.

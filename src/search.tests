@@ -2,9 +2,10 @@ import ./catalog { Catalog, SwitchCost }
 import ./list_checks { check_list }
 import ./models/every_look_up { LookUpModel }
 import ./models/every_order { cost_of, solve }
+import ./models/ticked { counted }
 import ./models/wide { least_cost, least_cost_of_joined }
+import ./samples { catalog_from }
 import ./shelves { all_ideas, joined, small_shelf, wide_shelf, with_look_ups, with_ticked_circles }
-import ./ticks { count_ticks }
 
 type Charge = Int where 0 <= it <= 20
 type Work = Int where 0 <= it <= 3_000
@@ -17,15 +18,16 @@ fn search(task: Task, take start: Route, width: Size, work: Int) -> Outcome {
 
 // The search starts from the dearest route, so that it gets no help from annealing.
 fn check_search(seed: u32, switch_cost: SwitchCost, width: Size, work: Int) -> Outcome {
-  catalog = small_shelf(seed)
-  answers = solve(catalog)
-  order =
-    answers.routes.max_by(order => cost_of(catalog, order, switch_cost)) else panic("no route")
-  start = Route { order, cost: cost_of(catalog, order, switch_cost) }
+  shelf = small_shelf(seed)
+  catalog = catalog_from(shelf)
+  answers = solve(counted(shelf))
+  order = answers.routes.max_by(order => cost_of(shelf.sections, order, switch_cost))
+    else panic("no route")
+  start = Route { order, cost: cost_of(shelf.sections, order, switch_cost) }
   outcome = search(Task(catalog, switch_cost), start, width, work)
   expect answers.routes.has(outcome.best.order)
-  expect outcome.best.cost == cost_of(catalog, outcome.best.order, switch_cost)
-  expect outcome.floor <= answers.least_cost(catalog, switch_cost)
+  expect outcome.best.cost == cost_of(shelf.sections, outcome.best.order, switch_cost)
+  expect outcome.floor <= answers.least_cost(counted(shelf), switch_cost)
   outcome
 }
 
@@ -57,12 +59,13 @@ fn search_unaided(catalog: Catalog, switch_cost: SwitchCost, width: Size, work: 
 test "finds the cheapest route on each of 300 wide shelves, and never overstates its floor" {
   set_time_limit(120s)
   for seed in 0..300 {
-    catalog = wide_shelf(u32(seed))
+    shelf = wide_shelf(u32(seed))
+    catalog = catalog_from(shelf)
     switch_cost = SwitchCost(if seed % 10 == 0 { 1_000 } else { seed % 16 })
-    least = least_cost(catalog, switch_cost)
+    least = least_cost(counted(shelf), switch_cost)
     outcome = search_unaided(catalog, switch_cost, 200, 100_000_000)
     expect outcome.is_settled() and outcome.floor == least
-    expect cost_of(catalog, outcome.best.order, switch_cost) == least
+    expect cost_of(shelf.sections, outcome.best.order, switch_cost) == least
     expect search_unaided(catalog, switch_cost, 1, 100_000_000).floor <= least
     expect search_unaided(catalog, switch_cost, 200, 100 * seed).floor <= least
   }
@@ -72,7 +75,7 @@ test "finds the cheapest route through two wide shelves at once" {
   set_time_limit(120s)
   for seed in 0..10 {
     shelves = [wide_shelf(u32(1_000 + seed)), wide_shelf(u32(2_000 + seed))]
-    outcome = search_unaided(joined(shelves), seed, 200, 100_000_000)
+    outcome = search_unaided(catalog_from(joined(shelves)), seed, 200, 100_000_000)
     expect outcome.is_settled() and outcome.floor == least_cost_of_joined(shelves, seed)
   }
 }
@@ -82,8 +85,9 @@ test "a search that's often stopped and taken up again never overstates its floo
   switch_cost: Charge,
   work: Work,
 ) {
-  catalog = wide_shelf(seed)
-  least = least_cost(catalog, switch_cost)
+  shelf = wide_shelf(seed)
+  catalog = catalog_from(shelf)
+  least = least_cost(counted(shelf), switch_cost)
   task = Task(catalog, switch_cost)
   var under_way = Search(task, Route { order: [], cost: 1_000_000 }, 200)
   for _ in 0..50 {
@@ -97,13 +101,14 @@ test "chooses look-ups and sections together on 500 shelves, and never overstate
   var with_a_choice = 0
   for seed in 0..500 {
     shelf = if seed % 3 == 0 { wide_shelf(u32(seed)) } else { small_shelf(u32(seed)) }
-    catalog = with_look_ups(shelf, u32(seed))
-    model = LookUpModel(catalog)
+    written = with_look_ups(shelf, u32(seed))
+    catalog = catalog_from(written)
+    model = LookUpModel(written)
     switch_cost = SwitchCost(seed % 16)
     least = model.least_cost(switch_cost)
     outcome = search_unaided(catalog, switch_cost, 200, 100_000_000)
     expect outcome.is_settled() and outcome.floor == least
-    check_list(model, all_ideas(catalog), outcome.best.order, least, switch_cost)
+    check_list(model, all_ideas(written), outcome.best.order, least, switch_cost)
     expect search_unaided(catalog, switch_cost, 200, 20 * seed).floor <= least
     if model.last_resorts().size > 1 { with_a_choice += 1 }
   }
@@ -118,13 +123,13 @@ test "finds the cheapest route past waiting ticks on 1,000 shelves, and never ov
     shelf = if seed % 3 == 0 { wide_shelf(u32(seed)) } else { small_shelf(u32(seed)) }
     books = with_ticked_circles(shelf, u32(seed))
     written = if seed % 2 == 0 { books } else { with_look_ups(books, u32(seed)) }
-    catalog = count_ticks(written)
+    catalog = catalog_from(written)
     model = LookUpModel(written)
     switch_cost = SwitchCost(seed % 17)
     least = model.least_cost(switch_cost)
     outcome = search_unaided(catalog, switch_cost, 200, 100_000_000)
     expect outcome.is_settled() and outcome.floor == least
-    check_list(model, all_ideas(catalog), outcome.best.order, least, switch_cost)
+    check_list(model, all_ideas(written), outcome.best.order, least, switch_cost)
     expect search_unaided(catalog, switch_cost, 1, 100_000_000).floor <= least
     expect search_unaided(catalog, switch_cost, 200, 10 * seed).floor <= least
     if not Task(catalog, switch_cost).waiting_ticks.is_empty() { with_a_wait += 1 }

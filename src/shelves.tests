@@ -1,6 +1,6 @@
 // Draws shelves of books at random, for the tests that compare the program with the models.
 import random
-import ./catalog { Catalog }
+import ./catalog { WrittenCatalog }
 import ./models/every_look_up { Allowance, allowing }
 import ./sections { Pages, Section }
 
@@ -19,7 +19,7 @@ type Shape {
 }
 
 // Returns up to 10 sections in 3 notations, which is few enough to try every order of them.
-pub fn small_shelf(seed: u32) -> Catalog {
+pub fn small_shelf(seed: u32) -> WrittenCatalog {
   var rng = random.new(seed)
   shape = Shape {
     idea_count: rng.between(4, 7),
@@ -31,14 +31,14 @@ pub fn small_shelf(seed: u32) -> Catalog {
   }
 
   var shelf = draw_books(shape, edit rng)
-  shelf.known = rng.sample(all_ideas(shelf), rng.below(2))
+  shelf.listed_as_known = rng.sample(all_ideas(shelf), rng.below(2))
   shelf.goals = rng.sample(all_ideas(shelf), rng.between(1, 4))
   shelf
 }
 
 // Returns 20 to 40 sections in 4 to 8 notations, with a few circles. Short sections are common, so
 // that a spare one could often save a change.
-pub fn wide_shelf(seed: u32) -> Catalog {
+pub fn wide_shelf(seed: u32) -> WrittenCatalog {
   var rng = random.new(seed)
   shape = Shape {
     idea_count: rng.between(8, 12),
@@ -53,14 +53,14 @@ pub fn wide_shelf(seed: u32) -> Catalog {
   }
 
   var shelf = draw_books(shape, edit rng)
-  shelf.known = rng.sample(all_ideas(shelf), rng.below(2))
+  shelf.listed_as_known = rng.sample(all_ideas(shelf), rng.below(2))
   shelf.goals = rng.sample(all_ideas(shelf).last_items(5), rng.between(2, 4))
   shelf
 }
 
 // Returns 100 to 500 sections. The seed also chooses the proportions, so an idea may have a couple
 // of treatments or hundreds, and the notations may be few or as many as the sections.
-pub fn shelf_of_any_shape(seed: u32) -> Catalog {
+pub fn shelf_of_any_shape(seed: u32) -> WrittenCatalog {
   var rng = random.new(seed)
   section_count = rng.between(100, 500)
   idea_count = 3 << rng.below(6)
@@ -81,12 +81,12 @@ pub fn shelf_of_any_shape(seed: u32) -> Catalog {
 }
 
 // Returns a shelf with no goals, on which she knows nothing.
-fn draw_books(shape: Shape, edit rng: random.Rng) -> Catalog {
-  Catalog {
+fn draw_books(shape: Shape, edit rng: random.Rng) -> WrittenCatalog {
+  WrittenCatalog {
     ideas: List.filled_by(shape.idea_count, idea => "idea {idea}"),
     notations: List.filled_by(shape.notation_count, notation => "notation {notation}"),
     sections: List.filled_by(shape.section_count, id => draw_section(shape, id, edit rng)),
-    known: [],
+    listed_as_known: [],
     goals: [],
   }
 }
@@ -115,13 +115,13 @@ fn draw_section(shape: Shape, id: Size, edit rng: random.Rng) -> Section {
   Section { book: "Volume {id}", title: "{id}", notation, pages, assumes, teaches }
 }
 
-pub fn all_ideas(shelf: Catalog) -> List<Size> {
+pub fn all_ideas(shelf: WrittenCatalog) -> List<Size> {
   List.filled_by(shelf.ideas.size, idea => Size(idea))
 }
 
 // Gives the sections two notations, which take turns at three sections each. With so few, one
 // is often enough by itself. The seed moves where the turns begin.
-pub fn in_two_notations(take books: Catalog, seed: u32) -> Catalog {
+pub fn in_two_notations(take books: WrittenCatalog, seed: u32) -> WrittenCatalog {
   for id, edit section in books.sections { section.notation = Size((id + seed) / 3 % 2) }
   books
 }
@@ -129,7 +129,7 @@ pub fn in_two_notations(take books: Catalog, seed: u32) -> Catalog {
 // Has most sections assume some of five new ideas, and returns the look-ups to allow. Those are
 // most of the new ideas, and a few of the old ones, which may be taught, known, goals or in a
 // circle.
-pub fn draw_gaps(edit books: Catalog, seed: u32) -> List<Allowance> {
+pub fn draw_gaps(edit books: WrittenCatalog, seed: u32) -> List<Allowance> {
   var rng = random.new(seed)
   taught = all_ideas(books)
   untaught = List.filled_by(5, at => Size(taught.size + at))
@@ -142,7 +142,7 @@ pub fn draw_gaps(edit books: Catalog, seed: u32) -> List<Allowance> {
 }
 
 // The books with those gaps, and all those look-ups.
-pub fn with_look_ups(take books: Catalog, seed: u32) -> Catalog {
+pub fn with_look_ups(take books: WrittenCatalog, seed: u32) -> WrittenCatalog {
   allowed = draw_gaps(edit books, seed)
   allowing(books, allowed)
 }
@@ -151,7 +151,7 @@ pub fn with_look_ups(take books: Catalog, seed: u32) -> Catalog {
 pub fn option_for(seed: u32) -> Pages? { Pages.of(seed % 3 * 4) }
 
 // Ticks from a few of the books' sections to nearly all.
-pub fn with_ticks(take shelf: Catalog, seed: u32) -> Catalog {
+pub fn with_ticks(take shelf: WrittenCatalog, seed: u32) -> WrittenCatalog {
   var rng = random.new(seed)
   share = 0.1 + 0.8 * rng.float()
   for edit section in shelf.sections {
@@ -162,7 +162,7 @@ pub fn with_ticks(take shelf: Catalog, seed: u32) -> Catalog {
 }
 
 // Has from a few of the sections to most of them assume any idea at all, and then ticks some.
-pub fn with_ticked_circles(take books: Catalog, seed: u32) -> Catalog {
+pub fn with_ticked_circles(take books: WrittenCatalog, seed: u32) -> WrittenCatalog {
   var rng = random.new(seed +% 1)
   share = 0.2 + 0.6 * rng.float()
   ideas = all_ideas(books)
@@ -174,8 +174,15 @@ pub fn with_ticked_circles(take books: Catalog, seed: u32) -> Catalog {
 }
 
 // Puts shelves side by side, with no idea or notation in common.
-pub fn joined(shelves: [Catalog]) -> Catalog {
-  var whole = Catalog { ideas: [], notations: [], sections: [], known: [], goals: [] }
+pub fn joined(shelves: [WrittenCatalog]) -> WrittenCatalog {
+  var whole = WrittenCatalog {
+    ideas: [],
+    notations: [],
+    sections: [],
+    listed_as_known: [],
+    goals: [],
+  }
+
   for shelf in shelves {
     first = whole.ideas.size
     for section in shelf.sections {
@@ -187,7 +194,7 @@ pub fn joined(shelves: [Catalog]) -> Catalog {
       })
     }
 
-    whole.known.append(shifted(shelf.known, first))
+    whole.listed_as_known.append(shifted(shelf.listed_as_known, first))
     whole.goals.append(shifted(shelf.goals, first))
     whole.ideas.extend(shelf.ideas)
     whole.notations.extend(shelf.notations)

@@ -7,16 +7,16 @@ import ./sections { Section, SectionId }
 import ./waiting { Waiting, WaitingTick }
 
 // All the ideas but the stray ones.
-pub fn named_ideas(catalog: Catalog) -> BitSet {
+pub fn named_ideas(goals: [IdeaId], sections: [Section]) -> BitSet {
   claim every idea: IdeaId {
     result.has(idea)
-      == (catalog.goals.has(idea) or any section in catalog.sections {
+      == (goals.has(idea) or any section in sections {
         section.notation is not none and (section.assumes.has(idea) or section.teaches.has(idea))
       })
   }
 
-  var named = BitSet.of(catalog.goals)
-  for section in catalog.sections {
+  var named = BitSet.of(goals)
+  for section in sections {
     if section.is_look_up() { continue }
     add_all(edit named, section.assumes)
     add_all(edit named, section.teaches)
@@ -30,7 +30,7 @@ pub data Excerpt { catalog: Catalog, sources: List<SectionId> }
 
 // The catalog as if the file had no stray ideas, and so no look-ups for them.
 pub fn without_strays(catalog: Catalog) -> Excerpt {
-  named = named_ideas(catalog)
+  named = named_ideas(catalog.goals, catalog.sections)
   var numbers = List.filled(catalog.ideas.size, IdeaId(0)), ideas = List<Text>()
   for idea in named.iter() {
     numbers[idea] = ideas.size

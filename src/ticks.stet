@@ -4,35 +4,37 @@
 // nothing, so a tick has to wait for the assumptions that lead back to its own section.
 import bitset { BitSet }
 import graph
-import ./catalog { Catalog }
+import ./catalog { Progress, WrittenCatalog }
 import ./idea_sets { IdeaId, includes, is_within, members }
 import ./sections { Section }
-import ./study { covers }
 import ./waiting { Waiting, WaitingTick, is_closed }
 
 // These include her known: lines, and what each ticked section teaches if they include all its
 // circular assumptions.
-spec fn heeds_ticks(written: Catalog, circular: [List<IdeaId>], ideas: SpecSet<Int>) -> Bool {
-  includes(ideas, written.known) and every id, section in written.sections {
+spec fn heeds_ticks(
+  written: WrittenCatalog,
+  circular: [List<IdeaId>],
+  ideas: SpecSet<Int>,
+) -> Bool {
+  includes(ideas, written.listed_as_known) and every id, section in written.sections {
     if section.is_ticked and id < circular.size and includes(ideas, circular[id]) {
       every idea in section.teaches { ideas.has(idea) or section.assumes.has(idea) }
     }
   }
 }
 
-// Adds what the ticked sections have taught her to what she knows, and finds those that wait.
-pub fn count_ticks(take catalog: Catalog) -> Catalog uses nothing {
-  claim result == Catalog { ..old catalog, known: result.known, waiting: result.waiting }
-  claim every idea in (old catalog).known { result.known.has(idea) }
+// Finds all that she knows before the list starts, and the ticks that wait.
+pub fn count_ticks(written: WrittenCatalog) -> Progress uses nothing {
+  claim every idea in written.listed_as_known { result.known.has(idea) }
 
   // She gains only what a ticked section teaches, and all of that if she knows what it assumes.
   claim every idea in result.known {
-    (old catalog).known.has(idea) or any section in result.sections {
+    written.listed_as_known.has(idea) or any section in written.sections {
       section.is_ticked and section.teaches.has(idea) and not section.assumes.has(idea)
     }
   }
 
-  claim every section in result.sections {
+  claim every section in written.sections {
     if section.is_ticked and (every idea in section.assumes { result.known.has(idea) }) {
       every idea in section.teaches { result.known.has(idea) }
     }
@@ -40,11 +42,12 @@ pub fn count_ticks(take catalog: Catalog) -> Catalog uses nothing {
 
   // Together, what she knows and the ticks that wait say just what her file does.
   claim every ideas: SpecSet<Int> {
-    covers(result, [], ideas) == heeds_ticks(old catalog, circular_assumptions(old catalog), ideas)
+    (includes(ideas, result.known) and is_closed(result.waiting.ticks, ideas))
+      == heeds_ticks(written, circular_assumptions(written), ideas)
   }
 
   // A tick that has anything left to teach her is among those that wait.
-  claim every id, section in result.sections {
+  claim every id, section in written.sections {
     if section.is_ticked {
       every idea in section.teaches {
         result.known.has(idea)
@@ -56,24 +59,24 @@ pub fn count_ticks(take catalog: Catalog) -> Catalog uses nothing {
 
   // Each of those has something new, and waits for just its circular assumptions that she lacks.
   claim every tick in result.waiting.ticks {
-    is_waiting(result, circular_assumptions(old catalog), tick)
+    is_waiting(written, circular_assumptions(written), result.known, tick)
   }
 
-  circular = circular_assumptions(catalog)
-  var given = copy catalog.known, in_circles = List<WaitingTick>()
-  for id, section in catalog.sections {
+  circular = circular_assumptions(written)
+  var given = copy written.listed_as_known, in_circles = List<WaitingTick>()
+  for id, section in written.sections {
     invariant every idea: IdeaId {
       given.has(idea)
-        == (catalog.known.has(idea) or any done in 0..id {
-          catalog.sections[done].is_ticked
+        == (written.listed_as_known.has(idea) or any done in 0..id {
+          written.sections[done].is_ticked
             and circular[done].size == 0
-            and explains(catalog.sections[done], idea)
+            and explains(written.sections[done], idea)
         })
     }
 
-    invariant every tick in in_circles { stands_for(catalog, circular, tick) }
+    invariant every tick in in_circles { stands_for(written, circular, tick) }
     invariant every done in 0..id {
-      if catalog.sections[done].is_ticked and circular[done].size > 0 {
+      if written.sections[done].is_ticked and circular[done].size > 0 {
         any tick in in_circles { tick.section == done }
       }
     }
@@ -95,11 +98,11 @@ pub fn count_ticks(take catalog: Catalog) -> Catalog uses nothing {
   Waiting(in_circles).add_with_taught(edit known, given)
   waiting = still_waiting(in_circles, known)
   prove every ideas: SpecSet<Int> {
-    heeds_ticks(catalog, circular, ideas)
+    heeds_ticks(written, circular, ideas)
       == (includes(ideas, given) and is_closed(in_circles, ideas))
   }
 
-  prove every id, section in catalog.sections {
+  prove every id, section in written.sections {
     if section.is_ticked {
       every idea in section.teaches {
         known.has(idea) or section.assumes.has(idea) or any tick in waiting { tick.section == id }
@@ -107,26 +110,29 @@ pub fn count_ticks(take catalog: Catalog) -> Catalog uses nothing {
     }
   }
 
-  prove heeds_ticks(catalog, circular, members(known))
-  catalog.known = known.list()
-  catalog.waiting = Waiting(waiting)
-  catalog
+  prove heeds_ticks(written, circular, members(known))
+  Progress { known: known.list(), waiting: Waiting(waiting) }
 }
 
-spec fn is_waiting(counted: Catalog, circular: [List<IdeaId>], tick: WaitingTick) -> Bool {
-  tick.section < counted.sections.size
+spec fn is_waiting(
+  written: WrittenCatalog,
+  circular: [List<IdeaId>],
+  known: [IdeaId],
+  tick: WaitingTick,
+) -> Bool {
+  tick.section < written.sections.size
     and tick.section < circular.size
-    and counted.sections[tick.section].is_ticked
+    and written.sections[tick.section].is_ticked
     and tick.teaches.size > 0
     and (every idea in tick.teaches {
-      explains(counted.sections[tick.section], idea) and not counted.known.has(idea)
+      explains(written.sections[tick.section], idea) and not known.has(idea)
     })
     and every idea: IdeaId {
-      tick.awaits.has(idea) == (circular[tick.section].has(idea) and not counted.known.has(idea))
+      tick.awaits.has(idea) == (circular[tick.section].has(idea) and not known.has(idea))
     }
 }
 
-spec fn stands_for(written: Catalog, circular: [List<IdeaId>], tick: WaitingTick) -> Bool {
+spec fn stands_for(written: WrittenCatalog, circular: [List<IdeaId>], tick: WaitingTick) -> Bool {
   tick.section < written.sections.size
     and tick.section < circular.size
     and written.sections[tick.section].is_ticked
@@ -190,13 +196,13 @@ fn explained_by(section: Section) -> List<IdeaId> {
 
 // For each section, those of its assumptions that lead back to it. Only her known: lines stop the
 // way back. If ticks or look-ups had a say, following the list could change what's circular.
-fn circular_assumptions(written: Catalog) -> List<List<IdeaId>> {
+fn circular_assumptions(written: WrittenCatalog) -> List<List<IdeaId>> {
   claim result.size == written.sections.size
   claim every id, ideas in result {
     every idea in ideas { written.sections[id].assumes.has(idea) }
   }
 
-  known = BitSet.of(written.known)
+  known = BitSet.of(written.listed_as_known)
 
   // The nodes are the ideas, and then the sections.
   first_section = written.ideas.size

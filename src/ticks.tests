@@ -1,7 +1,7 @@
 import ./samples { catalog_of }
 
 fn known_after(header: Str, rows: [Str]) -> List<Text> {
-  catalog = count_ticks(catalog_of(header, rows))
+  catalog = catalog_of(header, rows)
   catalog.known.map(idea => catalog.ideas[idea]).sorted()
 }
 
@@ -49,7 +49,7 @@ test "a tick that's only next to a circle counts" {
 
 // Each is in the form of a row: the section, what it waits for and what it would teach.
 fn waiting_after(header: Str, rows: [Str]) -> List<Text> {
-  catalog = count_ticks(catalog_of(header, rows))
+  catalog = catalog_of(header, rows)
   catalog.waiting.ticks.map(tick => {
     awaits = tick.awaits.map(idea => catalog.ideas[idea]).join(",")
     teaches = tick.teaches.map(idea => catalog.ideas[idea]).join(",")

@@ -1,7 +1,7 @@
 // Compares all that the command prints with what the models say, on generated shelves.
 import random
 import server/scenarios { CommandResult, run_command }
-import ../catalog { Catalog }
+import ../catalog { WrittenCatalog }
 import ../list_checks { check_list }
 import ../main { with_tool }
 import ../models/every_look_up { LookUpModel, allowing, with_option }
@@ -13,7 +13,12 @@ import ../shelves { draw_gaps, option_for, small_shelf, wide_shelf, with_ticked_
 
 // Runs the command on the shelf's file, and returns what was printed. Only the order of the steps
 // is taken from that, and the models say what the rest has to be.
-fn check_printout(written: Catalog, option: Pages?, weekly_pages: Int, switch_cost: Int) -> Text {
+fn check_printout(
+  written: WrittenCatalog,
+  option: Pages?,
+  weekly_pages: Int,
+  switch_cost: Int,
+) -> Text {
   var command = "- -w {weekly_pages} -s {switch_cost}"
   if option is some(pages) { command.add(" -l {pages}") }
   result = run_command(command, input: file_for(written))
@@ -84,7 +89,14 @@ test "the whole output is the model's on 200 shelves that have every kind of lin
 }
 
 test "the whole output is the model's for two-digit steps, and thousands of pages" with scenarios {
-  var shelf = Catalog { ideas: [], notations: ["A", "B"], sections: [], known: [], goals: [11, 5] }
+  var shelf = WrittenCatalog {
+    ideas: [],
+    notations: ["A", "B"],
+    sections: [],
+    listed_as_known: [],
+    goals: [11, 5],
+  }
+
   for id in 0..12 {
     shelf.ideas.push("idea {id}")
     shelf.sections.push(Section {
@@ -104,7 +116,7 @@ test "the whole output is the model's for two-digit steps, and thousands of page
 }
 
 // With the option, only up to three of the look up lines are kept, so that it has ideas to allow.
-fn with_look_up_lines(take books: Catalog, seed: u32, option: Pages?) -> Catalog {
+fn with_look_up_lines(take books: WrittenCatalog, seed: u32, option: Pages?) -> WrittenCatalog {
   allowed = draw_gaps(edit books, seed)
   allowing(books, if option is none { allowed[..] } else { allowed.last_items(Int(seed) % 4) })
 }

@@ -1,7 +1,7 @@
 // The rules that ticking has to keep, tried on generated shelves.
 import random
 import server/scenarios { CommandResult, run_command }
-import ../catalog { Catalog }
+import ../catalog { WrittenCatalog }
 import ../main { with_tool }
 import ../models/every_look_up { allowing, with_option }
 import ../models/every_order { ideas_from }
@@ -30,10 +30,10 @@ fn goals_on(printed: Str, label: Str) -> Set<Text> {
 }
 
 // A shelf with ticks, and the value for --look-up that it's run with.
-type Trial { shelf: Catalog, option: Pages? }
+type Trial { shelf: WrittenCatalog, option: Pages? }
 
 // The books get gaps and ticks. Half the seeds also give them look up lines.
-fn Trial.new(take books: Catalog, seed: u32, option: Pages?) -> Trial {
+fn Trial.new(take books: WrittenCatalog, seed: u32, option: Pages?) -> Trial {
   allowed = draw_gaps(edit books, seed)
   shelf = if seed % 2 == 0 { books } else { allowing(books, allowed) }
   Trial { shelf: with_ticks(shelf, seed), option }
@@ -102,7 +102,7 @@ test "her ticks lose her no goal, on 400 shelves" with scenarios {
 
 fn check_warnings_kept(trial: Trial) {
   before = trial.run(trial.unticked_file())
-  expect trial.run_ticked().stderr == before.stderr + waiting_lines(counted(trial.shelf))
+  expect trial.run_ticked().stderr == before.stderr + waiting_lines(trial.shelf)
 }
 
 test "ticks only add their own warnings to the others" (seed: u32, option: Pages?) with scenarios {
@@ -126,8 +126,7 @@ fn Trial.has_way_in(self) -> Bool {
 // Compares her ticks with a known: line that has what they've taught her. With a way into a circle,
 // the ticks may teach her more on the way, so only the start is the same.
 fn check_like_known_line(trial: Trial) {
-  shelf = counted(trial.shelf)
-  known = shelf.known.map(idea => shelf.ideas[idea])
+  known = counted(trial.shelf).known.map(idea => trial.shelf.ideas[idea])
   by_hand = trial.run(trial.unticked_file() + "known: {known.join(", ")}")
   var lines = by_hand.stdout.lines().map(line => "{line}\n")
   lines.insert(lines.count(line => line.starts_with("Goals ")), tick_line(trial.shelf))
@@ -140,7 +139,7 @@ fn check_like_known_line(trial: Trial) {
 
   if not trial.has_way_in() {
     expect result
-      == CommandResult { ..by_hand, stdout, stderr: by_hand.stderr + waiting_lines(shelf) }
+      == CommandResult { ..by_hand, stdout, stderr: by_hand.stderr + waiting_lines(trial.shelf) }
   }
 }
 

@@ -1,16 +1,16 @@
 // A slow, plain version of the rules for look-ups, which tries every set of them. It calls nothing
 // of the program's.
-import ../catalog { Catalog }
+import ../catalog { WrittenCatalog }
 import ../sections { Pages, Section }
 import ./every_order { ideas_from }
 import ./printout { ideas_in_file }
-import ./ticked { counted }
+import ./ticked { Counted, counted }
 import ./wide { least_cost }
 
 pub data Allowance { idea: Size, pages: Pages }
 
 // The shelf with a step for each allowance, after those that it has.
-pub fn allowing(shelf: Catalog, allowed: [Allowance]) -> Catalog {
+pub fn allowing(shelf: WrittenCatalog, allowed: [Allowance]) -> WrittenCatalog {
   look_ups = allowed.map(allowance => Section {
     book: "Look up",
     title: shelf.ideas[allowance.idea],
@@ -20,11 +20,11 @@ pub fn allowing(shelf: Catalog, allowed: [Allowance]) -> Catalog {
     teaches: [allowance.idea],
   })
 
-  Catalog { ..shelf, sections: shelf.sections + look_ups }
+  WrittenCatalog { ..shelf, sections: shelf.sections + look_ups }
 }
 
 // What the option allows: any idea in the file that no teaches: line or look up line names.
-pub fn with_option(shelf: Catalog, option: Pages?) -> Catalog {
+pub fn with_option(shelf: WrittenCatalog, option: Pages?) -> WrittenCatalog {
   pages = option else return shelf
   named = shelf.sections.flat_map(section => section.teaches)
   untaught = ideas_in_file(shelf).filter(idea => not named.has(idea))
@@ -32,15 +32,15 @@ pub fn with_option(shelf: Catalog, option: Pages?) -> Catalog {
 }
 
 pub type LookUpModel {
-  pub readonly books: Catalog,  // with their ticks counted, and no look-ups
+  pub readonly books: Counted,  // with no look-ups
   pub readonly allowed: List<Allowance>,
 }
 
 // The shelf's look-ups have to come after its books.
-pub fn LookUpModel.new(shelf: Catalog) -> LookUpModel {
+pub fn LookUpModel.new(shelf: WrittenCatalog) -> LookUpModel {
   books = shelf.sections.filter(section => section.notation is not none)
   LookUpModel {
-    books: counted(Catalog { ..shelf, sections: books }),
+    books: counted(WrittenCatalog { ..shelf, sections: books }),
     allowed: shelf.sections[books.size..].map(step => Allowance {
       idea: step.teaches[0],
       pages: step.pages,
@@ -48,8 +48,8 @@ pub fn LookUpModel.new(shelf: Catalog) -> LookUpModel {
   }
 }
 
-fn LookUpModel.knowing(self, look_ups: [Allowance]) -> Catalog {
-  Catalog { ..@books, known: Set.of(@books.known + look_ups.map(each => each.idea)).keys() }
+fn LookUpModel.knowing(self, look_ups: [Allowance]) -> Counted {
+  Counted { ..@books, known: Set.of(@books.known + look_ups.map(each => each.idea)).keys() }
 }
 
 fn LookUpModel.goals_reached(self, look_ups: [Allowance]) -> Int {
@@ -80,4 +80,4 @@ pub fn LookUpModel.look_ups_in(self, order: [Size]) -> List<Allowance> {
 }
 
 // The books, once she knows what the list looks up.
-pub fn LookUpModel.books_after(self, order: [Size]) -> Catalog { @knowing(@look_ups_in(order)) }
+pub fn LookUpModel.books_after(self, order: [Size]) -> Counted { @knowing(@look_ups_in(order)) }

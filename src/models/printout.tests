@@ -1,12 +1,12 @@
 // What the command should print for a shelf, worked out from the README and the notes. It calls
 // nothing of the program's, and takes only the order of the sections from what was printed.
-import ../catalog { Catalog }
+import ../catalog { WrittenCatalog }
 import ../sections { Section }
 import ./every_order { cost_of, knows }
-import ./ticked { is_waited_for, waiting_ticks }
+import ./ticked { Counted, counted, is_waited_for, waiting_ticks }
 
-pub fn file_for(shelf: Catalog) -> Text {
-  var text = "goals: {names(shelf, shelf.goals)}\nknown: {names(shelf, shelf.known)}\n"
+pub fn file_for(shelf: WrittenCatalog) -> Text {
+  var text = "goals: {names(shelf, shelf.goals)}\nknown: {names(shelf, shelf.listed_as_known)}\n"
   for section in shelf.sections {
     if section.notation is none {
       text.add("look up {section.pages}: {names(shelf, section.teaches)}\n")
@@ -23,20 +23,22 @@ pub fn file_for(shelf: Catalog) -> Text {
 }
 
 // The ideas, in the order that the file first has them.
-pub fn ideas_in_file(shelf: Catalog) -> List<Size> {
+pub fn ideas_in_file(shelf: WrittenCatalog) -> List<Size> {
   in_sections = shelf.sections.flat_map(section => section.assumes + section.teaches)
-  Set.of(shelf.goals + shelf.known + in_sections).keys()
+  Set.of(shelf.goals + shelf.listed_as_known + in_sections).keys()
 }
 
-fn names(shelf: Catalog, ideas: [Size]) -> Text { ideas.map(idea => shelf.ideas[idea]).join(", ") }
+fn names(shelf: WrittenCatalog, ideas: [Size]) -> Text {
+  ideas.map(idea => shelf.ideas[idea]).join(", ")
+}
 
-fn notation_of(shelf: Catalog, section: Section) -> Text {
+fn notation_of(shelf: WrittenCatalog, section: Section) -> Text {
   shelf.notations[section.notation else panic("a book's section has a notation")]
 }
 
 fn cited(section: Section) -> Text { "{section.book}: {section.title}" }
 
-pub fn printed_order(shelf: Catalog, printed: Str) -> List<Size> {
+pub fn printed_order(shelf: WrittenCatalog, printed: Str) -> List<Size> {
   var order = List<Size>()
   for line in printed.lines() {
     if shelf.sections.find_where(section => line.contains(". {cited(section)} (")) is some(id) {
@@ -48,8 +50,8 @@ pub fn printed_order(shelf: Catalog, printed: Str) -> List<Size> {
 }
 
 pub data Printout {
-  shelf: Catalog,             // with every look-up that's allowed, after the books
-  counted: Catalog,           // the same, with its ticks counted
+  shelf: WrittenCatalog,      // with every look-up that's allowed, after the books
+  counted: Counted,           // the same, with its ticks counted
   look_up_lines: List<Size>,  // the idea on each of the file's last lines
   order: List<Size>,
   unreachable: List<Size>,  // once the list's look-ups are known
@@ -79,21 +81,21 @@ pub fn Printout.text(self) -> Text {
 
 // Each idea has one spelling, and the known ones are on the second line of the file.
 pub fn Printout.warnings(self) -> Text {
-  @unmatched("known", @shelf.known)
+  @unmatched("known", @shelf.listed_as_known)
     + @unmatched("to look up", @look_up_lines)
-    + waiting_lines(@counted)
+    + waiting_lines(@shelf)
 }
 
-pub fn tick_line(shelf: Catalog) -> Text {
+pub fn tick_line(shelf: WrittenCatalog) -> Text {
   ticked = shelf.sections.filter(section => section.is_ticked)
   if ticked.is_empty() { return "" }
   pages = ticked.sum(section => Int(section.pages))
   "Already read: {ticked.size.with_noun("section")} ({pages.with_noun("page")})\n"
 }
 
-pub fn waiting_lines(counted: Catalog) -> Text {
-  waiting_ticks(counted)
-    .map(tick => "{cited(tick)} waits for {names(counted, tick.assumes)}")
+pub fn waiting_lines(shelf: WrittenCatalog) -> Text {
+  waiting_ticks(counted(shelf))
+    .map(tick => "{cited(tick)} waits for {names(shelf, tick.assumes)}")
     .map(wait => "reading-path: warning: ticked, but in a circle: {wait}\n")
     .join("")
 }
@@ -104,7 +106,7 @@ fn Printout.unmatched(self, kind: Str, ideas: [Size]) -> Text {
   places = ideas_in_file(@shelf)
     .filter(idea => ideas.has(idea) and not named.has(idea))
     .map(idea => {
-      line = if not @shelf.known.has(idea) and @look_up_lines.find(idea) is some(at) {
+      line = if not @shelf.listed_as_known.has(idea) and @look_up_lines.find(idea) is some(at) {
         3 + 6 * books.size + books.count(section => section.is_ticked) + at
       } else {
         2
@@ -146,9 +148,9 @@ fn Printout.goal_lines(self) -> Text {
 }
 
 fn Printout.totals(self, week_count: Int) -> Text {
-  pages = cost_of(@shelf, @order, 0)
+  pages = cost_of(@shelf.sections, @order, 0)
   sections = @read_before(@order.size)
-  changes = cost_of(@shelf, sections, 1) - cost_of(@shelf, sections, 0)
+  changes = cost_of(@shelf.sections, sections, 1) - cost_of(@shelf.sections, sections, 0)
   charge = match changes {
     0 => "no change of notation"
     else => "{changes.with_noun("change")} of notation at {@switch_cost.with_commas()}"

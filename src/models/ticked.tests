@@ -1,11 +1,26 @@
 // A slow, plain version of what ticks teach. It calls nothing of the program's.
-import ../catalog { Catalog }
+import ../catalog { WrittenCatalog }
 import ../sections { Section }
 
-// The shelf as the other models take it. She knows what her ticks teach before the list starts. A
+// A shelf as the other models take it. She knows what her ticks teach before the list starts. A
 // ticked section teaches only what's still new, and assumes only what it waits for.
-pub fn counted(shelf: Catalog) -> Catalog {
-  var after = copy shelf
+pub data Counted {
+  idea_count: Size,
+  notation_count: Size,
+  sections: List<Section>,
+  known: List<Size>,
+  goals: List<Size>,
+}
+
+pub fn counted(shelf: WrittenCatalog) -> Counted {
+  var after = Counted {
+    idea_count: shelf.ideas.size,
+    notation_count: shelf.notations.size,
+    sections: shelf.sections,
+    known: shelf.listed_as_known,
+    goals: shelf.goals,
+  }
+
   for id, edit section in after.sections {
     if not section.is_ticked { continue }
     section.teaches = section.teaches.filter(idea => explains(shelf.sections[id], idea))
@@ -30,12 +45,11 @@ pub fn counted(shelf: Catalog) -> Catalog {
   after
 }
 
-// The shelf has to have been counted.
-pub fn waiting_ticks(shelf: Catalog) -> List<Section> {
+pub fn waiting_ticks(shelf: Counted) -> List<Section> {
   shelf.sections.filter(section => section.is_ticked and not section.assumes.is_empty())
 }
 
-pub fn is_waited_for(shelf: Catalog, idea: Size) -> Bool {
+pub fn is_waited_for(shelf: Counted, idea: Size) -> Bool {
   waiting_ticks(shelf).any(section => section.assumes.has(idea))
 }
 
@@ -44,12 +58,12 @@ fn explains(section: Section, idea: Size) -> Bool {
 }
 
 // Goes from an idea to any section that teaches it, then to what that assumes, and so on.
-fn leads_back(shelf: Catalog, first: Size, start: Int) -> Bool {
+fn leads_back(shelf: WrittenCatalog, first: Size, start: Int) -> Bool {
   var beneath: List<Size> = [first], next = 0
   while next < beneath.size {
     idea = copy beneath[next]
     next += 1
-    if shelf.known.has(idea) { continue }
+    if shelf.listed_as_known.has(idea) { continue }
     for id, section in shelf.sections {
       if not explains(section, idea) { continue }
       if id == start { return true }

@@ -1,7 +1,8 @@
 // The least cost of a route, for shelves that are too large to try every order on. It shares
 // nothing with the program's search: it reads forward, and remembers each set of ideas.
-import ../catalog { Catalog }
+import ../catalog { WrittenCatalog }
 import ../sections { Section }
+import ./ticked { Counted, counted }
 
 // A set of ideas has a bit for each.
 fn bits(ideas: [Size]) -> Int { ideas.sum(idea => 1 << idea) }
@@ -97,20 +98,18 @@ fn lessons_of(sections: [Section]) -> List<Lesson> {
   })
 }
 
-pub fn unreachable_ideas(catalog: Catalog) -> List<Size> {
+pub fn unreachable_ideas(shelf: Counted) -> List<Size> {
   reached =
-    furthest(Place { learned: bits(catalog.known), notation: none }, lessons_of(catalog.sections))
-  List
-    .filled_by(catalog.ideas.size, idea => Size(idea))
-    .filter(idea => (reached & (1 << idea)) == 0)
+    furthest(Place { learned: bits(shelf.known), notation: none }, lessons_of(shelf.sections))
+  List.filled_by(shelf.idea_count, idea => Size(idea)).filter(idea => (reached & (1 << idea)) == 0)
 }
 
-pub fn least_cost(catalog: Catalog, switch_cost: Int) -> Int {
-  lessons = lessons_of(catalog.sections.filter(section => not section.is_ticked))
-  ticks = lessons_of(catalog.sections.filter(section => section.is_ticked))
-  known = furthest(Place { learned: bits(catalog.known), notation: none }, ticks)
+pub fn least_cost(shelf: Counted, switch_cost: Int) -> Int {
+  lessons = lessons_of(shelf.sections.filter(section => not section.is_ticked))
+  ticks = lessons_of(shelf.sections.filter(section => section.is_ticked))
+  known = furthest(Place { learned: bits(shelf.known), notation: none }, ticks)
   start = Place { learned: known, notation: none }
-  goals = bits(catalog.goals) & furthest(start, lessons + ticks)
+  goals = bits(shelf.goals) & furthest(start, lessons + ticks)
   puzzle = Puzzle { lessons, ticks, switch_cost, start, goals }
   var memo = Map<Place, Int>(), allowance = 0
   while not puzzle.can_finish([], start, allowance, edit memo) { allowance += 1 }
@@ -119,7 +118,7 @@ pub fn least_cost(catalog: Catalog, switch_cost: Int) -> Int {
 
 // Each shelf's sections on a route are a route of that shelf, and it takes a change to go between
 // shelves. So nothing beats reading the cheapest route of each in turn.
-pub fn least_cost_of_joined(shelves: [Catalog], switch_cost: Int) -> Int {
-  costs = shelves.map(shelf => least_cost(shelf, switch_cost)).filter(cost => cost > 0)
+pub fn least_cost_of_joined(shelves: [WrittenCatalog], switch_cost: Int) -> Int {
+  costs = shelves.map(shelf => least_cost(counted(shelf), switch_cost)).filter(cost => cost > 0)
   costs.sum() + switch_cost * max(costs.size - 1, 0)
 }
