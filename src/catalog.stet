@@ -56,3 +56,7 @@ pub fn Catalog.new(take written: WrittenCatalog, take progress: Progress) -> Cat
 pub fn Catalog.learn(self, edit learned: BitSet, ideas: [IdeaId]) {
   @waiting.add_with_taught(edit learned, ideas)
 }
+
+pub spec fn is_look_up(catalog: Catalog, id: Int) -> Bool {
+  0 <= id < catalog.sections.size and catalog.sections[id].notation is none
+}

@@ -4,7 +4,8 @@ import io
 import system
 import ./catalog { Catalog, SwitchCost }
 import ./gaps
-import ./look_ups { allow_untaught, find_gaps_left }
+import ./gaps_left { find_gaps_left }
+import ./look_ups { allow_untaught }
 import ./parse
 import ./plan
 import ./report

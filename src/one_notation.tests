@@ -1,4 +1,4 @@
-import ./look_ups { after_look_ups }
+import ./after_look_ups { after_look_ups }
 import ./samples { catalog_of }
 
 test "the goals rest on what a tick waits for, whatever notation the tick is in" {

@@ -1,5 +1,3 @@
-import ./catalog { WrittenCatalog }
-
 const sample = """
   # For the seminar.
   goals: Spectral Theorem

@@ -1,10 +1,10 @@
 // Chooses and orders the sections to read.
 import random
+import ./after_look_ups { after_look_ups, look_up_pages }
 import ./anneal { anneal, first_route }
 import ./budget { Budget }
 import ./catalog { Catalog, SwitchCost }
 import ./cost { changes_in, pages_in, tally }
-import ./look_ups { after_look_ups, look_up_pages }
 import ./one_notation { rivals, shortest_rival }
 import ./route { is_route, passes_check }
 import ./search { Outcome, Search }

@@ -1,9 +1,10 @@
 // Words the results for the student.
+import ./after_look_ups { looked_up }
 import ./catalog { Catalog }
 import ./cost { change_at }
 import ./gaps { Gap, is_reachable }
+import ./gaps_left { are_gaps_left }
 import ./idea_sets { IdeaId }
-import ./look_ups { are_gaps_left, looked_up }
 import ./plan { Plan, is_sound }
 import ./purposes { Purpose, find_purposes }
 import ./sections { Pages, SectionId }

@@ -1,8 +1,7 @@
 // The rules that a reading list has to keep, however it was found.
-import ./catalog { Catalog }
+import ./catalog { Catalog, is_look_up }
 import ./gaps { is_reachable, reachable_ideas }
 import ./idea_sets { IdeaId, has_all }
-import ./look_ups { book_sections, is_look_up }
 import ./sections { SectionId }
 import ./study { is_learned, is_readable, learns_as_much, once_is_enough, study, without_repeats }
 
@@ -128,4 +127,15 @@ fn has_only_last_resorts(catalog: Catalog, goals: [IdeaId], order: [SectionId]) 
   }
 
   true
+}
+
+fn book_sections(catalog: Catalog) -> List<SectionId> {
+  claim every id in 0..catalog.sections.size { result.has(id) or is_look_up(catalog, id) }
+
+  var ids = List<SectionId>()
+  for id, section in catalog.sections {
+    if not section.is_look_up() { ids.push(id) }
+  }
+
+  ids
 }

@@ -1,11 +1,11 @@
 // What each line of the report has to say. report.stet is proved to write exactly this.
 //
 // Its facts come from the catalog and the order themselves, or from results that are proved exact.
-import ./catalog { Catalog }
+import ./after_look_ups { ideas_looked_up }
+import ./catalog { Catalog, is_look_up }
 import ./cost { changes_in, is_change, notation_before, pages_in }
 import ./gaps { Gap, is_reachable }
 import ./idea_sets { IdeaId }
-import ./look_ups { ideas_looked_up, is_look_up }
 import ./plan { Plan }
 import ./purposes { Purpose }
 import ./sections { NotationId, SectionId }
