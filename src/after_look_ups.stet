@@ -1,18 +1,18 @@
 // What a list looks up, and the catalog as it stands once she has done so.
-import ./catalog { Catalog, is_look_up }
+import ./catalog { Catalog, is_look_up_at }
 import ./idea_sets { IdeaId }
 import ./sections { Section, SectionId }
 
 // The ideas that a list looks up, in its order.
-pub spec fn ideas_looked_up(catalog: Catalog, order: [SectionId]) -> [IdeaId] {
-  order.flat_map(id => if is_look_up(catalog, id) { catalog.sections[id].teaches } else { [] })
+pub spec fn look_up_ideas_in(catalog: Catalog, order: [SectionId]) -> [IdeaId] {
+  order.flat_map(id => if is_look_up_at(catalog, id) { catalog.sections[id].teaches } else { [] })
 }
 
-pub fn looked_up(catalog: Catalog, order: [SectionId]) -> List<IdeaId> {
-  claim result == ideas_looked_up(catalog, order)
+pub fn look_up_ideas(catalog: Catalog, order: [SectionId]) -> List<IdeaId> {
+  claim result == look_up_ideas_in(catalog, order)
   claim every idea: IdeaId {
     result.has(idea) == any id in order {
-      is_look_up(catalog, id) and catalog.sections[id].teaches.has(idea)
+      is_look_up_at(catalog, id) and catalog.sections[id].teaches.has(idea)
     }
   }
 
@@ -26,7 +26,7 @@ pub fn looked_up(catalog: Catalog, order: [SectionId]) -> List<IdeaId> {
 
 pub fn look_up_pages(catalog: Catalog, order: [SectionId]) -> Int {
   claim result
-    == order.sum(id => if is_look_up(catalog, id) { catalog.sections[id].pages } else { 0 })
+    == order.sum(id => if is_look_up_at(catalog, id) { catalog.sections[id].pages } else { 0 })
 
   order.sum(id => if catalog.sections[id].is_look_up() {
     Int(catalog.sections[id].pages)
@@ -44,7 +44,7 @@ pub spec fn is_after(catalog: Catalog, order: [SectionId], after: Catalog) -> Bo
     and (every idea: IdeaId {
       after.known.has(idea)
         == (catalog.known.has(idea) or any id in order {
-          is_look_up(catalog, id) and catalog.sections[id].teaches.has(idea)
+          is_look_up_at(catalog, id) and catalog.sections[id].teaches.has(idea)
         })
     })
     and after.sections.size == catalog.sections.size
@@ -53,7 +53,7 @@ pub spec fn is_after(catalog: Catalog, order: [SectionId], after: Catalog) -> Bo
         and after.sections[id].notation == section.notation
         and after.sections[id].pages == section.pages
         and after.sections[id].is_ticked == section.is_ticked
-        and if is_look_up(catalog, id) {
+        and if is_look_up_at(catalog, id) {
           after.sections[id].teaches.size == 0
         } else {
           after.sections[id].teaches == section.teaches
@@ -69,5 +69,5 @@ pub fn after_look_ups(catalog: Catalog, order: [SectionId]) -> Catalog {
     Section { ..section, teaches: if section.is_look_up() { [] } else { section.teaches } }
   })
 
-  Catalog { ..catalog, sections, known: catalog.known + looked_up(catalog, order) }
+  Catalog { ..catalog, sections, known: catalog.known + look_up_ideas(catalog, order) }
 }

@@ -2,7 +2,7 @@
 // her file says. Lists are planned from a Catalog, in which her ticks have been counted.
 import bitset { BitSet }
 import ./idea_sets { IdeaId }
-import ./sections { Section, max_pages }
+import ./sections { Section, is_look_up, max_pages }
 import ./waiting { Waiting }
 
 // What one change of notation costs her, in pages.
@@ -57,6 +57,6 @@ pub fn Catalog.learn(self, edit learned: BitSet, ideas: [IdeaId]) {
   @waiting.add_with_taught(edit learned, ideas)
 }
 
-pub spec fn is_look_up(catalog: Catalog, id: Int) -> Bool {
-  0 <= id < catalog.sections.size and catalog.sections[id].notation is none
+pub spec fn is_look_up_at(catalog: Catalog, id: Int) -> Bool {
+  0 <= id < catalog.sections.size and is_look_up(catalog.sections[id])
 }

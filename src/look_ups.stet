@@ -2,11 +2,11 @@
 import bitset { BitSet }
 import ./catalog { Catalog }
 import ./idea_sets { IdeaId, add_all }
-import ./sections { Pages, Section }
+import ./sections { Pages, Section, is_look_up }
 
 // A look-up assumes nothing, and teaches its one idea.
-pub fn look_up(names: [Text], idea: IdeaId, pages: Pages) -> Section {
-  claim result.is_look_up() and result.pages == pages
+pub fn new_look_up(names: [Text], idea: IdeaId, pages: Pages) -> Section {
+  claim is_look_up(result) and result.pages == pages
   claim result.assumes.is_empty() and result.teaches == [idea]
 
   Section {
@@ -25,8 +25,9 @@ spec fn is_untaught(catalog: Catalog, idea: Int) -> Bool {
   }
 }
 
-spec fn looks_up(section: Section, idea: Int, length: Pages?) -> Bool {
-  section.notation is none
+// The section is a look-up of just this idea, at this length.
+spec fn is_allowance(section: Section, idea: Int, length: Pages?) -> Bool {
+  is_look_up(section)
     and section.assumes.size == 0
     and section.teaches.size == 1
     and section.teaches[0] == idea
@@ -42,14 +43,14 @@ pub fn allow_untaught(take catalog: Catalog, length: Pages?) -> Catalog {
         section == (old catalog).sections[id]
       } else {
         any idea in section.teaches {
-          is_untaught(old catalog, idea) and looks_up(section, idea, length)
+          is_untaught(old catalog, idea) and is_allowance(section, idea, length)
         }
       }
     }
 
   claim every idea: IdeaId {
     if length is not none and is_untaught(old catalog, idea) {
-      any section in result.sections { looks_up(section, idea, length) }
+      any section in result.sections { is_allowance(section, idea, length) }
     }
   }
 
@@ -59,7 +60,7 @@ pub fn allow_untaught(take catalog: Catalog, length: Pages?) -> Catalog {
   prove every idea in 0..catalog.ideas.size { taught.has(idea) != is_untaught(catalog, idea) }
   var look_ups = List<Section>()
   for idea in 0..catalog.ideas.size {
-    if not taught.has(idea) { look_ups.push(look_up(catalog.ideas, idea, pages)) }
+    if not taught.has(idea) { look_ups.push(new_look_up(catalog.ideas, idea, pages)) }
   }
 
   catalog.sections.append(look_ups)

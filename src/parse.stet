@@ -4,7 +4,7 @@ import printf { replace_control_chars }
 import unicode
 import ./catalog { Spelling, WrittenCatalog }
 import ./idea_sets { IdeaId }
-import ./look_ups { look_up }
+import ./look_ups { new_look_up }
 import ./sections { NotationId, Pages, Section }
 
 pub data Mistake { line: Int?, problem: Problem }
@@ -89,7 +89,7 @@ pub fn read_catalog(input: [u8]) -> WrittenCatalog uses nothing {
   if parser.goals.is_empty() { fail Mistake { line: none, problem: :no_goals } }
   parser.merge_notations()
   ideas = parser.ideas.as_first_spelled()
-  for idea, pages in parser.look_ups { parser.sections.push(look_up(ideas, idea, pages)) }
+  for idea, pages in parser.look_ups { parser.sections.push(new_look_up(ideas, idea, pages)) }
   WrittenCatalog {
     ideas,
     notations: parser.notations.as_first_spelled(),

@@ -1,5 +1,5 @@
 // Words the results for the student.
-import ./after_look_ups { looked_up }
+import ./after_look_ups { look_up_ideas }
 import ./catalog { Catalog }
 import ./cost { change_at }
 import ./gaps { Gap, is_reachable }
@@ -30,7 +30,7 @@ pub fn describe(catalog: Catalog, plan: Plan, gaps: [Gap], weekly_pages: Pages) 
   ending = if gaps.is_empty() { "" } else { "\n" + describe_gaps(catalog, gaps) }
   describe_goals(catalog, gaps)
     + describe_ticks(catalog)
-    + list_ideas(catalog, "To look up", looked_up(catalog, plan.order))
+    + list_ideas(catalog, "To look up", look_up_ideas(catalog, plan.order))
     + totals
     + describe_weeks(catalog, plan.order, purposes, weeks)
     + ending

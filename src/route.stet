@@ -1,5 +1,5 @@
 // The rules that a reading list has to keep, however it was found.
-import ./catalog { Catalog, is_look_up }
+import ./catalog { Catalog, is_look_up_at }
 import ./gaps { is_reachable, reachable_ideas }
 import ./idea_sets { IdeaId, has_all }
 import ./sections { SectionId }
@@ -24,7 +24,7 @@ pub spec fn falls_short(catalog: Catalog, sections: [SectionId]) -> Bool {
 pub spec fn is_last_resort(catalog: Catalog, order: [SectionId], at: Size) -> Bool {
   at < order.size and every other: List<SectionId> {
     if is_readable(catalog, other)
-        and (every id in other { order.without(at).has(id) or not is_look_up(catalog, id) }) {
+        and (every id in other { order.without(at).has(id) or not is_look_up_at(catalog, id) }) {
       not reaches_goals(catalog, other)
     }
   }
@@ -32,9 +32,9 @@ pub spec fn is_last_resort(catalog: Catalog, order: [SectionId], at: Size) -> Bo
 
 // She never looks up an idea that her books and the list's other look-ups can teach her.
 pub proof fn nothing_needless(catalog: Catalog, order: [SectionId], at: Size, other: [SectionId]) {
-  require is_route(catalog, order), at < order.size, is_look_up(catalog, order[at])
+  require is_route(catalog, order), at < order.size, is_look_up_at(catalog, order[at])
   require is_readable(catalog, other)
-  require every id in other { order.without(at).has(id) or not is_look_up(catalog, id) }
+  require every id in other { order.without(at).has(id) or not is_look_up_at(catalog, id) }
   claim any idea in catalog.sections[order[at]].teaches { not is_learned(catalog, other, idea) }
 
   // Otherwise she could read `other` in its place.
@@ -66,7 +66,7 @@ pub spec fn is_route(catalog: Catalog, order: [SectionId]) -> Bool {
     and reaches_goals(catalog, order)
     and (every at in 0..order.size { falls_short(catalog, order.without(at)) })
     and every at, id in order {
-      if is_look_up(catalog, id) { is_last_resort(catalog, order, at) }
+      if is_look_up_at(catalog, id) { is_last_resort(catalog, order, at) }
     }
 }
 
@@ -115,7 +115,7 @@ fn has_only_last_resorts(catalog: Catalog, goals: [IdeaId], order: [SectionId]) 
   proved require every goal in goals { catalog.goals.has(goal) and is_reachable(catalog, goal) }
   claim if result {
     every at, id in order {
-      if is_look_up(catalog, id) { is_last_resort(catalog, order, at) }
+      if is_look_up_at(catalog, id) { is_last_resort(catalog, order, at) }
     }
   }
 
@@ -130,7 +130,7 @@ fn has_only_last_resorts(catalog: Catalog, goals: [IdeaId], order: [SectionId]) 
 }
 
 fn book_sections(catalog: Catalog) -> List<SectionId> {
-  claim every id in 0..catalog.sections.size { result.has(id) or is_look_up(catalog, id) }
+  claim every id in 0..catalog.sections.size { result.has(id) or is_look_up_at(catalog, id) }
 
   var ids = List<SectionId>()
   for id, section in catalog.sections {

@@ -21,4 +21,11 @@ pub data Section {
   is_ticked: Bool = false,  // she has read it already
 }
 
-pub fn Section.is_look_up(self) -> Bool { @notation is none }
+// Claims ask this, and the code asks the method.
+pub spec fn is_look_up(section: Section) -> Bool { section.notation is none }
+
+pub fn Section.is_look_up(self) -> Bool {
+  claim result == is_look_up(self)
+
+  @notation is none
+}

@@ -3,7 +3,7 @@
 import bitset { BitSet }
 import ./catalog { Catalog }
 import ./idea_sets { IdeaId, add_all, has_all }
-import ./sections { Section, SectionId }
+import ./sections { Section, SectionId, is_look_up }
 import ./waiting { Waiting, WaitingTick }
 
 // All the ideas but the stray ones.
@@ -11,7 +11,7 @@ pub fn named_ideas(goals: [IdeaId], sections: [Section]) -> BitSet {
   claim every idea: IdeaId {
     result.has(idea)
       == (goals.has(idea) or any section in sections {
-        section.notation is not none and (section.assumes.has(idea) or section.teaches.has(idea))
+        not is_look_up(section) and (section.assumes.has(idea) or section.teaches.has(idea))
       })
   }
 

@@ -1,6 +1,7 @@
 // Tells the student where her names or ticks may not have been taken as she meant them.
 import ./catalog { Spelling, WrittenCatalog }
 import ./idea_sets { IdeaId }
+import ./sections { is_look_up }
 import ./strays { named_ideas }
 import ./waiting { WaitingTick }
 
@@ -60,8 +61,7 @@ fn unmatched_ideas(written: WrittenCatalog, ideas: [IdeaId]) -> List<IdeaId> {
   claim every idea: IdeaId {
     result.has(idea)
       == (ideas.has(idea) and not written.goals.has(idea) and every section in written.sections {
-        section.notation is none
-          or (not section.assumes.has(idea) and not section.teaches.has(idea))
+        is_look_up(section) or (not section.assumes.has(idea) and not section.teaches.has(idea))
       })
   }
 

@@ -1,8 +1,8 @@
 // What each line of the report has to say. report.stet is proved to write exactly this.
 //
 // Its facts come from the catalog and the order themselves, or from results that are proved exact.
-import ./after_look_ups { ideas_looked_up }
-import ./catalog { Catalog, is_look_up }
+import ./after_look_ups { look_up_ideas_in }
+import ./catalog { Catalog, is_look_up_at }
 import ./cost { changes_in, is_change, notation_before, pages_in }
 import ./gaps { Gap, is_reachable }
 import ./idea_sets { IdeaId }
@@ -21,7 +21,7 @@ pub spec fn report_text(
   weeks = portions.chunks_by(portion => portion.week)
   goal_lines(catalog)
     + tick_line(catalog)
-    + idea_line(catalog, "To look up", ideas_looked_up(catalog, plan.order))
+    + idea_line(catalog, "To look up", look_up_ideas_in(catalog, plan.order))
     + (if weeks.size == 0 { "" } else { total_lines(catalog, plan, weeks.size) })
     + weeks.flat_map(week => "\n" + week_lines(catalog, plan.order, purposes, week))
     + if gaps.size == 0 { "" } else { "\n" + gap_lines(catalog, gaps) }
@@ -74,7 +74,7 @@ pub spec fn total_lines(catalog: Catalog, plan: Plan, week_count: Int) -> [u8] {
       + ". --effort sets how long to search."
   }
 
-  look_ups = plan.order.count(id => is_look_up(catalog, id))
+  look_ups = plan.order.count(id => is_look_up_at(catalog, id))
   "Reading: "
     + counted(plan.order.size - look_ups, "section")
     + (if look_ups == 0 { "" } else { " and " + counted(look_ups, "look-up") })
