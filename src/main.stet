@@ -11,7 +11,7 @@ import ./plan
 import ./report
 import ./sections { Pages }
 import ./ticks { count_ticks }
-import ./warnings { find_warnings, tick_warnings }
+import ./warnings { find_warnings }
 
 // Plans what to read, and in what order, to reach the ideas that you need.
 data Options {
@@ -41,6 +41,12 @@ const closed_pipe_code: u8 = 141
 
 fn report_error(exit_code: u8, message: Str) -> u8 {
   io.report(exit_code, "reading-path: {system.unquoted_line(message)}")
+}
+
+// Returns the error, if the list couldn't be written in full.
+fn write_list(text: Str) -> io.Error? {
+  io.write_stdout(text) catch e { return e }
+  none
 }
 
 // A warning that can't be written is dropped.
@@ -104,14 +110,12 @@ fn main() -> u8 {
 
   // Every file that's read gets its warnings, and they come after the list.
   claim after parse.read_catalog(_) returned written {
-    any find_warnings(given) returned warnings { given == written and warn(warnings) called }
+    any find_warnings(given, _) returned warnings { given == written and warn(warnings) called }
   }
 
-  // So does every tick that waits.
-  claim after count_ticks(_) returned progress {
-    any tick_warnings(_, waiting) returned warnings {
-      waiting == progress.waiting.ticks and warn(warnings) called
-    }
+  // Those cover every tick that waits.
+  claim before find_warnings(_, waiting) {
+    any count_ticks(_) returned progress { waiting == progress.waiting.ticks }
   }
 
   claim before warn(_) { io.write_stdout called }
@@ -126,22 +130,20 @@ fn main() -> u8 {
     return report_error(bad_input_code, place + mistake.problem.message)
   }
 
-  warnings = find_warnings(written)
   progress = count_ticks(written)
-  waits = tick_warnings(written, progress.waiting.ticks)
+  warnings = find_warnings(written, progress.waiting.ticks)
   catalog = allow_untaught(Catalog(written, progress), options.look_up)
   chosen = plan.make_plan(catalog, options.switch_cost, work_per_round, options.effort)
   found = find_gaps_left(catalog, chosen.order)
   text = report.describe(catalog, chosen, found, options.pages_per_week)
-  io.write_stdout(text) catch e {
-    // She may have read part of the list.
-    warn(warnings)
-    warn(waits)
+  write_error = write_list(text)
+
+  // She may have read part of the list, even if the rest was lost.
+  warn(warnings)
+  if write_error is some(e) {
     if e.reason is :closed { return closed_pipe_code }
     return report_error(lost_output_code, "the output is incomplete: {e}")
   }
 
-  warn(warnings)
-  warn(waits)
   if found.any(gap => catalog.goals.has(gap.idea)) { missed_goal_code } else { 0 }
 }

@@ -1,13 +1,13 @@
 // A stray idea is one that no goal, and no section of a book, names. It's only on known: or look up
 // lines, so it can't help the student or stand in her way.
 import bitset { BitSet }
-import ./catalog { Catalog }
+import ./catalog { Catalog, WrittenCatalog }
 import ./idea_sets { IdeaId, add_all, has_all }
 import ./sections { Section, SectionId, is_look_up }
 import ./waiting { Waiting, WaitingTick }
 
 // All the ideas but the stray ones.
-pub fn named_ideas(goals: [IdeaId], sections: [Section]) -> BitSet {
+fn named_ideas(goals: [IdeaId], sections: [Section]) -> BitSet {
   claim every idea: IdeaId {
     result.has(idea)
       == (goals.has(idea) or any section in sections {
@@ -23,6 +23,18 @@ pub fn named_ideas(goals: [IdeaId], sections: [Section]) -> BitSet {
   }
 
   named
+}
+
+pub fn strays_among(written: WrittenCatalog, ideas: [IdeaId]) -> List<IdeaId> {
+  claim every idea: IdeaId {
+    result.has(idea)
+      == (ideas.has(idea) and not written.goals.has(idea) and every section in written.sections {
+        is_look_up(section) or (not section.assumes.has(idea) and not section.teaches.has(idea))
+      })
+  }
+
+  named = named_ideas(written.goals, written.sections)
+  ideas.filter(idea => not named.has(idea))
 }
 
 // A catalog that's been numbered afresh, and the number that each of its sections had before.

@@ -34,7 +34,7 @@ places = ", ".join(f"{name} (line {line})" for line, name in enumerate(spellings
 _, _, errors = outcome("".join(f"goals: {name}\n" for name in spellings))
 assert errors == f"reading-path: warning: taken as one idea: {places}\n"
 
-# Nor is the list of unmatched ideas, and each name is shown just as it would be in the list.
+# Nor is the list of stray ideas, and each name is shown just as it would be in the list.
 characters = [chr(code) for code in range(0x110000) if not 0xd800 <= code < 0xe000]
 names = ", ".join(f"{ord(char)}{char}x" for char in characters[:0x3000] + characters[0x3000::50]
                   if char not in "\n,()[]{}")

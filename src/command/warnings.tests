@@ -152,7 +152,7 @@ test "the case of a notation's name gets no warning" with scenarios {
   })
 }
 
-test "she's told when what she knows matches nothing" with scenarios {
+test "she's told when what she knows is a stray" with scenarios {
   input = """
     goals: Baire theorem
     known: metric spaces # first year
@@ -184,8 +184,7 @@ test "she's told when what she knows matches nothing" with scenarios {
   })
 }
 
-test "the known ideas that match nothing share one warning, once each, after those about spelling"
-    with scenarios {
+test "the known strays share one warning, once each, after those about spelling" with scenarios {
   input = "goals: rings\nknown: topolgy, Rings\nknown: grups, Topolgy\n"
   stderr = warning("taken as one idea: rings (line 1), Rings (line 2)")
     + warning("taken as one idea: topolgy (line 2), Topolgy (line 3)")
@@ -196,7 +195,7 @@ test "the known ideas that match nothing share one warning, once each, after tho
   })
 }
 
-test "she's told when an idea to look up matches nothing" with scenarios {
+test "she's told when an idea to look up is a stray" with scenarios {
   input = """
     goals: index
     look up 60: K-thoery

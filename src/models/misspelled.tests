@@ -69,10 +69,10 @@ pub fn Misspelled.warnings(self) -> Text {
     if keywords.has("look up 5") { to_look_up.push(mentions[0]) }
   }
 
-  text + unmatched("known", known) + unmatched("to look up", to_look_up)
+  text + stray_warning("known", known) + stray_warning("to look up", to_look_up)
 }
 
-fn unmatched(kind: Str, mentions: [Mention]) -> Text {
+fn stray_warning(kind: Str, mentions: [Mention]) -> Text {
   if mentions.is_empty() { return "" }
   "reading-path: warning: {kind}, but named nowhere else: {listed(mentions)}\n"
 }

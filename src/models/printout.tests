@@ -81,8 +81,8 @@ pub fn Printout.text(self) -> Text {
 
 // Each idea has one spelling, and the known ones are on the second line of the file.
 pub fn Printout.warnings(self) -> Text {
-  @unmatched("known", @shelf.listed_as_known)
-    + @unmatched("to look up", @look_up_lines)
+  @stray_warning("known", @shelf.listed_as_known)
+    + @stray_warning("to look up", @look_up_lines)
     + waiting_lines(@shelf)
 }
 
@@ -100,7 +100,7 @@ pub fn waiting_lines(shelf: WrittenCatalog) -> Text {
     .join("")
 }
 
-fn Printout.unmatched(self, kind: Str, ideas: [Size]) -> Text {
+fn Printout.stray_warning(self, kind: Str, ideas: [Size]) -> Text {
   books = @book_sections()
   named = @shelf.goals + books.flat_map(section => section.assumes + section.teaches)
   places = ideas_in_file(@shelf)
