@@ -123,7 +123,6 @@ fn cheapest_sections(task: Task, prices: [F64], edit budget: Budget) -> List<Sec
   }
 
   chosen.retain(id => not task.catalog.sections[id].is_ticked)
-  priced = task.useful.size + task.waiting_ticks.size
-  budget.spend(priced * (20 + chosen.size / 4) + task.size + task.catalog.ideas.size)
+  budget.charge_pricing(task.scale, task.useful.size + task.waiting_ticks.size, chosen.size)
   chosen.reversed()
 }

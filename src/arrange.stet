@@ -34,7 +34,7 @@ pub fn arrange(
 
   in_books = sections.filter(id => not catalog.sections[id].is_look_up())
   found = arrange_stints(catalog, in_books, learned, width, edit budget)
-  budget.spend(10 * sections.size)
+  budget.charge_placing(sections.size)
   Arrangement { ..found, order: place_look_ups(catalog, found.order, look_ups) }
 }
 
@@ -74,7 +74,7 @@ fn arrange_stints(
     var longer = List<Opening>()
     for opening in openings { longer.append(continuations(catalog, groups, opening)) }
     if longer.is_empty() { panic("the sections are readable") }
-    budget.spend(openings.size * sections.size + longer.size * (20 + sections.size / 8))
+    budget.charge_stint(sections.size, openings.size, longer.size)
     stints += 1
 
     limit = if budget.is_spent() { 1 } else { width }
@@ -141,7 +141,7 @@ fn best_openings(take openings: List<Opening>, count: Size, edit budget: Budget)
   var best = List<Opening>()
   for opening in take openings {
     if best.size == count { break }
-    budget.spend(best.size)
+    budget.charge_looks(best.size)
     if not best.any(other => other.read.has_all(opening.read)) { best.push(opening) }
   }
 

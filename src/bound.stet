@@ -18,7 +18,7 @@ pub data Bound { cost: Int, surcharges: List<Int> }
 
 // Returns none if no route keeps to the decisions. `width` is for `arrange`.
 pub fn find_bound(task: Task, decisions: [Decision], width: Size, edit budget: Budget) -> Bound? {
-  budget.spend(10 * task.size + task.catalog.ideas.size)
+  budget.charge_bound(task.scale)
   chosen = chosen_sections(task, decisions)
   var ledger = Ledger(task, decisions)
   more_pages = try ledger.pay_for(unavoidable_ideas(task, decisions), edit budget)
@@ -113,9 +113,9 @@ fn Ledger.pay_for(edit self, ideas: [IdeaId], edit budget: Budget) -> Int? {
 // route has to enter the zone somewhere, so the sections that do lead into it are a cut.
 fn Ledger.find_cut(self, root: IdeaId, edit budget: Budget) -> List<SectionId> {
   var zone = BitSet.of([root]), pending: List<IdeaId> = [root], priced = BitSet.new()
-  budget.spend(20)
+  budget.charge_new_cut()
   while pending.pop() is some(idea) {
-    budget.spend(2 * @task.teachers[idea].size)
+    budget.charge_cut_teachers(@task.teachers[idea].size)
     for id in @task.teachers[idea] {
       if @decisions[id] == :dropped or @starts_in(zone, id) { continue }
       if @prices[id] > 0 {

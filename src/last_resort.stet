@@ -10,11 +10,11 @@ import ./task { Task }
 fn reach(task: Task, look_ups: [SectionId], edit budget: Budget) -> BitSet {
   var learned = copy task.known, missing = task.needs.map(needs => needs.size)
   var ready = task.useful.filter(id => missing[id] == 0 and not task.is_look_up(id)) + look_ups
-  budget.spend(missing.size)
+  budget.charge_looks(missing.size)
   while ready.pop() is some(id) {
     for idea in task.teaches[id] {
       if not learned.add(idea) { continue }
-      budget.spend(1 + task.users[idea].size)
+      budget.charge_visit(task.users[idea].size)
       for user in task.users[idea] {
         missing[user] -= 1
         if missing[user] == 0 { ready.push(user) }
@@ -72,7 +72,7 @@ pub fn still_needed(
   var pending = task.goals.filter(goal => seen.add(goal))
   while pending.pop() is some(idea) {
     for id in task.teachers[idea] {
-      budget.spend(1 + task.needs[id].size)
+      budget.charge_visit(task.needs[id].size)
       if not may_read(id) { continue }
       if task.is_look_up(id) { found.add(id) }
       for need in task.needs[id] {

@@ -49,7 +49,7 @@ pub fn make_plan(catalog: Catalog, switch_cost: SwitchCost, work: Int, rounds: S
     )
   }
 
-  // Work is charged by the size of the catalog, so stray ideas would change where a search stops.
+  // Stray ideas would count toward the task's Scale, and so change where the search stops.
   excerpt = without_strays(catalog)
   var outcome = find_route(excerpt.catalog, switch_cost, work, rounds)
   for edit id in outcome.best.order { id = excerpt.sources[id] }

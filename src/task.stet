@@ -1,7 +1,7 @@
 // The catalog as the searches see it: only what could help, indexed by idea.
 import bitset { BitSet }
 import ./arrange { arrange }
-import ./budget { Budget }
+import ./budget { Budget, Scale }
 import ./catalog { Catalog, SwitchCost }
 import ./idea_sets { IdeaId, add_all, has_all }
 import ./last_resort { still_needed, unavoidable_among }
@@ -23,11 +23,9 @@ pub data Task {
   teachers: List<List<SectionId>>,  // for each idea, the useful sections that could introduce it
   users: List<List<SectionId>>,  // for each idea, the useful sections that need it
   depths: List<Int>,  // for each idea, how many sections deep it lies, by the shallowest way
-  // Work is charged by this count of sections. It leaves out the look-ups that were ruled out, so
-  // that allowing them doesn't change where a search stops.
-  size: Size,
+  scale: Scale,  // what work is charged by
   unavoidable_look_ups: List<SectionId> = [],  // those that every route has
-  optional_look_ups: List<SectionId> = [],     // the other useful ones
+  optional_look_ups: List<SectionId> = [],  // the other useful ones
 }
 
 pub fn Task.new(catalog: Catalog, switch_cost: SwitchCost) -> Task {
@@ -97,7 +95,7 @@ fn index(catalog: Catalog, switch_cost: SwitchCost, goals: [IdeaId], offered: [S
     teachers,
     users,
     depths,
-    size: offered.size,
+    scale: Scale { sections: offered.size, ideas: catalog.ideas.size },
   }
 }
 
@@ -167,7 +165,7 @@ pub fn Task.trim(self, take sections: List<SectionId>, edit budget: Budget) -> L
     section = @catalog.sections[sections[at]]
     if section.is_look_up() { continue }
     if not section.teaches.any(idea => required.has(idea) and teacher_counts[idea] == 1) {
-      budget.spend(3 * (sections.size + @catalog.waiting.ticks.size))
+      budget.charge_skip_test(sections.size, @catalog.waiting.ticks.size)
       if can_skip(@catalog, @goals, sections, at) {
         for idea in section.teaches { teacher_counts[idea] -= 1 }
         _ = sections.remove(at)
