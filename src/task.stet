@@ -3,11 +3,11 @@ import bitset { BitSet }
 import ./arrange { arrange }
 import ./budget { Budget, Scale }
 import ./catalog { Catalog, SwitchCost }
-import ./idea_sets { IdeaId, add_all, has_all }
+import ./idea_sets { IdeaId, add_all }
+import ./index { Lessons, find_depths, readable_teachers, work_back }
 import ./last_resort { still_needed, unavoidable_among }
 import ./route { can_skip, open_goals }
 import ./sections { SectionId }
-import ./study { study }
 
 pub data Task {
   catalog: read Catalog,
@@ -29,100 +29,52 @@ pub data Task {
 }
 
 pub fn Task.new(catalog: Catalog, switch_cost: SwitchCost) -> Task {
-  goals = open_goals(catalog)
   everything = List.filled_by(catalog.sections.size, id => Size(id))
-  whole = index(catalog, switch_cost, goals, everything)
-  if not everything.any(id => whole.is_look_up(id)) { return whole }
+  whole = task_offering(catalog, switch_cost, open_goals(catalog), everything)
+  if not catalog.sections.any(section => section.is_look_up()) { return whole }
 
+  // It takes a task to tell which look-ups could be a last resort. The task is then made again
+  // without the others, so that neither they, nor the sections that only they lead to, are searched
+  // or charged for.
   var uncharged = Budget(0)
-  look_ups = whole.look_ups_in(whole.useful)
-  unavoidable = unavoidable_among(whole, look_ups, [], edit uncharged)
+  unavoidable = unavoidable_among(whole, whole.look_ups_in(whole.useful), [], edit uncharged)
   optional = still_needed(whole, unavoidable, _ => true, edit uncharged)
   offered = everything.filter(id => {
     not whole.is_look_up(id) or optional.has(id) or unavoidable.has(id)
   })
 
   Task {
-    ..index(catalog, switch_cost, goals, offered),
+    ..task_offering(catalog, switch_cost, whole.goals, offered),
     unavoidable_look_ups: unavoidable,
     optional_look_ups: optional.list(),
   }
 }
 
-fn index(catalog: Catalog, switch_cost: SwitchCost, goals: [IdeaId], offered: [SectionId]) -> Task {
+// The task of reaching the goals by these sections, with the help of her waiting ticks.
+fn task_offering(
+  catalog: Catalog,
+  switch_cost: SwitchCost,
+  goals: [IdeaId],
+  offered: [SectionId],
+) -> Task {
   known = BitSet.of(catalog.known)
-  var needs = catalog.sections.map(section => section.assumes.filter(idea => not known.has(idea)))
-  var teaches = catalog.sections.map(section => section.teaches)
-  for tick in catalog.waiting.ticks {
-    needs[tick.section] = tick.awaits
-    teaches[tick.section] = tick.teaches
-  }
-
-  reachable = study(catalog, offered).learned
-  var readable_teachers = List.filled(catalog.ideas.size, List<SectionId>())
-  unticked = offered.filter(id => not catalog.sections[id].is_ticked)
-  for id in unticked + catalog.waiting.ticks.map(tick => tick.section) {
-    if not has_all(reachable, needs[id]) { continue }
-    for idea in teaches[id] {
-      if not catalog.sections[id].assumes.has(idea) { readable_teachers[idea].push(id) }
-    }
-  }
-
-  // Works back from the goals.
-  var teachers = List.filled(catalog.ideas.size, List<SectionId>()), users = copy teachers
-  var useful = BitSet.new(), wanted = BitSet.of(goals), pending = copy goals
-  while pending.pop() is some(idea) {
-    teachers[idea] = readable_teachers[idea]
-    for id in teachers[idea] {
-      if not useful.add(id) { continue }
-      for need in needs[id] {
-        users[need].push(id)
-        if wanted.add(need) { pending.push(need) }
-      }
-    }
-  }
-
-  depths = find_depths(useful.list(), needs, teaches, users)
+  lessons = Lessons(catalog, known)
+  index = work_back(goals, lessons, readable_teachers(catalog, lessons, offered))
+  depths = find_depths(index, lessons)
   Task {
     catalog,
     switch_cost,
     known,
     goals,
-    useful: useful.list().filter(id => not catalog.sections[id].is_ticked),
-    waiting_ticks: useful.list().filter(id => catalog.sections[id].is_ticked),
-    needs,
-    teaches,
-    teachers,
-    users,
+    useful: index.useful.filter(id => not catalog.sections[id].is_ticked),
+    waiting_ticks: index.useful.filter(id => catalog.sections[id].is_ticked),
+    needs: lessons.needs,
+    teaches: lessons.teaches,
+    teachers: index.teachers,
+    users: index.users,
     depths,
     scale: Scale { sections: offered.size, ideas: catalog.ideas.size },
   }
-}
-
-// Every idea that a useful section teaches has a depth of at least 1.
-fn find_depths(
-  useful: [SectionId],
-  needs: [List<IdeaId>],
-  teaches: [List<IdeaId>],
-  users: [List<SectionId>],
-) -> List<Int> {
-  var depths = List.filled(users.size, 0), missing = needs.map(ideas => ideas.size)
-  var ready = useful.filter(id => missing[id] == 0), depth = 0
-  while not ready.is_empty() {
-    depth += 1
-    for id in replace(edit ready, []) {
-      for idea in teaches[id] {
-        if depths[idea] > 0 { continue }
-        depths[idea] = depth
-        for user in users[idea] {
-          missing[user] -= 1
-          if missing[user] == 0 { ready.push(user) }
-        }
-      }
-    }
-  }
-
-  depths
 }
 
 // A reading list that keeps the rules. It costs its pages, plus `switch_cost` for each change.
