@@ -71,7 +71,8 @@ fn find_route(catalog: Catalog, switch_cost: SwitchCost, work: Int, rounds: Size
 
   // A short search settles most small catalogs. A long one goes further from a better start.
   search.advance(work / 20)
-  var look_up_sets: List<List<SectionId>> = [look_up_set(task, search.best)]
+  first_look_ups = look_up_set(task, search.best)
+  var later_look_ups = List<List<SectionId>>()
   for _ in 0..rounds {
     if search.outcome().is_settled() { break }
     var budget = Budget(work)
@@ -79,23 +80,39 @@ fn find_route(catalog: Catalog, switch_cost: SwitchCost, work: Int, rounds: Size
     search.offer(rough)
     search.offer(task.route_from(rough.order, width, edit budget))
     search.advance(work / 2)
-    look_up_sets.push_unique(look_up_set(task, search.best))
+    later_look_ups.push_unique(look_up_set(task, search.best))
   }
 
-  // These come last, since annealing often does worse from a route that has few changes. Each
-  // round's look-ups get their rival, or else another round could lose a cheap one.
+  // This comes last, since annealing often does worse from a route that has few changes.
   if not search.outcome().is_settled() {
-    var budget = Budget(work / 10)
-    offer_rival(task, look_up_sets[0], edit search, edit budget)
-    if route_in_few_notations(task, edit budget) is some(route) {
-      look_up_sets.push_unique(look_up_set(task, route))
-      search.offer(route)
-    }
-
-    for look_ups in look_up_sets[1..] { offer_rival(task, look_ups, edit search, edit budget) }
+    offer_few_changes(task, first_look_ups, later_look_ups, work / 10, edit search)
   }
 
   search.outcome()
+}
+
+// Offers a route in a few notations, and a rival for each set of look-ups that a best route has
+// had. With only the last set's rival, another round could lose a cheap one.
+fn offer_few_changes(
+  task: Task,
+  first_look_ups: [SectionId],
+  take later_look_ups: List<List<SectionId>>,
+  work: Int,
+  edit search: Search,
+) {
+  // These share a budget. The first look-ups are the same at any effort, but the later ones aren't.
+  // So their rivals have to wait, or more effort could leave less work for the few notations, and
+  // give a dearer list.
+  var budget = Budget(work)
+  offer_rival(task, first_look_ups, edit search, edit budget)
+  if route_in_few_notations(task, edit budget) is some(route) {
+    later_look_ups.push_unique(look_up_set(task, route))
+    search.offer(route)
+  }
+
+  for look_ups in later_look_ups {
+    if look_ups != first_look_ups { offer_rival(task, look_ups, edit search, edit budget) }
+  }
 }
 
 fn look_up_set(task: Task, route: Route) -> List<SectionId> {
