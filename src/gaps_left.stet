@@ -5,7 +5,7 @@ import ./gaps { Gap, are_gaps, find_gaps, is_reachable }
 import ./idea_sets { IdeaId }
 import ./route { reaches_goals }
 import ./sections { SectionId }
-import ./study { is_learned, is_readable, once_is_enough }
+import ./study { covers, is_learned, is_readable, once_is_enough }
 
 // These name just the ideas that are out of reach once the list's look-ups are known. A goal is
 // among them only if no other look-ups would have reached it either.
@@ -33,6 +33,11 @@ proof fn same_goals(catalog: Catalog, order: [SectionId], after: Catalog) {
     is_readable(catalog, order),
     reaches_goals(catalog, order)
   claim every goal in catalog.goals { is_reachable(after, goal) == is_reachable(catalog, goal) }
+
+  // Whatever covers some reading afterward covers it before too, so she learns at least as much.
+  prove every at in 0..=order.size, ideas: SpecSet<Int> {
+    if covers(after, order[..at], ideas) { covers(catalog, order[..at], ideas) }
+  }
 
   prove is_readable(after, order)
   prove every goal in catalog.goals {
