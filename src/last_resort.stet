@@ -10,6 +10,9 @@ import ./task { Task }
 fn reach(task: Task, look_ups: [SectionId], edit budget: Budget) -> BitSet {
   var learned = copy task.known, missing = task.needs.map(needs => needs.size)
   var ready = task.useful.filter(id => missing[id] == 0 and not task.is_look_up(id)) + look_ups
+
+  // Unlike the task's Scale, this counts the look-ups that were ruled out. A search only comes here
+  // if it has a choice of look-ups, so an option that isn't needed still changes nothing.
   budget.charge_looks(missing.size)
   while ready.pop() is some(id) {
     for idea in task.teaches[id] {
