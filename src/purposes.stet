@@ -93,7 +93,6 @@ proof fn loses_nothing(catalog: Catalog, order: [SectionId], step: Size, end: In
     }
   } by {
     more = ideas.union(SpecSet.of(teaches.map(taught => Int(taught))))
-    prove covers(catalog, order[..step], ideas)
 
     // Each needed idea that the step teaches was learned before it, so no tick gains by the rest.
     prove every other: IdeaId {
@@ -120,8 +119,8 @@ proof fn has_a_purpose(catalog: Catalog, order: [SectionId], step: Size) {
     }
 
     loses_nothing(catalog, order, step, order.size)
-    prove reaches_goals(catalog, rest)  // This is what the next line contradicts.
-    prove falls_short(catalog, rest)
+    prove reaches_goals(catalog, rest)
+    prove falls_short(catalog, rest)  // This contradicts the line above.
   }
 }
 

@@ -55,9 +55,8 @@ pub proof fn nothing_needless(catalog: Catalog, order: [SectionId], at: Size, ot
     once_is_enough(catalog, instead)
     learns_as_much(catalog, instead, without_repeats(instead))
 
-    // This is what the next line contradicts.
     prove reaches_goals(catalog, without_repeats(instead))
-    prove is_last_resort(catalog, order, at)
+    prove is_last_resort(catalog, order, at)  // This contradicts the line above.
   }
 }
 
