@@ -10,12 +10,15 @@ pub data Lessons { needs: List<List<IdeaId>>, teaches: List<List<IdeaId>> }
 
 // A waiting tick is a lesson too, which needs just what it waits for.
 pub fn Lessons.new(catalog: Catalog, known: BitSet) -> Lessons {
-  waiting = Map.of(catalog.waiting.ticks, tick => (tick.section, tick))
+  ticks = catalog.waiting.ticks
+  var tick_positions: List<Size?> = List.filled(catalog.sections.size, none)
+  for at, tick in ticks { tick_positions[tick.section] = at }
+
   var lessons = Lessons { needs: [], teaches: [] }
   for id, section in catalog.sections {
-    if waiting.get(id) is some(tick) {
-      lessons.needs.push(tick.awaits)
-      lessons.teaches.push(tick.teaches)
+    if tick_positions[id] is some(at) {
+      lessons.needs.push(ticks[at].awaits)
+      lessons.teaches.push(ticks[at].teaches)
     } else {
       lessons.needs.push(section.assumes.filter(idea => not known.has(idea)))
       lessons.teaches.push(section.teaches)
