@@ -65,6 +65,6 @@ There are no open questions about the spec.
 - Warnings about spelling come in the order that their ideas first appear. Names of books, sections
   and notations get none.
 - A warning about strays gives each once, in the file's order, with the first line of either kind
-  that has it. An idea that's on both a `known:` and a `look up` line is in both warnings. One that a
-  section names is no stray, even if that section can't be read.
+  that has it. An idea that's on both a `known:` and a `look up` line is in both warnings. One that
+  a section names is no stray, even if that section can't be read.
 - If the list can't be written in full, the warnings are still printed, before any error.

@@ -1,65 +1,82 @@
 # reading-path
 
-Picks and orders sections from several textbooks to reach the ideas that you need. It skips what you
-know or have read, counts shared background once, and charges for each change of notation. It prints
-a weekly reading list that says which later step needs each section, and names the ideas that your
-books can't reach. Where they fall short, it can tell you which ideas to look up elsewhere.
+reading-path is a command for a student who has to learn a few ideas, and has several textbooks that
+lead to them. You list the books' sections, what you know and what you want to reach. It picks the
+sections to read, puts them in order and divides them into weeks. It skips what you know or have
+read, counts shared background once, and charges for each change between authors' notations.
 
-Build it with `stet build -o reading-path`, and try it:
+## A first list
 
-    ./reading-path examples/spectral.txt
-
-```text
-Goals to reach: spectral theorem, Fredholm alternative
-Reading: 6 sections in 3 weeks
-Cost: 93 (83 pages, and 1 change of notation at 10)
-No list costs less.
-
-Week 1 (34 pages)
-  1. Abbot, Linear Analysis: 2 Normed spaces (18 pages)
-       bounded operators: needed by steps 2, 4
-  2. Abbot, Linear Analysis: 7 Compact operators (16 pages)
-       compact operators: needed by steps 5, 6
-
-Week 2 (38 pages)
-  -- Notation changes from Abbot, Linear Analysis to Brandt, Operators on Hilbert Space
-  3. Brandt, Operators on Hilbert Space: I.1 Inner products (15 pages)
-       Hilbert spaces: needed by step 4
-       orthonormal bases: needed by step 5
-  4. Brandt, Operators on Hilbert Space: II.2 Adjoints (9 pages)
-       adjoints: needed by steps 5, 6
-  5. Brandt, Operators on Hilbert Space: II.5 Diagonalization (14 pages)
-       spectral theorem: a goal
-
-Week 3 (11 pages)
-  6. Brandt, Integral Equations: 3 The alternative (11 pages)
-       Fredholm alternative: a goal
-
-Out of reach
-  K-theory: no section teaches it
-```
-
-## Your file
+Write down your goals, what you know and your books in a text file. This is examples/first.txt:
 
 ```text
-# A line that begins with # is a comment. Indentation is up to you.
 goals: spectral theorem
-known: vector spaces, determinants
+known: vector spaces
 
-book: Linear Algebra
-  section: 5 Eigenvalues
-    pages: 20
-    assumes: vector spaces, determinants
-    teaches: eigenvalues, eigenvectors
+book: Analysis
+  section: 2 Normed spaces
+    pages: 18
+    assumes: vector spaces
+    teaches: bounded operators
+  section: 7 Compact operators
+    pages: 16
+    assumes: bounded operators
+    teaches: compact operators
+  section: 8 Spectra
+    pages: 45
+    assumes: compact operators
+    teaches: spectral theorem
 
-book: Seminar notes
-  notation: Linear Algebra
-  section: Week 3
-    pages: 6
-    assumes: eigenvectors
+book: Operators
+  section: 1 Adjoints
+    pages: 9
+    assumes: bounded operators
+    teaches: adjoints
+  section: 5 Diagonalization
+    pages: 14
+    assumes: compact operators, adjoints
     teaches: spectral theorem
 ```
 
+Build the program with `stet build -o reading-path`, and run it on the file:
+
+```text
+$ ./reading-path examples/first.txt
+Goals to reach: spectral theorem
+Reading: 4 sections in 2 weeks
+Cost: 67 (57 pages, and 1 change of notation at 10)
+No list costs less.
+
+Week 1 (34 pages)
+  1. Analysis: 2 Normed spaces (18 pages)
+       bounded operators: needed by steps 2, 3
+  2. Analysis: 7 Compact operators (16 pages)
+       compact operators: needed by step 4
+
+Week 2 (23 pages)
+  -- Notation changes from Analysis to Operators
+  3. Operators: 1 Adjoints (9 pages)
+       adjoints: needed by step 4
+  4. Operators: 5 Diagonalization (14 pages)
+       spectral theorem: a goal
+```
+
+The list leaves Analysis after two sections, because 23 pages of Operators and a change of notation
+cost less than the 45 pages of Spectra. There is a larger shelf to try in examples/spectral.txt.
+
+Under each step are the ideas that you first meet there, and the goals or later steps that need
+them. A step shows only ideas that it teaches itself, and leaves out those that nothing needs.
+
+A section is split only if it's longer than a week. A week ends when it's full, or when the next
+section doesn't fit in it but can be read whole in the next.
+
+If your books can't reach some ideas, the list ends by naming them under "Out of reach". Each is
+shown with the sections that would teach it, and those of their assumptions that are out of reach
+too. The list still covers the goals that can be reached.
+
+## Your file
+
+- Indentation is up to you, and a line that begins with `#` is a comment.
 - Commas separate ideas, except inside round, square or curly brackets, as in `(p,q)-forms`.
   Angle brackets don't keep a comma, so `⟨x,y⟩` and `<a,b>` are each two ideas.
 - `goals:`, `known:`, `assumes:` and `teaches:` may be repeated.
@@ -74,6 +91,8 @@ book: Seminar notes
 - As you make progress, tick off what you've read and run it again.
 
 ## Ticking off what you've read
+
+To tick a section, add a `read: yes` line to it:
 
 ```text
 section: 2 Normed spaces
@@ -105,15 +124,8 @@ list starts, it has something new to teach you and a circular assumption that yo
 waiting tick gets a warning.
 
 Say that Logarithm assumes exp and teaches log, Exponential does the reverse, and you've ticked
-both. If your goal is log, any way into the circle will do:
-
-```text
-Week 1 (30 pages)
-  1. Three: Series (30 pages)
-       exp: needed by a ticked section
-```
-
-A step shows only ideas that it teaches itself, and that you first meet there.
+both. If your goal is log, any way into the circle will do. The list may send you to a third section
+that teaches exp, and say "exp: needed by a ticked section".
 
 **Where books order their topics differently, a tick that's out of turn may wait.** If one builds
 integrals on measures and another does the reverse, ticking the first book's integrals doesn't count
@@ -136,7 +148,25 @@ Looking up is a last resort, however much reading it would save: without any one
 look-ups, the others and all your books would miss a goal. If none is needed, the option changes
 nothing. Within that rule, look-ups and sections are chosen together, for the least cost.
 
+In examples/look_up.txt, no section teaches Ascoli's theorem:
+
 ```text
+goals: Fredholm alternative
+
+book: Analysis
+  section: 2 Normed spaces
+    pages: 18
+    teaches: Banach spaces
+
+book: Operators
+  section: 3 The alternative
+    pages: 11
+    assumes: Banach spaces, Ascoli's theorem
+    teaches: Fredholm alternative
+```
+
+```text
+$ ./reading-path examples/look_up.txt --look-up 6
 Goals to reach: Fredholm alternative
 To look up: Ascoli's theorem
 Reading: 2 sections and 1 look-up in 1 week
@@ -167,8 +197,8 @@ aside. It gives each spelling once, with the line where it first appears.
     reading-path: warning: taken as one idea: l^2 (line 2), L^2 (line 6)
 
 Then one line lists the known ideas that no `goals:`, `assumes:` or `teaches:` line names, if there
-are any. They make no difference to the list, so look for a misspelling, a remark after the name or
-an invisible character.
+are any. These *strays* make no difference to the list, so look for a misspelling, a remark after
+the name or an invisible character.
 
     reading-path: warning: known, but named nowhere else: topolgy (line 2), grups (line 3)
 
@@ -204,15 +234,15 @@ each section assumes hundreds of ideas. On generated books that overlap heavily,
 say "No list costs less" for 70 sections, but not for 130.
 
 When it isn't sure, it prints the cheapest list that it found, and a cost that no list can beat.
-More effort never gives a dearer list, but it takes more memory: about 150 MB at `--effort 30`, on
-180 sections.
+More effort never gives a dearer list or lowers that cost, but it takes more memory: about 150 MB at
+`--effort 30`, on 180 sections.
 
-If the sections of one notation reach every reachable goal by themselves, the list never costs more
-than the pages that the goals rest on there, at any size, price or effort. Those are its sections
-that teach a reachable goal that you don't know, and so on back through whatever they assume that
-you don't know. That goes through a waiting tick in any notation, at no cost, to what it waits for.
-A list's look-ups count as known here, and their pages come on top. The search also tries keeping to
-two or more notations, but promises nothing there.
+**The one-notation limit.** If the sections of one notation reach every reachable goal by
+themselves, the list never costs more than the pages that the goals rest on there, at any size,
+price or effort. Those are its sections that teach a reachable goal that you don't know, and so on
+back through whatever they assume that you don't know. That goes through a waiting tick in any
+notation, at no cost, to what it waits for. A list's look-ups count as known here, and their pages
+come on top. The search also tries keeping to two or more notations, but promises nothing there.
 
 ## Limits
 
@@ -225,85 +255,49 @@ two or more notations, but promises nothing there.
 
 ## What you can rely on
 
-The proofs start from your file as it was read, and end at the text that's printed. What they say of
-the report covers the runs that exit with 0 or 1. A look-up counts as a section below, except in
-what's out of reach and in changes of notation. "Known" and "taught" include what your ticks have
-taught you by then, and "your books" are the unticked sections, with the help of your ticks.
+Some rules are proved for every file, and others are only tested on examples and generated shelves.
+The proofs take two things on trust, which are only tested: that your file and options were read
+correctly, and that the right assumptions were found to be circular.
 
-**Finding which assumptions are circular is only tested,** and the rules below take it on trust. If
-you could have read the ticked sections in some order, knowing what each assumes, it's proved that
-you get exactly their ideas, whichever are circular.
+**These rules are checked on every run.** The search itself isn't proved, but the check of its list
+is. The program would stop before it printed a list that broke one of them.
 
-**Checked on every run,** by a check that's proved to accept only plans that keep these rules. If
-the search ever proposed another, the program would stop without printing it.
-- No section on the list is ticked.
-- Every section comes after all that it assumes is known or taught.
-- The list reaches every goal that your books and the allowed look-ups can reach.
-- Without any one of its sections, no order of the others reaches all those goals.
-- It only has look-ups that were allowed. Without any one of them, the others and all your books
-  miss a goal. So you never look up an idea that those could teach you.
-- The cost is the list's own pages, plus your price for each of its changes of notation. The cost
-  that no list is said to beat is never above it.
-- Look-ups aside, the cost is no more than the pages that the goals rest on in any notation that's
-  enough by itself, once the list's look-ups are known.
+- No section on the list is ticked, and each comes after all that it assumes is known or taught.
+- The list reaches every goal that your books, your ticks and the allowed look-ups can reach.
+- No step could be left out, and each look-up is one that you allowed and can't do without.
+- The cost is the list's own pages plus your price for each change of notation, and it keeps to the
+  one-notation limit.
 
-**Proved**
-- The ideas on your `known:` lines stay known. Ticks add only ideas that a ticked section teaches
-  and doesn't assume. If you know all that it assumes, you get all that it teaches.
-- A tick teaches you just when its circular assumptions are all known or taught. So ticks that only
-  wait for each other teach you nothing.
-- A warning is made for every tick that has something new to teach you when the list starts. Such a
-  tick waits for just its circular assumptions that you don't know.
-- `--look-up` allows just the ideas that no section teaches and no `look up` line allows, each at
-  the length that you gave. Reading those lines is only tested.
-- An idea is called out of reach exactly when no order of reading your books reaches it, once the
-  list's look-ups are known. Unticked sections that explain each other in a circle don't reach it.
-- Such an idea is shown with every section that teaches it, and with just those of the section's
-  assumptions that are out of reach too.
-- The exit code is 1 exactly when a goal is out of reach, even with every allowed look-up. Unless it
-  crashes or fails the check above, a run only exits with an error if the options or the file were
-  refused or couldn't be read, or the output couldn't be written.
-- Every section on a list that passes the check names a goal, a later step or a waiting tick that
-  needs it. It lists just the ideas that it teaches, that you first meet there, and that are goals,
-  assumed or waited for, each with exactly the steps that assume it.
-- No week has more pages than you asked for, and the weeks hold each section's full length, in the
-  list's order. Only a section that's longer than a week is split, and each part takes up where the
-  last one stopped. A week only ends when it's full, or when the next section would have to be split
-  and could be read whole in the next.
-- Standard output is those results and nothing else, in the words that src/wording.stet lays down.
-  That covers the goal lines, "Already read", "To look up", the totals, the step and week numbers,
-  the changes of notation, the parts of a split section and the "needed by" lines.
-- A warning is made for every idea that was read with several spellings. Your known ideas are all
-  checked, and if some are named by no goal or book, a warning is made that lists just those. That
-  the ideas to look up are checked too, how warnings are worded, and that they're printed, is only
-  tested.
+**These rules are proved.**
 
-The search can't read the clock or draw a fresh random seed, which the compiler enforces.
+- A tick teaches you just when its circular assumptions are all known or taught. If you know all
+  that it assumes, you get all that it teaches.
+- `--look-up` allows just the ideas that no `teaches:` or `look up` line names.
+- An idea is called out of reach exactly when your books and ticks can't reach it, once the list's
+  look-ups are known, and it's shown with every section that would teach it. If the output is
+  written in full, the exit code is 1 exactly when a goal is among those ideas.
+- Every step names a goal, a later step or a waiting tick that needs it, and what it says is true.
+- No week has more pages than you asked for, and the weeks hold every page of the list, in order.
+  Only a section that's longer than a week is split.
+- The printed list gives these results and nothing else.
+- A warning is made for each idea that was read with several spellings, for the strays among your
+  known ideas, and for each tick that waits.
 
-**Only tested**
-- That "No list costs less" is true, and that no list beats the cost that's printed in its place.
-  They're compared with a model that tries every order of up to 10 sections, and with a second that
-  finds the least cost for up to 40 sections in 8 notations. Unrelated catalogs side by side take
-  that to some 300 sections, where the search is cut short and only its bound is judged. With
-  look-ups, a third tries every set of up to a dozen or so, on shelves of up to 40 sections. All
-  three are also given shelves with ticks in circles.
-- That the search's plan passes the check, so that you get a list at all.
-- Which assumptions are circular. The whole output is compared with a model's, on generated files
-  that are thick with ticked circles. Without circles, ticking gives the same output as copying the
-  ideas to a `known:` line.
-- That no tick puts a goal out of reach, and that ticking a list and putting its look-ups on a
-  `known:` line gives you every goal that it promised.
-- That ideas which are only on `known:` or `look up` lines don't change the list, wherever the
-  search stops. They're taken out before it starts.
-- Where each look-up is placed and how it's named, and that the option changes nothing if none is
-  needed.
-- Whether an idea that's out of reach is said to be in a circle, and that ideas and steps are listed
-  once each and in order. The whole output is compared with a model's, on generated files.
-- That `--effort` takes the search further, and never gives a dearer list or a lower bound than less
-  of it did. That a search that's cut short gives the same list each time.
-- That a book which is cut into two to four volumes gives a list no dearer than those volumes alone
-  would, on six generated shelves of some 300 to 600 sections.
-- That a short search keeps within a memory limit, even when many sections teach one idea.
-- The warnings: which spellings the file has and on what lines, and how they're ordered, worded and
-  printed. They're compared with a model's, on generated files.
-- Reading the file and the options, including which names mean the same idea or notation.
+**These rules are only tested.**
+
+- "No list costs less" is true, and so is the cost that no list is said to beat. Both are compared
+  with slow, exact answers, on shelves of up to a few hundred sections.
+- The search finds a list that passes the check, so that you get one at all.
+- The same file gives the same list, and more effort never gives a dearer one. Neither a stray nor a
+  `--look-up` that isn't needed changes it.
+- No tick puts a goal out of reach. Once you've ticked your list and put its look-ups on a `known:`
+  line, you know every goal that it promised.
+- Look-ups are in the right places, and the right ideas are said to be in a circle.
+- Warnings are worded and printed as shown, and cover the strays on `look up` lines too.
+
+## Changing the program
+
+Run `stet prove --thorough`, and then `stet test --thorough --scripts`. NOTES.md has the rules that
+a change has to keep. The tests in src/command/ run the whole command, with a file for each group of
+rules. They compare it with the slow models in src/models/. The scripts in test/ try the built
+program on large shelves.

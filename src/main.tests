@@ -83,11 +83,31 @@ test "the effort is from 1 to 100, and makes no difference to a list that's sett
 pub const example: [u8] = embed "../examples/spectral.txt"
 const example_output: [u8] = embed "../examples/spectral.out"
 
-test "the README's example" with scenarios {
+test "the larger example gives the list that's saved beside it" with scenarios {
   with_tool(() => {
     result = run_command("-", input: example)
     expect result.exit_code == 0 and result.stdout.bytes == example_output
     expect run_command("- --switch-cost 0", input: example).stdout.contains("Cost: 79 (79 pages")
+  })
+}
+
+const readme: [u8] = embed "../README.md"
+const first_example: [u8] = embed "../examples/first.txt"
+const look_up_example: [u8] = embed "../examples/look_up.txt"
+
+// The README has to show the whole file, the command and all that it prints.
+fn check_shown(name: Str, file: [u8], options: Str) {
+  write_file(name, file)
+  result = run_command(name + options)
+  expect result.exit_code == 0 and result.stderr == ""
+  expect readme.contains(concat(["```text\n", file, "```"]))
+  expect readme.contains("$ ./reading-path {name}{options}\n{result.stdout}```")
+}
+
+test "the README's examples run as shown" with scenarios {
+  with_tool(() => {
+    check_shown("examples/first.txt", first_example, "")
+    check_shown("examples/look_up.txt", look_up_example, " --look-up 6")
   })
 }
 
